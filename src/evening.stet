@@ -1,0 +1,24 @@
+// All that the judge has entered for one evening.
+import unicode
+
+pub type Title = Text where not it.is_empty(), "can't be blank"
+
+pub data Entry { title: Title, comment: Text = "" }
+
+// The entries are in reading order.
+pub type Evening { pub readonly entries: List<Entry> = [] }
+
+pub fn Evening.new() -> Evening { Evening {} }
+
+pub fn Evening.add(edit self, take title: Title) {
+  claim @entries == old @entries + [Entry { title: old title }]
+
+  @entries.push(Entry { title })
+}
+
+// Returns the lines that aren't blank, each with single spaces between its words.
+pub fn tidy_lines(text: Str) -> List<Title> {
+  text.lines().filter_map(line => Title.of(unicode.words(line).join(" ")))
+}
+
+expect tidy_lines(" Red \t Kite\r\n\n \nDawn") == ["Red Kite", "Dawn"]

@@ -1,0 +1,22 @@
+// What the screen shows, and what each key does.
+import extra/term_ui as ui
+import ./app { App }
+import ./dialogs
+
+// This runs again after every key or timer, so it changes the state only inside a handler.
+pub fn show(edit app: App) {
+  reading_order(edit app)
+  ui.key_help()
+  dialogs.show(edit app)
+}
+
+fn reading_order(edit app: App) {
+  ui.panel("Reading order", () => {
+    app.select(ui.list("entries", app.evening.entries.size, app.selected, index => {
+      ui.label("{index + 1} {app.evening.entries[index].title}")
+    }))
+
+    if ui.is_pressed(:char('a'), help: "add") { app.open(:add_entries) }
+    if ui.is_pressed(:char('q'), help: "quit") { ui.quit() }
+  })
+}
