@@ -1,5 +1,6 @@
 // The state of the editor, and what the judge can do to it. This module doesn't draw anything.
-import ./evening { Evening, tidy_lines }
+import extra/tui { Editor }
+import ./evening { Entry, Evening, tidy_lines }
 
 pub type Dialog = add_entries
 
@@ -7,21 +8,41 @@ pub type App {
   pub readonly evening: Evening,
   // This is 0 while there are no entries.
   pub readonly selected: Size = 0,
+  // This holds the selected entry's comment, with its cursor and its undo steps.
+  pub readonly editor: Editor = Editor.new([]),
   pub readonly dialog: Dialog? = none,
   // What has been typed into the dialog.
   pub draft: Text = "",
 }
 
-// An evening with no entries starts by asking for their titles.
+// Starts at the first entry that has no comment, or asks for titles if there are no entries.
 pub fn App.new(take evening: Evening) -> App {
   var app = App { evening }
+  app.go_to(app.evening.entries.find_where(entry => not entry.is_written()) else 0)
   if app.evening.entries.is_empty() { app.open(:add_entries) }
   app
 }
 
+pub fn App.entry(self) -> read Entry? { @evening.entries.get(@selected) }
+
 // Does nothing if there's no such entry, as before the first or after the last.
 pub fn App.select(edit self, index: Int) {
-  if 0 <= index < @evening.entries.size { @selected = index }
+  if 0 <= index < @evening.entries.size and index != @selected { @go_to(index) }
+}
+
+// Each entry gets a new editor, so that an undo can't bring back another entry's words.
+fn App.go_to(edit self, index: Size) {
+  @selected = index
+  @editor = Editor.with_text(@entry()?.comment else "", [])
+}
+
+// Passes the editor to `change`, which returns whether it did anything, and keeps what it wrote.
+pub fn App.write(edit self, change: fn(edit Editor) -> Bool) -> Bool {
+  require @selected < @evening.entries.size
+
+  is_handled = change(edit @editor)
+  @evening.set_comment(@selected, @editor.text())
+  is_handled
 }
 
 pub fn App.open(edit self, dialog: Dialog) {

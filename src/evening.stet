@@ -5,6 +5,8 @@ pub type Title = Text where not it.is_empty(), "can't be blank"
 
 pub data Entry { title: Title, comment: Text = "" }
 
+pub fn Entry.is_written(self) -> Bool { not unicode.trim(@comment).is_empty() }
+
 // The entries are in reading order.
 pub type Evening { pub readonly entries: List<Entry> = [] }
 
@@ -14,6 +16,18 @@ pub fn Evening.add(edit self, take title: Title) {
   claim @entries == old @entries + [Entry { title: old title }]
 
   @entries.push(Entry { title })
+}
+
+pub fn Evening.set_comment(edit self, index: Size, comment: Str) {
+  require index < @entries.size
+
+  claim @entries.size == old @entries.size
+  claim @entries[index].comment == comment and @entries[index].title == (old @entries)[index].title
+  claim every other in 0..@entries.size {
+    other == index or @entries[other] == (old @entries)[other]
+  }
+
+  @entries[index].comment = comment
 }
 
 // Returns the lines that aren't blank, each with single spaces between its words.

@@ -2,6 +2,10 @@
 import extra/tui { Frame }
 import ./evening { Evening }
 
+const up = "\x1b[A"
+const page_up = "\x1b[5~"
+const page_down = "\x1b[6~"
+const undo = "\x1a"
 const down = "\x1b[B"
 const escape = "\x1b"
 
@@ -30,6 +34,8 @@ fn Desk.press(edit self, groups: [Str]) -> Text {
 
 fn Desk.titles(self) -> List<Text> { @app.evening.entries.map(entry => entry.title) }
 
+fn Desk.comments(self) -> List<Text> { @app.evening.entries.map(entry => entry.comment) }
+
 fn pasted(text: Str) -> Text { "\x1b[200~{text}\x1b[201~" }
 
 test "a new evening asks for titles, which can be typed or pasted" {
@@ -44,4 +50,32 @@ test "a late entry goes at the end, and the selection stays where it was" {
   var desk = Desk(["Dawn", "Red Kite", "Old Pier"])
   _ = desk.press([down, "aFrost\r", escape])
   expect desk.titles() == ["Dawn", "Red Kite", "Old Pier", "Frost"] and desk.app.selected == 1
+}
+
+test "each comment is written under its own title" {
+  var desk = Desk(["Dawn", "Red Kite"])
+  screen = desk.press(["\rA quiet start.", page_down, "Sharp.\rBut dark.", page_down, "!"])
+  expect screen.contains("2. Red Kite") and not screen.contains("quiet")
+  _ = desk.press([page_up, page_up, " Good."])
+  expect desk.comments() == ["A quiet start. Good.", "Sharp.\nBut dark.!"]
+}
+
+test "letters are commands in the list, and text in a comment" {
+  var desk = Desk(["Dawn"])
+  _ = desk.press(["\raq"])
+  expect desk.comments() == ["aq"] and not desk.session.has_quit()
+  _ = desk.press([escape, "q"])
+  expect desk.session.has_quit()
+}
+
+test "undo takes back this entry's typing, and never reaches another's" {
+  var desk = Desk(["Dawn", "Red Kite"])
+  _ = desk.press(["\rQuiet", page_down, "Sharp", undo, undo, undo])
+  expect desk.comments() == ["Quiet", ""]
+}
+
+test "Up moves through the rows of a comment that wraps" {
+  var desk = Desk(["Dawn"])
+  _ = desk.press(["\r", "a".repeat(40), " ", "b".repeat(40), up, "!"])
+  expect desk.comments() == ["{"a".repeat(40)}! {"b".repeat(40)}"]
 }

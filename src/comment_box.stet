@@ -1,0 +1,43 @@
+// The box in which the selected entry's comment is written.
+import extra/term_ui as ui
+import extra/tui { Editor, Event }
+import ./app { App }
+
+pub fn show(edit app: App) {
+  entry = app.entry() else return
+  ui.panel("{app.selected + 1}. {entry.title}", height: :fill, () => {
+    ui.control("comment", height: :fill, has_focus => ui.with_size((columns, _) => {
+      draw_comment(app, has_focus)
+      ui.on_event(event => app.write((edit editor) => apply(edit editor, event, columns)))
+    }))
+
+    if ui.is_pressed(:escape, help: "list") { ui.focus("entries") }
+    if ui.is_pressed(:page_down, help: "next") { app.select(app.selected + 1) }
+    if ui.is_pressed(:page_up, help: "previous") { app.select(app.selected - 1) }
+    if ui.is_pressed(:char('z'), mods: :ctrl, help: "undo") {
+      _ = app.write((edit editor) => editor.undo())
+    }
+
+    if ui.is_pressed(:char('r'), mods: :ctrl, help: "redo") {
+      _ = app.write((edit editor) => editor.redo())
+    }
+  })
+}
+
+fn draw_comment(app: App, has_focus: Bool) {
+  ui.canvas((edit frame) => {
+    (rows, cursor) = app.editor.visible_rows(frame.columns, frame.rows)
+    for at, row in rows { frame.put_row(0, at, row) }
+    if has_focus { frame.cursor = cursor }
+  })
+}
+
+// Returns false for an event that the editor has no use for.
+fn apply(edit editor: Editor, event: Event, columns: Size) -> Bool {
+  match event {
+    :key(:enter, :plain) => editor.handle_event(:paste("\n"))
+    :key(:up, :plain) => editor.move_by_row(false, columns)
+    :key(:down, :plain) => editor.move_by_row(true, columns)
+    else => editor.handle_event(event)
+  }
+}
