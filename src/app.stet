@@ -13,6 +13,8 @@ pub type App {
   pub readonly dialog: Dialog? = none,
   // What has been typed into the dialog.
   pub draft: Text = "",
+  // This is shown until a save succeeds.
+  pub save_failure: Text? = none,
 }
 
 // Starts at the first entry that has no comment, or asks for titles if there are no entries.
@@ -50,7 +52,13 @@ pub fn App.open(edit self, dialog: Dialog) {
   @draft = ""
 }
 
-pub fn App.close_dialog(edit self) { @dialog = none }
+// Closes the dialog, and keeps what was typed into it.
+pub fn App.close_dialog(edit self) {
+  dialog = @dialog.take() else return
+  match dialog {
+    :add_entries => @add_entries()
+  }
+}
 
 // Adds an entry for each line of the draft, at the end of the reading order.
 pub fn App.add_entries(edit self) {

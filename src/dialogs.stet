@@ -15,11 +15,7 @@ fn add_entries(edit app: App) {
     ui.text("Type a title and press Enter, or paste a list with one title on each line.")
     if ui.text_input("titles", edit app.draft, max_rows: 8) { app.add_entries() }
     ui.label("{app.evening.entries.size.with_noun("entry", "entries")} so far")
-    if ui.is_pressed(:escape, help: "done") {
-      app.add_entries()
-      app.close_dialog()
-    }
-
+    if ui.is_pressed(:escape, help: "done") { app.close_dialog() }
     ui.key_help()
   })
 }

@@ -1,4 +1,5 @@
 // All that the judge has entered for one evening.
+import json { Json }
 import unicode
 
 pub type Title = Text where not it.is_empty(), "can't be blank"
@@ -10,7 +11,11 @@ pub fn Entry.is_written(self) -> Bool { not unicode.trim(@comment).is_empty() }
 // The entries are in reading order.
 pub type Evening { pub readonly entries: List<Entry> = [] }
 
+pub Evening is Json { is_saved = true }
+
 pub fn Evening.new() -> Evening { Evening {} }
+
+pub fn Evening.to_json(self) -> Text { json.pretty(json.encode(self)) }
 
 pub fn Evening.add(edit self, take title: Title) {
   claim @entries == old @entries + [Entry { title: old title }]

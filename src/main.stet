@@ -1,6 +1,6 @@
-// fresh-words
+// fresh-words FOLDER
 //
-// An editor for a judge's comments.
+// An editor for a judge's comments, which it saves in FOLDER as they're typed.
 import cli
 import io
 import screen_io { ScreenIo }
@@ -8,19 +8,49 @@ import terminal
 import extra/term_ui as ui
 import ./app { App }
 import ./evening { Evening }
+import ./folder
 import ./view
 
-// Edits a judge's comments for one evening.
-data Options is cli.Cli {}
+// Edits a judge's comments for one evening, and shows which phrases they share.
+data Options {
+  folder: cli.File,  // where the evening is kept, which is created if it's missing
+}
+
+Options is cli.Cli { folder as "FOLDER" }
+
+const save_interval = 500ms
 
 // How long the program has to finish after a signal such as SIGTERM.
 const time_to_stop = 5s
 
+type Failure { message: LogLine }
+
+// `saved` is the evening that the folder holds. It's none after a save has failed, since that may
+// or may not have replaced the file.
+type State { app: App, saved: Evening? }
+
+fn State.is_saved(self) -> Bool { @saved is some(saved) and saved == @app.evening }
+
+fn State.save(edit self, path: Path) {
+  @saved = none
+  folder.save(path, @app.evening)
+  @saved = @app.evening
+}
+
+// Writing goes on after a failure, with a warning, and the save is tried again.
+fn autosave(path: Path, edit state: State) {
+  if not state.is_saved() and ui.every("save", save_interval) {
+    state.app.save_failure = none
+    state.save(path) catch e { state.app.save_failure = "Not saved: {e}" }
+  }
+}
+
 // Takes over the terminal, runs the view until it ends, and then puts the terminal back.
-fn run_on_screen(edit app: App) -> ui.Ending {
+fn run_on_screen(path: Path, edit state: State) -> ui.Ending {
   (ending, received) = terminal.full_screen(time_to_stop, screen => with ScreenIo = screen.io() {
-    ui.run(edit app, (edit draft, edit provider) => with ui.View = edit provider {
-      view.show(edit draft)
+    ui.run(edit state, (edit draft, edit provider) => with ui.View = edit provider {
+      view.show(edit draft.app)
+      autosave(path, edit draft)
     })
   })
 
@@ -29,14 +59,36 @@ fn run_on_screen(edit app: App) -> ui.Ending {
   ending
 }
 
-fn main() -> u8 {
-  _ = cli.read<Options>("fresh-words") catch e { return cli.report(e) }
-  var app = App.new(Evening.new())
-  ending = run_on_screen(edit app) catch e {
-    return io.report(1, "fresh-words: can't use the terminal: {e}")
+fn run(path: Path) -> ui.Ending {
+  _lock = folder.lock(path) catch e {
+    if e.reason is :busy {
+      fail Failure { message: "that evening is open in another window" }
+    }
+
+    fail Failure { message: "can't open the folder: {e}" }
   }
 
-  // Save the user's work however it ended, but act on what they chose only after a quit.
+  saved = folder.load(path) catch e { fail Failure { message: "can't read the evening: {e}" } }
+
+  var state = State { app: App.new(saved), saved }
+  ending = run_on_screen(path, edit state) catch e {
+    fail Failure { message: "can't use the terminal: {e}" }
+  }
+
+  state.app.close_dialog()
+  if not state.is_saved() {
+    state.save(path) catch e {
+      Console.print(state.app.evening.to_json())
+      fail Failure { message: "can't save the evening, so it's printed above: {e}" }
+    }
+  }
+
+  ending
+}
+
+fn main() -> u8 {
+  options = cli.read<Options>("fresh-words") catch e { return cli.report(e) }
+  ending = run(options.folder.path()) catch e { return io.report(1, "fresh-words: {e.message}") }
   match ending {
     :quit => 0
     :interrupted => 130  // as a shell reports Ctrl-C

@@ -1,35 +1,69 @@
 // These tests run the real main on a fake terminal. Time is simulated, so waiting takes no time.
 import sockets { FakeSignals }
-import system { FakeEnv, FakeLog, FakeStdin, FakeStdout }
+import system { FakeDisk, FakeEnv, FakeLog, FakeStdin, FakeStdout }
 import unix { FakeTerminal }
 
-with Env = FakeEnv.new(),
+with Env = FakeEnv { vars: Map(), arguments: ["club"] },
+  Fs, Disk, FileInfo, FileControl = FakeDisk.new(),
   Log = FakeLog.new(),
   Signals = FakeSignals.new(),
   Stdin = FakeStdin { input: [], stays_open: true },
   Stdout, Console = FakeStdout.new(),
   Terminal = FakeTerminal.new()
 
-test "q quits, and the terminal is put back" {
-  // If the q were lost, the program would rightly keep running.
-  run_as_written()
-  Stdin.after(1s, "Dawn\x1b")
-  Stdin.after(2s, "q")
+fn saved_entries() -> List<Text> {
+  folder.load("club").entries.map(entry => "{entry.title}: {entry.comment}")
+}
+
+// Adds two entries, and leaves the cursor in the first one's comment.
+fn start_writing() {
+  run_as_written()  // If the key that quits were lost, the program would rightly keep running.
+  Stdin.after(1s, "Dawn\rRed Kite\x1b")
+  Stdin.after(2s, "\rA quiet start.")
+}
+
+test "q saves the evening and puts the terminal back, and the next run carries on" {
+  start_writing()
+  Stdin.after(3s, "\x1b")
+  Stdin.after(4s, "q")
   expect main() == 0 and Terminal.mode is :normal
-  expect Stdout.out.contains("Dawn")
-}
 
-test "Ctrl-C isn't a success" {
-  run_as_written()
-  Stdin.after(1s, "\x03")
+  Stdin.after(1s, "\rSharp.\x03")
   expect main() == 130
+  expect saved_entries() == ["Dawn: A quiet start.", "Red Kite: Sharp."]
 }
 
-test "the terminal is put back after SIGTERM" {
-  run_as_written()  // If the signal were lost, the program would rightly keep running.
-  Signals.after(1s, :term)
+test "the last keys before a signal are saved" {
+  start_writing()
+  Signals.after(2001ms, each(:term, :hup))
   _ = main()
-  expect Terminal.mode is :normal and Signals.exit_signal == :term
+  expect Terminal.mode is :normal and Signals.exit_signal is not none
+  expect saved_entries() == ["Dawn: A quiet start.", "Red Kite: "]
+}
+
+test "Ctrl-C keeps what's in an open dialog" {
+  run_as_written()
+  Stdin.after(1s, "Dawn\x03")
+  expect main() == 130 and saved_entries() == ["Dawn: "]
+}
+
+test "an evening that can't be saved shows a warning, and is printed at the end" {
+  io.make_folders("club")
+  Fs.free_bytes = 0
+  start_writing()
+  Stdin.after(3s, "\x03")
+  expect main() == 1
+  expect Stdout.out.contains("Not saved") and Stdout.out.contains(`"comment": "A quiet start."`)
+}
+
+test "a file that isn't an evening is left alone" {
+  contents = each("shopping list", `{"entries":[{"title":""}]}`, `{"scores":[]}`)
+  io.make_folders("club")
+  io.save("club/evening.json", contents)
+  start_writing()
+  Stdin.after(3s, "\x03")
+  expect main() == 1 and io.read_text("club/evening.json") == contents
+  expect Log.lines.any(line => line.contains("can't read the evening"))
 }
 
 test "it says so if there's no terminal" {

@@ -1,5 +1,6 @@
 // What the screen shows, and what each key does.
 import extra/term_ui as ui
+import extra/tui { Style }
 import ./app { App }
 import ./comment_box
 import ./dialogs
@@ -10,6 +11,10 @@ pub fn show(edit app: App) {
     reading_order(edit app)
     ui.column(width: :fill, () => if app.entry() is not none { comment_box.show(edit app) })
   })
+
+  if app.save_failure is some(failure) {
+    ui.text(failure, style: Style { color: :red, bold: true })
+  }
 
   ui.key_help()
   dialogs.show(edit app)

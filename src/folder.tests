@@ -1,0 +1,45 @@
+import system { FakeDisk }
+import tasks
+import server/scenarios { HostProcess, becomes_true, read_file, start_command }
+import ./main
+
+fn evening_with(comment: Str) -> Evening {
+  var evening = Evening.new()
+  evening.add("Dawn")
+  evening.set_comment(0, comment)
+  evening
+}
+
+test "an evening reads back as it was saved" (evening: Evening)
+    with Fs, Disk, FileInfo, FileControl = FakeDisk.new() {
+  io.make_folders("club")
+  save("club", evening)
+  expect load("club") == evening
+}
+
+test "a power cut during a save leaves the old evening or the new one"
+    with Fs, Disk, FileInfo, FileControl = FakeDisk.new() {
+  io.make_folders("club")
+  save("club", evening_with("old"))
+  Disk.power_loss_after = each(0..10)
+  var allowed: List<Evening> = [evening_with("new")]
+  save("club", evening_with("new")) catch _ { allowed.push(evening_with("old")) }
+  Disk.restart(each(0..10))
+  expect allowed.has(load("club"))
+}
+
+test "a second copy is turned away, and a kill loses nothing typed a second before" with scenarios {
+  scenarios.run(main.main, autostart: false, () => {
+    first = start_command("club", has_terminal: true)
+    expect becomes_true(1s, () => first.terminal_output().contains("Add entries"))
+    second = start_command("club", has_terminal: true)
+    first.type_text("Dawn\r")
+    second.type_text("Red Kite\r")
+    expect second.wait_for_exit(1s) == 1
+    expect (second.stderr() + second.terminal_output()).contains("open in another window")
+
+    _ = tasks.sleep(1s)
+    first.signal(:kill)
+    expect read_file("club/evening.json") == evening_with("").to_json()
+  })
+}
