@@ -1,0 +1,38 @@
+// Splits a comment into words, so that they can be compared without their case or punctuation.
+import unicode
+
+// `key` is the word as it's compared, and `start` and `end` are its bytes in the comment.
+pub data Word { key: Text, start: Size, end: Size }
+
+// `joiner` neither ends a word nor changes its key, so that "it's" is the same word as "its".
+type CharRole = letter | joiner | separator
+
+fn role(char: Char) -> CharRole {
+  if char is '\'' | '’' | '‘' | 'ʼ' or unicode.is_default_ignorable(char) { return :joiner }
+  match unicode.category(char) {
+    :nonspacing_mark | :spacing_mark | :decimal_number | :letter_number | :other_number => :letter
+    else => if unicode.is_letter(char) { :letter } else { :separator }
+  }
+}
+
+pub fn split(text: Str) -> List<Word> {
+  var words = List<Word>(), is_in_word = false
+  for (at, char) in unicode.char_indices(text) {
+    match role(char) {
+      :letter => {
+        if not is_in_word { words.push(Word { key: "", start: at, end: at }) }
+        is_in_word = true
+        edit word = words[words.size - 1]
+        word.key.push_char(char)
+        word.end = at + char.utf8_size()
+      }
+      :joiner => {}
+      :separator => is_in_word = false
+    }
+  }
+
+  for edit word in words { word.key = unicode.name_key(word.key) }
+  words
+}
+
+pub fn keys(text: Str) -> List<Text> { split(text).map(word => word.key) }
