@@ -1,8 +1,9 @@
 // Splits a comment into words, so that they can be compared without their case or punctuation.
 import unicode
 
-// `key` is the word as it's compared, and `start` and `end` are its bytes in the comment.
-pub data Word { key: Text, start: Size, end: Size }
+// `key` is the word as it's compared, and `start` and `end` are its bytes in the comment. It's
+// exempt if it's part of a picture's title or a technical term.
+pub data Word { key: Text, start: Size, end: Size, is_exempt: Bool = false }
 
 // `joiner` neither ends a word nor changes its key, so that "it's" is the same word as "its".
 type CharRole = letter | joiner | separator

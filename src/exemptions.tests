@@ -1,0 +1,23 @@
+// Returns the words of the comment that still count.
+fn counted(phrases: [Text], comment: Str) -> Text {
+  found = Exemptions(phrases).words_of(comment)
+  found.filter(word => not word.is_exempt).map(word => word.key).join(" ")
+}
+
+test "a phrase is exempt wherever it's whole, whatever its case and punctuation" {
+  expect counted(["Depth of field"], "DEPTH-of-field, and more depth of field.") == "and more"
+}
+
+test "a part of a phrase, or of a word, still counts" {
+  expect counted(["depth of field"], "the field has depth of") == "the field has depth of"
+  expect counted(["key"], "a keyed monkey") == "a keyed monkey"
+}
+
+test "phrases may overlap, or start alike" {
+  expect counted(["Red Kite", "Kite Festival", "red"], "a red kite festival in red") == "a in"
+  expect counted(["Old Pier", "Old Pier at Dawn"], "old pier at dawn at old pier at") == "at at"
+}
+
+test "a title with no words exempts nothing" {
+  expect counted(["?!", ""], "why not?!") == "why not"
+}
