@@ -1,0 +1,203 @@
+// Finds the runs of words that two comments share.
+import ./words { Word }
+
+// How many words a run needs before it's reported.
+pub type MinWords = Int where it >= 1
+
+// `size` words, which start at the word `here` in one comment and at `there` in the other.
+pub data SharedRun { here: Size, there: Size, size: Size }
+
+// A comment's words, with the places where each one is used.
+pub type Passage { pub readonly words: List<Word>, places: Map<Text, List<Size>> }
+  claim is_indexed(@words, @words.size, @places)
+
+pub fn Passage.new(take words: List<Word>) -> Passage {
+  claim result.words == old words
+
+  var places = Map<Text, List<Size>>()
+  for at, word in words {
+    invariant is_indexed(words, at, places)
+
+    places.get_or_insert(word.key, []).push(at)
+  }
+
+  Passage { words, places }
+}
+
+// Returns the runs that this passage shares with another comment. An exempt word is part of a run,
+// but doesn't count toward `min_words`.
+pub fn Passage.shared_runs(self, other: [Word], min_words: MinWords) -> List<SharedRun> {
+  // Each run that's reported is really shared, is at its full length, and is long enough.
+  claim every run in result {
+    is_repeat(@words, other, run.here, run.there, run.size, min_words)
+  }
+
+  // Every such run is reported.
+  claim every there in 0..other.size {
+    every here in 0..@words.size { is_covered(result, @words, other, here, there, min_words) }
+  }
+
+  var runs = List<SharedRun>()
+  for there, word in other {
+    invariant every run in runs {
+      is_repeat(@words, other, run.here, run.there, run.size, min_words)
+    }
+
+    invariant every done in 0..there {
+      every here in 0..@words.size { is_covered(runs, @words, other, here, done, min_words) }
+    }
+
+    places = @places.get(word.key) else continue
+    for at, here in places {
+      invariant every run in runs {
+        is_repeat(@words, other, run.here, run.there, run.size, min_words)
+      }
+
+      invariant every done in 0..there {
+        every place in 0..@words.size { is_covered(runs, @words, other, place, done, min_words) }
+      }
+
+      invariant every place in places[..at] {
+        is_covered(runs, @words, other, place, there, min_words)
+      }
+
+      if repeat_at(@words, other, here, there, min_words) is some(size) {
+        runs.push(SharedRun { here, there, size })
+      }
+    }
+  }
+
+  runs
+}
+
+// Returns the size of the run that starts at these two words, if it's one to report.
+fn repeat_at(ours: [Word], theirs: [Word], here: Size, there: Size, min_words: Int) -> Size? {
+  require here < ours.size and there < theirs.size and min_words >= 1
+
+  claim every size: Int {
+    is_repeat(ours, theirs, here, there, size, min_words)
+      == (result is some(found) and found == size)
+  }
+
+  if here > 0 and there > 0 and ours[here - 1].key == theirs[there - 1].key { return none }
+
+  var size = 0, counted = 0
+  while here + size < ours.size
+      and there + size < theirs.size
+      and ours[here + size].key == theirs[there + size].key {
+    invariant is_shared(ours, theirs, here, there, size)
+    invariant counted == counted_words(ours, theirs, here, there, size)
+
+    if not ours[here + size].is_exempt and not theirs[there + size].is_exempt { counted += 1 }
+    size += 1
+  }
+
+  if counted >= min_words { size } else { none }
+}
+
+// Each of the first `count` words is listed under its key, and nothing past them is.
+spec fn is_indexed(words: [Word], count: Int, places: Map<Text, List<Size>>) -> Bool {
+  0 <= count <= words.size
+    and (every at in 0..count { places.get(words[at].key) is some(list) and list.has(at) })
+    and every _, list in places {
+      every at in list { at < count }
+    }
+}
+
+// Both comments have a word at these places, and it's the same word.
+spec fn is_same_word(ours: [Word], theirs: [Word], here: Int, there: Int) -> Bool {
+  0 <= here < ours.size and 0 <= there < theirs.size and ours[here].key == theirs[there].key
+}
+
+spec fn is_shared(ours: [Word], theirs: [Word], here: Int, there: Int, size: Int) -> Bool {
+  size >= 0 and every at in here..here + size { is_same_word(ours, theirs, at, at - here + there) }
+}
+
+// How many words of a run are exempt in neither comment.
+spec fn counted_words(ours: [Word], theirs: [Word], here: Int, there: Int, size: Int) -> Int {
+  claim 0 <= result <= max(size, 0)
+
+  if size <= 0 { return 0 }
+  counts = ours.get(here + size - 1) is some(our)
+    and not our.is_exempt
+    and theirs.get(there + size - 1) is some(their)
+    and not their.is_exempt
+  counted_words(ours, theirs, here, there, size - 1) + if counts { 1 } else { 0 }
+}
+
+// The run is shared, can't be made longer at either end, and has enough words that count.
+spec fn is_repeat(
+  ours: [Word],
+  theirs: [Word],
+  here: Int,
+  there: Int,
+  size: Int,
+  min_words: Int,
+) -> Bool {
+  is_shared(ours, theirs, here, there, size)
+    and not is_same_word(ours, theirs, here - 1, there - 1)
+    and not is_same_word(ours, theirs, here + size, there + size)
+    and counted_words(ours, theirs, here, there, size) >= min_words
+}
+
+// If a repeat starts at these two words, it's one of the runs.
+spec fn is_covered(
+  runs: [SharedRun],
+  ours: [Word],
+  theirs: [Word],
+  here: Int,
+  there: Int,
+  min_words: Int,
+) -> Bool {
+  every size in 1..=ours.size {
+    if is_repeat(ours, theirs, here, there, size, min_words) {
+      any run in runs { run.here == here and run.there == there and run.size == size }
+    }
+  }
+}
+
+// Nothing that the audience would hear twice gets past: any shared words that are enough to count
+// lie inside a reported run, wherever they start and end.
+pub proof fn no_shared_words_are_missed(
+  passage: Passage,
+  other: [Word],
+  min_words: MinWords,
+  here: Int,
+  there: Int,
+  size: Int,
+) {
+  require is_shared(passage.words, other, here, there, size)
+  require counted_words(passage.words, other, here, there, size) >= min_words
+
+  claim any run in passage.shared_runs(other, min_words) {
+    run.here <= here and here + size <= run.here + run.size and run.there - run.here == there - here
+  }
+
+  decreases passage.words.size - size
+
+  if is_same_word(passage.words, other, here + size, there + size) {
+    no_shared_words_are_missed(passage, other, min_words, here, there, size + 1)
+  } else if is_same_word(passage.words, other, here - 1, there - 1) {
+    earlier_start_counts_no_fewer(passage.words, other, here, there, size)
+    no_shared_words_are_missed(passage, other, min_words, here - 1, there - 1, size + 1)
+  } else {
+    prove is_same_word(passage.words, other, here, there)
+    prove is_same_word(passage.words, other, here + size - 1, there + size - 1)
+    prove is_repeat(passage.words, other, here, there, size, min_words)
+  }
+}
+
+proof fn earlier_start_counts_no_fewer(
+  ours: [Word],
+  theirs: [Word],
+  here: Int,
+  there: Int,
+  size: Int,
+) {
+  claim counted_words(ours, theirs, here - 1, there - 1, size + 1)
+    >= counted_words(ours, theirs, here, there, size)
+
+  if size > 0 {
+    earlier_start_counts_no_fewer(ours, theirs, here, there, size - 1)
+  }
+}
