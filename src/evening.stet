@@ -1,6 +1,7 @@
 // All that the judge has entered for one evening.
 import json { Json }
 import unicode
+import ./runs { MinWords }
 
 pub type Title = Text where not it.is_empty(), "can't be blank"
 
@@ -8,12 +9,23 @@ pub data Entry { title: Title, comment: Text = "" }
 
 pub fn Entry.is_written(self) -> Bool { not unicode.trim(@comment).is_empty() }
 
-// The entries are in reading order.
-pub type Evening { pub readonly entries: List<Entry> = [] }
+pub type Evening {
+  // These are in reading order.
+  pub readonly entries: List<Entry> = [],
+  pub min_words: MinWords = 4,
+  // Technical terms, which don't count as repetition.
+  pub terms: List<Text> = [],
+}
 
 pub Evening is Json { is_saved = true }
 
-pub fn Evening.new() -> Evening { Evening {} }
+const starting_terms: List<Text> = [
+  "black and white", "depth of field", "focal length", "focal point", "leading line",
+  "leading lines", "long exposure", "negative space", "point of view", "rule of thirds",
+  "shutter speed", "white balance",
+]
+
+pub fn Evening.new() -> Evening { Evening { terms: starting_terms } }
 
 pub fn Evening.to_json(self) -> Text { json.pretty(json.encode(self)) }
 

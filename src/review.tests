@@ -1,0 +1,95 @@
+fn evening_of(comments: [Str], min_words: MinWords = 2) -> Evening {
+  var evening = Evening.new()
+  evening.min_words = min_words
+  for index, comment in comments {
+    evening.add("Picture {index}")
+    evening.set_comment(index, comment)
+  }
+
+  evening
+}
+
+fn closest_entry(comments: [Str], entry: Size) -> Size? {
+  closest(Review(evening_of(comments)).overlaps(entry), entry)?.entry
+}
+
+test "the closest comment is the earlier one that shares the most, or the nearest in a tie" {
+  expect closest_entry(["a b c", "a b", "a b c d", "a b c d"], 2) == 0
+  expect closest_entry(["a b", "a b", "x y", "a b"], 3) == 1
+  expect closest_entry(["a b x c d", "a b c", "a b c d"], 2) == 0
+}
+
+test "a word counts once, however often the other comment has it" {
+  expect closest_entry(["a b c", "a b x a b x a b", "a b c"], 2) == 0
+}
+
+test "a later comment is the closest only if no earlier one shares a run" {
+  expect closest_entry(["x y", "a b c", "a b", "a b c"], 1) == 3
+  expect closest_entry(["x y", "a b c"], 1) is none
+}
+
+test "a comment isn't compared with itself" { expect closest_entry(["a b c a b c"], 0) is none }
+
+test "any entry's title is exempt in every comment" {
+  review = Review(evening_of(["like picture 2", "like picture 2", ""]))
+  expect not review.has_repeats(0) and not review.has_repeats(1)
+}
+
+// A plain version, which works on letters. Each stands for a word. "ab" is a title and "c" a term.
+fn is_exempt_letter(letters: Str, at: Int) -> Bool {
+  letters[at] == 'c'
+    or letters[at..].starts_with("ab")
+    or (at > 0 and letters[at - 1..].starts_with("ab"))
+}
+
+fn plain_runs(ours: Str, theirs: Str, min_words: Int) -> List<SharedRun> {
+  var found = List<SharedRun>()
+  for there in 0..theirs.size {
+    for here in 0..ours.size {
+      if here > 0 and there > 0 and ours[here - 1] == theirs[there - 1] { continue }
+      var counted = 0, size = ours.size - here
+      while not theirs[there..].starts_with(ours[here..here + size]) { size -= 1 }
+      for at in 0..size {
+        if not is_exempt_letter(ours, here + at) and not is_exempt_letter(theirs, there + at) {
+          counted += 1
+        }
+      }
+
+      if counted >= min_words { found.push(SharedRun { here, there, size }) }
+    }
+  }
+
+  found
+}
+
+type Letter = a | b | c | d
+type Slot = Size where it < 4
+type FewWords = Int where 1 <= it <= 3
+
+test "after any edits, the runs and the marks match a plain version" (
+  edits: List<(Slot, List<Letter>)>,
+  min_words: FewWords,
+) {
+  var evening = evening_of(["", "", "", ""], min_words)
+  evening.add("A, B")
+  evening.terms = ["C"]
+  var review = Review(evening), letters = List.filled(5, Text())
+  for (entry, chosen) in edits {
+    letters[entry] = chosen.map(letter => letter.name).join("")
+    comment = chosen.map(letter => letter.name).join(if entry == 0 { "! " } else { " " })
+    evening.set_comment(entry, if entry == 1 { comment.upper_ascii() } else { comment })
+    review.set_comment(entry, evening.entries[entry].comment)
+  }
+
+  expect review == Review(evening)
+  for entry, ours in letters {
+    var expected = List<(Size, List<SharedRun>)>()
+    for other, theirs in letters {
+      found = plain_runs(ours, theirs, min_words)
+      if other != entry and not found.is_empty() { expected.push((other, found)) }
+    }
+
+    expect review.overlaps(entry).map(overlap => (overlap.entry, overlap.runs)) == expected
+    expect review.has_repeats(entry) == not expected.is_empty()
+  }
+}
