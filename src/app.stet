@@ -1,15 +1,21 @@
 // The state of the editor, and what the judge can do to it. This module doesn't draw anything.
 import extra/tui { Editor }
 import ./evening { Entry, Evening, tidy_lines }
+import ./findings { Findings }
+import ./review { Review }
 
 pub type Dialog = add_entries
 
 pub type App {
   pub readonly evening: Evening,
+  pub readonly review: Review,
   // This is 0 while there are no entries.
   pub readonly selected: Size = 0,
   // This holds the selected entry's comment, with its cursor and its undo steps.
   pub readonly editor: Editor = Editor.new([]),
+  // These are for the selected entry.
+  pub readonly findings: Frozen<Findings> = Frozen.of(Findings {}),
+  pub selected_phrase: Size = 0,
   pub readonly dialog: Dialog? = none,
   // What has been typed into the dialog.
   pub draft: Text = "",
@@ -19,7 +25,7 @@ pub type App {
 
 // Starts at the first entry that has no comment, or asks for titles if there are no entries.
 pub fn App.new(take evening: Evening) -> App {
-  var app = App { evening }
+  var app = App { review: Review(evening), evening }
   app.go_to(app.evening.entries.find_where(entry => not entry.is_written()) else 0)
   if app.evening.entries.is_empty() { app.open(:add_entries) }
   app
@@ -36,6 +42,18 @@ pub fn App.select(edit self, index: Int) {
 fn App.go_to(edit self, index: Size) {
   @selected = index
   @editor = Editor.with_text(@entry()?.comment else "", [])
+  @selected_phrase = 0
+  @update_findings()
+}
+
+fn App.update_findings(edit self) {
+  @findings = Frozen.of(if @entry() is none { Findings {} } else { Findings(@review, @selected) })
+}
+
+// Call this after any change to the evening, other than to the selected comment.
+fn App.review_all(edit self) {
+  @review = Review(@evening)
+  @update_findings()
 }
 
 // Passes the editor to `change`, which returns whether it did anything, and keeps what it wrote.
@@ -43,7 +61,13 @@ pub fn App.write(edit self, change: fn(edit Editor) -> Bool) -> Bool {
   require @selected < @evening.entries.size
 
   is_handled = change(edit @editor)
-  @evening.set_comment(@selected, @editor.text())
+  comment = @editor.text()
+  if comment != @evening.entries[@selected].comment {
+    @evening.set_comment(@selected, comment)
+    @review.set_comment(@selected, comment)
+    @update_findings()
+  }
+
   is_handled
 }
 
@@ -63,4 +87,5 @@ pub fn App.close_dialog(edit self) {
 // Adds an entry for each line of the draft, at the end of the reading order.
 pub fn App.add_entries(edit self) {
   for title in tidy_lines(replace(edit @draft, "")) { @evening.add(title) }
+  @review_all()
 }

@@ -1,11 +1,13 @@
 // The box in which the selected entry's comment is written.
 import extra/term_ui as ui
-import extra/tui { Editor, Event }
+import extra/tui { Editor, Event, StyledRange }
 import ./app { App }
+import ./findings { Findings }
+import ./styles
 
 pub fn show(edit app: App) {
   entry = app.entry() else return
-  ui.panel("{app.selected + 1}. {entry.title}", height: :fill, () => {
+  ui.panel("{app.selected + 1}. {entry.title}", height: :weighted(4), () => {
     ui.control("comment", height: :fill, has_focus => ui.with_size((columns, _) => {
       draw_comment(app, has_focus)
       ui.on_event(event => app.write((edit editor) => apply(edit editor, event, columns)))
@@ -26,10 +28,16 @@ pub fn show(edit app: App) {
 
 fn draw_comment(app: App, has_focus: Bool) {
   ui.canvas((edit frame) => {
-    (rows, cursor) = app.editor.visible_rows(frame.columns, frame.rows)
+    (rows, cursor) = app.editor.visible_rows(frame.columns, frame.rows, highlights(app.findings))
     for at, row in rows { frame.put_row(0, at, row) }
     if has_focus { frame.cursor = cursor }
   })
+}
+
+// Where two of these overlap, the later one shows.
+fn highlights(findings: Findings) -> List<StyledRange> {
+  findings.exempt_words.map(span => styles.over(span, styles.exempt))
+    + findings.phrases.map(phrase => styles.over(phrase.span, styles.shared))
 }
 
 // Returns false for an event that the editor has no use for.

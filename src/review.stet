@@ -53,6 +53,8 @@ pub fn Review.words(self, entry: Size) -> [Word] { @passages[entry].words }
 
 pub fn Review.has_repeats(self, entry: Size) -> Bool { @partner_counts[entry] > 0 }
 
+pub fn Review.count_with_repeats(self) -> Size { @partner_counts.count(partners => partners > 0) }
+
 // Returns what this entry shares with each of the others, in reading order.
 pub fn Review.overlaps(self, entry: Size) -> List<Overlap> {
   var overlaps = List<Overlap>()

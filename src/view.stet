@@ -1,33 +1,60 @@
 // What the screen shows, and what each key does.
 import extra/term_ui as ui
-import extra/tui { Style }
+import extra/tui { Run }
 import ./app { App }
 import ./comment_box
 import ./dialogs
+import ./repeats_view
+import ./styles
 
 // This runs again after every key or timer, so it changes the state only inside a handler.
 pub fn show(edit app: App) {
+  summary(app)
   ui.row(() => {
     reading_order(edit app)
-    ui.column(width: :fill, () => if app.entry() is not none { comment_box.show(edit app) })
+    ui.column(width: :fill, () => if app.entry() is not none {
+      comment_box.show(edit app)
+      repeats_view.show(edit app)
+    })
   })
 
-  if app.save_failure is some(failure) {
-    ui.text(failure, style: Style { color: :red, bold: true })
-  }
+  if app.save_failure is some(failure) { ui.text(failure, style: styles.warning) }
 
   ui.key_help()
   dialogs.show(edit app)
 }
 
+fn summary(app: App) {
+  entries = app.evening.entries
+  written = entries.count(entry => entry.is_written())
+  ui.label(
+    " {written} of {entries.size} written · {app.review.count_with_repeats()} with shared phrases"
+      + " · runs of {app.evening.min_words} or more words"
+  )
+}
+
 fn reading_order(edit app: App) {
   ui.panel("Reading order", width: :percent(30), () => {
     app.select(ui.list("entries", app.evening.entries.size, app.selected, index => {
-      ui.label("{index + 1} {app.evening.entries[index].title}")
+      entry_row(app, index)
     }))
 
     if app.entry() is not none and ui.is_pressed(:enter, help: "write") { ui.focus("comment") }
     if ui.is_pressed(:char('a'), help: "add") { app.open(:add_entries) }
     if ui.is_pressed(:char('q'), help: "quit") { ui.quit() }
   })
+}
+
+fn entry_row(app: App, index: Size) {
+  entry = app.evening.entries[index]
+  mark = if app.review.has_repeats(index) {
+    Run { text: " ! ", style: styles.repeated }
+  } else if entry.is_written() {
+    Run { text: " ✓ ", style: styles.fresh }
+  } else {
+    Run { text: " · ", style: styles.muted }
+  }
+
+  number = "{index + 1}".pad_start("{app.evening.entries.size}".size)
+  ui.styled_text([Run { text: number }, mark, Run { text: entry.title }], wraps: false)
 }

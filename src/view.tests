@@ -32,6 +32,14 @@ fn Desk.press(edit self, groups: [Str]) -> Text {
   @frame().text()
 }
 
+// Returns the pieces of the screen that have this style, from the top down.
+fn Desk.styled(edit self, style: tui.Style) -> List<Text> {
+  @frame().runs().flat_map(row => row.filter(run => run.style == style).map(run => run.text))
+}
+
+// Writes these comments, starting at the selected entry, and leaves the cursor in the last.
+fn Desk.write(edit self, comments: [Str]) -> Text { @press(["\r", comments.join(page_down)]) }
+
 fn Desk.titles(self) -> List<Text> { @app.evening.entries.map(entry => entry.title) }
 
 fn Desk.comments(self) -> List<Text> { @app.evening.entries.map(entry => entry.comment) }
@@ -78,4 +86,49 @@ test "Up moves through the rows of a comment that wraps" {
   var desk = Desk(["Dawn"])
   _ = desk.press(["\r", "a".repeat(40), " ", "b".repeat(40), up, "!"])
   expect desk.comments() == ["{"a".repeat(40)}! {"b".repeat(40)}"]
+}
+
+test "a run lights up in both comments as it's typed, and goes out when it's changed" {
+  var desk = Desk(["Dawn", "Red Kite", "Frost"])
+  screen = desk.write(["Here the eye is led, gently.", "Sharp.", "The eye is"])
+  expect desk.styled(styles.shared) == [] and screen.contains("3 ✓ Frost")
+
+  with_run = desk.press([" led"])
+  expect desk.styled(styles.shared) == ["The eye is led", "the eye is led"]
+  expect with_run.contains("Closest earlier: 1. Dawn")
+    and with_run.contains("2 with shared phrases")
+  expect with_run.contains("1 ! Dawn") and with_run.contains("2 ✓ Red Kite")
+
+  expect desk.press([" GENTLY up"]).contains("“The eye is led GENTLY” 5 words, also in 1")
+  expect desk.styled(styles.shared) == ["The eye is led GENTLY", "the eye is led, gently"]
+
+  expect desk.press(["\x17".repeat(3)]).contains("1 ✓ Dawn") and desk.styled(styles.shared) == []
+}
+
+test "titles and terms aren't repetition, even a title that's added later" {
+  var desk = Desk(["Dawn", "Red Kite"])
+  _ = desk.write([
+    "The depth of field. A cold grey sea.",
+    "The depth of field! Oh, a cold grey sea.",
+  ])
+  expect desk.styled(styles.exempt) == ["depth", "of", "field"]
+  expect desk.styled(styles.shared) == ["a cold grey sea", "A cold grey sea"]
+
+  _ = desk.press([escape, "aGrey Sea", escape])
+  expect desk.styled(styles.shared) == []
+}
+
+test "Tab goes to the phrases, and shows the nearest comment that has the selected one" {
+  var desk = Desk(["A1", "B2", "C3", "D4"])
+  screen =
+    desk.write(["one two three four five", "p q r s", "p q r s", "p q r s one two three four five"])
+  expect screen.contains("Closest earlier: 1. A1") and screen.contains("4 words, also in 2, 3")
+  expect desk.press(["\t", down]).contains("Also in: 3. C3")
+  expect desk.press([escape, page_up.repeat(3)]).contains("Closest later: 4. D4")
+}
+
+test "a long comment is scrolled to the run that it shares" {
+  var desk = Desk(["Dawn", "Frost"])
+  _ = desk.write(["{"filler\r".repeat(20)}one two three four", "One two three four"])
+  expect desk.styled(styles.shared) == ["One two three four", "one two three four"]
 }

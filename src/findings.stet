@@ -1,0 +1,57 @@
+// What the editor points out about one comment, in terms of its text.
+import ./review { Review, closest }
+import ./words { Word }
+
+// A range of bytes in a comment.
+pub data Span { start: Size, end: Size }
+
+// A place in another entry's comment.
+pub data Echo { entry: Size, span: Span }
+
+// A run of words in this comment, and where else it is, in reading order.
+pub data Phrase { span: Span, word_count: Size, echoes: List<Echo> }
+
+pub data Findings {
+  // The longest comes first.
+  phrases: List<Phrase> = [],
+  closest_entry: Size? = none,
+  exempt_words: List<Span> = [],
+}
+
+pub fn Findings.new(review: Review, entry: Size) -> Findings {
+  words = review.words(entry)
+  overlaps = review.overlaps(entry)
+  var by_span = Map<Span, Phrase>()
+  for overlap in overlaps {
+    for run in overlap.runs {
+      span = span_of(words, run.here, run.size)
+      edit phrase = by_span.get_or_insert(span, Phrase { span, word_count: run.size, echoes: [] })
+      there = span_of(review.words(overlap.entry), run.there, run.size)
+      phrase.echoes.push(Echo { entry: overlap.entry, span: there })
+    }
+  }
+
+  Findings {
+    phrases: by_span.values().sorted_by(phrase => (-phrase.word_count, phrase.span.start)),
+    closest_entry: closest(overlaps, entry)?.entry,
+    exempt_words: words
+      .filter(word => word.is_exempt)
+      .map(word => Span { start: word.start, end: word.end }),
+  }
+}
+
+fn span_of(words: [Word], first: Size, count: Size) -> Span {
+  Span { start: words[first].start, end: words[first + count - 1].end }
+}
+
+// The other entries that have this phrase, in reading order.
+pub fn Phrase.entries(self) -> List<Size> {
+  var entries = @echoes.map(echo => echo.entry)
+  entries.dedup()
+  entries
+}
+
+// Where this phrase is in that entry's comment.
+pub fn Phrase.spans_in(self, entry: Size) -> List<Span> {
+  @echoes.filter(echo => echo.entry == entry).map(echo => echo.span)
+}

@@ -1,0 +1,74 @@
+// The panels below the comment: the phrases that it shares, and the comment that it's closest to.
+import unicode
+import extra/term_ui as ui
+import extra/tui { Run }
+import ./app { App }
+import ./findings { Phrase, Span }
+import ./styles
+
+pub fn show(edit app: App) {
+  phrase_list(edit app)
+  if ui.has_focus("phrases") and app.findings.phrases.get(app.selected_phrase) is some(phrase) {
+    nearest = phrase.entries().min_by(entry => (entry - app.selected).abs())
+      else panic("a phrase is shared with some entry")
+    other_comment(app, "Also in", nearest, phrase.spans_in(nearest))
+  } else if app.findings.closest_entry is some(entry) {
+    heading = if entry < app.selected { "Closest earlier" } else { "Closest later" }
+    other_comment(
+      app,
+      heading,
+      entry,
+      app.findings.phrases.flat_map(phrase => phrase.spans_in(entry)),
+    )
+  } else {
+    ui.panel("Closest earlier", height: :weighted(3), () => {
+      ui.text("No other comment shares a phrase with this one.", style: styles.muted)
+    })
+  }
+}
+
+fn phrase_list(edit app: App) {
+  count = app.findings.phrases.size
+  ui.panel("Shared phrases: {count}", height: :weighted(3), () => {
+    app.selected_phrase = ui.list("phrases", count, app.selected_phrase, index => {
+      phrase_row(app, app.findings.phrases[index])
+    })
+
+    if ui.is_pressed(:escape, help: "back to the comment") { ui.focus("comment") }
+  })
+}
+
+fn phrase_row(app: App, phrase: Phrase) {
+  comment = app.evening.entries[app.selected].comment
+  words = unicode.words(comment[phrase.span.start..phrase.span.end]).join(" ")
+  entries = phrase.entries().map(entry => "{entry + 1}").join(", ")
+  ui.styled_text([
+    Run { text: "“{words}”" },
+    Run {
+      text: " {phrase.word_count.with_noun("word", "words")}, also in {entries}",
+      style: styles.muted,
+    },
+  ])
+}
+
+// A comment that's too long for the panel is scrolled to the first of the spans.
+fn other_comment(app: App, heading: Str, index: Size, spans: [Span]) {
+  entry = app.evening.entries[index]
+  ui.panel(
+    "{heading}: {index + 1}. {entry.title}",
+    height: :weighted(3),
+    () => ui.canvas((edit frame) => {
+      runs = tui.styled_runs(entry.comment, spans.map(span => styles.over(span, styles.shared)))
+
+      // The last column is for the arrows that show there's more.
+      rows = tui.wrap(runs, max(frame.columns - 1, 1))
+      first_shared = rows.find_where(row => row.any(run => run.style == styles.shared)) else 0
+      top = min(first_shared, max(rows.size - frame.rows, 0))
+      for at, row in rows[top..].first_items(frame.rows) { frame.put_row(0, at, row) }
+      if top > 0 { frame.put(frame.columns - 1, 0, "↑", styles.muted) }
+      if top + frame.rows < rows.size {
+        frame.put(frame.columns - 1, frame.rows - 1, "↓", styles.muted)
+      }
+    }),
+  )
+}

@@ -1,0 +1,14 @@
+// How each kind of finding looks. They can be told apart without color too.
+import extra/tui { Style, StyledRange }
+import ./findings { Span }
+
+pub const shared = Style { color: :yellow, reverse: true }
+pub const exempt = Style { color: :green, italic: true }
+pub const muted = Style { dim: true }
+pub const fresh = Style { color: :green }
+pub const repeated = Style { color: :yellow, bold: true }
+pub const warning = Style { color: :red, bold: true }
+
+pub fn over(span: Span, style: Style) -> StyledRange {
+  StyledRange { start: span.start, end: span.end, style }
+}
