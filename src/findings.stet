@@ -1,9 +1,6 @@
 // What the editor points out about one comment, in terms of its text.
 import ./review { Review, closest }
-import ./words { Word }
-
-// A range of bytes in a comment.
-pub data Span { start: Size, end: Size }
+import ./words { Span, Word }
 
 // A place in another entry's comment.
 pub data Echo { entry: Size, span: Span }
@@ -34,9 +31,7 @@ pub fn Findings.new(review: Review, entry: Size) -> Findings {
   Findings {
     phrases: by_span.values().sorted_by(phrase => (-phrase.word_count, phrase.span.start)),
     closest_entry: closest(overlaps, entry)?.entry,
-    exempt_words: words
-      .filter(word => word.is_exempt)
-      .map(word => Span { start: word.start, end: word.end }),
+    exempt_words: words.filter(word => word.is_exempt).map(word => word.span()),
   }
 }
 

@@ -3,8 +3,9 @@ import unicode
 import extra/term_ui as ui
 import extra/tui { Run }
 import ./app { App }
-import ./findings { Phrase, Span }
+import ./findings { Phrase }
 import ./styles
+import ./words { Span }
 
 pub fn show(edit app: App) {
   phrase_list(edit app)

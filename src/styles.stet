@@ -1,6 +1,6 @@
 // How each kind of finding looks. They can be told apart without color too.
 import extra/tui { Style, StyledRange }
-import ./findings { Span }
+import ./words { Span }
 
 pub const shared = Style { color: :yellow, reverse: true }
 pub const exempt = Style { color: :green, italic: true }

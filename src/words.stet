@@ -1,9 +1,14 @@
 // Splits a comment into words, so that they can be compared without their case or punctuation.
 import unicode
 
+// A range of bytes in a comment.
+pub data Span { start: Size, end: Size }
+
 // `key` is the word as it's compared, and `start` and `end` are its bytes in the comment. It's
 // exempt if it's part of a picture's title or a technical term.
 pub data Word { key: Text, start: Size, end: Size, is_exempt: Bool = false }
+
+pub fn Word.span(self) -> Span { Span { start: @start, end: @end } }
 
 // `joiner` neither ends a word nor changes its key, so that "it's" is the same word as "its".
 type CharRole = letter | joiner | separator
