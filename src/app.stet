@@ -2,9 +2,10 @@
 import extra/tui { Editor }
 import ./evening { Entry, Evening, tidy_lines }
 import ./findings { Findings }
+import ./habits { Tally }
 import ./review { Review }
 
-pub type Dialog = add_entries
+pub type Dialog = add_entries | habits(Frozen<List<Tally>>)
 
 pub type App {
   pub readonly evening: Evening,
@@ -76,11 +77,14 @@ pub fn App.open(edit self, dialog: Dialog) {
   @draft = ""
 }
 
+pub fn App.open_habits(edit self) { @open(:habits(Frozen.of(@review.all_habits()))) }
+
 // Closes the dialog, and keeps what was typed into it.
 pub fn App.close_dialog(edit self) {
   dialog = @dialog.take() else return
   match dialog {
     :add_entries => @add_entries()
+    :habits(_) => {}
   }
 }
 

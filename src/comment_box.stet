@@ -37,6 +37,7 @@ fn draw_comment(app: App, has_focus: Bool) {
 // Where two of these overlap, the later one shows.
 fn highlights(findings: Findings) -> List<StyledRange> {
   findings.exempt_words.map(span => styles.over(span, styles.exempt))
+    + findings.heavy_habits.map(((kind, span)) => styles.over(span, styles.habit(kind)))
     + findings.phrases.map(phrase => styles.over(phrase.span, styles.shared))
 }
 

@@ -1,11 +1,14 @@
 // The boxes that open over the main screen.
 import extra/term_ui as ui
 import ./app { App }
+import ./habits { Tally }
+import ./habits_view
 
 pub fn show(edit app: App) {
   dialog = app.dialog else return
   match dialog {
     :add_entries => add_entries(edit app)
+    :habits(tallies) => all_habits(edit app, copy tallies)
   }
 }
 
@@ -18,4 +21,19 @@ fn add_entries(edit app: App) {
     if ui.is_pressed(:escape, help: "done") { app.close_dialog() }
     ui.key_help()
   })
+}
+
+fn all_habits(edit app: App, tallies: Frozen<List<Tally>>) {
+  ui.dialog(
+    "habits",
+    "Pet adjectives and repeated openings",
+    width: :percent(90),
+    height: :percent(85),
+    gap: 1,
+    () => {
+      habits_view.show_for_evening(tallies.value)
+      if ui.is_pressed(:escape, help: "close") { app.close_dialog() }
+      ui.key_help()
+    },
+  )
 }

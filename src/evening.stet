@@ -15,6 +15,8 @@ pub type Evening {
   pub min_words: MinWords = 4,
   // Technical terms, which don't count as repetition.
   pub terms: List<Text> = [],
+  // Words to track as pet adjectives, besides those that the program knows.
+  pub watched_words: List<Text> = [],
 }
 
 pub Evening is Json { is_saved = true }

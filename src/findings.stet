@@ -1,4 +1,5 @@
 // What the editor points out about one comment, in terms of its text.
+import ./habits { Kind, Tally }
 import ./review { Review, closest }
 import ./words { Span, Word }
 
@@ -13,6 +14,9 @@ pub data Findings {
   phrases: List<Phrase> = [],
   closest_entry: Size? = none,
   exempt_words: List<Span> = [],
+  // The heaviest comes first.
+  habits: List<Tally> = [],
+  heavy_habits: List<(Kind, Span)> = [],
 }
 
 pub fn Findings.new(review: Review, entry: Size) -> Findings {
@@ -28,10 +32,17 @@ pub fn Findings.new(review: Review, entry: Size) -> Findings {
     }
   }
 
+  habits = review.habits_of(entry)
+  heavy_habits = habits.filter(tally => tally.is_heavy()).flat_map(tally => {
+    review.spans_of(entry, tally.habit).map(span => (tally.habit.kind, span))
+  })
+
   Findings {
     phrases: by_span.values().sorted_by(phrase => (-phrase.word_count, phrase.span.start)),
     closest_entry: closest(overlaps, entry)?.entry,
     exempt_words: words.filter(word => word.is_exempt).map(word => word.span()),
+    habits,
+    heavy_habits,
   }
 }
 

@@ -46,7 +46,12 @@ fn opening(words: [Word]) -> (Text, Span)? {
 }
 
 // A habit that weighs this much is highlighted. That takes one use next door, or four far away.
-pub const heavy_weight = 4
+const heavy_weight = 4
+
+// A habit, the entries that have it in reading order, and what they weigh.
+pub data Tally { habit: Habit, entries: List<Size>, weight: Int }
+
+pub fn Tally.is_heavy(self) -> Bool { @weight >= heavy_weight }
 
 // How much a use in one entry weighs, as heard from another: 4 next door, then 3, 2, and 1 for all
 // the rest.

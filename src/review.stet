@@ -1,8 +1,9 @@
 // Compares each of an evening's comments with all the others.
 import ./evening { Evening }
 import ./exemptions { Exemptions }
+import ./habits { Habit, Tally, Uses, uses_in, weight }
 import ./runs { MinWords, Passage, SharedRun }
-import ./words { Word }
+import ./words { Span, Word, keys }
 
 // The runs that a comment shares with one other entry's. `word_count` is how many of its words are
 // in them, apart from those that are exempt.
@@ -13,7 +14,9 @@ pub data Overlap { entry: Size, runs: List<SharedRun>, word_count: Size }
 pub type Review {
   exemptions: Frozen<Exemptions>,
   min_words: MinWords,
+  watched: Frozen<Set<Text>>,
   passages: List<Frozen<Passage>>,
+  habit_uses: List<Frozen<Uses>>,
   // For each entry, how many others it shares a run with.
   partner_counts: List<Int>,
 }
@@ -31,7 +34,10 @@ pub fn Review.new(evening: Evening) -> Review {
     }
   }
 
+  watched = Set.of(evening.watched_words.flat_map(line => keys(line)))
   Review {
+    habit_uses: passages.map(passage => Frozen.of(uses_in(passage.words, watched))),
+    watched: Frozen.of(watched),
     exemptions: Frozen.of(exemptions),
     min_words: evening.min_words,
     passages,
@@ -44,6 +50,7 @@ pub fn Review.set_comment(edit self, entry: Size, comment: Str) {
   for overlap in @overlaps(entry) { @partner_counts[overlap.entry] -= 1 }
 
   @passages[entry] = Frozen.of(Passage(@exemptions.words_of(comment)))
+  @habit_uses[entry] = Frozen.of(uses_in(@words(entry), @watched))
   overlaps = @overlaps(entry)
   for overlap in overlaps { @partner_counts[overlap.entry] += 1 }
   @partner_counts[entry] = overlaps.size
@@ -68,6 +75,46 @@ pub fn Review.overlaps(self, entry: Size) -> List<Overlap> {
   }
 
   overlaps
+}
+
+// Returns the habits that this entry shares, each with the other entries, and the heaviest first.
+pub fn Review.habits_of(self, entry: Size) -> List<Tally> {
+  var tallies = List<Tally>()
+  for habit, _ in @habit_uses[entry].value {
+    var entries = List<Size>()
+    for other, theirs in @habit_uses {
+      if other != entry and theirs.has(habit) { entries.push(other) }
+    }
+
+    if not entries.is_empty() {
+      tallies.push(Tally { habit, weight: weight(entry, entries), entries })
+    }
+  }
+
+  tallies.sorted_by(tally => -tally.weight)
+}
+
+// Where an entry has one of its habits.
+pub fn Review.spans_of(self, entry: Size, habit: Habit) -> [Span] {
+  @habit_uses[entry].value[habit]
+}
+
+// Returns the habits that are in two or more comments, with the heaviest first. Each has its weight
+// in the entry where it weighs most.
+pub fn Review.all_habits(self) -> List<Tally> {
+  var users = Map<Habit, List<Size>>(), tallies = List<Tally>()
+  for entry, own in @habit_uses {
+    for habit, _ in own.value { users.get_or_insert(habit, []).push(entry) }
+  }
+
+  for habit, entries in users {
+    weights = entries.map(entry => weight(entry, entries.filter(other => other != entry)))
+    if entries.size > 1 and weights.max() is some(most) {
+      tallies.push(Tally { habit, entries, weight: most })
+    }
+  }
+
+  tallies.sorted_by(tally => -tally.weight)
 }
 
 // A word that's in several runs is counted once.

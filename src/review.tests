@@ -93,3 +93,21 @@ test "after any edits, the runs and the marks match a plain version" (
     expect review.has_repeats(entry) == not expected.is_empty()
   }
 }
+
+test "an adjective next door outweighs one that's used more often far away" {
+  review = Review(evening_of([
+    "crisp",
+    "crisp",
+    "",
+    "",
+    "",
+    "lovely",
+    "crisp, lovely, moody",
+    "",
+    "lovely lovely",
+  ]))
+  expect review.habits_of(6).map(tally => (tally.habit.key, tally.entries, tally.weight))
+    == [("lovely", [5, 8], 7), ("crisp", [0, 1], 2)]
+  expect review.all_habits().map(tally => (tally.habit.key, tally.entries, tally.weight))
+    == [("lovely", [5, 6, 8], 7), ("crisp", [0, 1, 6], 5)]
+}

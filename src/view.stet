@@ -4,6 +4,7 @@ import extra/tui { Run }
 import ./app { App }
 import ./comment_box
 import ./dialogs
+import ./habits_view
 import ./repeats_view
 import ./styles
 
@@ -11,7 +12,11 @@ import ./styles
 pub fn show(edit app: App) {
   summary(app)
   ui.row(() => {
-    reading_order(edit app)
+    ui.column(width: :percent(30), () => {
+      reading_order(edit app)
+      habits_view.show_for_entry(app.findings.habits, app.selected)
+    })
+
     ui.column(width: :fill, () => if app.entry() is not none {
       comment_box.show(edit app)
       repeats_view.show(edit app)
@@ -34,13 +39,14 @@ fn summary(app: App) {
 }
 
 fn reading_order(edit app: App) {
-  ui.panel("Reading order", width: :percent(30), () => {
+  ui.panel("Reading order", () => {
     app.select(ui.list("entries", app.evening.entries.size, app.selected, index => {
       entry_row(app, index)
     }))
 
     if app.entry() is not none and ui.is_pressed(:enter, help: "write") { ui.focus("comment") }
     if ui.is_pressed(:char('a'), help: "add") { app.open(:add_entries) }
+    if ui.is_pressed(:char('h'), help: "habits") { app.open_habits() }
     if ui.is_pressed(:char('q'), help: "quit") { ui.quit() }
   })
 }

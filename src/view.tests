@@ -132,3 +132,23 @@ test "a long comment is scrolled to the run that it shares" {
   _ = desk.write(["{"filler\r".repeat(20)}one two three four", "One two three four"])
   expect desk.styled(styles.shared) == ["One two three four", "one two three four"]
 }
+
+test "a habit is highlighted next door to another use, and only listed further off" {
+  var desk = Desk(["A1", "B2", "C3", "D4"])
+  screen = desk.write(["What a lovely sky.", "Crisp.", "", "What a crisp and lovely tree."])
+  expect screen.contains("crisp in 2") and screen.contains("“what a…” in 1")
+  expect desk.styled(styles.habit(:adjective)) == [] and desk.styled(styles.habit(:opening)) == []
+
+  // Each shows in the comment, and then in the panel.
+  expect desk.press([page_up, "WHAT a lovely day"]).contains("lovely in 4, 1")
+  expect desk.styled(styles.habit(:adjective)) == ["lovely", "lovely"]
+  expect desk.styled(styles.habit(:opening)) == ["WHAT a", "“what a…”"]
+}
+
+test "h lists the habits of the whole evening" {
+  var desk = Desk(["A1", "B2", "C3"])
+  expect desk.press(["h"]).contains("No adjective or opening")
+  _ = desk.press([escape])
+  _ = desk.write(["Lovely.", "Crisp.", "Lovely!"])
+  expect desk.press([escape, "h"]).contains("lovely                    ×2  in 1, 3")
+}
