@@ -5,7 +5,7 @@ import ./findings { Findings }
 import ./habits { Tally }
 import ./review { Review }
 
-pub type Dialog = add_entries | habits(Frozen<List<Tally>>)
+pub type Dialog = add_entries | rename | remove | habits(Frozen<List<Tally>>)
 
 pub type App {
   pub readonly evening: Evening,
@@ -51,7 +51,7 @@ fn App.update_findings(edit self) {
   @findings = Frozen.of(if @entry() is none { Findings {} } else { Findings(@review, @selected) })
 }
 
-// Call this after any change to the evening, other than to the selected comment.
+// Call this after any change to the evening, unless the review has followed it.
 fn App.review_all(edit self) {
   @review = Review(@evening)
   @update_findings()
@@ -74,7 +74,10 @@ pub fn App.write(edit self, change: fn(edit Editor) -> Bool) -> Bool {
 
 pub fn App.open(edit self, dialog: Dialog) {
   @dialog = dialog
-  @draft = ""
+  @draft = match dialog {
+    :rename => @evening.entries[@selected].title
+    :add_entries | :remove | :habits(_) => ""
+  }
 }
 
 pub fn App.open_habits(edit self) { @open(:habits(Frozen.of(@review.all_habits()))) }
@@ -84,12 +87,39 @@ pub fn App.close_dialog(edit self) {
   dialog = @dialog.take() else return
   match dialog {
     :add_entries => @add_entries()
-    :habits(_) => {}
+    :rename => @rename()
+    :remove | :habits(_) => {}
   }
 }
+
+pub fn App.cancel_dialog(edit self) { @dialog = none }
 
 // Adds an entry for each line of the draft, at the end of the reading order.
 pub fn App.add_entries(edit self) {
   for title in tidy_lines(replace(edit @draft, "")) { @evening.add(title) }
   @review_all()
+}
+
+// A blank draft leaves the title as it was.
+fn App.rename(edit self) {
+  title = tidy_lines(@draft).first() else return
+  @evening.rename(@selected, title)
+  @review_all()
+}
+
+// Swaps the selected entry with the one at `index`, if there is one, and keeps it selected.
+pub fn App.move_to(edit self, index: Int) {
+  if 0 <= index < @evening.entries.size {
+    @evening.swap(@selected, index)
+    @review.swap(@selected, index)
+    @go_to(index)
+  }
+}
+
+pub fn App.remove_entry(edit self) {
+  @evening.remove(@selected)
+  @review = Review(@evening)
+  @go_to(
+    if @selected > 0 and @selected == @evening.entries.size { @selected - 1 } else { @selected }
+  )
 }

@@ -8,6 +8,8 @@ pub fn show(edit app: App) {
   dialog = app.dialog else return
   match dialog {
     :add_entries => add_entries(edit app)
+    :rename => rename(edit app)
+    :remove => confirm_removal(edit app)
     :habits(tallies) => all_habits(edit app, copy tallies)
   }
 }
@@ -20,6 +22,30 @@ fn add_entries(edit app: App) {
     ui.label("{app.evening.entries.size.with_noun("entry", "entries")} so far")
     if ui.is_pressed(:escape, help: "done") { app.close_dialog() }
     ui.key_help()
+  })
+}
+
+fn rename(edit app: App) {
+  ui.dialog("rename", "Rename entry {app.selected + 1}", gap: 1, () => {
+    if ui.text_input("title", edit app.draft) { app.close_dialog() }
+    if ui.is_pressed(:escape, help: "cancel") { app.cancel_dialog() }
+    ui.key_help()
+  })
+}
+
+// No letter answers this, so a sentence that's typed into the list by mistake can't remove
+// anything.
+fn confirm_removal(edit app: App) {
+  entry = app.evening.entries[app.selected]
+  ui.dialog("remove", "Remove entry {app.selected + 1}?", gap: 1, () => {
+    ui.text("“{entry.title}” and its comment will be gone for good.")
+    ui.row(gap: 2, () => {
+      if ui.button("keep", "Keep") or ui.is_pressed(:escape) { app.close_dialog() }
+      if ui.button("remove", "Remove") {
+        app.close_dialog()
+        app.remove_entry()
+      }
+    })
   })
 }
 

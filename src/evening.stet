@@ -49,6 +49,34 @@ pub fn Evening.set_comment(edit self, index: Size, comment: Str) {
   @entries[index].comment = comment
 }
 
+pub fn Evening.rename(edit self, index: Size, take title: Title) {
+  require index < @entries.size
+
+  claim @entries
+    == (old @entries).with_item_at(index, Entry { ..(old @entries)[index], title: old title })
+
+  @entries[index].title = title
+}
+
+// Each title takes its comment with it.
+pub fn Evening.swap(edit self, first: Size, second: Size) {
+  require first < @entries.size and second < @entries.size
+
+  claim @entries == (old @entries)
+    .with_item_at(first, (old @entries)[second])
+    .with_item_at(second, (old @entries)[first])
+
+  @entries.swap(first, second)
+}
+
+pub fn Evening.remove(edit self, index: Size) {
+  require index < @entries.size
+
+  claim @entries == (old @entries).without(index)
+
+  @entries.remove(index)
+}
+
 // Returns the lines that aren't blank, each with single spaces between its words.
 pub fn tidy_lines(text: Str) -> List<Title> {
   text.lines().filter_map(line => Title.of(unicode.words(line).join(" ")))

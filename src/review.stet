@@ -45,7 +45,7 @@ pub fn Review.new(evening: Evening) -> Review {
   }
 }
 
-// Follows a change to one comment. Any other change to the evening needs a new Review.
+// Follows a change to one comment.
 pub fn Review.set_comment(edit self, entry: Size, comment: Str) {
   for overlap in @overlaps(entry) { @partner_counts[overlap.entry] -= 1 }
 
@@ -54,6 +54,13 @@ pub fn Review.set_comment(edit self, entry: Size, comment: Str) {
   overlaps = @overlaps(entry)
   for overlap in overlaps { @partner_counts[overlap.entry] += 1 }
   @partner_counts[entry] = overlaps.size
+}
+
+// Follows two entries that have changed places.
+pub fn Review.swap(edit self, first: Size, second: Size) {
+  @passages.swap(first, second)
+  @habit_uses.swap(first, second)
+  @partner_counts.swap(first, second)
 }
 
 pub fn Review.words(self, entry: Size) -> [Word] { @passages[entry].words }

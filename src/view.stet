@@ -44,11 +44,19 @@ fn reading_order(edit app: App) {
       entry_row(app, index)
     }))
 
-    if app.entry() is not none and ui.is_pressed(:enter, help: "write") { ui.focus("comment") }
+    if app.entry() is not none { entry_keys(edit app) }
     if ui.is_pressed(:char('a'), help: "add") { app.open(:add_entries) }
     if ui.is_pressed(:char('h'), help: "habits") { app.open_habits() }
     if ui.is_pressed(:char('q'), help: "quit") { ui.quit() }
   })
+}
+
+fn entry_keys(edit app: App) {
+  if ui.is_pressed(:enter, help: "write") { ui.focus("comment") }
+  if ui.is_pressed(:char('r'), help: "rename") { app.open(:rename) }
+  if ui.is_pressed(:char('['), help: "earlier") { app.move_to(app.selected - 1) }
+  if ui.is_pressed(:char(']'), help: "later") { app.move_to(app.selected + 1) }
+  if ui.is_pressed(:delete, help: "remove") { app.open(:remove) }
 }
 
 fn entry_row(app: App, index: Size) {

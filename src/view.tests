@@ -1,10 +1,13 @@
 // These tests type into the view with no terminal.
 import extra/tui { Frame }
 import ./evening { Evening }
+import ./findings { Findings }
+import ./review { Review }
 
 const up = "\x1b[A"
 const page_up = "\x1b[5~"
 const page_down = "\x1b[6~"
+const delete = "\x1b[3~"
 const undo = "\x1a"
 const down = "\x1b[B"
 const escape = "\x1b"
@@ -151,4 +154,57 @@ test "h lists the habits of the whole evening" {
   _ = desk.press([escape])
   _ = desk.write(["Lovely.", "Crisp.", "Lovely!"])
   expect desk.press([escape, "h"]).contains("lovely                    ×2  in 1, 3")
+}
+
+test "an entry that's moved takes its comment along, and has new neighbors" {
+  var desk = Desk(["A1", "B2", "C3"])
+  _ = desk.write(["Lovely.", "Crisp.", "Lovely!"])
+  expect desk.styled(styles.habit(:adjective)) == []
+  _ = desk.press([escape, "]["])
+  expect desk.titles() == ["A1", "C3", "B2"] and desk.comments() == ["Lovely.", "Lovely!", "Crisp."]
+  expect desk.styled(styles.habit(:adjective)) == ["Lovely", "lovely"]
+  _ = desk.press(["[[["])
+  expect desk.titles() == ["C3", "A1", "B2"] and desk.app.selected == 0
+}
+
+test "renaming keeps the comment, and a blank title or Esc changes nothing" {
+  var desk = Desk(["Dawn"])
+  _ = desk.press(["\rQuiet.", escape, "r Mist\r", "r\x15\r", "rOops", escape])
+  expect desk.titles() == ["Dawn Mist"] and desk.comments() == ["Quiet."]
+}
+
+test "an entry is removed only by choosing Remove" {
+  var desk = Desk(["A1", "B2"])
+  _ = desk.write(["First.", "Second."])
+  _ = desk.press([escape, delete, "yes\r", delete, escape])
+  expect desk.titles() == ["A1", "B2"]
+  _ = desk.press([delete, "\t\r", "\r Again."])
+  expect desk.comments() == ["First. Again."]
+  expect desk.press([escape, delete, "\t\r", "\r[]r"]).contains("0 of 0 written")
+}
+
+test "whatever is pressed, the screen is about the selected entry and is up to date" (
+  choices: List<u8>,
+) {
+  var desk = Desk(["A1", "B2", "C3"])
+  _ = desk.write(["What a lovely crisp sky.", "What a lovely crisp tree.", "Crisp."])
+  for choice in choices.first_items(40) {
+    events = desk.session.active_events()
+      + [:paste("a lovely crisp sky "), :paste("Crisp\n"), :key(:backspace, :plain)]
+    desk.session.send_event(events[choice % events.size])
+    _ = desk.frame()
+
+    app = desk.app
+    expect app.review == Review(app.evening)
+    if app.evening.entries.is_empty() { continue }
+    expect app.editor.text() == app.evening.entries[app.selected].comment
+    expect app.findings.value == Findings(app.review, app.selected)
+  }
+}
+
+test "a screen of any size can be drawn" (columns: u8, rows: u8) {
+  var desk = Desk(["A1", "B2"])
+  _ = desk.write(["What a lovely crisp sky.", "What a lovely crisp tree."])
+  desk.session.resize((Int(columns), Int(rows)))
+  _ = desk.press([up, "\t", escape, escape, "h", escape, delete])
 }
