@@ -4,8 +4,15 @@ import ./evening { Entry, Evening, tidy_lines }
 import ./findings { Findings }
 import ./habits { Tally }
 import ./review { Review }
+import ./runs { MinWords }
 
-pub type Dialog = add_entries | rename | remove | habits(Frozen<List<Tally>>)
+pub type Dialog =
+  | add_entries
+  | rename
+  | remove
+  | terms
+  | watched_words
+  | habits(Frozen<List<Tally>>)
 
 pub type App {
   pub readonly evening: Evening,
@@ -76,9 +83,14 @@ pub fn App.open(edit self, dialog: Dialog) {
   @dialog = dialog
   @draft = match dialog {
     :rename => @evening.entries[@selected].title
+    :terms => as_lines(@evening.terms)
+    :watched_words => as_lines(@evening.watched_words)
     :add_entries | :remove | :habits(_) => ""
   }
 }
+
+// This ends with a line break, so that the cursor starts on a new line.
+fn as_lines(items: [Text]) -> Text { items.map(item => "{item}\n").join("") }
 
 pub fn App.open_habits(edit self) { @open(:habits(Frozen.of(@review.all_habits()))) }
 
@@ -88,6 +100,14 @@ pub fn App.close_dialog(edit self) {
   match dialog {
     :add_entries => @add_entries()
     :rename => @rename()
+    :terms => {
+      @evening.terms = tidy_lines(@draft)
+      @review_all()
+    }
+    :watched_words => {
+      @evening.watched_words = tidy_lines(@draft)
+      @review_all()
+    }
     :remove | :habits(_) => {}
   }
 }
@@ -122,4 +142,11 @@ pub fn App.remove_entry(edit self) {
   @go_to(
     if @selected > 0 and @selected == @evening.entries.size { @selected - 1 } else { @selected }
   )
+}
+
+// Does nothing if that would make runs shorter than one word.
+pub fn App.change_min_words(edit self, change: Int) {
+  changed = @evening.min_words.checked_add(change) else return
+  @evening.min_words = MinWords.of(changed) else return
+  @review_all()
 }

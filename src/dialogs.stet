@@ -10,6 +10,12 @@ pub fn show(edit app: App) {
     :add_entries => add_entries(edit app)
     :rename => rename(edit app)
     :remove => confirm_removal(edit app)
+    :terms => edit_list(edit app, "Technical terms", "These never count as repetition.")
+    :watched_words => edit_list(
+      edit app,
+      "Watched words",
+      "These are tracked as pet adjectives, besides those the program knows.",
+    )
     :habits(tallies) => all_habits(edit app, copy tallies)
   }
 }
@@ -46,6 +52,15 @@ fn confirm_removal(edit app: App) {
         app.remove_entry()
       }
     })
+  })
+}
+
+fn edit_list(edit app: App, title: Str, purpose: Str) {
+  ui.dialog(title, title, gap: 1, () => {
+    ui.text("{purpose} Put one on each line.")
+    _ = ui.text_input("lines", edit app.draft, max_rows: 13, submits_on_enter: false)
+    if ui.is_pressed(:escape, help: "done") { app.close_dialog() }
+    ui.key_help()
   })
 }
 

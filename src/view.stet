@@ -47,6 +47,10 @@ fn reading_order(edit app: App) {
     if app.entry() is not none { entry_keys(edit app) }
     if ui.is_pressed(:char('a'), help: "add") { app.open(:add_entries) }
     if ui.is_pressed(:char('h'), help: "habits") { app.open_habits() }
+    if ui.is_pressed(:char('t'), help: "terms") { app.open(:terms) }
+    if ui.is_pressed(:char('w'), help: "watch") { app.open(:watched_words) }
+    if ui.is_pressed(:char('+'), help: "longer runs") { app.change_min_words(1) }
+    if ui.is_pressed(:char('-'), help: "shorter runs") { app.change_min_words(-1) }
     if ui.is_pressed(:char('q'), help: "quit") { ui.quit() }
   })
 }

@@ -183,6 +183,24 @@ test "an entry is removed only by choosing Remove" {
   expect desk.press([escape, delete, "\t\r", "\r[]r"]).contains("0 of 0 written")
 }
 
+test "- and + choose how many words make a run, down to one" {
+  var desk = Desk(["A1", "B2"])
+  _ = desk.write(["one two three", "one two three"])
+  expect desk.press([escape, "-"]).contains("2 with shared phrases · runs of 3 or more")
+  expect desk.press(["+"]).contains("0 with shared phrases · runs of 4 or more")
+  expect desk.press(["------"]).contains("runs of 1 or more")
+}
+
+test "a new term stops counting, and a watched word starts to" {
+  var desk = Desk(["A1", "B2"])
+  _ = desk.write(["Wow, a fine high key study.", "Oh wow. So fine, high-key study!"])
+  expect desk.styled(styles.shared).size == 2
+  _ = desk.press([escape, "tHigh key\r\rfine", escape, "wWOW", escape])
+  expect desk.app.evening.terms == Evening.new().terms + ["High key", "fine"]
+  expect desk.styled(styles.shared) == []
+    and desk.styled(styles.habit(:adjective)) == ["wow", "wow"]
+}
+
 test "whatever is pressed, the screen is about the selected entry and is up to date" (
   choices: List<u8>,
 ) {
