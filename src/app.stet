@@ -12,6 +12,8 @@ pub type Dialog =
   | remove
   | terms
   | watched_words
+  | exported
+  | export_failed(Text)
   | habits(Frozen<List<Tally>>)
 
 pub type App {
@@ -85,7 +87,7 @@ pub fn App.open(edit self, dialog: Dialog) {
     :rename => @evening.entries[@selected].title
     :terms => as_lines(@evening.terms)
     :watched_words => as_lines(@evening.watched_words)
-    :add_entries | :remove | :habits(_) => ""
+    :add_entries | :remove | :exported | :export_failed(_) | :habits(_) => ""
   }
 }
 
@@ -108,7 +110,7 @@ pub fn App.close_dialog(edit self) {
       @evening.watched_words = tidy_lines(@draft)
       @review_all()
     }
-    :remove | :habits(_) => {}
+    :remove | :exported | :export_failed(_) | :habits(_) => {}
   }
 }
 

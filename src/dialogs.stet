@@ -1,6 +1,7 @@
 // The boxes that open over the main screen.
 import extra/term_ui as ui
 import ./app { App }
+import ./evening { Evening }
 import ./habits { Tally }
 import ./habits_view
 
@@ -15,6 +16,12 @@ pub fn show(edit app: App) {
       edit app,
       "Watched words",
       "These are tracked as pet adjectives, besides those the program knows.",
+    )
+    :exported => message(edit app, "Script and slips", export_summary(app.evening))
+    :export_failed(reason) => message(
+      edit app,
+      "Not written",
+      "The script and slips are incomplete, so don't use them yet: {reason}",
     )
     :habits(tallies) => all_habits(edit app, copy tallies)
   }
@@ -62,6 +69,27 @@ fn edit_list(edit app: App, title: Str, purpose: Str) {
     if ui.is_pressed(:escape, help: "done") { app.close_dialog() }
     ui.key_help()
   })
+}
+
+fn message(edit app: App, title: Str, text: Str) {
+  ui.dialog("message", title, width: :fixed(60), gap: 1, () => {
+    ui.text(text)
+    if ui.button("close", "OK") or ui.is_pressed(:escape) { app.close_dialog() }
+  })
+}
+
+fn export_summary(evening: Evening) -> Text {
+  unwritten = evening.entries.count(entry => not entry.is_written())
+  summary = """
+    These are now in the evening's folder:
+
+    script.txt   every comment, in reading order
+    slips.html   the slips, to print and cut apart
+    slips/       {evening.entries.size.with_noun("slip", "slips")}, each in its own file
+    """
+
+  if unwritten == 0 { return summary }
+  "{summary}\n\n{unwritten.with_noun("entry has", "entries have")} no comment yet."
 }
 
 fn all_habits(edit app: App, tallies: Frozen<List<Tally>>) {

@@ -2,6 +2,7 @@
 import io
 import json
 import ./evening { Evening }
+import ./handouts
 
 // Creates the folder if it's missing, and keeps other copies of the program out of it until the
 // lock is dropped. Two of them would overwrite each other's comments.
@@ -21,3 +22,20 @@ pub fn load(folder: Path) -> Evening {
 }
 
 pub fn save(folder: Path, evening: Evening) { io.save("{folder}/evening.json", evening.to_json()) }
+
+// Writes the script and the slips, in place of any from before.
+pub fn export(folder: Path, evening: Evening) {
+  slips = handouts.slips(evening.entries)
+  io.save("{folder}/script.txt", handouts.script(evening.entries))
+  io.save("{folder}/slips.html", handouts.slip_sheet(slips).text())
+
+  io.make_folders("{folder}/slips")
+  for index, slip in slips { io.save("{folder}/slips/{handouts.slip_name(index)}", slip) }
+
+  // These are left from when there were more entries.
+  for name in io.list_names("{folder}/slips") {
+    if handouts.slip_index(name) is some(index) and index >= slips.size {
+      io.remove("{folder}/slips/{name}")
+    }
+  }
+}

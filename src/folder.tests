@@ -28,6 +28,23 @@ test "a power cut during a save leaves the old evening or the new one"
   expect allowed.has(load("club"))
 }
 
+test "a new export leaves no slip of a removed entry, and leaves other files alone"
+    with Fs, Disk, FileInfo, FileControl = FakeDisk.new() {
+  var evening = evening_with("Quiet.")
+  evening.add("../Frost")
+  evening.set_comment(1, "Cold.")
+  io.make_folders("club/slips")
+  io.save("club/slips/notes.txt", "mine")
+  export("club", evening)
+  expect io.list_names("club/slips") == ["notes.txt", "slip-001.txt", "slip-002.txt"]
+
+  evening.remove(0)
+  export("club", evening)
+  expect io.list_names("club/slips") == ["notes.txt", "slip-001.txt"]
+  expect io.read_text("club/slips/slip-001.txt") == "../Frost\n\nCold.\n"
+  expect not io.read_text("club/slips.html").contains("Quiet.")
+}
+
 test "a second copy is turned away, and a kill loses nothing typed a second before" with scenarios {
   scenarios.run(main.main, autostart: false, () => {
     first = start_command("club", has_terminal: true)

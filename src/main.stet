@@ -49,7 +49,7 @@ fn autosave(path: Path, edit state: State) {
 fn run_on_screen(path: Path, edit state: State) -> ui.Ending {
   (ending, received) = terminal.full_screen(time_to_stop, screen => with ScreenIo = screen.io() {
     ui.run(edit state, (edit draft, edit provider) => with ui.View = edit provider {
-      view.show(edit draft.app)
+      view.show(edit draft.app, evening => folder.export(path, evening))
       autosave(path, edit draft)
     })
   })

@@ -56,6 +56,28 @@ test "an evening that can't be saved shows a warning, and is printed at the end"
   expect Stdout.out.contains("Not saved") and Stdout.out.contains(`"comment": "A quiet start."`)
 }
 
+test "x writes the script and each entry's slip, and says what's unfinished" {
+  start_writing()
+  Stdin.after(3s, "\x1b")
+  Stdin.after(4s, "]x")
+  Stdin.after(5s, "\x03")
+  expect main() == 130 and Stdout.out.contains("1 entry has no comment yet.")
+  expect io.read_text("club/script.txt").ends_with("2 of 2: Dawn\n\nA quiet start.\n")
+  expect io.read_text("club/slips/slip-001.txt") == "Red Kite\n\n\n"
+  expect io.read_text("club/slips/slip-002.txt") == "Dawn\n\nA quiet start.\n"
+}
+
+test "an export that fails says so, and the comments are still saved" {
+  io.make_folders("club")
+  io.save("club/slips", "not a folder")
+  start_writing()
+  Stdin.after(3s, "\x1b")
+  Stdin.after(4s, "x")
+  Stdin.after(5s, "\x03")
+  expect main() == 130 and Stdout.out.contains("Not written")
+  expect saved_entries() == ["Dawn: A quiet start.", "Red Kite: "]
+}
+
 test "a file that isn't an evening is left alone" {
   contents = each("shopping list", `{"entries":[{"title":""}]}`, `{"scores":[]}`)
   io.make_folders("club")

@@ -1,19 +1,21 @@
 // What the screen shows, and what each key does.
+import io
 import extra/term_ui as ui
 import extra/tui { Run }
 import ./app { App }
 import ./comment_box
 import ./dialogs
+import ./evening { Evening }
 import ./habits_view
 import ./repeats_view
 import ./styles
 
 // This runs again after every key or timer, so it changes the state only inside a handler.
-pub fn show(edit app: App) {
+pub fn show(edit app: App, export: fn(Evening) fails io.Error) {
   summary(app)
   ui.row(() => {
     ui.column(width: :percent(30), () => {
-      reading_order(edit app)
+      reading_order(edit app, export)
       habits_view.show_for_entry(app.findings.habits, app.selected)
     })
 
@@ -38,7 +40,7 @@ fn summary(app: App) {
   )
 }
 
-fn reading_order(edit app: App) {
+fn reading_order(edit app: App, export: fn(Evening) fails io.Error) {
   ui.panel("Reading order", () => {
     app.select(ui.list("entries", app.evening.entries.size, app.selected, index => {
       entry_row(app, index)
@@ -51,6 +53,11 @@ fn reading_order(edit app: App) {
     if ui.is_pressed(:char('w'), help: "watch") { app.open(:watched_words) }
     if ui.is_pressed(:char('+'), help: "longer runs") { app.change_min_words(1) }
     if ui.is_pressed(:char('-'), help: "shorter runs") { app.change_min_words(-1) }
+    if ui.is_pressed(:char('x'), help: "export") {
+      app.open(:exported)
+      export(app.evening) catch e { app.open(:export_failed("{e}")) }
+    }
+
     if ui.is_pressed(:char('q'), help: "quit") { ui.quit() }
   })
 }

@@ -1,6 +1,5 @@
 // These tests type into the view with no terminal.
 import extra/tui { Frame }
-import ./evening { Evening }
 import ./findings { Findings }
 import ./review { Review }
 
@@ -22,7 +21,9 @@ fn Desk.new(titles: [Str]) -> Desk {
 }
 
 fn Desk.frame(edit self) -> Frame {
-  @session.render((edit provider) => with ui.View = edit provider { show(edit @app) })
+  @session.render((edit provider) => with ui.View = edit provider {
+    show(edit @app, _ => {})
+  })
 }
 
 // Sends each group of keys, and returns the text that's then on the screen.
