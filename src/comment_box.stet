@@ -14,6 +14,7 @@ pub fn show(edit app: App) {
     }))
 
     if ui.is_pressed(:escape, help: "list") { ui.focus("entries") }
+    if ui.is_pressed(:tab, help: "phrases") { ui.focus("phrases") }
     if ui.is_pressed(:page_down, help: "next") { app.select(app.selected + 1) }
     if ui.is_pressed(:page_up, help: "previous") { app.select(app.selected - 1) }
     if ui.is_pressed(:char('z'), mods: :ctrl, help: "undo") {

@@ -47,7 +47,7 @@ fn reading_order(edit app: App, export: fn(Evening) fails io.Error) {
     }))
 
     if app.entry() is not none { entry_keys(edit app) }
-    if ui.is_pressed(:char('a'), help: "add") { app.open(:add_entries) }
+    if ui.is_pressed(:char('a'), help: "add titles") { app.open(:add_entries) }
     if ui.is_pressed(:char('h'), help: "habits") { app.open_habits() }
     if ui.is_pressed(:char('t'), help: "terms") { app.open(:terms) }
     if ui.is_pressed(:char('w'), help: "watch") { app.open(:watched_words) }

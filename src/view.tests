@@ -227,3 +227,9 @@ test "a screen of any size can be drawn" (columns: u8, rows: u8) {
   desk.session.resize((Int(columns), Int(rows)))
   _ = desk.press([up, "\t", escape, escape, "h", escape, delete])
 }
+
+test "the help names the keys for where the focus is, and fits 80 columns" {
+  var desk = Desk(["Dawn"])
+  expect desk.press([]).contains("h habits\nt terms")
+  expect desk.press(["\r"]).contains("escape list  tab phrases")
+}
