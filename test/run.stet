@@ -1,11 +1,23 @@
-// Types into the built program, PROGRAM, on a terminal of its own, and checks what it draws.
-//
-// Keep this to starting, a key or two and quitting. Test whole screens with a ui.Session.
+// Writes a whole evening into the built program, PROGRAM, on a terminal of its own, and checks what
+// it draws and the slips that it exports.
 import exec
+import io
 import net
 import settings
 import tasks
 import extra/tui
+
+const entry_count = 70
+const escape = "\x1b"
+const page_down = "\x1b[6~"
+
+// Each comment has 200 words of its own, and every fifth ends in the same phrase.
+fn comment(number: Int) -> Text {
+  var text = ""
+  for word in 0..200 { text.add("e{number}w{word} ") }
+  if number % 5 == 0 { text.add("The eye is led gently in.") }
+  text
+}
 
 // Plays the program's output on `screen`, which is a terminal emulator, until that shows `text`.
 fn wait_for(terminal: net.Conn, edit screen: tui.Pane, text: Str) {
@@ -29,11 +41,36 @@ fn main() {
   terminal = Exec.stream(child, :input) else panic("it has no terminal")
   var screen = tui.Pane.new(80, 24, 0)
   wait_for(terminal, edit screen, "Add entries")
-  terminal.add("Dawn\x1b".bytes)
+  for number in 1..=entry_count {
+    terminal.add("Picture {number}\r".bytes)
+    wait_for(terminal, edit screen, "{number.with_noun("entry", "entries")} so far")
+  }
+
+  terminal.add(escape.bytes)
   wait_for(terminal, edit screen, "quit")
+  terminal.add("\r".bytes)
+  for number in 1..=entry_count {
+    terminal.add("\x1b[200~{comment(number)}\x1b[201~".bytes)
+    wait_for(terminal, edit screen, " {number} of {entry_count} written")
+    terminal.add(page_down.bytes)
+  }
+
+  wait_for(terminal, edit screen, "14 with shared phrases")
+  wait_for(terminal, edit screen, "Closest earlier: 65. Picture 65")
+  wait_for(terminal, edit screen, "“The eye is led gently in” 6 words")
+  terminal.add(escape.bytes)
+  wait_for(terminal, edit screen, "quit")
+  terminal.add("x".bytes)
+  wait_for(terminal, edit screen, "70 slips")
+  terminal.add("\r".bytes)
   terminal.add("q".bytes)
 
   // Read to the end, since it can't end while the terminal's buffer is full.
   while tasks.limit_waits(10s, () => terminal.next()) is not none {}
   if not exec.wait_for_end(child) is :exited(0) { panic("it didn't end cleanly") }
+
+  for number in 1..=entry_count {
+    slip = io.read_text("club/slips/slip-{number.zero_pad(3)}.txt")
+    if slip != "Picture {number}\n\n{comment(number)}\n" { panic("slip {number} is wrong") }
+  }
 }
