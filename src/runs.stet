@@ -39,20 +39,10 @@ pub fn Passage.shared_runs(self, other: [Word], min_words: MinWords) -> List<Sha
 
   var runs = List<SharedRun>()
   for there, word in other {
-    invariant every run in runs {
-      is_repeat(@words, other, run.here, run.there, run.size, min_words)
-    }
-
-    invariant every done in 0..there {
-      every here in 0..@words.size { is_covered(runs, @words, other, here, done, min_words) }
-    }
-
     places = @places.get(word.key) else continue
     for at, here in places {
-      invariant every run in runs {
-        is_repeat(@words, other, run.here, run.there, run.size, min_words)
-      }
-
+      // The runs that start at the other comment's earlier words are all in, and so are those that
+      // start at this word and one of the places that have been tried.
       invariant every done in 0..there {
         every place in 0..@words.size { is_covered(runs, @words, other, place, done, min_words) }
       }
@@ -85,8 +75,9 @@ fn repeat_at(ours: [Word], theirs: [Word], here: Size, there: Size, min_words: I
   while here + size < ours.size
       and there + size < theirs.size
       and ours[here + size].key == theirs[there + size].key {
+    // The words so far match, and `counted` is how many of them aren't exempt.
     invariant is_shared(ours, theirs, here, there, size)
-    invariant counted == counted_words(ours, theirs, here, there, size)
+      and counted == counted_words(ours, theirs, here, there, size)
 
     if not ours[here + size].is_exempt and not theirs[there + size].is_exempt { counted += 1 }
     size += 1
@@ -173,6 +164,7 @@ pub proof fn no_shared_words_are_missed(
     run.here <= here and here + size <= run.here + run.size and run.there - run.here == there - here
   }
 
+  // Lengthen the shared words until neither end can grow. They're then a run that's reported.
   decreases passage.words.size - size
 
   if is_same_word(passage.words, other, here + size, there + size) {
@@ -180,10 +172,6 @@ pub proof fn no_shared_words_are_missed(
   } else if is_same_word(passage.words, other, here - 1, there - 1) {
     earlier_start_counts_no_fewer(passage.words, other, here, there, size)
     no_shared_words_are_missed(passage, other, min_words, here - 1, there - 1, size + 1)
-  } else {
-    prove is_same_word(passage.words, other, here, there)
-    prove is_same_word(passage.words, other, here + size - 1, there + size - 1)
-    prove is_repeat(passage.words, other, here, there, size, min_words)
   }
 }
 
