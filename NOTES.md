@@ -12,3 +12,20 @@
 4. A habit in a nearby entry never weighs less than the same habit further off.
 5. Each slip has its own entry's comment, and nobody else's.
 6. What I write stays under the title that I wrote it for, and is there when I come back.
+
+## Other rules
+- A word is a stretch of letters and digits. An apostrophe inside one is dropped, so "it's" is "its". Any other punctuation separates words, so "well-seen" is "well seen", and "f/2.8" is three words.
+- Accents matter, and so do endings: "leading line" and "leading lines" are two terms.
+- A run may cross the end of a sentence or a paragraph.
+- A comment is compared with later ones too, but not with itself. If no earlier one shares a run, the closest later one is shown, and is labeled so.
+- A title or a term is let off only where all of it appears. A word of a run counts only if it's let off in neither comment.
+- A new evening starts with a dozen common photographic terms, which can be removed.
+- Adjectives are English. They're recognized by a built-in list (src/adjectives.txt) and by endings such as -ful and -ous, with no regard for grammar. Listing one as a term stops it from being tracked.
+- A habit weighs once for each other comment that has it, however often it's there.
+- An opening is a comment's first two words that count. A title or a term among them stands for any, so "Red Kite is a" and "Old Pier is a" open alike.
+- New entries go at the end. Two may have the same title.
+- Undo reaches back only to when the entry was selected. Removing an entry asks first, and can't be undone.
+- Changes are saved to evening.json every half second, and on the way out. If that fails, a warning stays until a save works, and if the last one fails, the evening is printed.
+- An evening.json that can't be understood is refused and left alone. So is an evening that's open in another window.
+- The script and slips are written only by `x`, so export again after a change. That replaces the old ones, and removes any slips/slip-NNN.txt past the last entry.
+- Slips are numbered by reading order. An entry with no comment gets a slip with just its title.
