@@ -1,13 +1,25 @@
 // The phrases that don't count as repetition: the pictures' titles and the technical terms.
 import ./words { Word }
 
-// Each phrase is the keys of its words.
-pub type Exemptions { by_first_word: Map<Text, List<List<Text>>> }
+// The keys of a phrase's words.
+pub type Keys = List<Text>
 
-pub fn Exemptions.new(phrases: [Text]) -> Exemptions {
-  var by_first_word = Map<Text, List<List<Text>>>()
-  for phrase in phrases {
-    keys = words.keys(phrase)
+pub type Exemptions { by_first_word: Map<Text, List<Keys>> }
+
+pub fn Exemptions.new(texts: [Text]) -> Exemptions {
+  // Each text that has any words is a phrase, and nothing else is.
+  claim every keys: Keys {
+    result.has(keys) == (not keys.is_empty() and any text in texts { words.keys(text) == keys })
+  }
+
+  var by_first_word = Map<Text, List<Keys>>()
+  for at, text in texts {
+    invariant every keys: Keys {
+      is_listed(by_first_word, keys)
+        == (not keys.is_empty() and any done in texts[..at] { words.keys(done) == keys })
+    }
+
+    keys = words.keys(text)
     if keys.first() is some(first) { by_first_word.get_or_insert(first, []).push_unique(keys) }
   }
 
@@ -16,19 +28,98 @@ pub fn Exemptions.new(phrases: [Text]) -> Exemptions {
 
 // Returns a comment's words. Those that spell out a whole phrase are marked as exempt.
 pub fn Exemptions.words_of(self, comment: Str) -> List<Word> {
+  claim @is_marked(result, words.split(comment))
+
   var found = words.split(comment)
+  spec plain = found
   for start in 0..found.size {
-    phrases = @by_first_word.get(found[start].key) else continue
-    for phrase in phrases {
-      if starts_with(found[start..], phrase) {
-        for at in start..start + phrase.size { found[at].is_exempt = true }
+    invariant found.size == plain.size
+      and every at, word in plain { found[at] == Word { ..word, is_exempt: found[at].is_exempt } }
+    invariant every at in 0..plain.size {
+      found[at].is_exempt == any first in 0..start { @is_in_phrase(plain, first, at) }
+    }
+
+    size = @longest_at(found, start)
+    prove every at in 0..plain.size {
+      @is_in_phrase(plain, start, at) == (start <= at < start + size)
+    }
+
+    spec before = found
+    for next in start..start + size {
+      invariant found.size == before.size and every at, word in before {
+        found[at] == Word { ..word, is_exempt: word.is_exempt or start <= at < next }
       }
+
+      found[next].is_exempt = true
     }
   }
 
   found
 }
 
+// Returns how many words are in the longest phrase that starts at this word, or 0 if none does.
+fn Exemptions.longest_at(self, found: [Word], start: Size) -> Size {
+  require start < found.size
+
+  claim start + result <= found.size
+  claim result == 0 or any keys: Keys {
+    @has(keys) and is_at(keys, found, start) and keys.size == result
+  }
+
+  claim every keys: Keys {
+    if @has(keys) and is_at(keys, found, start) { keys.size <= result }
+  }
+
+  phrases = @by_first_word.get(found[start].key) else return 0
+  var longest = 0
+  for done, phrase in phrases {
+    invariant start + longest <= found.size
+    invariant longest == 0 or any keys: Keys {
+      @has(keys) and is_at(keys, found, start) and keys.size == longest
+    }
+
+    invariant every keys in phrases[..done] {
+      if is_at(keys, found, start) { keys.size <= longest }
+    }
+
+    prove starts_with(found[start..], phrase) == is_at(phrase, found, start)
+    if starts_with(found[start..], phrase) { longest = max(longest, phrase.size) }
+  }
+
+  longest
+}
+
 fn starts_with(found: [Word], phrase: [Text]) -> Bool {
   phrase.size <= found.size and every at in 0..phrase.size { found[at].key == phrase[at] }
+}
+
+// These words are one of the phrases.
+pub spec fn Exemptions.has(self, keys: [Text]) -> Bool { is_listed(@by_first_word, keys) }
+
+spec fn is_listed(by_first_word: Map<Text, List<Keys>>, keys: [Text]) -> Bool {
+  keys.size > 0
+    and by_first_word.get(keys[0]) is some(listed)
+    and any phrase in listed { phrase == keys }
+}
+
+// `marked` has the same words as `plain`, and one is exempt just if it's inside a whole phrase.
+pub spec fn Exemptions.is_marked(self, marked: [Word], plain: [Word]) -> Bool {
+  marked.size == plain.size and every at, word in plain {
+    marked[at]
+      == Word { ..word, is_exempt: any first in 0..plain.size { @is_in_phrase(plain, first, at) } }
+  }
+}
+
+// The word `at` is part of a phrase that starts at the word `first`.
+spec fn Exemptions.is_in_phrase(self, found: [Word], first: Int, at: Int) -> Bool {
+  any keys: Keys {
+    @has(keys) and is_at(keys, found, first) and first <= at < first + keys.size
+  }
+}
+
+// All of these words are there, starting at the word `first`.
+spec fn is_at(keys: [Text], found: [Word], first: Int) -> Bool {
+  0 <= first
+    and first + keys.size <= found.size
+    and every at in first..first + keys.size { found[at].key == keys[at - first] }
 }

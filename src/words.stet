@@ -22,8 +22,13 @@ fn role(char: Char) -> CharRole {
 }
 
 pub fn split(text: Str) -> List<Word> {
-  var words = List<Word>(), is_in_word = false
-  for (at, char) in unicode.char_indices(text) {
+  claim every word in result { not word.is_exempt }
+  claim are_in_order(result)
+
+  var words = List<Word>(), is_in_word = false, at = 0
+  for char in text.chars {
+    invariant are_in_order(words) and words.all(word => word.end <= at)
+
     match role(char) {
       :letter => {
         if not is_in_word { words.push(Word { key: "", start: at, end: at }) }
@@ -35,6 +40,8 @@ pub fn split(text: Str) -> List<Word> {
       :joiner => {}
       :separator => is_in_word = false
     }
+
+    at += char.utf8_size()
   }
 
   for edit word in words { word.key = unicode.name_key(word.key) }
@@ -42,3 +49,10 @@ pub fn split(text: Str) -> List<Word> {
 }
 
 pub fn keys(text: Str) -> List<Text> { split(text).map(word => word.key) }
+
+// No word is empty, and each ends before the next begins.
+pub spec fn are_in_order(words: [Word]) -> Bool {
+  every at, word in words {
+    word.start < word.end and every earlier in words[..at] { earlier.end <= word.start }
+  }
+}

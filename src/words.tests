@@ -38,3 +38,8 @@ test "no case or punctuation between words changes them" (steps: List<(u8, u8, B
 
   expect keys(text) == expected
 }
+
+test "no word is left out of a long comment, or cut short" {
+  expected = List.filled_by(3000, index => "{"x".repeat(index % 60)}{index}")
+  expect keys(expected.join(", ")) == expected
+}
