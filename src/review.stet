@@ -6,7 +6,7 @@ import ./runs { MinWords, Passage, SharedRun }
 import ./words { Span, Word, keys }
 
 // The runs that a comment shares with one other entry's. `word_count` is how many of its words are
-// in them, apart from those that are exempt.
+// in them, apart from those that are exempt in either comment.
 pub data Overlap { entry: Size, runs: List<SharedRun>, word_count: Size }
 
 // This is kept between keys, so that typing compares just one comment with the rest. Its large
@@ -76,7 +76,7 @@ pub fn Review.overlaps(self, entry: Size) -> List<Overlap> {
     if other == entry { continue }
     runs = @passages[entry].shared_runs(passage.words, @min_words)
     if not runs.is_empty() {
-      word_count = count_words_in(runs, @words(entry))
+      word_count = count_words_in(runs, @words(entry), passage.words)
       overlaps.push(Overlap { entry: other, runs, word_count })
     }
   }
@@ -125,13 +125,43 @@ pub fn Review.all_habits(self) -> List<Tally> {
 }
 
 // A word that's in several runs is counted once.
-fn count_words_in(runs: [SharedRun], words: [Word]) -> Size {
-  var is_counted = List.filled(words.size, false)
-  for run in runs {
-    for at in run.here..run.here + run.size { is_counted[at] = not words[at].is_exempt }
+fn count_words_in(runs: [SharedRun], ours: [Word], theirs: [Word]) -> Size {
+  claim result == shared_word_count(runs, ours, theirs)
+
+  var is_counted = List.filled(ours.size, false)
+  for done, run in runs {
+    invariant is_counted.size == ours.size and every at in 0..ours.size {
+      is_counted[at] == any earlier in runs[..done] { counts_in(earlier, ours, theirs, at) }
+    }
+
+    spec before = is_counted
+    for offset in 0..run.size {
+      invariant is_counted.size == ours.size and every at in 0..ours.size {
+        is_counted[at]
+          == (before[at] or (at < run.here + offset and counts_in(run, ours, theirs, at)))
+      }
+
+      if not ours[run.here + offset].is_exempt and not theirs[run.there + offset].is_exempt {
+        is_counted[run.here + offset] = true
+      }
+    }
   }
 
   is_counted.count(it_is => it_is)
+}
+
+// How many of our words count in at least one of the runs.
+spec fn shared_word_count(runs: [SharedRun], ours: [Word], theirs: [Word]) -> Int {
+  range_list(0, ours.size).count(at => any run in runs { counts_in(run, ours, theirs, at) })
+}
+
+// Our word `at` is in the run, and is part of no title or term in either comment.
+spec fn counts_in(run: SharedRun, ours: [Word], theirs: [Word], at: Int) -> Bool {
+  run.here <= at < run.here + run.size
+    and ours.get(at) is some(our)
+    and theirs.get(at - run.here + run.there) is some(their)
+    and not our.is_exempt
+    and not their.is_exempt
 }
 
 // Returns the earlier comment that shares the most words with this entry's, and the nearest of them
@@ -143,6 +173,17 @@ pub fn closest(overlaps: [Overlap], entry: Size) -> read Overlap? {
     every other in overlaps {
       if other.entry < entry {
         chosen.entry < entry and chosen.word_count >= other.word_count
+      }
+    }
+  }
+
+  // On its side of this entry, no other shares more words, or is nearer and shares as many.
+  claim if result is some(chosen) {
+    every other in overlaps {
+      if (other.entry < entry) == (chosen.entry < entry) {
+        other.word_count < chosen.word_count
+          or (other.word_count == chosen.word_count
+            and (other.entry - entry).abs() >= (chosen.entry - entry).abs())
       }
     }
   }

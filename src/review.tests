@@ -23,6 +23,16 @@ test "a word counts once, however often the other comment has it" {
   expect closest_entry(["a b c", "a b x a b x a b", "a b c"], 2) == 0
 }
 
+test "a title or a term adds nothing toward the closest comment" {
+  expect closest_entry(["a b c", "d e depth of field", "a b c x d e depth of field"], 2) == 0
+  expect closest_entry(["a b c", "d e picture 1", "a b c x d e picture 1"], 2) == 0
+}
+
+test "a word adds nothing toward the closest comment if it's a term in just one of the two" {
+  expect closest_entry(["a b c", "d e depth of field", "a b c x d e depth of tone"], 2) == 0
+  expect closest_entry(["a b c", "d e depth of tone", "a b c x d e depth of field"], 2) == 0
+}
+
 test "a later comment is the closest only if no earlier one shares a run" {
   expect closest_entry(["x y", "a b c", "a b", "a b c"], 1) == 3
   expect closest_entry(["x y", "a b c"], 1) is none
