@@ -2,7 +2,7 @@
 import ./evening { Evening }
 import ./exemptions { Exemptions }
 import ./habits { Habit, Tally, Uses, uses_in, weight }
-import ./runs { MinWords, Passage, SharedRun }
+import ./runs { MinWords, Passage, SharedRun, are_the_repeats, shares_a_run }
 import ./words { Span, Word, keys }
 
 // The runs that a comment shares with one other entry's. `word_count` is how many of its words are
@@ -13,9 +13,9 @@ pub data Overlap { entry: Size, runs: List<SharedRun>, word_count: Size }
 // parts are frozen because the state is copied for each key.
 pub type Review {
   exemptions: Frozen<Exemptions>,
-  min_words: MinWords,
+  pub readonly min_words: MinWords,
   watched: Frozen<Set<Text>>,
-  passages: List<Frozen<Passage>>,
+  pub readonly passages: List<Frozen<Passage>>,
   habit_uses: List<Frozen<Uses>>,
   // For each entry, how many others it shares a run with.
   partner_counts: List<Int>,
@@ -71,8 +71,35 @@ pub fn Review.count_with_repeats(self) -> Size { @partner_counts.count(partners 
 
 // Returns what this entry shares with each of the others, in reading order.
 pub fn Review.overlaps(self, entry: Size) -> List<Overlap> {
+  require entry < @passages.size
+
+  // Each is with another entry, has all the runs shared with it, and counts their words.
+  claim every overlap in result { @is_overlap(entry, overlap) }
+
+  // No entry that shares a run is left out, however far away it is.
+  claim every other in 0..@passages.size {
+    if are_partners(@passages, entry, other, @min_words) {
+      result.any(overlap => overlap.entry == other)
+    }
+  }
+
+  claim every at, overlap in result {
+    every earlier in result[..at] { earlier.entry < overlap.entry }
+  }
+
   var overlaps = List<Overlap>()
   for other, passage in @passages {
+    invariant every overlap in overlaps { @is_overlap(entry, overlap) and overlap.entry < other }
+    invariant every done in 0..other {
+      if are_partners(@passages, entry, done, @min_words) {
+        overlaps.any(overlap => overlap.entry == done)
+      }
+    }
+
+    invariant every at, overlap in overlaps {
+      every earlier in overlaps[..at] { earlier.entry < overlap.entry }
+    }
+
     if other == entry { continue }
     runs = @passages[entry].shared_runs(passage.words, @min_words)
     if not runs.is_empty() {
@@ -82,6 +109,28 @@ pub fn Review.overlaps(self, entry: Size) -> List<Overlap> {
   }
 
   overlaps
+}
+
+// These are two different entries, and their comments share a run.
+pub spec fn are_partners(
+  passages: [Frozen<Passage>],
+  entry: Int,
+  other: Int,
+  min_words: Int,
+) -> Bool {
+  0 <= entry < passages.size
+    and 0 <= other < passages.size
+    and entry != other
+    and shares_a_run(passages[entry].words, passages[other].words, min_words)
+}
+
+// This is exactly what the entry shares with one of its partners.
+pub spec fn Review.is_overlap(self, entry: Int, overlap: Overlap) -> Bool {
+  if not are_partners(@passages, entry, overlap.entry, @min_words) { return false }
+  ours = @passages[entry].words
+  theirs = @passages[overlap.entry].words
+  are_the_repeats(overlap.runs, ours, theirs, @min_words)
+    and overlap.word_count == shared_word_count(overlap.runs, ours, theirs)
 }
 
 // Returns the habits that this entry shares, each with the other entries, and the heaviest first.

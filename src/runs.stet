@@ -37,6 +37,8 @@ pub fn Passage.shared_runs(self, other: [Word], min_words: MinWords) -> List<Sha
     every here in 0..@words.size { is_covered(result, @words, other, here, there, min_words) }
   }
 
+  claim result.is_empty() == not shares_a_run(@words, other, min_words)
+
   var runs = List<SharedRun>()
   for there, word in other {
     places = @places.get(word.key) else continue
@@ -117,7 +119,7 @@ spec fn counted_words(ours: [Word], theirs: [Word], here: Int, there: Int, size:
 }
 
 // The run is shared, can't be made longer at either end, and has enough words that count.
-spec fn is_repeat(
+pub spec fn is_repeat(
   ours: [Word],
   theirs: [Word],
   here: Int,
@@ -144,6 +146,27 @@ spec fn is_covered(
     if is_repeat(ours, theirs, here, there, size, min_words) {
       any run in runs { run.here == here and run.there == there and run.size == size }
     }
+  }
+}
+
+// These are all the repeats between two comments, and nothing else.
+pub spec fn are_the_repeats(
+  runs: [SharedRun],
+  ours: [Word],
+  theirs: [Word],
+  min_words: Int,
+) -> Bool {
+  (every run in runs {
+    is_repeat(ours, theirs, run.here, run.there, run.size, min_words)
+  })
+    and every there in 0..theirs.size {
+      every here in 0..ours.size { is_covered(runs, ours, theirs, here, there, min_words) }
+    }
+}
+
+pub spec fn shares_a_run(ours: [Word], theirs: [Word], min_words: Int) -> Bool {
+  any run: SharedRun {
+    is_repeat(ours, theirs, run.here, run.there, run.size, min_words)
   }
 }
 
