@@ -2,7 +2,8 @@
 import ./evening { Evening }
 import ./exemptions { Exemptions }
 import ./habits { Habit, Tally, Uses, uses_in, weight }
-import ./runs { MinWords, Passage, SharedRun, are_the_repeats, shares_a_run }
+import ./partners { are_partner_counts, are_partners, count_partners, has_partner, recount }
+import ./runs { MinWords, Passage, SharedRun, are_the_repeats }
 import ./words { Span, Word, keys }
 
 // The runs that a comment shares with one other entry's. `word_count` is how many of its words are
@@ -20,40 +21,30 @@ pub type Review {
   // For each entry, how many others it shares a run with.
   partner_counts: List<Int>,
 }
+  claim are_partner_counts(@partner_counts, @passages, @min_words)
 
 pub fn Review.new(evening: Evening) -> Review {
   exemptions = Exemptions(evening.entries.map(entry => entry.title) + evening.terms)
   passages = evening.entries.map(entry => Frozen.of(Passage(exemptions.words_of(entry.comment))))
-  var partner_counts = List.filled(passages.size, 0)
-  for later in 0..passages.size {
-    for earlier in 0..later {
-      if not passages[later].shared_runs(passages[earlier].words, evening.min_words).is_empty() {
-        partner_counts[later] += 1
-        partner_counts[earlier] += 1
-      }
-    }
-  }
-
   watched = Set.of(evening.watched_words.flat_map(line => keys(line)))
   Review {
     habit_uses: passages.map(passage => Frozen.of(uses_in(passage.words, watched))),
     watched: Frozen.of(watched),
     exemptions: Frozen.of(exemptions),
     min_words: evening.min_words,
+    partner_counts: count_partners(passages, evening.min_words),
     passages,
-    partner_counts,
   }
 }
 
 // Follows a change to one comment.
 pub fn Review.set_comment(edit self, entry: Size, comment: Str) {
-  for overlap in @overlaps(entry) { @partner_counts[overlap.entry] -= 1 }
+  require entry < @passages.size
 
-  @passages[entry] = Frozen.of(Passage(@exemptions.words_of(comment)))
-  @habit_uses[entry] = Frozen.of(uses_in(@words(entry), @watched))
-  overlaps = @overlaps(entry)
-  for overlap in overlaps { @partner_counts[overlap.entry] += 1 }
-  @partner_counts[entry] = overlaps.size
+  passage = Frozen.of(Passage(@exemptions.words_of(comment)))
+  recount(edit @partner_counts, @passages, entry, passage, @min_words)
+  @habit_uses[entry] = Frozen.of(uses_in(passage.words, @watched))
+  @passages[entry] = passage
 }
 
 // Follows two entries that have changed places.
@@ -65,9 +56,18 @@ pub fn Review.swap(edit self, first: Size, second: Size) {
 
 pub fn Review.words(self, entry: Size) -> [Word] { @passages[entry].words }
 
-pub fn Review.has_repeats(self, entry: Size) -> Bool { @partner_counts[entry] > 0 }
+pub fn Review.has_repeats(self, entry: Size) -> Bool {
+  claim result == has_partner(@passages, entry, @min_words)
 
-pub fn Review.count_with_repeats(self) -> Size { @partner_counts.count(partners => partners > 0) }
+  @partner_counts[entry] > 0
+}
+
+pub fn Review.count_with_repeats(self) -> Size {
+  claim result
+    == range_list(0, @passages.size).count(entry => has_partner(@passages, entry, @min_words))
+
+  @partner_counts.count(partners => partners > 0)
+}
 
 // Returns what this entry shares with each of the others, in reading order.
 pub fn Review.overlaps(self, entry: Size) -> List<Overlap> {
@@ -109,19 +109,6 @@ pub fn Review.overlaps(self, entry: Size) -> List<Overlap> {
   }
 
   overlaps
-}
-
-// These are two different entries, and their comments share a run.
-pub spec fn are_partners(
-  passages: [Frozen<Passage>],
-  entry: Int,
-  other: Int,
-  min_words: Int,
-) -> Bool {
-  0 <= entry < passages.size
-    and 0 <= other < passages.size
-    and entry != other
-    and shares_a_run(passages[entry].words, passages[other].words, min_words)
 }
 
 // This is exactly what the entry shares with one of its partners.

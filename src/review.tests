@@ -121,3 +121,17 @@ test "an adjective next door outweighs one that's used more often far away" {
   expect review.all_habits().map(tally => (tally.habit.key, tally.entries, tally.weight))
     == [("lovely", [5, 6, 8], 7), ("crisp", [0, 1, 6], 5)]
 }
+
+test "the first and last of seventy comments are marked, when opened and when edited" {
+  var evening = evening_of(List.filled(70, ""[..]))
+  evening.set_comment(0, "a b")
+  evening.set_comment(69, "a b")
+  var review = Review(evening)
+  expect review.has_repeats(0) and review.has_repeats(69) and review.count_with_repeats() == 2
+  expect review.overlaps(69).map(overlap => overlap.entry) == [0]
+
+  review.set_comment(69, "a c")
+  expect review.count_with_repeats() == 0
+  review.set_comment(0, "a c")
+  expect review.has_repeats(0) and review.has_repeats(69)
+}

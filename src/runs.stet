@@ -62,6 +62,15 @@ pub fn Passage.shared_runs(self, other: [Word], min_words: MinWords) -> List<Sha
   runs
 }
 
+pub fn Passage.shares_with(self, other: Passage, min_words: MinWords) -> Bool {
+  claim result == shares_a_run(@words, other.words, min_words)
+  claim result == shares_a_run(other.words, @words, min_words)
+
+  proof sharing_is_mutual(@words, other.words, min_words)
+  proof sharing_is_mutual(other.words, @words, min_words)
+  not @shared_runs(other.words, min_words).is_empty()
+}
+
 // Returns the size of the run that starts at these two words, if it's one to report.
 fn repeat_at(ours: [Word], theirs: [Word], here: Size, there: Size, min_words: Int) -> Size? {
   require here < ours.size and there < theirs.size and min_words >= 1
@@ -211,4 +220,27 @@ proof fn earlier_start_counts_no_fewer(
   if size > 0 {
     earlier_start_counts_no_fewer(ours, theirs, here, there, size - 1)
   }
+}
+
+proof fn sharing_is_mutual(ours: [Word], theirs: [Word], min_words: Int) {
+  claim if shares_a_run(ours, theirs, min_words) { shares_a_run(theirs, ours, min_words) }
+
+  prove every run: SharedRun {
+    if is_repeat(ours, theirs, run.here, run.there, run.size, min_words) {
+      shares_a_run(theirs, ours, min_words)
+    }
+  } by {
+    counting_is_mutual(ours, theirs, run.here, run.there, run.size)
+    spec mirrored = SharedRun { here: run.there, there: run.here, size: run.size }
+    prove every at in run.there..run.there + run.size {
+      is_same_word(ours, theirs, at - run.there + run.here, at)
+    }
+
+    prove is_repeat(theirs, ours, mirrored.here, mirrored.there, mirrored.size, min_words)
+  }
+}
+
+proof fn counting_is_mutual(ours: [Word], theirs: [Word], here: Int, there: Int, size: Int) {
+  claim counted_words(ours, theirs, here, there, size)
+    == counted_words(theirs, ours, there, here, size)
 }

@@ -1,0 +1,106 @@
+// Counts each comment's partners, which are the other comments that it shares a run with.
+import ./runs { MinWords, Passage, shares_a_run }
+import ./words { Word }
+
+// Compares each pair of comments once.
+pub fn count_partners(passages: [Frozen<Passage>], min_words: MinWords) -> List<Int> {
+  claim are_partner_counts(result, passages, min_words)
+
+  var counts = List<Int>()
+  for later, passage in passages {
+    invariant are_partner_counts(counts, passages[..later], min_words)
+
+    var count = 0
+    spec before = counts
+    for earlier in 0..later {
+      invariant count == count_sharing(passages[..earlier], passage.words, min_words)
+      invariant counts.size == later and every at in 0..later {
+        counts[at]
+          == before[at]
+            + Int(at < earlier and shares_a_run(passages[at].words, passage.words, min_words))
+      }
+
+      if passage.shares_with(passages[earlier].value, min_words) {
+        counts[earlier] += 1
+        count += 1
+      }
+    }
+
+    counts.push(count)
+  }
+
+  counts
+}
+
+// Changes the counts to what they'll be once `passage` has replaced this entry's.
+pub fn recount(
+  edit counts: List<Int>,
+  passages: [Frozen<Passage>],
+  entry: Size,
+  passage: Frozen<Passage>,
+  min_words: MinWords,
+) {
+  require entry < passages.size
+  proved require are_partner_counts(counts, passages, min_words)
+
+  claim are_partner_counts(counts, passages.with_item_at(entry, passage), min_words)
+
+  var count = 0
+  for other, theirs in passages {
+    invariant count
+      == count_sharing(passages[..other], passage.words, min_words)
+        - Int(entry < other and shares_a_run(passage.words, passages[entry].words, min_words))
+    invariant counts.size == passages.size and every at in 0..passages.size {
+      counts[at]
+        == (old counts)[at]
+          + if at < other and at != entry {
+            Int(shares_a_run(passages[at].words, passage.words, min_words))
+              - Int(shares_a_run(passages[at].words, passages[entry].words, min_words))
+          } else {
+            0
+          }
+    }
+
+    if other == entry { continue }
+    if passages[entry].shares_with(theirs.value, min_words) { counts[other] -= 1 }
+    if passage.shares_with(theirs.value, min_words) {
+      counts[other] += 1
+      count += 1
+    }
+  }
+
+  counts[entry] = count
+}
+
+// These are two different entries, and their comments share a run.
+pub spec fn are_partners(
+  passages: [Frozen<Passage>],
+  entry: Int,
+  other: Int,
+  min_words: Int,
+) -> Bool {
+  0 <= entry < passages.size
+    and 0 <= other < passages.size
+    and entry != other
+    and shares_a_run(passages[entry].words, passages[other].words, min_words)
+}
+
+pub spec fn has_partner(passages: [Frozen<Passage>], entry: Int, min_words: Int) -> Bool {
+  any other in 0..passages.size { are_partners(passages, entry, other, min_words) }
+}
+
+pub spec fn are_partner_counts(counts: [Int], passages: [Frozen<Passage>], min_words: Int) -> Bool {
+  counts.size == passages.size and every entry in 0..passages.size {
+    counts[entry] == partner_count(passages, entry, min_words)
+  }
+}
+
+// A comment isn't its own partner.
+spec fn partner_count(passages: [Frozen<Passage>], entry: Int, min_words: Int) -> Int {
+  own = passages.get(entry) else return 0
+  count_sharing(passages, own.words, min_words) - Int(shares_a_run(own.words, own.words, min_words))
+}
+
+spec fn count_sharing(passages: [Frozen<Passage>], words: [Word], min_words: Int) -> Int {
+  passages.count(passage => shares_a_run(words, passage.words, min_words))
+}
