@@ -1,5 +1,5 @@
 // The phrases that don't count as repetition: the pictures' titles and the technical terms.
-import ./words { Word }
+import ./words { Word, are_in_order }
 
 // The keys of a phrase's words.
 pub type Keys = List<Text>
@@ -29,6 +29,7 @@ pub fn Exemptions.new(texts: [Text]) -> Exemptions {
 // Returns a comment's words. Those that spell out a whole phrase are marked as exempt.
 pub fn Exemptions.words_of(self, comment: Str) -> List<Word> {
   claim @is_marked(result, words.split(comment))
+  claim are_in_order(result)
 
   var found = words.split(comment)
   spec plain = found

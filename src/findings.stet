@@ -1,6 +1,7 @@
 // What the editor points out about one comment, in terms of its text.
 import ./habits { Kind, Tally }
-import ./review { Review, closest }
+import ./review { Overlap, Review, closest }
+import ./runs { SharedRun }
 import ./words { Span, Word }
 
 // A place in another entry's comment.
@@ -20,30 +21,107 @@ pub data Findings {
 }
 
 pub fn Findings.new(review: Review, entry: Size) -> Findings {
+  require entry < review.passages.size
+
+  claim has_every_repeat(result.phrases, review, entry)
+  claim every phrase in result.phrases { is_repeated(phrase, review, entry) }
+  claim result.closest_entry == closest(review.overlaps(entry), entry)?.entry
+  claim result.exempt_words == review.words(entry)
+    .filter(word => word.is_exempt)
+    .map(word => Span { start: word.start, end: word.end })
+
   words = review.words(entry)
   overlaps = review.overlaps(entry)
-  var by_span = Map<Span, Phrase>()
-  for overlap in overlaps {
-    for run in overlap.runs {
-      span = span_of(words, run.here, run.size)
-      edit phrase = by_span.get_or_insert(span, Phrase { span, word_count: run.size, echoes: [] })
-      there = span_of(review.words(overlap.entry), run.there, run.size)
-      phrase.echoes.push(Echo { entry: overlap.entry, span: there })
-    }
-  }
-
   habits = review.habits_of(entry)
   heavy_habits = habits.filter(tally => tally.is_heavy()).flat_map(tally => {
     review.spans_of(entry, tally.habit).map(span => (tally.habit.kind, span))
   })
 
   Findings {
-    phrases: by_span.values().sorted_by(phrase => (-phrase.word_count, phrase.span.start)),
+    phrases: phrases_in(review, entry, overlaps),
     closest_entry: closest(overlaps, entry)?.entry,
     exempt_words: words.filter(word => word.is_exempt).map(word => word.span()),
     habits,
     heavy_habits,
   }
+}
+
+// Runs that cover the same words of this comment make one phrase.
+fn phrases_in(review: Review, entry: Size, overlaps: [Overlap]) -> List<Phrase> {
+  proved require entry < review.passages.size
+  proved require every overlap in overlaps { review.is_overlap(entry, overlap) }
+
+  claim every phrase in result { is_repeated(phrase, review, entry) }
+  claim every overlap in overlaps {
+    every run in overlap.runs {
+      any phrase in result { reports(phrase, review, entry, overlap.entry, run) }
+    }
+  }
+
+  var by_span = Map<Span, Phrase>()
+  for done, overlap in overlaps {
+    for at, run in overlap.runs {
+      invariant every span, phrase in by_span {
+        phrase.span == span and is_repeated(phrase, review, entry)
+      }
+
+      invariant every earlier in overlaps[..done] {
+        every known in earlier.runs {
+          any _, phrase in by_span { reports(phrase, review, entry, earlier.entry, known) }
+        }
+      }
+
+      invariant every known in overlap.runs[..at] {
+        any _, phrase in by_span { reports(phrase, review, entry, overlap.entry, known) }
+      }
+
+      add_run(edit by_span, review, entry, overlap.entry, run)
+    }
+  }
+
+  by_span.values().sorted_by(phrase => (-phrase.word_count, phrase.span.start))
+}
+
+fn add_run(
+  edit by_span: Map<Span, Phrase>,
+  review: Review,
+  entry: Size,
+  other: Size,
+  run: SharedRun,
+) {
+  proved require review.is_repeat_of(entry, other, run)
+  proved require every span, phrase in by_span {
+    phrase.span == span and is_repeated(phrase, review, entry)
+  }
+
+  claim every span, phrase in by_span { phrase.span == span and is_repeated(phrase, review, entry) }
+  claim any _, phrase in by_span { reports(phrase, review, entry, other, run) }
+  claim every span, before in old by_span {
+    by_span.get(span) is some(after)
+      and after.span == before.span
+      and after.word_count == before.word_count
+      and every echo in before.echoes { after.echoes.has(echo) }
+  }
+
+  span = span_of(review.words(entry), run.here, run.size)
+  echo = Echo { entry: other, span: span_of(review.words(other), run.there, run.size) }
+  prove covers(span, review, entry, run.here, run.size)
+    and covers(echo.span, review, other, run.there, run.size)
+  prove every first: Size {
+    every count: Size {
+      if count > 0 and covers(span, review, entry, first, count) { count == run.size }
+    }
+  }
+
+  prove if by_span.get(span) is some(known) { known.word_count == run.size } by {
+    prove if by_span.get(span) is some(known) { known.echoes.has(known.echoes[0]) }
+  }
+
+  edit phrase = by_span.get_or_insert(span, Phrase { span, word_count: run.size, echoes: [] })
+  phrase.echoes.push(echo)
+  prove is_run(phrase, echo, review, entry, run)
+  prove is_repeated(phrase, review, entry)
+  prove reports(phrase, review, entry, other, run)
 }
 
 fn span_of(words: [Word], first: Size, count: Size) -> Span {
@@ -60,4 +138,47 @@ pub fn Phrase.entries(self) -> List<Size> {
 // Where this phrase is in that entry's comment.
 pub fn Phrase.spans_in(self, entry: Size) -> List<Span> {
   @echoes.filter(echo => echo.entry == entry).map(echo => echo.span)
+}
+
+// Every repeat between this entry and any other is reported.
+pub spec fn has_every_repeat(phrases: [Phrase], review: Review, entry: Int) -> Bool {
+  every other in 0..review.passages.size {
+    every run: SharedRun {
+      if review.is_repeat_of(entry, other, run) {
+        any phrase in phrases { reports(phrase, review, entry, other, run) }
+      }
+    }
+  }
+}
+
+// The phrase is somewhere else, and each place that it names is a repeat of just its words.
+pub spec fn is_repeated(phrase: Phrase, review: Review, entry: Int) -> Bool {
+  phrase.echoes.size > 0 and every echo in phrase.echoes {
+    any run: SharedRun {
+      review.is_repeat_of(entry, echo.entry, run) and is_run(phrase, echo, review, entry, run)
+    }
+  }
+}
+
+spec fn reports(phrase: Phrase, review: Review, entry: Int, other: Int, run: SharedRun) -> Bool {
+  any echo in phrase.echoes {
+    echo.entry == other and is_run(phrase, echo, review, entry, run)
+  }
+}
+
+// The phrase and its echo are all of this run, in their two comments.
+spec fn is_run(phrase: Phrase, echo: Echo, review: Review, entry: Int, run: SharedRun) -> Bool {
+  phrase.word_count == run.size
+    and covers(phrase.span, review, entry, run.here, run.size)
+    and covers(echo.span, review, echo.entry, run.there, run.size)
+}
+
+// The span goes from the start of the first of these words to the end of the last.
+spec fn covers(span: Span, review: Review, entry: Int, first: Int, count: Int) -> Bool {
+  opaque
+  review.passages.get(entry) is some(passage)
+    and passage.words.get(first) is some(first_word)
+    and passage.words.get(first + count - 1) is some(last_word)
+    and span.start == first_word.start
+    and span.end == last_word.end
 }

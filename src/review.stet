@@ -3,7 +3,7 @@ import ./evening { Evening }
 import ./exemptions { Exemptions }
 import ./habits { Habit, Tally, Uses, uses_in, weight }
 import ./partners { are_partner_counts, are_partners, count_partners, has_partner, recount }
-import ./runs { MinWords, Passage, SharedRun, are_the_repeats }
+import ./runs { MinWords, Passage, SharedRun, are_the_repeats, is_repeat }
 import ./words { Span, Word, keys }
 
 // The runs that a comment shares with one other entry's. `word_count` is how many of its words are
@@ -83,6 +83,14 @@ pub fn Review.overlaps(self, entry: Size) -> List<Overlap> {
     }
   }
 
+  claim every other: Size {
+    every run: SharedRun {
+      if @is_repeat_of(entry, other, run) {
+        result.any(overlap => overlap.entry == other and overlap.runs.has(run))
+      }
+    }
+  }
+
   claim every at, overlap in result {
     every earlier in result[..at] { earlier.entry < overlap.entry }
   }
@@ -109,6 +117,14 @@ pub fn Review.overlaps(self, entry: Size) -> List<Overlap> {
   }
 
   overlaps
+}
+
+// These are two different entries, and this run is a repeat between their comments.
+pub spec fn Review.is_repeat_of(self, entry: Int, other: Int, run: SharedRun) -> Bool {
+  entry != other
+    and @passages.get(entry) is some(ours)
+    and @passages.get(other) is some(theirs)
+    and is_repeat(ours.words, theirs.words, run.here, run.there, run.size, @min_words)
 }
 
 // This is exactly what the entry shares with one of its partners.

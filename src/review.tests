@@ -1,13 +1,4 @@
-fn evening_of(comments: [Str], min_words: MinWords = 2) -> Evening {
-  var evening = Evening.new()
-  evening.min_words = min_words
-  for index, comment in comments {
-    evening.add("Picture {index}")
-    evening.set_comment(index, comment)
-  }
-
-  evening
-}
+import ./helpers { evening_of }
 
 fn closest_entry(comments: [Str], entry: Size) -> Size? {
   closest(Review(evening_of(comments)).overlaps(entry), entry)?.entry

@@ -1,5 +1,5 @@
 // Finds the runs of words that two comments share.
-import ./words { Word }
+import ./words { Word, are_in_order }
 
 // How many words a run needs before it's reported.
 pub type MinWords = Int where it >= 1
@@ -9,9 +9,11 @@ pub data SharedRun { here: Size, there: Size, size: Size }
 
 // A comment's words, with the places where each one is used.
 pub type Passage { pub readonly words: List<Word>, places: Map<Text, List<Size>> }
-  claim is_indexed(@words, @words.size, @places)
+  claim are_in_order(@words) and is_indexed(@words, @words.size, @places)
 
 pub fn Passage.new(take words: List<Word>) -> Passage {
+  proved require are_in_order(words)
+
   claim result.words == old words
 
   var places = Map<Text, List<Size>>()
