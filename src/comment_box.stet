@@ -1,6 +1,6 @@
 // The box in which the selected entry's comment is written.
 import extra/term_ui as ui
-import extra/tui { Editor, Event, StyledRange }
+import extra/tui { Editor, Event, Style, StyledRange }
 import ./app { App }
 import ./findings { Findings }
 import ./styles
@@ -37,9 +37,32 @@ fn draw_comment(app: App, has_focus: Bool) {
 
 // Where two of these overlap, the later one shows.
 fn highlights(findings: Findings) -> List<StyledRange> {
+  // All of every shared phrase is lit, and nothing else is.
+  claim every at: Size {
+    shows(result, at, styles.shared) == any phrase in findings.phrases { phrase.span.has(at) }
+  }
+
+  // Outside those, each heavy habit is highlighted.
+  claim every at: Size {
+    (shows(result, at, styles.habit(:opening)) or shows(result, at, styles.habit(:adjective)))
+      == (not shows(result, at, styles.shared)
+        and any habit in findings.heavy_habits { habit.1.has(at) })
+  }
+
   findings.exempt_words.map(span => styles.over(span, styles.exempt))
     + findings.heavy_habits.map(((kind, span)) => styles.over(span, styles.habit(kind)))
     + findings.phrases.map(phrase => styles.over(phrase.span, styles.shared))
+}
+
+// The last of the ranges that has the byte `at` gives it this style.
+spec fn shows(ranges: [StyledRange], at: Int, style: Style) -> Bool {
+  any index, range in ranges {
+    range.start <= at < range.end
+      and range.style == style
+      and every later in index + 1..ranges.size {
+        not (ranges[later].start <= at < ranges[later].end)
+      }
+  }
 }
 
 // Returns false for an event that the editor has no use for.

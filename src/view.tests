@@ -109,6 +109,16 @@ test "a run lights up in both comments as it's typed, and goes out when it's cha
   expect desk.press(["\x17".repeat(3)]).contains("1 ✓ Dawn") and desk.styled(styles.shared) == []
 }
 
+test "every shared phrase is lit, and so is a habit or a term that's inside one" {
+  var desk = Desk(["A1", "B2"])
+  _ = desk.write([
+    "a b c d\re f g h\ri lovely j k\rl m focal point n o",
+    "l m focal point n o 1\ri lovely j k 2\re f g h 3\ra b c d",
+  ])
+  expect desk.styled(styles.shared).first_items(4)
+    == ["l m focal point n o", "i lovely j k", "e f g h", "a b c d"]
+}
+
 test "titles and terms aren't repetition, even a title that's added later" {
   var desk = Desk(["Dawn", "Red Kite"])
   _ = desk.write([

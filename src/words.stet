@@ -4,6 +4,8 @@ import unicode
 // A range of bytes in a comment.
 pub data Span { start: Size, end: Size }
 
+pub spec fn Span.has(self, at: Int) -> Bool { @start <= at < @end }
+
 // `key` is the word as it's compared, and `start` and `end` are its bytes in the comment. It's
 // exempt if it's part of a picture's title or a technical term.
 pub data Word { key: Text, start: Size, end: Size, is_exempt: Bool = false }
