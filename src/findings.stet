@@ -30,20 +30,44 @@ pub fn Findings.new(review: Review, entry: Size) -> Findings {
     .filter(word => word.is_exempt)
     .map(word => Span { start: word.start, end: word.end })
 
+  // The habits are all listed, and just the heavy ones are marked, at each of their places.
+  claim result.habits == review.habits_of(entry)
+  claim marks_heavy_habits(result.heavy_habits, result.habits, review, entry)
+
   words = review.words(entry)
   overlaps = review.overlaps(entry)
   habits = review.habits_of(entry)
-  heavy_habits = habits.filter(tally => tally.is_heavy()).flat_map(tally => {
-    review.spans_of(entry, tally.habit).map(span => (tally.habit.kind, span))
-  })
-
   Findings {
     phrases: phrases_in(review, entry, overlaps),
     closest_entry: closest(overlaps, entry)?.entry,
     exempt_words: words.filter(word => word.is_exempt).map(word => word.span()),
+    heavy_habits: heavy_places(review, entry, habits),
     habits,
-    heavy_habits,
   }
+}
+
+fn heavy_places(review: Review, entry: Size, habits: [Tally]) -> List<(Kind, Span)> {
+  claim marks_heavy_habits(result, habits, review, entry)
+
+  var marks = List<(Kind, Span)>()
+  for at, tally in habits {
+    invariant marks_heavy_habits(marks, habits[..at], review, entry)
+
+    if tally.is_heavy() {
+      spec before = marks
+      spans = review.spans_of(entry, tally.habit)
+      for done, span in spans {
+        invariant every mark: (Kind, Span) {
+          marks.has(mark)
+            == (before.has(mark) or (mark.0 == tally.habit.kind and spans[..done].has(mark.1)))
+        }
+
+        marks.push((tally.habit.kind, span))
+      }
+    }
+  }
+
+  marks
 }
 
 // Runs that cover the same words of this comment make one phrase.
@@ -181,4 +205,22 @@ spec fn covers(span: Span, review: Review, entry: Int, first: Int, count: Int) -
     and passage.words.get(first + count - 1) is some(last_word)
     and span.start == first_word.start
     and span.end == last_word.end
+}
+
+// The marks are all the places where this entry has a heavy habit, and nothing else.
+pub spec fn marks_heavy_habits(
+  marks: [(Kind, Span)],
+  habits: [Tally],
+  review: Review,
+  entry: Int,
+) -> Bool {
+  every mark: (Kind, Span) {
+    marks.has(mark) == any tally in habits {
+      tally.is_heavy()
+        and tally.habit.kind == mark.0
+        and review.habit_uses.get(entry) is some(uses)
+        and uses.get(tally.habit) is some(spans)
+        and spans.has(mark.1)
+    }
+  }
 }

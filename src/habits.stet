@@ -14,15 +14,35 @@ const opening_words = 2
 
 // `watched` has the keys of words that the judge wants treated as adjectives.
 pub fn uses_in(words: [Word], watched: Set<Text>) -> Uses {
+  // An adjective is used wherever it's a word of its own, and never inside a title or a term.
+  claim every _, spans in result { not spans.is_empty() }
+  claim every key: Text {
+    (result.get(Habit { kind: :adjective, key }) else [])
+      == words
+        .filter(word => word.key == key and is_tracked(word, watched))
+        .map(word => word.span())
+  }
+
   var uses = Uses()
   if opening(words) is some((key, span)) { uses[Habit { kind: :opening, key }] = [span] }
-  for word in words {
+  for at, word in words {
+    invariant every key: Text {
+      (uses.get(Habit { kind: :adjective, key }) else [])
+        == words[..at]
+          .filter(done => done.key == key and is_tracked(done, watched))
+          .map(done => done.span())
+    }
+
     if not word.is_exempt and (watched.has(word.key) or is_adjective(word.key)) {
       uses.get_or_insert(Habit { kind: :adjective, key: word.key }, []).push(word.span())
     }
   }
 
   uses
+}
+
+spec fn is_tracked(word: Word, watched: Set<Text>) -> Bool {
+  not word.is_exempt and (watched.has(word.key) or is_adjective(word.key))
 }
 
 // An opening is the first two words that count. A title or a term among them becomes "…", so that
@@ -65,6 +85,12 @@ fn weight_between(entry: Size, other: Size) -> Int {
 
 // How much a habit weighs in one entry, given the other entries that have it.
 pub fn weight(entry: Size, others: [Size]) -> Int {
+  claim never panics
+
+  // Every use adds something, and one next door is enough for a highlight.
+  claim result >= others.size
+  claim if others.any(other => (other - entry).abs() == 1) { result >= heavy_weight }
+
   others.sum(other => weight_between(entry, other))
 }
 

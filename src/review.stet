@@ -17,11 +17,14 @@ pub type Review {
   pub readonly min_words: MinWords,
   watched: Frozen<Set<Text>>,
   pub readonly passages: List<Frozen<Passage>>,
-  habit_uses: List<Frozen<Uses>>,
+  pub readonly habit_uses: List<Frozen<Uses>>,
   // For each entry, how many others it shares a run with.
   partner_counts: List<Int>,
 }
   claim are_partner_counts(@partner_counts, @passages, @min_words)
+  claim @habit_uses.size == @passages.size and every entry, passage in @passages {
+    identical(@habit_uses[entry].value, uses_in(passage.words, @watched.value))
+  }
 
 pub fn Review.new(evening: Evening) -> Review {
   exemptions = Exemptions(evening.entries.map(entry => entry.title) + evening.terms)
@@ -138,19 +141,56 @@ pub spec fn Review.is_overlap(self, entry: Int, overlap: Overlap) -> Bool {
 
 // Returns the habits that this entry shares, each with the other entries, and the heaviest first.
 pub fn Review.habits_of(self, entry: Size) -> List<Tally> {
-  var tallies = List<Tally>()
-  for habit, _ in @habit_uses[entry].value {
-    var entries = List<Size>()
-    for other, theirs in @habit_uses {
-      if other != entry and theirs.has(habit) { entries.push(other) }
-    }
+  require entry < @passages.size
 
-    if not entries.is_empty() {
-      tallies.push(Tally { habit, weight: weight(entry, entries), entries })
-    }
+  // Each names all the other entries that have the habit, however far away, and weighs them all.
+  claim every tally in result { @is_tally(entry, tally) }
+
+  // No habit that another entry has too is left out.
+  claim every habit, _ in @habit_uses[entry].value {
+    if @others_with(habit, entry).size > 0 { result.any(tally => tally.habit == habit) }
   }
 
+  claim every at in 1..result.size { result[at - 1].weight >= result[at].weight }
+
+  tallies = @habit_uses[entry].keys().filter_map(habit => @tally(entry, habit))
   tallies.sorted_by(tally => -tally.weight)
+}
+
+// Returns none if no other entry has the habit.
+fn Review.tally(self, entry: Size, habit: Habit) -> Tally? {
+  claim (result is none) == @others_with(habit, entry).is_empty()
+  claim if result is some(tally) {
+    tally.habit == habit
+      and tally.entries == @others_with(habit, entry)
+      and tally.weight == weight(entry, tally.entries)
+  }
+
+  var entries = List<Size>()
+  for other, theirs in @habit_uses {
+    invariant entries
+      == range_list(0, other).filter(user => user != entry and @has_habit(user, habit))
+
+    if other != entry and theirs.has(habit) { entries.push(other) }
+  }
+
+  if entries.is_empty() { return none }
+  Tally { habit, weight: weight(entry, entries), entries }
+}
+
+spec fn Review.has_habit(self, entry: Int, habit: Habit) -> Bool {
+  @habit_uses.get(entry) is some(uses) and uses.has(habit)
+}
+
+spec fn Review.others_with(self, habit: Habit, entry: Int) -> [Int] {
+  range_list(0, @habit_uses.size).filter(other => other != entry and @has_habit(other, habit))
+}
+
+spec fn Review.is_tally(self, entry: Size, tally: Tally) -> Bool {
+  @has_habit(entry, tally.habit)
+    and tally.entries.size > 0
+    and tally.entries == @others_with(tally.habit, entry)
+    and tally.weight == weight(entry, tally.entries)
 }
 
 // Where an entry has one of its habits.

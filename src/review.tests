@@ -126,3 +126,10 @@ test "the first and last of seventy comments are marked, when opened and when ed
   review.set_comment(0, "a c")
   expect review.has_repeats(0) and review.has_repeats(69)
 }
+
+test "four uses at the far end of the evening make a habit heavy" {
+  var comments = List.filled(70, ""[..])
+  for entry in [0, 66, 67, 68, 69] { comments[entry] = "crisp" }
+  [tally] = Review(evening_of(comments)).habits_of(0) else panic("there's one habit")
+  expect tally.entries == [66, 67, 68, 69] and tally.weight == 4 and tally.is_heavy()
+}
