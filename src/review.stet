@@ -1,10 +1,10 @@
 // Compares each of an evening's comments with all the others.
 import ./evening { Evening }
-import ./exemptions { Exemptions }
+import ./exemptions { Exemptions, Keys }
 import ./habits { Habit, Tally, Uses, uses_in, weight }
 import ./partners { are_partner_counts, are_partners, count_partners, has_partner, recount }
 import ./runs { MinWords, Passage, SharedRun, are_the_repeats, is_repeat }
-import ./words { Span, Word, keys }
+import ./words { Span, Word, keys, split }
 
 // The runs that a comment shares with one other entry's. `word_count` is how many of its words are
 // in them, apart from those that are exempt in either comment.
@@ -13,9 +13,9 @@ pub data Overlap { entry: Size, runs: List<SharedRun>, word_count: Size }
 // This is kept between keys, so that typing compares just one comment with the rest. Its large
 // parts are frozen because the state is copied for each key.
 pub type Review {
-  exemptions: Frozen<Exemptions>,
+  pub readonly exemptions: Frozen<Exemptions>,
   pub readonly min_words: MinWords,
-  watched: Frozen<Set<Text>>,
+  pub readonly watched: Frozen<Set<Text>>,
   pub readonly passages: List<Frozen<Passage>>,
   pub readonly habit_uses: List<Frozen<Uses>>,
   // For each entry, how many others it shares a run with.
@@ -27,6 +27,8 @@ pub type Review {
   }
 
 pub fn Review.new(evening: Evening) -> Review {
+  claim result.is_of(evening)
+
   exemptions = Exemptions(evening.entries.map(entry => entry.title) + evening.terms)
   passages = evening.entries.map(entry => Frozen.of(Passage(exemptions.words_of(entry.comment))))
   watched = Set.of(evening.watched_words.flat_map(line => keys(line)))
@@ -44,6 +46,12 @@ pub fn Review.new(evening: Evening) -> Review {
 pub fn Review.set_comment(edit self, entry: Size, comment: Str) {
   require entry < @passages.size
 
+  claim @has_settings_of(old self)
+  claim @passages.size == old @passages.size and @has_comment(entry, comment)
+  claim every other in 0..@passages.size {
+    other == entry or identical(@passages[other], (old @passages)[other])
+  }
+
   passage = Frozen.of(Passage(@exemptions.words_of(comment)))
   recount(edit @partner_counts, @passages, entry, passage, @min_words)
   @habit_uses[entry] = Frozen.of(uses_in(passage.words, @watched))
@@ -52,6 +60,16 @@ pub fn Review.set_comment(edit self, entry: Size, comment: Str) {
 
 // Follows two entries that have changed places.
 pub fn Review.swap(edit self, first: Size, second: Size) {
+  require first < @passages.size and second < @passages.size
+
+  claim @has_settings_of(old self)
+  claim identical(
+    @passages,
+    (old @passages)
+      .with_item_at(first, (old @passages)[second])
+      .with_item_at(second, (old @passages)[first]),
+  )
+
   @passages.swap(first, second)
   @habit_uses.swap(first, second)
   @partner_counts.swap(first, second)
@@ -120,6 +138,34 @@ pub fn Review.overlaps(self, entry: Size) -> List<Overlap> {
   }
 
   overlaps
+}
+
+// This is about the evening as it is now.
+pub spec fn Review.is_of(self, evening: Evening) -> Bool {
+  @min_words == evening.min_words
+    and @passages.size == evening.entries.size
+    and (every index, entry in evening.entries { @has_comment(index, entry.comment) })
+    and (every phrase: Keys {
+      @exemptions.has(phrase) == (phrase.size > 0 and is_title_or_term(phrase, evening))
+    })
+    and every key: Text {
+      @watched.has(key) == any line in evening.watched_words { keys(line).has(key) }
+    }
+}
+
+spec fn is_title_or_term(phrase: Keys, evening: Evening) -> Bool {
+  (any entry in evening.entries { keys(entry.title) == phrase })
+    or any term in evening.terms { keys(term) == phrase }
+}
+
+pub spec fn Review.has_comment(self, entry: Int, comment: Str) -> Bool {
+  @passages.get(entry) is some(passage) and @exemptions.is_marked(passage.words, split(comment))
+}
+
+pub spec fn Review.has_settings_of(self, other: Review) -> Bool {
+  @min_words == other.min_words
+    and identical(@exemptions, other.exemptions)
+    and identical(@watched, other.watched)
 }
 
 // These are two different entries, and this run is a repeat between their comments.
