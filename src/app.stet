@@ -20,11 +20,11 @@ pub type App {
   pub readonly evening: Evening,
   pub readonly review: Review,
   // This is 0 while there are no entries.
-  pub readonly selected: Size = 0,
+  pub readonly selected: Size,
   // This holds the selected entry's comment, with its cursor and its undo steps.
-  pub readonly editor: Editor = Editor.new([]),
+  pub readonly editor: Editor,
   // These are for the selected entry.
-  pub readonly findings: Frozen<Findings> = Frozen.of(Findings {}),
+  pub readonly findings: Frozen<Findings>,
   pub selected_phrase: Size = 0,
   pub readonly dialog: Dialog? = none,
   // What has been typed into the dialog.
@@ -32,11 +32,20 @@ pub type App {
   // This is shown until a save succeeds.
   pub save_failure: Text? = none,
 }
+  // All that's shown is about the selected entry, in the evening as it is now.
+  claim @selected == 0 or @selected < @evening.entries.size
+  claim @review.is_of(@evening)
+  claim identical(@findings, findings_for(@review, @selected))
+  claim if @evening.entries.get(@selected) is some(entry) { @editor.text() == entry.comment }
 
 // Starts at the first entry that has no comment, or asks for titles if there are no entries.
 pub fn App.new(take evening: Evening) -> App {
-  var app = App { review: Review(evening), evening }
-  app.go_to(app.evening.entries.find_where(entry => not entry.is_written()) else 0)
+  claim result.evening == old evening
+
+  selected = evening.entries.find_where(entry => not entry.is_written()) else 0
+  review = Review(evening)
+  editor = editor_for(evening, selected)
+  var app = App { findings: findings_for(review, selected), editor, evening, review, selected }
   if app.evening.entries.is_empty() { app.open(:add_entries) }
   app
 }
@@ -45,43 +54,67 @@ pub fn App.entry(self) -> read Entry? { @evening.entries.get(@selected) }
 
 // Does nothing if there's no such entry, as before the first or after the last.
 pub fn App.select(edit self, index: Int) {
-  if 0 <= index < @evening.entries.size and index != @selected { @go_to(index) }
+  claim @evening == old @evening
+
+  if 0 <= index < @evening.entries.size and index != @selected {
+    (@selected, @selected_phrase) = (index, 0)
+    @editor = editor_for(@evening, index)
+    @findings = findings_for(@review, index)
+  }
 }
 
 // Each entry gets a new editor, so that an undo can't bring back another entry's words.
-fn App.go_to(edit self, index: Size) {
-  @selected = index
-  @editor = Editor.with_text(@entry()?.comment else "", [])
-  @selected_phrase = 0
-  @update_findings()
+fn editor_for(evening: Evening, index: Size) -> Editor {
+  Editor.with_text(evening.entries.get(index)?.comment else "", [])
 }
 
-fn App.update_findings(edit self) {
-  @findings = Frozen.of(if @entry() is none { Findings {} } else { Findings(@review, @selected) })
+fn findings_for(review: Review, index: Size) -> Frozen<Findings> {
+  Frozen.of(if index < review.passages.size { Findings(review, index) } else { Findings {} })
 }
 
-// Call this after any change to the evening, unless the review has followed it.
-fn App.review_all(edit self) {
+// Makes a change that can affect any comment's findings, such as one to the titles or the terms.
+fn App.review_all(edit self, take changed: Evening) {
+  proved require keeps_comments(changed.entries, @evening.entries)
+
+  claim @evening == old changed and @selected == old @selected
+
+  if @evening.entries.is_empty() { @editor = editor_for(changed, 0) }
+  @evening = changed
   @review = Review(@evening)
-  @update_findings()
+  @findings = findings_for(@review, @selected)
+}
+
+// Each comment is still at its place in the reading order.
+spec fn keeps_comments(after: [Entry], before: [Entry]) -> Bool {
+  before.size <= after.size
+    and every index, entry in before { after[index].comment == entry.comment }
 }
 
 // Passes the editor to `change`, which returns whether it did anything, and keeps what it wrote.
 pub fn App.write(edit self, change: fn(edit Editor) -> Bool) -> Bool {
   require @selected < @evening.entries.size
 
+  // What's in the editor goes under the selected entry's title, and nowhere else.
+  claim @selected == old @selected
+  claim @evening.entries == (old @evening.entries).with_item_at(@selected, Entry {
+    ..(old @evening.entries)[@selected],
+    comment: @editor.text(),
+  })
+
   is_handled = change(edit @editor)
   comment = @editor.text()
   if comment != @evening.entries[@selected].comment {
     @evening.set_comment(@selected, comment)
     @review.set_comment(@selected, comment)
-    @update_findings()
+    @findings = findings_for(@review, @selected)
   }
 
   is_handled
 }
 
 pub fn App.open(edit self, dialog: Dialog) {
+  claim @evening == old @evening
+
   @dialog = dialog
   @draft = match dialog {
     :rename => @evening.entries[@selected].title
@@ -98,17 +131,24 @@ pub fn App.open_habits(edit self) { @open(:habits(Frozen.of(@review.all_habits()
 
 // Closes the dialog, and keeps what was typed into it.
 pub fn App.close_dialog(edit self) {
+  claim keeps_comments(@evening.entries, old @evening.entries)
+  claim every index, entry in old @evening.entries {
+    index == old @selected or @evening.entries[index] == entry
+  }
+
   dialog = @dialog.take() else return
   match dialog {
     :add_entries => @add_entries()
     :rename => @rename()
     :terms => {
-      @evening.terms = tidy_lines(@draft)
-      @review_all()
+      var changed = copy @evening
+      changed.terms = tidy_lines(@draft)
+      @review_all(changed)
     }
     :watched_words => {
-      @evening.watched_words = tidy_lines(@draft)
-      @review_all()
+      var changed = copy @evening
+      changed.watched_words = tidy_lines(@draft)
+      @review_all(changed)
     }
     :remove | :exported | :export_failed(_) | :habits(_) => {}
   }
@@ -118,37 +158,51 @@ pub fn App.cancel_dialog(edit self) { @dialog = none }
 
 // Adds an entry for each line of the draft, at the end of the reading order.
 pub fn App.add_entries(edit self) {
-  for title in tidy_lines(replace(edit @draft, "")) { @evening.add(title) }
-  @review_all()
+  claim (old @evening.entries).is_prefix_of(@evening.entries)
+
+  var changed = copy @evening
+  for title in tidy_lines(replace(edit @draft, "")) { changed.add(title) }
+  @review_all(changed)
 }
 
 // A blank draft leaves the title as it was.
 fn App.rename(edit self) {
   title = tidy_lines(@draft).first() else return
-  @evening.rename(@selected, title)
-  @review_all()
+  var changed = copy @evening
+  changed.rename(@selected, title)
+  @review_all(changed)
 }
 
 // Swaps the selected entry with the one at `index`, if there is one, and keeps it selected.
 pub fn App.move_to(edit self, index: Int) {
+  claim is_permutation(@evening.entries, old @evening.entries)
+  claim @entry() == (old self).entry()
+
   if 0 <= index < @evening.entries.size {
     @evening.swap(@selected, index)
     @review.swap(@selected, index)
-    @go_to(index)
+    @selected = index
+    @findings = findings_for(@review, index)
   }
 }
 
 pub fn App.remove_entry(edit self) {
+  claim @evening.entries == (old @evening.entries).without(old @selected)
+
   @evening.remove(@selected)
+  if @selected > 0 and @selected == @evening.entries.size { @selected -= 1 }
+  @selected_phrase = 0
+  @editor = editor_for(@evening, @selected)
   @review = Review(@evening)
-  @go_to(
-    if @selected > 0 and @selected == @evening.entries.size { @selected - 1 } else { @selected }
-  )
+  @findings = findings_for(@review, @selected)
 }
 
 // Does nothing if that would make runs shorter than one word.
 pub fn App.change_min_words(edit self, change: Int) {
-  changed = @evening.min_words.checked_add(change) else return
-  @evening.min_words = MinWords.of(changed) else return
-  @review_all()
+  claim @evening.entries == old @evening.entries
+
+  min_words = @evening.min_words.checked_add(change) else return
+  var changed = copy @evening
+  changed.min_words = MinWords.of(min_words) else return
+  @review_all(changed)
 }

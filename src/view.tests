@@ -178,6 +178,13 @@ test "an entry that's moved takes its comment along, and has new neighbors" {
   expect desk.titles() == ["C3", "A1", "B2"] and desk.app.selected == 0
 }
 
+test "undo after a move takes back typing in the entry that moved" {
+  var desk = Desk(["A1", "B2"])
+  _ = desk.write(["First.", "Second."])
+  _ = desk.press([escape, "[\r", undo, undo, undo])
+  expect desk.titles() == ["B2", "A1"] and desk.comments() == ["", "First."]
+}
+
 test "renaming keeps the comment, and a blank title or Esc changes nothing" {
   var desk = Desk(["Dawn"])
   _ = desk.press(["\rQuiet.", escape, "r Mist\r", "r\x15\r", "rOops", escape])
