@@ -25,17 +25,55 @@ pub fn save(folder: Path, evening: Evening) { io.save("{folder}/evening.json", e
 
 // Writes the script and the slips, in place of any from before.
 pub fn export(folder: Path, evening: Evening) {
+  // Unless it fails, it has saved the script, a sheet of all the slips, and each entry's own slip.
+  claim if succeeds {
+    any io.save(path, saved, _) returned _ {
+      path == script_path(folder) and saved == handouts.script(evening.entries)
+    }
+  }
+
+  claim if succeeds {
+    any io.save(path, saved, _) returned _ {
+      path == sheet_path(folder)
+        and saved == handouts.slip_sheet(handouts.slips(evening.entries)).text()
+    }
+  }
+
+  claim if succeeds {
+    every index, entry in evening.entries {
+      any io.save(path, saved, _) returned _ {
+        path == slip_path(folder, index) and saved == "{entry.title}\n\n{entry.comment}\n"
+      }
+    }
+  }
+
+  // It saves nothing else, and only removes a slip that's past the last entry.
+  claim io.save.calls.size <= evening.entries.size + 2
+  claim before io.remove(path, _) {
+    any index: Size {
+      index >= evening.entries.size and path == slip_path(folder, index)
+    }
+  }
+
+  claim never uses files except [files.read, io.save, io.make_folders, io.remove]
+
   slips = handouts.slips(evening.entries)
-  io.save("{folder}/script.txt", handouts.script(evening.entries))
-  io.save("{folder}/slips.html", handouts.slip_sheet(slips).text())
+  io.save(script_path(folder), handouts.script(evening.entries))
+  io.save(sheet_path(folder), handouts.slip_sheet(slips).text())
 
   io.make_folders("{folder}/slips")
-  for index, slip in slips { io.save("{folder}/slips/{handouts.slip_name(index)}", slip) }
+  for index, slip in slips { io.save(slip_path(folder, index), slip) }
 
   // These are left from when there were more entries.
   for name in io.list_names("{folder}/slips") {
     if handouts.slip_index(name) is some(index) and index >= slips.size {
-      io.remove("{folder}/slips/{name}")
+      io.remove(slip_path(folder, index))
     }
   }
 }
+
+fn script_path(folder: Path) -> Path { "{folder}/script.txt" }
+
+fn sheet_path(folder: Path) -> Path { "{folder}/slips.html" }
+
+fn slip_path(folder: Path, index: Size) -> Path { "{folder}/slips/{handouts.slip_name(index)}" }

@@ -1,6 +1,7 @@
 import system { FakeDisk }
 import tasks
 import server/scenarios { HostProcess, becomes_true, read_file, start_command }
+import ./helpers { evening_of }
 import ./main
 
 fn evening_with(comment: Str) -> Evening {
@@ -43,6 +44,25 @@ test "a new export leaves no slip of a removed entry, and leaves other files alo
   expect io.list_names("club/slips") == ["notes.txt", "slip-001.txt"]
   expect io.read_text("club/slips/slip-001.txt") == "../Frost\n\nCold.\n"
   expect not io.read_text("club/slips.html").contains("Quiet.")
+}
+
+test "a whole evening's script, sheet and slips each have every comment once, in order"
+    with Fs, Disk, FileInfo, FileControl = FakeDisk.new() {
+  comments = List.filled_by(70, index => "On {index}. ".repeat(200))
+  io.make_folders("club")
+  export("club", evening_of(comments.map(comment => comment[..])))
+
+  var parts = List<Text>(), boxes = ""
+  for index, comment in comments {
+    slip = "Picture {index}\n\n{comment}\n"
+    expect io.read_text("club/slips/slip-{(index + 1).zero_pad(3)}.txt") == slip
+    parts.push("{index + 1} of 70: {slip}")
+    boxes.add("<section>{slip}</section>\n")
+  }
+
+  expect io.list_names("club/slips").size == 70
+  expect io.read_text("club/script.txt") == parts.join("\n\n")
+  expect io.read_text("club/slips.html").ends_with("</style>\n{boxes}")
 }
 
 test "a second copy is turned away, and a kill loses nothing typed a second before" with scenarios {

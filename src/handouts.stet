@@ -3,6 +3,13 @@ import markup
 import ./evening { Entry }
 
 pub fn script(entries: [Entry]) -> Text {
+  // Each comment that's written is there in full, right under its own number and title.
+  claim every index, entry in entries {
+    if entry.is_written() {
+      result.contains("{index + 1} of {entries.size}: {entry.title}\n\n{entry.comment}\n")
+    }
+  }
+
   var text = ""
   for index, entry in entries {
     if index > 0 { text.add("\n\n") }
@@ -35,8 +42,10 @@ pub fn slip_index(name: Str) -> Size? {
 
 // A page for printing the slips and cutting them apart.
 pub fn slip_sheet(slips: [Text]) -> Html {
+  claim every slip in slips { result.text().contains(slip_box(slip).text()) }
+
   var boxes = List<Html>()
-  for slip in slips { boxes.push("<section>{slip}</section>\n") }
+  for slip in slips { boxes.push(slip_box(slip)) }
 
   """
     <!doctype html>
@@ -51,3 +60,5 @@ pub fn slip_sheet(slips: [Text]) -> Html {
     {boxes}
     """
 }
+
+fn slip_box(slip: Str) -> Html { "<section>{slip}</section>\n" }
