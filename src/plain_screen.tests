@@ -1,0 +1,264 @@
+// A slow, plain version of what the screen should show, written from SPEC.md, README.md and
+// NOTES.md. It calls none of the program's code, so that a slip there can't change both.
+
+// A word's key, how it was typed, and what was typed after it.
+pub data Token { key: Text, typed: Text, gap: Text }
+
+pub data Picture { title: Text, tokens: List<Token> }
+
+pub fn Picture.comment(self) -> Text { @tokens.map(token => token.typed + token.gap).join("") }
+
+// `exempt` has the titles and terms that any comment uses, in lower case.
+pub data PlainEvening {
+  pictures: List<Picture>,
+  exempt: List<Text>,
+  adjectives: List<Text>,
+  min_words: Int,
+}
+
+// A run that one comment shares with `other`. `counted` has the places of its words that count.
+data Match { other: Size, here: Int, there: Int, size: Int, counted: List<Int> }
+
+// `places` are the words that it covers.
+data PlainHabit { name: Text, tag: Text, places: List<Int> }
+
+data SharedHabit { habit: PlainHabit, others: List<Size>, weight: Int }
+
+// This works out every comment's runs and habits just once.
+pub type PlainScreen {
+  evening: PlainEvening,
+  is_exempt: List<List<Bool>>,
+  matches: List<List<Match>> = [],
+  habits: List<List<PlainHabit>> = [],
+}
+
+pub fn PlainScreen.new(evening: PlainEvening) -> PlainScreen {
+  is_exempt = evening.pictures.map(picture => exempt_words(picture.tokens, evening.exempt))
+  var screen = PlainScreen { evening, is_exempt }
+  for entry in 0..evening.pictures.size {
+    screen.matches.push(screen.find_matches(entry))
+    screen.habits.push(screen.find_habits(entry))
+  }
+
+  screen
+}
+
+fn exempt_words(tokens: [Token], exempt: [Text]) -> List<Bool> {
+  var is_exempt = List.filled(tokens.size, false)
+  for first in 0..tokens.size {
+    for end in first + 1..=tokens.size {
+      if exempt.has(tokens[first..end].map(token => token.key).join(" ")) {
+        for at in first..end { is_exempt[at] = true }
+      }
+    }
+  }
+
+  is_exempt
+}
+
+fn PlainScreen.find_matches(self, entry: Size) -> List<Match> {
+  var matches = List<Match>()
+  ours = @evening.pictures[entry].tokens
+  for other, picture in @evening.pictures {
+    if other == entry { continue }
+    for here in 0..ours.size {
+      for there in 0..picture.tokens.size {
+        if is_same(ours, here - 1, picture.tokens, there - 1) { continue }
+        var size = 0, counted = List<Int>()
+        while is_same(ours, here + size, picture.tokens, there + size) {
+          if not @is_exempt[entry][here + size] and not @is_exempt[other][there + size] {
+            counted.push(here + size)
+          }
+
+          size += 1
+        }
+
+        if counted.size >= @evening.min_words {
+          matches.push(Match { other, here, there, size, counted })
+        }
+      }
+    }
+  }
+
+  matches
+}
+
+fn is_same(ours: [Token], here: Int, theirs: [Token], there: Int) -> Bool {
+  0 <= here < ours.size and 0 <= there < theirs.size and ours[here].key == theirs[there].key
+}
+
+fn PlainScreen.find_habits(self, entry: Size) -> List<PlainHabit> {
+  tokens = @evening.pictures[entry].tokens
+  counted = places(0, tokens.size).filter(at => not @is_exempt[entry][at])
+  var habits = List<PlainHabit>()
+  if counted is [first, second, ..] {
+    lead = if first > 0 { "… " } else { "" }
+    middle = if second > first + 1 { " … " } else { " " }
+    name = "“{lead}{tokens[first].key}{middle}{tokens[second].key}…”"
+    habits.push(PlainHabit { name, tag: "opening", places: places(0, second + 1) })
+  }
+
+  for at in counted {
+    name = tokens[at].key
+    if @evening.adjectives.has(name) {
+      habits.push_unique(PlainHabit {
+        name,
+        tag: "adjective",
+        places: counted.filter(place => tokens[place].key == name),
+      })
+    }
+  }
+
+  habits
+}
+
+fn places(first: Int, count: Int) -> List<Int> { List.filled_by(count, at => first + at) }
+
+fn PlainScreen.shared_habits(self, entry: Size) -> List<SharedHabit> {
+  var shared = List<SharedHabit>()
+  for habit in @habits[entry] {
+    var others = List<Size>(), weight = 0
+    for other, theirs in @habits {
+      if other != entry and theirs.any(their => their.name == habit.name) {
+        others.push(other)
+        weight += match (other - entry).abs() {
+          1 => 4
+          2 => 3
+          3 => 2
+          else => 1
+        }
+      }
+    }
+
+    if weight > 0 { shared.push(SharedHabit { habit, others, weight }) }
+  }
+
+  shared.sorted_by(each_one => -each_one.weight)
+}
+
+pub fn PlainScreen.summary(self) -> Text {
+  written = @evening.pictures.count(picture => not picture.tokens.is_empty())
+  repeated = @matches.count(matches => not matches.is_empty())
+  "{written} of {@matches.size} written · {repeated} with shared phrases · runs of {@evening.min_words} or more words"
+}
+
+// The lines of the reading order and of the habits, while this entry is selected.
+pub fn PlainScreen.left(self, entry: Size) -> List<Text> {
+  var lines: List<Text> = ["Reading order"]
+  for index, picture in @evening.pictures {
+    mark = if picture.tokens.is_empty() {
+      "·"
+    } else if @matches[index].is_empty() {
+      "✓"
+    } else {
+      "!"
+    }
+
+    lines.push("{index + 1} {mark} {picture.title}")
+  }
+
+  lines.push("Habits here")
+  for shared in @shared_habits(entry) {
+    name = tagged([(shared.habit.name, if shared.weight >= 4 { shared.habit.tag } else { "" })])
+    lines.push("{name} in {numbers(shared.others.sorted_by(other => (other - entry).abs()))}")
+  }
+
+  lines
+}
+
+// The lines of the entry's comment, its phrases and the closest comment.
+pub fn PlainScreen.right(self, entry: Size) -> List<Text> {
+  picture = @evening.pictures[entry]
+  matches = @matches[entry]
+  var marks = List<(Text, List<Int>)>()
+  for at, is_exempt in @is_exempt[entry] {
+    if is_exempt { marks.push(("exempt", [at])) }
+  }
+
+  for shared in @shared_habits(entry)
+      .filter(habit => habit.weight >= 4)
+      .sorted_by(habit => -habit.weight) {
+    if shared.habit.tag == "opening" {
+      marks.push(("opening", shared.habit.places))
+    } else {
+      for at in shared.habit.places { marks.push(("adjective", [at])) }
+    }
+  }
+
+  for found in matches { marks.push(("shared", places(found.here, found.size))) }
+
+  var lines: List<Text> = ["{entry + 1}. {picture.title}"]
+  if not picture.tokens.is_empty() { lines.push(marked(picture.tokens, marks)) }
+  lines + @phrases(entry) + @closest(entry)
+}
+
+fn PlainScreen.phrases(self, entry: Size) -> List<Text> {
+  tokens = @evening.pictures[entry].tokens
+  var lines = List<Text>()
+  for size in reverse 1..=tokens.size {
+    for here in 0..tokens.size {
+      var others = @matches[entry]
+        .filter(found => found.here == here and found.size == size)
+        .map(found => found.other)
+      others.dedup()
+      if others.is_empty() { continue }
+      last = here + size - 1
+      text = tokens[here..last].map(token => token.typed + token.gap).join("") + tokens[last].typed
+      lines.push("“{text}” {size} words, also in {numbers(others)}")
+    }
+  }
+
+  ["Shared phrases: {lines.size}"] + lines
+}
+
+fn PlainScreen.closest(self, entry: Size) -> List<Text> {
+  // The nearest comes first, so it wins a tie.
+  for side in [places(0, entry).reversed(), places(entry + 1, @matches.size - entry - 1)] {
+    var most = 0, lines = List<Text>()
+    for other in side {
+      matches = @matches[entry].filter(found => found.other == other)
+      count = Set.of(matches.flat_map(found => found.counted)).size
+      if count > most {
+        most = count
+        picture = @evening.pictures[other]
+        lines = [
+          "Closest {if other < entry { "earlier" } else { "later" }}: {other + 1}. {picture.title}",
+          marked(picture.tokens, matches.map(found => ("shared", places(found.there, found.size)))),
+        ]
+      }
+    }
+
+    if most > 0 { return lines }
+  }
+
+  ["Closest earlier", "No other comment shares a phrase with this one."]
+}
+
+fn numbers(entries: [Size]) -> Text { entries.map(entry => "{entry + 1}").join(", ") }
+
+// Each mark covers some words and the gaps between them, and hides the marks before it.
+fn marked(tokens: [Token], marks: [(Text, List<Int>)]) -> Text {
+  var pieces = List<(Text, Text)>()
+  for at, token in tokens {
+    word_mark = marks.last_where(mark => mark.1.has(at))
+    gap_mark = marks.last_where(mark => mark.1.has(at) and mark.1.has(at + 1))
+    pieces.push((token.typed, word_mark?.0 else ""))
+    pieces.push((token.gap, gap_mark?.0 else ""))
+  }
+
+  tagged(pieces)
+}
+
+// Joins pieces of text, and writes those that have a tag as in "<shared:the eye is led>".
+pub fn tagged(pieces: [(Text, Text)]) -> Text {
+  var text = "", open = ""
+  for (piece, tag) in pieces {
+    if tag != open and open != "" { text.add(">") }
+    if tag != open and tag != "" { text.add("<{tag}:") }
+    open = tag
+    text.add(piece)
+  }
+
+  if open != "" { text.add(">") }
+  text.trim()
+}

@@ -1,0 +1,158 @@
+// Follows an evening of seventy comments from the keys to the screen, and compares every entry's
+// whole screen with a plain version's.
+import random
+import unicode
+import extra/term_ui as ui
+import extra/tui { Run }
+import ./app { App }
+import ./evening { Evening }
+import ./plain_screen { Picture, PlainEvening, PlainScreen, Token, tagged }
+import ./styles
+import ./view
+
+// Nothing wraps or scrolls on a screen of this size.
+const columns = 400
+const rows = 120
+const left_columns = 120
+
+const home = "\x1b[H"
+const down = "\x1b[B"
+const delete = "\x1b[3~"
+const escape = "\x1b"
+
+// With few words, comments share runs by chance, and have parts of the title and the term.
+const common: List<Text> = [
+  "the", "sky", "is", "été", "red", "kite", "red kite", "high", "high key", "bokeh",
+]
+
+const adjectives: List<Text> = ["crisp", "lovely", "peaceful", "wow"]
+const gaps: List<Text> = [" ", " ", ", ", ". ", "—"]
+
+// Some comments are empty, and some borrow a stretch of another.
+fn draw_comment(edit rng: random.Rng, pictures: [Picture]) -> List<Token> {
+  var keys = List<Text>()
+  for _ in 0..rng.below(14) {
+    if rng.chance(0.05) and rng.choice(pictures) is some(other) {
+      borrowed = other.tokens[rng.below(other.tokens.size + 1)..].first_items(7)
+      keys.append(borrowed.map(token => token.key))
+    } else {
+      choices = if rng.chance(0.08) { adjectives } else { common }
+      for key in choices[rng.below(choices.size)].words() { keys.push(key) }
+    }
+  }
+
+  keys.map(key => Token {
+    key,
+    typed: if rng.chance(0.3) { unicode.upper(key) } else { key },
+    gap: gaps[rng.below(gaps.size)],
+  })
+}
+
+// The program, and beside it what the plain version takes the evening to be.
+type Trial { app: App, session: ui.Session, plain: PlainEvening }
+
+fn Trial.open(edit rng: random.Rng, min_words: Int) -> Trial {
+  var pictures = List<Picture>(), evening = Evening.new()
+  for index in 0..70 {
+    title = if index == 40 { "Red Kite" } else { "Picture {index}" }
+    pictures.push(Picture { title, tokens: draw_comment(edit rng, pictures) })
+    evening.add(title)
+    evening.set_comment(index, pictures[index].comment())
+  }
+
+  evening.min_words = min_words
+  evening.terms.push("High-key")
+  evening.watched_words.push("WOW")
+  plain = PlainEvening { pictures, exempt: ["red kite", "high key"], adjectives, min_words }
+  Trial { app: App.new(evening), session: ui.Session.new((columns, rows)), plain }
+}
+
+fn Trial.press(edit self, keys: Str) -> List<List<Run>> {
+  @session.send_keys(keys)
+  frame = @session.render((edit provider) => with ui.View = edit provider {
+    view.show(edit @app, _ => {})
+  })
+
+  frame.runs()
+}
+
+fn Trial.press_each(edit self, groups: [Str]) {
+  for keys in groups { _ = @press(keys) }
+}
+
+fn Trial.go_to(edit self, entry: Size) { _ = @press(home + down.repeat(entry)) }
+
+fn Trial.check_every_screen(edit self) {
+  expect @app.evening.entries.map(entry => ("{entry.title}", entry.comment))
+    == @plain.pictures.map(picture => (picture.title, picture.comment()))
+
+  expected = PlainScreen(@plain)
+  for entry in 0..@plain.pictures.size {
+    // The last row is the help.
+    screen = @press(if entry == 0 { home } else { down })
+    expect lines_between(screen[..1], 0, columns) == [expected.summary()]
+    expect lines_between(screen[1..rows - 1], 0, left_columns) == expected.left(entry)
+    expect lines_between(screen[1..rows - 1], left_columns, columns) == expected.right(entry)
+  }
+}
+
+// Returns what's between two columns, with its highlights, but without borders or blank lines.
+fn lines_between(screen: [List<Run>], first: Size, end: Size) -> List<Text> {
+  var lines = List<Text>()
+  for row in screen {
+    var pieces = List<(Text, Text)>(), column = 0
+    for run in row {
+      var text = ""
+      for char in run.text.chars {
+        if first <= column < end and char is not '─'..='╿' { text.push_char(char) }
+        column += 1
+      }
+
+      if not text.is_empty() { pieces.push((text, tag_of(run.style))) }
+    }
+
+    line = tagged(pieces)
+    if not line.is_empty() { lines.push(line) }
+  }
+
+  lines
+}
+
+fn tag_of(style: tui.Style) -> Text {
+  if style == styles.shared { return "shared" }
+  if style == styles.exempt { return "exempt" }
+  if style == styles.habit(:adjective) { return "adjective" }
+  if style == styles.habit(:opening) { "opening" } else { "" }
+}
+
+test "every entry's screen is right when an evening is opened" {
+  set_time_limit(120s)
+  min_words = each(3, 4, 6)
+  var rng = random.new(u64(min_words))
+  var trial = Trial.open(edit rng, min_words)
+  trial.check_every_screen()
+}
+
+test "every entry's screen is right after writing, moving, removing and new settings" {
+  set_time_limit(120s)
+  var rng = random.new(1)
+  var trial = Trial.open(edit rng, 4)
+
+  // These come first, since they compare all the comments again, which would hide a stale mark.
+  trial.go_to(7)
+  trial.press_each([delete, "\t\r", "-", "tbokeh", escape])
+  trial.plain.pictures.remove(7)
+  trial.plain.min_words = 3
+  trial.plain.exempt.push("bokeh")
+
+  for _ in 0..15 {
+    entry = rng.below(68)
+    trial.go_to(entry)
+    tokens = draw_comment(edit rng, trial.plain.pictures)
+    trial.plain.pictures[entry].tokens = tokens
+    trial.press_each(["\r\x15{trial.plain.pictures[entry].comment()}", escape, "]"])
+    trial.plain.pictures.swap(entry, entry + 1)
+  }
+
+  trial.check_every_screen()
+}
