@@ -24,6 +24,10 @@ data PlainHabit { name: Text, tag: Text, places: List<Int> }
 
 data SharedHabit { habit: PlainHabit, others: List<Size>, weight: Int }
 
+fn SharedHabit.name(self) -> Text {
+  tagged([(@habit.name, if @weight >= 4 { @habit.tag } else { "" })])
+}
+
 // This works out every comment's runs and habits just once.
 pub type PlainScreen {
   evening: PlainEvening,
@@ -133,13 +137,14 @@ fn PlainScreen.shared_habits(self, entry: Size) -> List<SharedHabit> {
     if weight > 0 { shared.push(SharedHabit { habit, others, weight }) }
   }
 
-  shared.sorted_by(each_one => -each_one.weight)
+  shared.sorted_by(found => -found.weight)
 }
 
 pub fn PlainScreen.summary(self) -> Text {
   written = @evening.pictures.count(picture => not picture.tokens.is_empty())
   repeated = @matches.count(matches => not matches.is_empty())
-  "{written} of {@matches.size} written · {repeated} with shared phrases · runs of {@evening.min_words} or more words"
+  "{written} of {@matches.size} written · {repeated} with shared phrases"
+    + " · runs of {@evening.min_words} or more words"
 }
 
 // The lines of the reading order and of the habits, while this entry is selected.
@@ -159,8 +164,8 @@ pub fn PlainScreen.left(self, entry: Size) -> List<Text> {
 
   lines.push("Habits here")
   for shared in @shared_habits(entry) {
-    name = tagged([(shared.habit.name, if shared.weight >= 4 { shared.habit.tag } else { "" })])
-    lines.push("{name} in {numbers(shared.others.sorted_by(other => (other - entry).abs()))}")
+    nearest_first = shared.others.sorted_by(other => (other - entry).abs())
+    lines.push("{shared.name()} in {numbers(nearest_first)}")
   }
 
   lines
@@ -175,9 +180,7 @@ pub fn PlainScreen.right(self, entry: Size) -> List<Text> {
     if is_exempt { marks.push(("exempt", [at])) }
   }
 
-  for shared in @shared_habits(entry)
-      .filter(habit => habit.weight >= 4)
-      .sorted_by(habit => -habit.weight) {
+  for shared in @shared_habits(entry).filter(habit => habit.weight >= 4) {
     if shared.habit.tag == "opening" {
       marks.push(("opening", shared.habit.places))
     } else {
@@ -189,26 +192,67 @@ pub fn PlainScreen.right(self, entry: Size) -> List<Text> {
 
   var lines: List<Text> = ["{entry + 1}. {picture.title}"]
   if not picture.tokens.is_empty() { lines.push(marked(picture.tokens, marks)) }
-  lines + @phrases(entry) + @closest(entry)
+  lines + @phrase_list(entry) + @closest(entry)
 }
 
-fn PlainScreen.phrases(self, entry: Size) -> List<Text> {
-  tokens = @evening.pictures[entry].tokens
-  var lines = List<Text>()
-  for size in reverse 1..=tokens.size {
-    for here in 0..tokens.size {
-      var others = @matches[entry]
-        .filter(found => found.here == here and found.size == size)
-        .map(found => found.other)
-      others.dedup()
-      if others.is_empty() { continue }
-      last = here + size - 1
-      text = tokens[here..last].map(token => token.typed + token.gap).join("") + tokens[last].typed
-      lines.push("“{text}” {size} words, also in {numbers(others)}")
+// Each group of matches covers the same words of this entry's comment. The longest comes first.
+fn PlainScreen.phrases(self, entry: Size) -> List<List<Match>> {
+  count = @evening.pictures[entry].tokens.size
+  var groups = List<List<Match>>()
+  for size in reverse 1..=count {
+    for here in 0..count {
+      group = @matches[entry].filter(found => found.here == here and found.size == size)
+      if not group.is_empty() { groups.push(group) }
     }
   }
 
+  groups
+}
+
+fn PlainScreen.phrase_list(self, entry: Size) -> List<Text> {
+  tokens = @evening.pictures[entry].tokens
+  var lines = List<Text>()
+  for group in @phrases(entry) {
+    var others = group.map(found => found.other)
+    others.dedup()
+    (here, size) = (group[0].here, group[0].size)
+    last = here + size - 1
+    text = tokens[here..last].map(token => token.typed + token.gap).join("") + tokens[last].typed
+    lines.push("“{text}” {size} words, also in {numbers(others)}")
+  }
+
   ["Shared phrases: {lines.size}"] + lines
+}
+
+// For each of the entry's phrases, the lines that show the nearest comment that has it.
+pub fn PlainScreen.also_in(self, entry: Size) -> List<List<Text>> {
+  @phrases(entry).map(group => {
+    nearest = group.sorted_by(found => (found.other - entry).abs())[0].other
+    @other_comment("Also in", nearest, group.filter(found => found.other == nearest))
+  })
+}
+
+fn PlainScreen.other_comment(self, heading: Str, other: Size, matches: [Match]) -> List<Text> {
+  picture = @evening.pictures[other]
+  marks: List<(Text, List<Int>)> = matches.map(found => ("shared", places(found.there, found.size)))
+  ["{heading}: {other + 1}. {picture.title}", marked(picture.tokens, marks)]
+}
+
+// The habits of the whole evening, each weighed in the entry where it weighs most.
+pub fn PlainScreen.habit_list(self) -> List<Text> {
+  var heaviest = Map<Text, (SharedHabit, List<Size>)>()
+  for entry, own in @habits {
+    for habit in own {
+      shared = @shared_habits(entry).first_where(found => found.habit == habit) else continue
+      if shared.weight > (heaviest.get(habit.name)?.0.weight else 0) {
+        heaviest[habit.name] = (shared, (shared.others + [entry]).sorted())
+      }
+    }
+  }
+
+  heaviest.values()
+    .sorted_by(((shared, _)) => -shared.weight)
+    .map(((shared, entries)) => { "{shared.name()} ×{entries.size} in {numbers(entries)}" })
 }
 
 fn PlainScreen.closest(self, entry: Size) -> List<Text> {
@@ -220,11 +264,8 @@ fn PlainScreen.closest(self, entry: Size) -> List<Text> {
       count = Set.of(matches.flat_map(found => found.counted)).size
       if count > most {
         most = count
-        picture = @evening.pictures[other]
-        lines = [
-          "Closest {if other < entry { "earlier" } else { "later" }}: {other + 1}. {picture.title}",
-          marked(picture.tokens, matches.map(found => ("shared", places(found.there, found.size)))),
-        ]
+        heading = if other < entry { "Closest earlier" } else { "Closest later" }
+        lines = @other_comment(heading, other, matches)
       }
     }
 

@@ -156,3 +156,29 @@ test "every entry's screen is right after writing, moving, removing and new sett
 
   trial.check_every_screen()
 }
+
+test "Tab shows each phrase in the nearest comment that has it" {
+  set_time_limit(120s)
+  var rng = random.new(2)
+  var trial = Trial.open(edit rng, 3)
+  expected = PlainScreen(trial.plain)
+  for entry in 0..70 by 7 {
+    trial.go_to(entry)
+    for at, lines in expected.also_in(entry) {
+      screen = trial.press(if at == 0 { "\r\t" } else { down })
+      expect lines_between(screen[1..rows - 1], left_columns, columns).last_items(2) == lines
+    }
+
+    trial.press_each([escape, escape])
+  }
+}
+
+test "h lists every habit of the evening, with the heaviest first" {
+  var rng = random.new(3)
+  var trial = Trial.open(edit rng, 4)
+
+  // The dialog's title and help are left out.
+  lines = lines_between(trial.press("h")[9..rows - 9], 20, columns - 20)
+  expect lines[1..lines.size - 1].map(line => line.words().list().join(" "))
+    == PlainScreen(trial.plain).habit_list()
+}
