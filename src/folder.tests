@@ -1,6 +1,7 @@
 import system { FakeDisk }
 import tasks
-import server/scenarios { HostProcess, becomes_true, read_file, start_command }
+import extra/tui
+import server/scenarios { HostProcess, becomes_true, main_host, read_file, start_command }
 import ./helpers { evening_of }
 import ./main
 
@@ -16,6 +17,20 @@ test "an evening reads back as it was saved" (evening: Evening)
   io.make_folders("club")
   save("club", evening)
   expect load("club") == evening
+}
+
+test "a long evening reads back whole" with Fs, Disk, FileInfo, FileControl = FakeDisk.new() {
+  comment = "“Très” \"fine\".\n".repeat(300)
+  evening = evening_of(List.filled(200, comment[..]))
+  io.make_folders("club")
+  save("club", evening)
+  expect load("club") == evening
+}
+
+test "an evening that can't be read isn't taken for a new one"
+    with Fs, Disk, FileInfo, FileControl = FakeDisk.new() {
+  io.make_folders("club/evening.json")
+  expect load("club") fails io.Error { reason: :is_folder, .. }
 }
 
 test "a power cut during a save leaves the old evening or the new one"
@@ -78,5 +93,68 @@ test "a second copy is turned away, and a kill loses nothing typed a second befo
     _ = tasks.sleep(1s)
     first.signal(:kill)
     expect read_file("club/evening.json") == evening_with("").to_json()
+  })
+}
+
+// Starts the program, and leaves the cursor in the empty comment of its one entry.
+fn start_writing() -> HostProcess {
+  program = start_command("club", has_terminal: true)
+  expect becomes_true(1s, () => program.terminal_output().contains("Add entries"))
+  for keys in ["Dawn\x1b", "\r"] { press(program, keys, 1s) }
+  program
+}
+
+fn press(program: HostProcess, keys: Str, pause: Duration) {
+  program.type_text(keys)
+  _ = tasks.sleep(pause)
+}
+
+fn saved_evening() -> Evening {
+  json.decode_saved<Evening>(read_file("club/evening.json") else panic("nothing is saved"))
+}
+
+test "typing that never pauses is saved as it goes" with scenarios {
+  scenarios.run(main.main, autostart: false, () => {
+    program = start_writing()
+    for count in 1..=40 {
+      press(program, "a", 100ms)
+      expect count - 6 <= saved_evening().entries[0].comment.size <= count
+    }
+
+    program.signal(:kill)
+  })
+}
+
+test "a change to the settings alone is saved too" with scenarios {
+  scenarios.run(main.main, autostart: false, () => {
+    program = start_writing()
+    press(program, "\x1b", 1s)
+    press(program, "+", 1s)
+    expect saved_evening().min_words == 5
+    press(program, "tbokeh\x1b", 1s)
+    expect saved_evening().terms.last() == "bokeh"
+    press(program, "wwow\x1b", 1s)
+    expect saved_evening().watched_words == ["wow"]
+    program.signal(:kill)
+  })
+}
+
+fn screen(program: HostProcess) -> Text {
+  var pane = tui.Pane.new(80, 24, 0)
+  _ = pane.push(program.terminal_output().bytes)
+  pane.frame(0).text()
+}
+
+test "the warning stays until a save works, which needs no more typing" with scenarios {
+  scenarios.run(main.main, autostart: false, () => {
+    program = start_writing()
+    main_host().edit_disk(disk => disk.free_bytes = 0)
+    press(program, "Quiet.", 5s)
+    expect screen(program).contains("Not saved") and saved_evening() == evening_with("")
+
+    main_host().edit_disk(disk => disk.free_bytes = 1_000_000)
+    _ = tasks.sleep(1s)
+    expect not screen(program).contains("Not saved") and saved_evening() == evening_with("Quiet.")
+    program.signal(:kill)
   })
 }

@@ -32,6 +32,12 @@ type State { app: App, saved: Evening? }
 fn State.is_saved(self) -> Bool { @saved is some(saved) and saved == @app.evening }
 
 fn State.save(edit self, path: Path) {
+  // An evening only counts as saved once that very evening has been written.
+  claim @is_saved() == succeeds
+  claim if succeeds {
+    any folder.save(to, written) returned _ { to == path and written == @app.evening }
+  }
+
   @saved = none
   folder.save(path, @app.evening)
   @saved = @app.evening
