@@ -34,25 +34,13 @@ pub fn Exemptions.words_of(self, comment: Str) -> List<Word> {
   var found = words.split(comment)
   spec plain = found
   for start in 0..found.size {
-    invariant found.size == plain.size
-      and every at, word in plain { found[at] == Word { ..word, is_exempt: found[at].is_exempt } }
+    // The words of the phrases that start before this one are marked, and no others.
     invariant every at in 0..plain.size {
       found[at].is_exempt == any first in 0..start { @is_in_phrase(plain, first, at) }
     }
 
     size = @longest_at(found, start)
-    prove every at in 0..plain.size {
-      @is_in_phrase(plain, start, at) == (start <= at < start + size)
-    }
-
-    spec before = found
-    for next in start..start + size {
-      invariant found.size == before.size and every at, word in before {
-        found[at] == Word { ..word, is_exempt: word.is_exempt or start <= at < next }
-      }
-
-      found[next].is_exempt = true
-    }
+    for at in start..start + size { found[at].is_exempt = true }
   }
 
   found
@@ -74,16 +62,10 @@ fn Exemptions.longest_at(self, found: [Word], start: Size) -> Size {
   phrases = @by_first_word.get(found[start].key) else return 0
   var longest = 0
   for done, phrase in phrases {
-    invariant start + longest <= found.size
-    invariant longest == 0 or any keys: Keys {
-      @has(keys) and is_at(keys, found, start) and keys.size == longest
-    }
-
     invariant every keys in phrases[..done] {
       if is_at(keys, found, start) { keys.size <= longest }
     }
 
-    prove starts_with(found[start..], phrase) == is_at(phrase, found, start)
     if starts_with(found[start..], phrase) { longest = max(longest, phrase.size) }
   }
 

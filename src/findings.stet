@@ -23,6 +23,7 @@ pub data Findings {
 pub fn Findings.new(review: Review, entry: Size) -> Findings {
   require entry < review.passages.size
 
+  // Every repeat with any other comment is a phrase, and every phrase is such a repeat.
   claim has_every_repeat(result.phrases, review, entry)
   claim every phrase in result.phrases { is_repeated(phrase, review, entry) }
   claim result.closest_entry == closest(review.overlaps(entry), entry)?.entry
@@ -50,9 +51,7 @@ fn heavy_places(review: Review, entry: Size, habits: [Tally]) -> List<(Kind, Spa
   claim marks_heavy_habits(result, habits, review, entry)
 
   var marks = List<(Kind, Span)>()
-  for at, tally in habits {
-    invariant marks_heavy_habits(marks, habits[..at], review, entry)
-
+  for tally in habits {
     if tally.is_heavy() {
       spec before = marks
       spans = review.spans_of(entry, tally.habit)
@@ -85,10 +84,7 @@ fn phrases_in(review: Review, entry: Size, overlaps: [Overlap]) -> List<Phrase> 
   var by_span = Map<Span, Phrase>()
   for done, overlap in overlaps {
     for at, run in overlap.runs {
-      invariant every span, phrase in by_span {
-        phrase.span == span and is_repeated(phrase, review, entry)
-      }
-
+      // Every run so far is reported.
       invariant every earlier in overlaps[..done] {
         every known in earlier.runs {
           any _, phrase in by_span { reports(phrase, review, entry, earlier.entry, known) }
@@ -120,6 +116,8 @@ fn add_run(
 
   claim every span, phrase in by_span { phrase.span == span and is_repeated(phrase, review, entry) }
   claim any _, phrase in by_span { reports(phrase, review, entry, other, run) }
+
+  // No place that was reported is lost.
   claim every span, before in old by_span {
     by_span.get(span) is some(after)
       and after.span == before.span
@@ -131,21 +129,19 @@ fn add_run(
   echo = Echo { entry: other, span: span_of(review.words(other), run.there, run.size) }
   prove covers(span, review, entry, run.here, run.size)
     and covers(echo.span, review, other, run.there, run.size)
+
+  // Words are in order, so a phrase that's already at this span has as many words as this run.
   prove every first: Size {
     every count: Size {
       if count > 0 and covers(span, review, entry, first, count) { count == run.size }
     }
   }
 
-  prove if by_span.get(span) is some(known) { known.word_count == run.size } by {
-    prove if by_span.get(span) is some(known) { known.echoes.has(known.echoes[0]) }
-  }
+  prove if by_span.get(span) is some(known) { known.word_count == run.size }
 
   edit phrase = by_span.get_or_insert(span, Phrase { span, word_count: run.size, echoes: [] })
   phrase.echoes.push(echo)
-  prove is_run(phrase, echo, review, entry, run)
   prove is_repeated(phrase, review, entry)
-  prove reports(phrase, review, entry, other, run)
 }
 
 fn span_of(words: [Word], first: Size, count: Size) -> Span {

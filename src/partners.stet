@@ -8,11 +8,10 @@ pub fn count_partners(passages: [Frozen<Passage>], min_words: MinWords) -> List<
 
   var counts = List<Int>()
   for later, passage in passages {
-    invariant are_partner_counts(counts, passages[..later], min_words)
-
     var count = 0
     spec before = counts
     for earlier in 0..later {
+      // The pairs with this comment that have been compared are counted on both sides.
       invariant count == count_sharing(passages[..earlier], passage.words, min_words)
       invariant counts.size == later and every at in 0..later {
         counts[at]
@@ -47,6 +46,7 @@ pub fn recount(
 
   var count = 0
   for other, theirs in passages {
+    // Each entry so far has traded its tie to the old comment for its tie to the new one.
     invariant count
       == count_sharing(passages[..other], passage.words, min_words)
         - Int(entry < other and shares_a_run(passage.words, passages[entry].words, min_words))

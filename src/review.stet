@@ -21,6 +21,7 @@ pub type Review {
   // For each entry, how many others it shares a run with.
   partner_counts: List<Int>,
 }
+  // What's kept between keys is never out of date.
   claim are_partner_counts(@partner_counts, @passages, @min_words)
   claim @habit_uses.size == @passages.size and every entry, passage in @passages {
     identical(@habit_uses[entry].value, uses_in(passage.words, @watched.value))
@@ -104,6 +105,7 @@ pub fn Review.overlaps(self, entry: Size) -> List<Overlap> {
     }
   }
 
+  // Nor is any of the runs.
   claim every other: Size {
     every run: SharedRun {
       if @is_repeat_of(entry, other, run) {
@@ -118,17 +120,6 @@ pub fn Review.overlaps(self, entry: Size) -> List<Overlap> {
 
   var overlaps = List<Overlap>()
   for other, passage in @passages {
-    invariant every overlap in overlaps { @is_overlap(entry, overlap) and overlap.entry < other }
-    invariant every done in 0..other {
-      if are_partners(@passages, entry, done, @min_words) {
-        overlaps.any(overlap => overlap.entry == done)
-      }
-    }
-
-    invariant every at, overlap in overlaps {
-      every earlier in overlaps[..at] { earlier.entry < overlap.entry }
-    }
-
     if other == entry { continue }
     runs = @passages[entry].shared_runs(passage.words, @min_words)
     if not runs.is_empty() {

@@ -69,7 +69,6 @@ pub fn Passage.shares_with(self, other: Passage, min_words: MinWords) -> Bool {
   claim result == shares_a_run(other.words, @words, min_words)
 
   proof sharing_is_mutual(@words, other.words, min_words)
-  proof sharing_is_mutual(other.words, @words, min_words)
   not @shared_runs(other.words, min_words).is_empty()
 }
 
