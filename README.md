@@ -38,12 +38,18 @@ Each other comment with the same adjective or opening weighs 4 if it's next door
 | Esc | Go back to the reading order |
 
 ## What's proved
-- **Runs.** Given two comments' words, every shared run with at least the chosen number of words that count is found. Each run that's found is really shared, has that many, and can't be made longer at either end. Splitting text into words, marking titles and terms, comparing each comment with all the others, and the highlighting are only tested.
-- **The closest comment.** If any earlier comment was found to share a run, the one chosen is earlier, and no earlier one shares more words. Counting those words and breaking ties are only tested.
-- **Neighbors.** A use of a habit never weighs less for being nearer, and a use next door weighs more than any further off. Recognizing adjectives and openings is only tested.
-- **Slips.** A slip's text is exactly its own entry's title and comment. Writing the slips to their files, the printable sheet and the script are only tested.
-- **Edits.** Changing a comment or a title changes no other entry. Adding, moving or removing an entry keeps every remaining title with its comment. That the keys act on the entry that's shown is only tested.
+These hold for any evening, and are about the calls that return. None says that the program can't panic. They start from the words that each comment, title and term is split into. That those come in order is proved, but splitting text into words, and ignoring case and punctuation, are only tested.
 
-Saving is only tested, including with a full disk, a power cut, a kill and a second copy of the program.
+- **Titles and terms.** A word is let off exactly when it's inside a whole title or term of the evening.
+- **Runs.** Every run that the selected comment shares with any other, and that has at least the chosen number of words that count, becomes a phrase, with its place in both comments. Each phrase is really shared, has that many words that count, and can't be made longer at either end. The highlights that are worked out for the comment put all of every phrase on yellow, and nothing else.
+- **The marks.** The test behind `!` is true of exactly the entries that share a run, and the total at the top counts them.
+- **The closest comment.** If any earlier comment shares a run, the one chosen is the earlier one that shares the most words, and the nearest in a tie. If none does, it's chosen among the later ones in the same way. A word that's let off in either comment isn't counted.
+- **Habits.** Each of the selected comment's habits is weighed by every other comment that has it, however far away. A use never weighs less for being nearer, and a use next door weighs more than any further off, and is enough for a highlight. Just the heavy habits are highlighted, unless a shared phrase covers them. A word that's let off is never a pet adjective. Which words are adjectives, finding openings, the exact weights and the list under `h` are only tested.
+- **Nothing is out of date.** After every change, the editor holds the selected entry's comment, and all of the above is about the evening as it now is.
+- **Edits.** Typing changes only the selected entry's comment. Renaming changes no comment and no other entry. Adding, moving or removing an entry keeps every remaining title with its comment. That each key does its job is only tested.
+- **The export.** If it succeeds, it has saved each entry's slip, which is exactly its own title and comment, a script that has every written comment under its number and title, and a sheet that has a box for every slip. It saves no other file, and only removes slips that are numbered past the last entry. That no two slips have the same file name, that all the old ones are removed, the order of the script and the sheet, that they have nothing more, and what a box looks like, with its escaping, are only tested.
+- **Saving.** A save counts as done only if writing that very evening succeeded. When it saves, and that the file reads back, are only tested, including with a full disk, a power cut, a kill and a second copy of the program.
+
+Drawing is only tested. For evenings of seventy comments, src/whole_evening.tests compares each entry's screen, with its marks and highlights, against a plain version that shares no code with the program. It does so after opening and after edits.
 
 Seventy comments of 150 words open in about 40 ms, and a key takes 1 ms. Opening, and changing the titles, terms or run length, compare every pair of comments, which takes about 2 seconds for 700.
