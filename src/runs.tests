@@ -36,3 +36,8 @@ test "a word that's exempt in just one of the comments doesn't count" {
   expect shared("a red kite", "a red car", 2, ["Red Kite"]) == []
   expect shared("a red car", "a red kite", 2, ["Red Kite"]) == []
 }
+
+test "a title isn't repetition when it's a possessive" {
+  titles: List<Text> = ["Old Pier at Dawn"]
+  expect shared("Old Pier at Dawn's sky", "unlike Old Pier at Dawn's sea", 4, titles) == []
+}
