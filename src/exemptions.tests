@@ -21,3 +21,19 @@ test "phrases may overlap, or start alike" {
 test "a title with no words exempts nothing" {
   expect counted(["?!", ""], "why not?!") == "why not"
 }
+
+type Name = dawn | kites | pier | its
+
+test "a title never counts, however it's worked into a sentence" (
+  title: List<(Name, Bool)>,
+  is_quoted: Bool,
+) {
+  if title.is_empty() { return }
+  listed = title.map(((name, _)) => name.name).join(" ")
+  typed =
+    title.map(((name, is_upper)) => if is_upper { name.name.upper_ascii() } else { name.name })
+  quote = if is_quoted { "'" } else { "" }
+  ending = each("", ",", "'", "'s", "’s", "'S", "’s,")
+  expect counted([listed], "See {quote}{typed.join(each(" ", "-"))}{quote}{ending} sky")
+    == "see sky"
+}
