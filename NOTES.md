@@ -18,7 +18,7 @@
 - Accents matter, and so do endings: "leading line" and "leading lines" are two terms.
 - A run may cross the end of a sentence or a paragraph.
 - A comment is compared with later ones too, but not with itself. If no earlier one shares a run, the closest later one is shown, and is labeled so.
-- A title or a term is let off only where all of it appears. A word of a run counts only if it's let off in neither comment, both toward the chosen number and toward the closest comment.
+- A title or a term is let off only where all of it appears, with or without an 's after it. A word of a run counts only if it's let off in neither comment, both toward the chosen number and toward the closest comment.
 - A new evening starts with a dozen common photographic terms, which can be removed.
 - Adjectives are English. They're recognized by a built-in list (src/adjectives.txt) and by endings such as -ful and -ous, with no regard for grammar. Listing one as a term stops it from being tracked.
 - A habit weighs once for each other comment that has it, however often it's there.

@@ -5,6 +5,9 @@ import ./words { Word, are_in_order }
 pub type Keys = List<Text>
 
 pub type Exemptions { by_first_word: Map<Text, List<Keys>> }
+  claim every first, phrases in @by_first_word {
+    every phrase in phrases { phrase.size > 0 and phrase[0] == first }
+  }
 
 pub fn Exemptions.new(texts: [Text]) -> Exemptions {
   // Each text that has any words is a phrase, and nothing else is.
@@ -59,7 +62,24 @@ fn Exemptions.longest_at(self, found: [Word], start: Size) -> Size {
     if @has(keys) and is_at(keys, found, start) { keys.size <= result }
   }
 
-  phrases = @by_first_word.get(found[start].key) else return 0
+  as_typed = @longest_with(found[start].key, found, start)
+  stem = found[start].stem else return as_typed
+  max(as_typed, @longest_with(stem, found, start))
+}
+
+// The same, among the phrases that are listed under `first`.
+fn Exemptions.longest_with(self, first: Str, found: [Word], start: Size) -> Size {
+  require start < found.size
+
+  claim result == 0 or any keys: Keys {
+    @has(keys) and is_at(keys, found, start) and keys.size == result
+  }
+
+  claim every keys: Keys {
+    if @has(keys) and keys[0] == first and is_at(keys, found, start) { keys.size <= result }
+  }
+
+  phrases = @by_first_word.get(first) else return 0
   var longest = 0
   for done, phrase in phrases {
     invariant every keys in phrases[..done] {
@@ -72,8 +92,11 @@ fn Exemptions.longest_at(self, found: [Word], start: Size) -> Size {
   longest
 }
 
+// The last word may be a possessive, as in "Red Kite's".
 fn starts_with(found: [Word], phrase: [Text]) -> Bool {
-  phrase.size <= found.size and every at in 0..phrase.size { found[at].key == phrase[at] }
+  phrase.size <= found.size and every at, key in phrase {
+    found[at].key == key or (at == phrase.size - 1 and found[at].stem == key)
+  }
 }
 
 // These words are one of the phrases.
@@ -100,9 +123,10 @@ spec fn Exemptions.is_in_phrase(self, found: [Word], first: Int, at: Int) -> Boo
   }
 }
 
-// All of these words are there, starting at the word `first`.
+// All of these words are there, starting at the word `first`. The last may have an 's.
 spec fn is_at(keys: [Text], found: [Word], first: Int) -> Bool {
-  0 <= first
-    and first + keys.size <= found.size
-    and every at in first..first + keys.size { found[at].key == keys[at - first] }
+  0 <= first and first + keys.size <= found.size and every at in first..first + keys.size {
+    found[at].key == keys[at - first]
+      or (at == first + keys.size - 1 and found[at].stem == keys[at - first])
+  }
 }

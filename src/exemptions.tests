@@ -13,6 +13,10 @@ test "a part of a phrase, or of a word, still counts" {
   expect counted(["key"], "a keyed monkey") == "a keyed monkey"
 }
 
+test "only a phrase's last word may have an 's, and a plural is another word" {
+  expect counted(["Red Kite"], "red's kite, red kites, red kite's") == "reds kite red kites"
+}
+
 test "phrases may overlap, or start alike" {
   expect counted(["Red Kite", "Kite Festival", "red"], "a red kite festival in red") == "a in"
   expect counted(["Old Pier", "Old Pier at Dawn"], "old pier at dawn at old pier at") == "at at"

@@ -19,6 +19,7 @@ test "a title alone isn't an opening, but the words around it are" {
   expect found(:opening, "Red Kite.") == []
   expect found(:opening, "Red Kite is a gem") == ["… is a"]
   expect found(:opening, "Frost is a gem") == ["… is a"]
+  expect found(:opening, "Frost's sky is") == ["… sky is"]
   expect found(:opening, "In Red Kite we see") == ["in … we"]
 }
 

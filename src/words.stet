@@ -6,17 +6,27 @@ pub data Span { start: Size, end: Size }
 
 pub spec fn Span.has(self, at: Int) -> Bool { @start <= at < @end }
 
-// `key` is the word as it's compared, and `start` and `end` are its bytes in the comment. It's
-// exempt if it's part of a picture's title or a technical term.
-pub data Word { key: Text, start: Size, end: Size, is_exempt: Bool = false }
+pub data Word {
+  // The word as it's compared.
+  key: Text,
+  // If it ends in 's, this is its key without that.
+  stem: Text? = none,
+  // Its bytes in the comment.
+  start: Size,
+  end: Size,
+  // It's part of a picture's title or a technical term.
+  is_exempt: Bool = false,
+}
 
 pub fn Word.span(self) -> Span { Span { start: @start, end: @end } }
 
 // `joiner` neither ends a word nor changes its key, so that "it's" is the same word as "its".
 type CharRole = letter | joiner | separator
 
+fn is_apostrophe(char: Char) -> Bool { char is '\'' | '’' | '‘' | 'ʼ' }
+
 fn role(char: Char) -> CharRole {
-  if char is '\'' | '’' | '‘' | 'ʼ' or unicode.is_default_ignorable(char) { return :joiner }
+  if is_apostrophe(char) or unicode.is_default_ignorable(char) { return :joiner }
   match unicode.category(char) {
     :nonspacing_mark | :spacing_mark | :decimal_number | :letter_number | :other_number => :letter
     else => if unicode.is_letter(char) { :letter } else { :separator }
@@ -46,8 +56,16 @@ pub fn split(text: Str) -> List<Word> {
     at += char.utf8_size()
   }
 
-  for edit word in words { word.key = unicode.name_key(word.key) }
+  for edit word in words {
+    word.key = unicode.name_key(word.key)
+    if is_possessive(text[word.start..word.end]) { word.stem = word.key.trim_suffix("s") }
+  }
+
   words
+}
+
+fn is_possessive(typed: Str) -> Bool {
+  typed.char_list() is [.., mark, 's' | 'S'] and is_apostrophe(mark)
 }
 
 pub fn keys(text: Str) -> List<Text> { split(text).map(word => word.key) }
