@@ -41,3 +41,7 @@ test "a title isn't repetition when it's a possessive" {
   titles: List<Text> = ["Old Pier at Dawn"]
   expect shared("Old Pier at Dawn's sky", "unlike Old Pier at Dawn's sea", 4, titles) == []
 }
+
+test "a run is found whichever key was used for its apostrophe" {
+  expect shared("It´s a fine sky", "it's a fine sky", 4) == ["It´s a fine sky"]
+}
