@@ -8,6 +8,13 @@ test "an apostrophe or an invisible character doesn't split a word" {
   expect keys("It's it’s 'its' i\u{ad}ts") == ["its", "its", "its", "its"]
 }
 
+test "every mark that stands for an apostrophe gives the same words" {
+  text = "'It's Dawn's, o'er the kites' nest'"
+  mark = each("’", "‘", "‛", "ʼ", "´", "`", "′", "＇")
+  expect split(text.replace("'", mark)).map(word => (word.key, word.stem))
+    == split(text).map(word => (word.key, word.stem))
+}
+
 test "letters beyond ASCII are folded, however their accents were typed" {
   expect keys("CAFÉ cafe\u{301} Straße STRASSE") == ["café", "café", "strasse", "strasse"]
 }
