@@ -14,7 +14,7 @@
 6. What I write stays under the title that I wrote it for, and is there when I come back.
 
 ## Other rules
-- A word is a stretch of letters and digits. An apostrophe inside one is dropped, so "it's" is "its". Any other punctuation separates words, so "well-seen" is "well seen", and "f/2.8" is three words.
+- A word is a stretch of letters and digits. An apostrophe inside one is dropped, even if it's typed as an accent, so "it's" and "it´s" are "its". Any other punctuation separates words, so "well-seen" is "well seen", and "f/2.8" is three words.
 - Accents matter, and so do endings: "leading line" and "leading lines" are two terms.
 - A run may cross the end of a sentence or a paragraph.
 - A comment is compared with later ones too, but not with itself. If no earlier one shares a run, the closest later one is shown, and is labeled so.

@@ -23,7 +23,10 @@ pub fn Word.span(self) -> Span { Span { start: @start, end: @end } }
 // `joiner` neither ends a word nor changes its key, so that "it's" is the same word as "its".
 type CharRole = letter | joiner | separator
 
-fn is_apostrophe(char: Char) -> Bool { char is '\'' | '’' | '‘' | 'ʼ' }
+// This includes the accents and primes that people type for one.
+fn is_apostrophe(char: Char) -> Bool {
+  char is '\'' | '’' | '‘' | '‛' | 'ʼ' | '´' | '`' | '′' | '＇'
+}
 
 fn role(char: Char) -> CharRole {
   if is_apostrophe(char) or unicode.is_default_ignorable(char) { return :joiner }
