@@ -219,6 +219,13 @@ test "a new term stops counting, and a watched word starts to" {
     and desk.styled(styles.habit(:adjective)) == ["wow", "wow"]
 }
 
+test "a watched word with a hyphen is tracked whole, and its parts aren't" {
+  var desk = Desk(["A1", "B2"])
+  _ = desk.write(["An eye-catching sky.", "The eye is led to one eye-catching tree."])
+  _ = desk.press([escape, "weye-catching", escape])
+  expect desk.styled(styles.habit(:adjective)) == ["eye-catching", "eye catching"]
+}
+
 test "whatever is pressed, the screen is about the selected entry and is up to date" (
   choices: List<u8>,
 ) {
