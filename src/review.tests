@@ -133,3 +133,28 @@ test "four uses at the far end of the evening make a habit heavy" {
   [tally] = Review(evening_of(comments)).habits_of(0) else panic("there's one habit")
   expect tally.entries == [66, 67, 68, 69] and tally.weight == 4 and tally.is_heavy()
 }
+
+// Each letter stands for a word. "d" is a term.
+test "a watched line is a habit just where all of it appears" (
+  lines: List<List<Letter>>,
+  chosen: List<Letter>,
+) {
+  comment = chosen.map(letter => letter.name).join(" ")
+  var evening = evening_of([comment], 1000)
+  evening.terms = ["d"]
+  evening.watched_words = lines.map(line => line.map(letter => letter.name).join("-"))
+
+  var expected = Map<Text, List<Span>>()
+  for first in 0..chosen.size {
+    for end in first + 1..=chosen.size {
+      if lines.any(line => line == chosen[first..end]) and not chosen[first..end].has(:d) {
+        span = Span { start: 2 * first, end: 2 * end - 1 }
+        expected.get_or_insert(comment[span.start..span.end], []).push(span)
+      }
+    }
+  }
+
+  uses = Review(evening).habit_uses[0].value
+  adjectives = uses.keys().filter(habit => habit.kind == :adjective)
+  expect Map.of(adjectives, habit => (habit.key, uses[habit])) == expected
+}
