@@ -21,6 +21,7 @@
 - A title or a term is let off only where all of it appears, with or without an 's after it. A word of a run counts only if it's let off in neither comment, both toward the chosen number and toward the closest comment.
 - A new evening starts with a dozen common photographic terms, which can be removed.
 - Adjectives are English. They're recognized by a built-in list (src/adjectives.txt) and by endings such as -ful and -ous, with no regard for grammar. Listing one as a term stops it from being tracked.
+- Each line of the watched words is one adjective, tracked only where all of it appears. So "eye-catching" doesn't make a habit of "eye".
 - A habit weighs once for each other comment that has it, however often it's there.
 - An opening is a comment's first two words that count. A title or a term among them stands for any, so "Red Kite is a" and "Old Pier is a" open alike.
 - New entries go at the end. Two may have the same title.

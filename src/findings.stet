@@ -2,7 +2,7 @@
 import ./habits { Kind, Tally }
 import ./review { Overlap, Review, closest }
 import ./runs { SharedRun }
-import ./words { Span, Word }
+import ./words { Span, span_of }
 
 // A place in another entry's comment.
 pub data Echo { entry: Size, span: Span }
@@ -142,10 +142,6 @@ fn add_run(
   edit phrase = by_span.get_or_insert(span, Phrase { span, word_count: run.size, echoes: [] })
   phrase.echoes.push(echo)
   prove is_repeated(phrase, review, entry)
-}
-
-fn span_of(words: [Word], first: Size, count: Size) -> Span {
-  Span { start: words[first].start, end: words[first + count - 1].end }
 }
 
 // The other entries that have this phrase, in reading order.

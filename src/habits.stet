@@ -1,6 +1,7 @@
 // Pet adjectives and repeated openings, and how much they weigh.
 import ./adjectives { is_adjective }
-import ./words { Span, Word }
+import ./exemptions { Keys }
+import ./words { Span, Word, span_of }
 
 pub type Kind = opening | adjective
 
@@ -12,37 +13,98 @@ pub type Uses = Map<Habit, List<Span>>
 
 const opening_words = 2
 
-// `watched` has the keys of words that the judge wants treated as adjectives.
-pub fn uses_in(words: [Word], watched: Set<Text>) -> Uses {
-  // An adjective is used wherever it's a word of its own, and never inside a title or a term.
+// `watched` is what the judge wants treated as adjectives. One such as "eye-catching" has several
+// words.
+pub fn uses_in(words: [Word], watched: [Keys]) -> Uses {
+  // An adjective is used wherever all of it appears, and never inside a title or a term.
   claim every _, spans in result { not spans.is_empty() }
   claim every key: Text {
-    (result.get(Habit { kind: :adjective, key }) else [])
-      == words
-        .filter(word => word.key == key and is_tracked(word, watched))
-        .map(word => word.span())
+    every span: Span {
+      has_use(result, key, span)
+        == any first in 0..words.size { is_use(words, watched, first, key, span) }
+    }
   }
 
   var uses = Uses()
   if opening(words) is some((key, span)) { uses[Habit { kind: :opening, key }] = [span] }
-  for at, word in words {
+  for first, word in words {
     invariant every key: Text {
-      (uses.get(Habit { kind: :adjective, key }) else [])
-        == words[..at]
-          .filter(done => done.key == key and is_tracked(done, watched))
-          .map(done => done.span())
+      every span: Span {
+        has_use(uses, key, span) == any done in 0..first { is_use(words, watched, done, key, span) }
+      }
     }
 
-    if not word.is_exempt and (watched.has(word.key) or is_adjective(word.key)) {
-      uses.get_or_insert(Habit { kind: :adjective, key: word.key }, []).push(word.span())
+    if not word.is_exempt and is_adjective(word.key) { add_use(edit uses, word.key, word.span()) }
+    spec before = uses
+    for tried, phrase in watched {
+      invariant every key: Text {
+        every span: Span {
+          has_use(uses, key, span)
+            == (has_use(before, key, span)
+              or any done in watched[..tried] { is_watched_use(words, done, first, key, span) })
+        }
+      }
+
+      if watched_at(words, phrase, first) is some((key, span)) { add_use(edit uses, key, span) }
     }
   }
 
   uses
 }
 
-spec fn is_tracked(word: Word, watched: Set<Text>) -> Bool {
-  not word.is_exempt and (watched.has(word.key) or is_adjective(word.key))
+// Returns the phrase's key and span, if all of it starts at this word and none of that is exempt.
+fn watched_at(words: [Word], phrase: [Text], first: Size) -> (Text, Span)? {
+  claim every key: Text {
+    every span: Span {
+      is_watched_use(words, phrase, first, key, span) == (result == (key, span))
+    }
+  }
+
+  found = words[first..].first_items(phrase.size)
+  if phrase.is_empty() or found.size < phrase.size { return none }
+  for at, word in found {
+    if word.is_exempt or word.key != phrase[at] { return none }
+  }
+
+  (phrase.join(" "), span_of(words, first, phrase.size))
+}
+
+// A word may be both known and watched, or be watched twice, but it's still one use.
+fn add_use(edit uses: Uses, key: Str, span: Span) {
+  claim if (every _, spans in old uses { not spans.is_empty() }) {
+    every _, spans in uses { not spans.is_empty() }
+  }
+
+  claim every other: Text {
+    every place: Span {
+      has_use(uses, other, place)
+        == (has_use(old uses, other, place) or (other == key and place == span))
+    }
+  }
+
+  uses.get_or_insert(Habit { kind: :adjective, key }, []).push_unique(span)
+}
+
+spec fn has_use(uses: Uses, key: Text, span: Span) -> Bool {
+  uses.get(Habit { kind: :adjective, key }) is some(spans) and spans.has(span)
+}
+
+// A known or a watched adjective starts at the word `first`, and has this key and span.
+spec fn is_use(words: [Word], watched: [Keys], first: Int, key: Text, span: Span) -> Bool {
+  word = words.get(first) else return false
+  (not word.is_exempt and is_adjective(key) and key == word.key and span == word.span())
+    or any phrase in watched { is_watched_use(words, phrase, first, key, span) }
+}
+
+spec fn is_watched_use(words: [Word], phrase: [Text], first: Int, key: Text, span: Span) -> Bool {
+  opaque
+  end = first + phrase.size
+  0 <= first < end <= words.size
+    and key == phrase.join(" ")
+    and span == Span { start: words[first].start, end: words[end - 1].end }
+    and every at in first..end {
+      words[at].key == phrase[at - first] and not words[at].is_exempt
+    }
 }
 
 // An opening is the first two words that count. A title or a term among them becomes "…", so that

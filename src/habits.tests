@@ -2,12 +2,17 @@ import ./exemptions { Exemptions }
 
 fn found(kind: Kind, comment: Str) -> List<Text> {
   words = Exemptions(["Red Kite", "Frost", "soft focus"]).words_of(comment)
-  uses_in(words, Set.of(["wow"])).keys().filter(habit => habit.kind == kind).map(habit => habit.key)
+  uses_in(words, [["wow"]]).keys().filter(habit => habit.kind == kind).map(habit => habit.key)
 }
 
 test "adjectives and watched words are found, but not inside a term" {
   expect found(:adjective, "LOVELY soft focus. Wow, a lovely, peaceful sky")
     == ["lovely", "wow", "peaceful"]
+}
+
+test "a word that's known and also watched is used once" {
+  uses = uses_in(Exemptions([]).words_of("Crisp."), [["crisp"], ["crisp"]])
+  expect uses.values() == [[Span { start: 0, end: 5 }]]
 }
 
 test "an opening is the first two words, whatever their case and punctuation" {

@@ -15,7 +15,7 @@ pub data Overlap { entry: Size, runs: List<SharedRun>, word_count: Size }
 pub type Review {
   pub readonly exemptions: Frozen<Exemptions>,
   pub readonly min_words: MinWords,
-  pub readonly watched: Frozen<Set<Text>>,
+  pub readonly watched: Frozen<List<Keys>>,
   pub readonly passages: List<Frozen<Passage>>,
   pub readonly habit_uses: List<Frozen<Uses>>,
   // For each entry, how many others it shares a run with.
@@ -32,7 +32,7 @@ pub fn Review.new(evening: Evening) -> Review {
 
   exemptions = Exemptions(evening.entries.map(entry => entry.title) + evening.terms)
   passages = evening.entries.map(entry => Frozen.of(Passage(exemptions.words_of(entry.comment))))
-  watched = Set.of(evening.watched_words.flat_map(line => keys(line)))
+  watched = evening.watched_words.map(line => keys(line))
   Review {
     habit_uses: passages.map(passage => Frozen.of(uses_in(passage.words, watched))),
     watched: Frozen.of(watched),
@@ -55,7 +55,7 @@ pub fn Review.set_comment(edit self, entry: Size, comment: Str) {
 
   passage = Frozen.of(Passage(@exemptions.words_of(comment)))
   recount(edit @partner_counts, @passages, entry, passage, @min_words)
-  @habit_uses[entry] = Frozen.of(uses_in(passage.words, @watched))
+  @habit_uses[entry] = Frozen.of(uses_in(passage.words, @watched.value))
   @passages[entry] = passage
 }
 
@@ -139,9 +139,7 @@ pub spec fn Review.is_of(self, evening: Evening) -> Bool {
     and (every phrase: Keys {
       @exemptions.has(phrase) == (phrase.size > 0 and is_title_or_term(phrase, evening))
     })
-    and every key: Text {
-      @watched.has(key) == any line in evening.watched_words { keys(line).has(key) }
-    }
+    and @watched.value == evening.watched_words.map(line => keys(line))
 }
 
 spec fn is_title_or_term(phrase: Keys, evening: Evening) -> Bool {

@@ -20,6 +20,10 @@ pub data Word {
 
 pub fn Word.span(self) -> Span { Span { start: @start, end: @end } }
 
+pub fn span_of(words: [Word], first: Size, count: Size) -> Span {
+  Span { start: words[first].start, end: words[first + count - 1].end }
+}
+
 // `joiner` neither ends a word nor changes its key, so that "it's" is the same word as "its".
 type CharRole = letter | joiner | separator
 
