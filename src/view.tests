@@ -80,6 +80,13 @@ test "letters are commands in the list, and text in a comment" {
   expect desk.session.has_quit()
 }
 
+test "turning the wheel over the reading order doesn't send a sentence to another entry" {
+  var desk = Desk(["Dawn", "Red Kite"])
+  wheel_down = "\x1b[<65;5;4M"
+  _ = desk.press(["\rA quiet", wheel_down, " start."])
+  expect desk.comments() == ["A quiet start.", ""]
+}
+
 test "undo takes back this entry's typing, and never reaches another's" {
   var desk = Desk(["Dawn", "Red Kite"])
   _ = desk.press(["\rQuiet", page_down, "Sharp", undo, undo, undo])
