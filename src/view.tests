@@ -9,6 +9,7 @@ const page_down = "\x1b[6~"
 const delete = "\x1b[3~"
 const undo = "\x1a"
 const down = "\x1b[B"
+const wheel_down = "\x1b[<65;5;4M"  // over the reading order
 const escape = "\x1b"
 
 type Desk { app: App, session: ui.Session }
@@ -82,9 +83,32 @@ test "letters are commands in the list, and text in a comment" {
 
 test "turning the wheel over the reading order doesn't send a sentence to another entry" {
   var desk = Desk(["Dawn", "Red Kite"])
-  wheel_down = "\x1b[<65;5;4M"
   _ = desk.press(["\rA quiet", wheel_down, " start."])
   expect desk.comments() == ["A quiet start.", ""]
+}
+
+test "the mouse changes the entry only by taking the focus to the reading order" {
+  var desk = Desk(["A1", "B2", "C3"])
+
+  // The judge is in the comment, its phrases, or a dialog about the entry.
+  _ = desk.press([down, each("\r", "\r\t", "r", delete)])
+  act: tui.MouseAction = each(:scroll_up, :scroll_down, :press(:left), :drag(:left), :press(:right))
+  for column in [40, 5] {
+    for row in 0..24 {
+      if desk.session.focused_name() == "entries" { return }
+      expect desk.app.selected == 1
+      desk.session.send_event(:mouse(tui.MouseEvent { act, column, row, mods: :plain }))
+      _ = desk.frame()
+    }
+  }
+}
+
+test "a click chooses an entry from anywhere, and the wheel does from the reading order" {
+  var desk = Desk(["A1", "B2", "C3"])
+  _ = desk.press(["\r", "\x1b[<0;5;4M\x1b[<0;5;4m"])
+  expect desk.app.selected == 1 and desk.session.focused_name() == "entries"
+  _ = desk.press([wheel_down])
+  expect desk.app.selected == 2
 }
 
 test "undo takes back this entry's typing, and never reaches another's" {
