@@ -25,6 +25,7 @@
 - A habit weighs once for each other comment that has it, however often it's there.
 - An opening is a comment's first two words that count. A title or a term among them stands for any, so "Red Kite is a" and "Old Pier is a" open alike.
 - New entries go at the end. Two may have the same title.
+- A click in the reading order chooses an entry. The wheel does so only while the focus is there, and never while a comment is being written.
 - Undo reaches back only to when the entry was selected. Removing an entry asks first, and can't be undone.
 - Changes are saved to evening.json every half second, and on the way out. If that fails, a warning stays until a save works, and if the last one fails, the evening is printed.
 - An evening.json that can't be understood is refused and left alone. So is an evening that's open in another window.

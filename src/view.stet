@@ -42,10 +42,7 @@ fn summary(app: App) {
 
 fn reading_order(edit app: App, export: fn(Evening) fails io.Error) {
   ui.panel("Reading order", () => {
-    app.select(ui.list("entries", app.evening.entries.size, app.selected, index => {
-      entry_row(app, index)
-    }))
-
+    entry_list(edit app)
     if app.entry() is not none { entry_keys(edit app) }
     if ui.is_pressed(:char('a'), help: "add titles") { app.open(:add_entries) }
     if ui.is_pressed(:char('h'), help: "habits") { app.open_habits() }
@@ -60,6 +57,23 @@ fn reading_order(edit app: App, export: fn(Evening) fails io.Error) {
 
     if ui.is_pressed(:char('q'), help: "quit") { ui.quit() }
   })
+}
+
+// A list follows the wheel even without the focus, which would change entries in mid-sentence. So
+// from anywhere else it takes a click, and that brings the focus along.
+fn entry_list(edit app: App) {
+  var clicked: Size? = none
+  chosen = ui.list("entries", app.evening.entries.size, app.selected, index => {
+    entry_row(app, index)
+    if ui.is_clicked() { clicked = index }
+  })
+
+  if clicked is some(index) {
+    ui.focus("entries")
+    app.select(index)
+  } else if ui.has_focus("entries") {
+    app.select(chosen)
+  }
 }
 
 fn entry_keys(edit app: App) {
