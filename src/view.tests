@@ -172,6 +172,13 @@ test "Tab goes to the phrases, and shows the nearest comment that has the select
   expect desk.press([escape, page_up.repeat(3)]).contains("Closest later: 4. D4")
 }
 
+test "a copied paragraph's length is shown, though its words don't fit the panel" {
+  var desk = Desk(["Dawn", "Frost"])
+  paragraph = List.filled_by(60, index => "word{index}").join(" ")
+  _ = desk.write([paragraph, paragraph])
+  expect desk.press(["\t", down]).contains("60 words")
+}
+
 test "a long comment is scrolled to the run that it shares" {
   var desk = Desk(["Dawn", "Frost"])
   _ = desk.write(["{"filler\r".repeat(20)}one two three four", "One two three four"])
