@@ -1,6 +1,7 @@
 // These tests type into the view with no terminal.
 import extra/tui { Frame }
 import ./findings { Findings }
+import ./helpers { evening_of }
 import ./review { Review }
 
 const up = "\x1b[A"
@@ -177,6 +178,14 @@ test "a copied paragraph's length is shown, though its words don't fit the panel
   paragraph = List.filled_by(60, index => "word{index}").join(" ")
   _ = desk.write([paragraph, paragraph])
   expect desk.press(["\t", down]).contains("60 words")
+}
+
+test "a run's length is shown however long it is, and however many comments have it" {
+  word_count = each(5, 30, 40, 200)
+  run = List.filled_by(word_count, index => "word{index}").join(" ")
+  evening = evening_of(List.filled(each(2, 70), run[..]), 4)
+  var desk = Desk { app: App.new(evening), session: ui.Session.new(each((80, 24), (50, 16))) }
+  expect desk.press([]).contains("{word_count} words")
 }
 
 test "a long comment is scrolled to the run that it shares" {
