@@ -218,7 +218,7 @@ fn PlainScreen.phrase_list(self, entry: Size) -> List<Text> {
     (here, size) = (group[0].here, group[0].size)
     last = here + size - 1
     text = tokens[here..last].map(token => token.typed + token.gap).join("") + tokens[last].typed
-    lines.push("“{text}” {size} words, also in {numbers(others)}")
+    lines.push("{size} words: “{text}” also in {numbers(others)}")
   }
 
   ["Shared phrases: {lines.size}"] + lines

@@ -39,16 +39,15 @@ fn phrase_list(edit app: App) {
   })
 }
 
+// The length comes first, since a long phrase runs off the end of the panel.
 fn phrase_row(app: App, phrase: Phrase) {
   comment = app.evening.entries[app.selected].comment
   words = unicode.words(comment[phrase.span.start..phrase.span.end]).join(" ")
   entries = phrase.entries().map(entry => "{entry + 1}").join(", ")
   ui.styled_text([
+    Run { text: "{phrase.word_count.with_noun("word", "words")}: ", style: styles.muted },
     Run { text: "“{words}”" },
-    Run {
-      text: " {phrase.word_count.with_noun("word", "words")}, also in {entries}",
-      style: styles.muted,
-    },
+    Run { text: " also in {entries}", style: styles.muted },
   ])
 }
 

@@ -135,7 +135,7 @@ test "a run lights up in both comments as it's typed, and goes out when it's cha
     and with_run.contains("2 with shared phrases")
   expect with_run.contains("1 ! Dawn") and with_run.contains("2 ✓ Red Kite")
 
-  expect desk.press([" GENTLY up"]).contains("“The eye is led GENTLY” 5 words, also in 1")
+  expect desk.press([" GENTLY up"]).contains("5 words: “The eye is led GENTLY” also in 1")
   expect desk.styled(styles.shared) == ["The eye is led GENTLY", "the eye is led, gently"]
 
   expect desk.press(["\x17".repeat(3)]).contains("1 ✓ Dawn") and desk.styled(styles.shared) == []
@@ -168,7 +168,8 @@ test "Tab goes to the phrases, and shows the nearest comment that has the select
   var desk = Desk(["A1", "B2", "C3", "D4"])
   screen =
     desk.write(["one two three four five", "p q r s", "p q r s", "p q r s one two three four five"])
-  expect screen.contains("Closest earlier: 1. A1") and screen.contains("4 words, also in 2, 3")
+  expect screen.contains("Closest earlier: 1. A1")
+    and screen.contains("4 words: “p q r s” also in 2, 3")
   expect desk.press(["\t", down]).contains("Also in: 3. C3")
   expect desk.press([escape, page_up.repeat(3)]).contains("Closest later: 4. D4")
 }

@@ -57,7 +57,7 @@ fn main() {
 
   wait_for(terminal, edit screen, "14 with shared phrases")
   wait_for(terminal, edit screen, "Closest earlier: 65. Picture 65")
-  wait_for(terminal, edit screen, "“The eye is led gently in” 6 words")
+  wait_for(terminal, edit screen, "6 words: “The eye is led gently in”")
   terminal.add(escape.bytes)
   wait_for(terminal, edit screen, "quit")
   terminal.add("x".bytes)
