@@ -24,3 +24,4 @@ pub fn is_adjective(key: Str) -> Bool {
 
 expect "lovely crisp wonderful gorgeous timeless enjoyable".words().all(word => is_adjective(word))
 expect not "the light table unless handful really".words().any(word => is_adjective(word))
+expect is_adjective("awful")
