@@ -24,4 +24,12 @@ pub fn is_adjective(key: Str) -> Bool {
 
 expect "lovely crisp wonderful gorgeous timeless enjoyable".words().all(word => is_adjective(word))
 expect not "the light table unless handful really".words().any(word => is_adjective(word))
-expect is_adjective("awful")
+
+test "a short word with an adjective's ending is tracked just if it is one" {
+  expect is_adjective(
+    each("awful", "doable", "edible", "liable", "pious", "stable", "unable", "usable", "viable")
+  )
+  expect not is_adjective(
+    each("bible", "bless", "cable", "enable", "fable", "gable", "less", "sable")
+  )
+}
