@@ -13,7 +13,7 @@ const lookalikes: List<Text> = [
   "turntable", "vegetable",
 ]
 
-// A shorter stem is usually an accident, as in "table" and "unless".
+// A shorter stem is usually an accident, as in "table" and "unless". The list has the exceptions.
 const min_stem_size = 3
 
 pub fn is_adjective(key: Str) -> Bool {
