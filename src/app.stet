@@ -69,6 +69,9 @@ fn editor_for(evening: Evening, index: Size) -> Editor {
 }
 
 fn findings_for(review: Review, index: Size) -> Frozen<Findings> {
+  // No entry goes without its findings, not even the last.
+  claim if index < review.passages.size { identical(result.value, Findings(review, index)) }
+
   Frozen.of(if index < review.passages.size { Findings(review, index) } else { Findings {} })
 }
 
