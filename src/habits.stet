@@ -133,7 +133,11 @@ const heavy_weight = 4
 // A habit, the entries that have it in reading order, and what they weigh.
 pub data Tally { habit: Habit, entries: List<Size>, weight: Int }
 
-pub fn Tally.is_heavy(self) -> Bool { @weight >= heavy_weight }
+pub fn Tally.is_heavy(self) -> Bool {
+  claim result == (@weight >= 4)
+
+  @weight >= heavy_weight
+}
 
 // How much a use in one entry weighs, as heard from another: 4 next door, then 3, 2, and 1 for all
 // the rest.
@@ -154,6 +158,14 @@ pub fn weight(entry: Size, others: [Size]) -> Int {
   claim if others.any(other => (other - entry).abs() == 1) { result >= heavy_weight }
 
   others.sum(other => weight_between(entry, other))
+}
+
+// Bringing one use next door from further off always makes a habit weigh more.
+pub proof fn next_door_weighs_more(entry: Size, others: [Size], at: Size, neighbor: Size) {
+  require at < others.size
+  require (neighbor - entry).abs() == 1 and (others[at] - entry).abs() > 1
+
+  claim weight(entry, others.with_item_at(at, neighbor)) > weight(entry, others)
 }
 
 // Moving uses closer in the reading order, on either side, never makes a habit weigh less.

@@ -181,6 +181,9 @@ pub fn Review.habits_of(self, entry: Size) -> List<Tally> {
   // Each names all the other entries that have the habit, however far away, and weighs them all.
   claim every tally in result { @is_tally(entry, tally) }
 
+  // The audience would notice a habit that's in the comment next door too, so that's always heavy.
+  claim every tally in result { is_heavy_if_next_door(tally, entry) }
+
   // No habit that another entry has too is left out.
   claim every habit, _ in @habit_uses[entry].value {
     if @others_with(habit, entry).size > 0 { result.any(tally => tally.habit == habit) }
@@ -199,6 +202,7 @@ fn Review.tally(self, entry: Size, habit: Habit) -> Tally? {
     tally.habit == habit
       and tally.entries == @others_with(habit, entry)
       and tally.weight == weight(entry, tally.entries)
+      and is_heavy_if_next_door(tally, entry)
   }
 
   var entries = List<Size>()
@@ -226,6 +230,10 @@ spec fn Review.is_tally(self, entry: Size, tally: Tally) -> Bool {
     and tally.entries.size > 0
     and tally.entries == @others_with(tally.habit, entry)
     and tally.weight == weight(entry, tally.entries)
+}
+
+spec fn is_heavy_if_next_door(tally: Tally, entry: Int) -> Bool {
+  tally.is_heavy() or every other in tally.entries { (other - entry).abs() != 1 }
 }
 
 // Where an entry has one of its habits.
