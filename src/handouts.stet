@@ -1,11 +1,12 @@
 // What the judge takes to the club: a script to read from, and a slip for each entry.
 import markup
+import unicode
 import ./evening { Entry }
 
 pub fn script(entries: [Entry]) -> Text {
-  // Each comment that's written is there in full, right under its own number and title.
+  // Each comment that's more than spaces is there in full, right under its own number and title.
   claim every index, entry in entries {
-    if entry.is_written() {
+    if not unicode.trim(entry.comment).is_empty() {
       result.contains("{index + 1} of {entries.size}: {entry.title}\n\n{entry.comment}\n")
     }
   }
