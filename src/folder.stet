@@ -14,14 +14,23 @@ pub fn lock(folder: Path) -> io.Lock {
 // A file that can't be understood is a failure and not an empty evening, which the next save would
 // write over it.
 pub fn load(folder: Path) -> Evening {
-  saved = io.read("{folder}/evening.json") catch io.Error { reason: :missing, .. } {
+  saved = io.read(evening_path(folder)) catch io.Error { reason: :missing, .. } {
     return Evening.new()
   }
 
   json.decode_saved<Evening>(saved)
 }
 
-pub fn save(folder: Path, evening: Evening) { io.save("{folder}/evening.json", evening.to_json()) }
+pub fn save(folder: Path, evening: Evening) {
+  // No failure is hidden.
+  claim if succeeds {
+    any io.save(path, saved, _) returned _ {
+      path == evening_path(folder) and saved == evening.to_json()
+    }
+  }
+
+  io.save(evening_path(folder), evening.to_json())
+}
 
 // Writes the script and the slips, in place of any from before.
 pub fn export(folder: Path, evening: Evening) {
@@ -71,6 +80,8 @@ pub fn export(folder: Path, evening: Evening) {
     }
   }
 }
+
+fn evening_path(folder: Path) -> Path { "{folder}/evening.json" }
 
 fn script_path(folder: Path) -> Path { "{folder}/script.txt" }
 

@@ -29,7 +29,12 @@ type Failure { message: LogLine }
 // or may not have replaced the file.
 type State { app: App, saved: Evening? }
 
-fn State.is_saved(self) -> Bool { @saved is some(saved) and saved == @app.evening }
+fn State.is_saved(self) -> Bool {
+  // Any change at all needs a save, even one to the settings.
+  claim result == (@saved == @app.evening)
+
+  @saved is some(saved) and saved == @app.evening
+}
 
 fn State.save(edit self, path: Path) {
   // An evening only counts as saved once that very evening has been written.
