@@ -55,6 +55,7 @@ pub fn App.entry(self) -> read Entry? { @evening.entries.get(@selected) }
 // Does nothing if there's no such entry, as before the first or after the last.
 pub fn App.select(edit self, index: Int) {
   claim @evening == old @evening
+  claim @selected == if 0 <= index < @evening.entries.size { index } else { old @selected }
 
   if 0 <= index < @evening.entries.size and index != @selected {
     (@selected, @selected_phrase) = (index, 0)
@@ -98,7 +99,7 @@ pub fn App.write(edit self, change: fn(edit Editor) -> Bool) -> Bool {
   require @selected < @evening.entries.size
 
   // What's in the editor goes under the selected entry's title, and nowhere else.
-  claim @selected == old @selected
+  claim @selected == old @selected and @evening.has_settings_of(old @evening)
   claim @evening.entries == (old @evening.entries).with_item_at(@selected, Entry {
     ..(old @evening.entries)[@selected],
     comment: @editor.text(),
@@ -139,6 +140,13 @@ pub fn App.close_dialog(edit self) {
     index == old @selected or @evening.entries[index] == entry
   }
 
+  // Each dialog changes only what it's for.
+  claim old @dialog is some(:add_entries | :rename) or @evening.entries == old @evening.entries
+  claim old @dialog is some(:rename) or (old @evening.entries).is_prefix_of(@evening.entries)
+  claim old @dialog is some(:terms) or @evening.terms == old @evening.terms
+  claim old @dialog is some(:watched_words) or @evening.watched_words == old @evening.watched_words
+  claim @evening.min_words == old @evening.min_words
+
   dialog = @dialog.take() else return
   match dialog {
     :add_entries => @add_entries()
@@ -157,11 +165,16 @@ pub fn App.close_dialog(edit self) {
   }
 }
 
-pub fn App.cancel_dialog(edit self) { @dialog = none }
+pub fn App.cancel_dialog(edit self) {
+  claim @evening == old @evening
+
+  @dialog = none
+}
 
 // Adds an entry for each line of the draft, at the end of the reading order.
 pub fn App.add_entries(edit self) {
   claim (old @evening.entries).is_prefix_of(@evening.entries)
+  claim @evening.has_settings_of(old @evening)
 
   var changed = copy @evening
   for title in tidy_lines(replace(edit @draft, "")) { changed.add(title) }
@@ -180,6 +193,11 @@ fn App.rename(edit self) {
 pub fn App.move_to(edit self, index: Int) {
   claim is_permutation(@evening.entries, old @evening.entries)
   claim @entry() == (old self).entry()
+  claim every other, entry in old @evening.entries {
+    other == index or other == old @selected or @evening.entries[other] == entry
+  }
+
+  claim @evening.has_settings_of(old @evening)
 
   if 0 <= index < @evening.entries.size {
     @evening.swap(@selected, index)
@@ -191,6 +209,7 @@ pub fn App.move_to(edit self, index: Int) {
 
 pub fn App.remove_entry(edit self) {
   claim @evening.entries == (old @evening.entries).without(old @selected)
+  claim @evening.has_settings_of(old @evening)
 
   @evening.remove(@selected)
   if @selected > 0 and @selected == @evening.entries.size { @selected -= 1 }
@@ -203,6 +222,8 @@ pub fn App.remove_entry(edit self) {
 // Does nothing if that would make runs shorter than one word.
 pub fn App.change_min_words(edit self, change: Int) {
   claim @evening.entries == old @evening.entries
+  claim @evening.terms == old @evening.terms
+    and @evening.watched_words == old @evening.watched_words
 
   min_words = @evening.min_words.checked_add(change) else return
   var changed = copy @evening

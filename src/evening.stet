@@ -31,6 +31,10 @@ pub fn Evening.new() -> Evening { Evening { terms: starting_terms } }
 
 pub fn Evening.to_json(self) -> Text { json.pretty(json.encode(self)) }
 
+pub spec fn Evening.has_settings_of(self, other: Evening) -> Bool {
+  @min_words == other.min_words and @terms == other.terms and @watched_words == other.watched_words
+}
+
 pub fn Evening.add(edit self, take title: Title) {
   claim @entries == old @entries + [Entry { title: old title }]
 
