@@ -3,7 +3,9 @@
 ## Open questions about the spec
 - **What is "the closest earlier one"?** It's taken to be the comment, read earlier in the evening, that shares the most words with this one in runs. It could also mean the nearest in the reading order, which here only breaks a tie.
 - **How do titles and terms "not count"?** Their words add nothing toward the chosen number, but they don't cut a run in two. So with 4 chosen, "the depth of field is" isn't reported, and "a clever use of depth of field here" is reported whole.
-- **Should a title that's an everyday word be let off everywhere?** It is, since the spec makes no exception. With a picture called "Light", that word counts in no comment.
+- **Should a title that's an everyday word be let off everywhere?** It is, since the spec makes no exception. With a picture called "Light", that word counts in no comment, so "the light is lovely" in two comments isn't reported with 4 chosen. The alternative is to let a title off only in its own entry's comment.
+- **Does "ignoring punctuation" make "over-exposed" the same as "overexposed"?** It doesn't: a hyphen or a dot is taken as a space, so that "well-seen" is "well seen". So a run is cut where two comments spell a word in those two ways, or as "H.D.R." and "HDR". Matching both ways would need a rule for how many words that is.
+- **Should the script and slips follow later changes?** They don't. They're as of the last `x`, and nothing warns that they're out of date, even on the way out. They could be written again on quitting, but that would overwrite any edits made to them by hand.
 
 ## Rules that must always hold
 1. Every run of at least the chosen number of words that two of my comments share is found, whatever its case and punctuation.
@@ -18,6 +20,7 @@
 - Accents matter, and so do endings: "leading line" and "leading lines" are two terms.
 - A run may cross the end of a sentence or a paragraph.
 - A comment is compared with later ones too, but not with itself. If no earlier one shares a run, the closest later one is shown, and is labeled so.
+- The panel with the other comment shows as much as fits, around the first shared run, and doesn't scroll. To read the rest, go to that entry.
 - A title or a term is let off only where all of it appears, with or without an 's after it. A word of a run counts only if it's let off in neither comment, both toward the chosen number and toward the closest comment.
 - A new evening starts with a dozen common photographic terms, which can be removed.
 - Adjectives are English. They're recognized by a built-in list (src/adjectives.txt) and by endings such as -ful and -ous, with no regard for grammar. Listing one as a term stops it from being tracked.
@@ -28,6 +31,8 @@
 - A click in the reading order chooses an entry. The wheel does so only while the focus is there, and never while a comment is being written.
 - Undo reaches back only to when the entry was selected. Removing an entry asks first, and can't be undone.
 - Changes are saved to evening.json every half second, and on the way out. If that fails, a warning stays until a save works, and if the last one fails, the evening is printed.
+- What's typed into a dialog is saved only once it's accepted, so a kill loses it. Ctrl-C or a closed terminal accepts it, even a half-typed new title.
 - An evening.json that can't be understood is refused and left alone. So is an evening that's open in another window.
 - The script and slips are written only by `x`, so export again after a change. That replaces the old ones, and removes any slips/slip-NNN.txt past the last entry.
+- Pasted control characters, such as a word processor's soft line break, are kept as they are, in the slips too.
 - Slips are numbered by reading order. An entry with no comment gets a slip with just its title.

@@ -16,7 +16,7 @@ A terminal editor for a judge who writes many short critiques, all to be read al
 
 In the reading order, `!` marks a comment that shares a run, `✓` one that doesn't, and `·` an entry that has no comment yet.
 
-Each other comment with the same adjective or opening weighs 4 if it's next door in the reading order, 3 or 2 if it's two or three away, and 1 further off. All are listed under "Habits here", heaviest first, and they're highlighted from a total of 4.
+Each other comment with the same adjective or opening weighs 4 if it's next door in the reading order, 3 or 2 if it's two or three away, and 1 further off. They're highlighted from a total of 4. "Habits here" lists as many as fit, heaviest first, and `h` lists them all.
 
 ## Keys
 | In the reading order | |
@@ -38,18 +38,18 @@ Each other comment with the same adjective or opening weighs 4 if it's next door
 | Esc | Go back to the reading order |
 
 ## What's proved
-These hold for any evening, and are about the calls that return. None says that the program can't panic. They start from the words that each comment, title and term is split into. That those come in order is proved, but splitting text into words, and ignoring case and punctuation, are only tested.
+These hold for any evening, and are about the calls that return. None says that the program can't panic. They start from the words that each comment, title and term is split into. That those come in order is proved, but splitting text into words, ignoring case and punctuation, and spotting an 's are only tested.
 
-- **Titles and terms.** A word is let off exactly when it's inside a whole title or term of the evening.
+- **Titles and terms.** A word is let off exactly when it's inside a whole title or term of the evening, which may have an 's after it.
 - **Runs.** Every run that the selected comment shares with any other, and that has at least the chosen number of words that count, becomes a phrase, with its place in both comments. Each phrase is really shared, has that many words that count, and can't be made longer at either end. The highlights that are worked out for the comment put all of every phrase on yellow, and nothing else.
 - **The marks.** The test behind `!` is true of exactly the entries that share a run, and the total at the top counts them.
 - **The closest comment.** If any earlier comment shares a run, the one chosen is the earlier one that shares the most words, and the nearest in a tie. If none does, it's chosen among the later ones in the same way. A word that's let off in either comment isn't counted.
-- **Habits.** Each of the selected comment's habits is weighed by every other comment that has it, however far away. A use never weighs less for being nearer, and a use next door weighs more than any further off, and is enough for a highlight. Just the heavy habits are highlighted, unless a shared phrase covers them. A word that's let off is never a pet adjective. Which words are adjectives, finding openings, the exact weights and the list under `h` are only tested.
+- **Habits.** Each of the selected comment's habits is weighed by every other comment that has it, however far away. A use never weighs less for being nearer, and a use next door weighs more than any further off, and is enough for a highlight. Just the heavy habits are highlighted, unless a shared phrase covers them. A word that's let off is never a pet adjective, and a watched one such as "eye-catching" is tracked just where all of it appears. Which other words are adjectives, finding openings, the exact weights and the list under `h` are only tested.
 - **Nothing is out of date.** After every change, the editor holds the selected entry's comment, and all of the above is about the evening as it now is.
-- **Edits.** Typing changes only the selected entry's comment. Renaming changes no comment and no other entry. Adding, moving or removing an entry keeps every remaining title with its comment. That each key does its job is only tested.
-- **The export.** If it succeeds, it has saved each entry's slip, which is exactly its own title and comment, a script that has every written comment under its number and title, and a sheet that has a box for every slip. It saves no other file, and only removes slips that are numbered past the last entry. That no two slips have the same file name, that all the old ones are removed, the order of the script and the sheet, that they have nothing more, and what a box looks like, with its escaping, are only tested.
+- **Edits.** Typing changes only the selected entry's comment. Renaming changes no comment and no other entry. Adding, moving or removing an entry keeps every remaining title with its comment. None of those changes the terms, the watched words or the run length, and changing those changes no entry. That each key does its job is only tested.
+- **The export.** If it succeeds, it has saved each entry's slip, which is exactly its own title and comment, a script that has every comment that isn't blank under its number and title, and a sheet that has a box for every slip. It saves no other file, and only removes slips that are numbered past the last entry. That no two slips have the same file name, that all the old ones are removed, the order of the script and the sheet, that they have nothing more, and what a box looks like, with its escaping, are only tested.
 - **Saving.** A save counts as done only if writing that very evening succeeded. When it saves, and that the file reads back, are only tested, including with a full disk, a power cut, a kill and a second copy of the program.
 
 Drawing is only tested. For evenings of seventy comments, src/whole_evening.tests compares each entry's screen, with its marks and highlights, against a plain version that shares no code with the program. It does so after opening and after edits.
 
-Seventy comments of 150 words open in about 40 ms, and a key takes 1 ms. Opening, and changing the titles, terms or run length, compare every pair of comments, which takes about 2 seconds for 700.
+Seventy comments of 150 words open in about 50 ms, and a key takes 5 ms to reach the screen. Opening, and changing the titles, terms or run length, compare every pair of comments, which takes about 3 seconds for 700.
