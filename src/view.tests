@@ -22,6 +22,20 @@ fn Desk.new(titles: [Str]) -> Desk {
   Desk { app: App.new(evening), session: ui.Session.new((80, 24)) }
 }
 
+// Opens an evening that has these titles and comments, and no terms, at its first entry.
+fn Desk.with_comments(entries: [(Str, Str)]) -> Desk {
+  var evening = Evening.new()
+  evening.terms = []
+  for index, (title, comment) in entries {
+    evening.add(title)
+    evening.set_comment(index, comment)
+  }
+
+  var app = App.new(evening)
+  app.select(0)
+  Desk { app, session: ui.Session.new((80, 24)) }
+}
+
 fn Desk.frame(edit self) -> Frame {
   @session.render((edit provider) => with ui.View = edit provider {
     show(edit @app, _ => {})
@@ -49,6 +63,12 @@ fn Desk.write(edit self, comments: [Str]) -> Text { @press(["\r", comments.join(
 fn Desk.titles(self) -> List<Text> { @app.evening.entries.map(entry => entry.title) }
 
 fn Desk.comments(self) -> List<Text> { @app.evening.entries.map(entry => entry.comment) }
+
+// The titles that are marked with a `!` in the reading order.
+fn Desk.marked(edit self) -> List<Text> {
+  screen = @frame().text()
+  @titles().filter(title => screen.contains(" ! {title}"))
+}
 
 fn pasted(text: Str) -> Text { "\x1b[200~{text}\x1b[201~" }
 
@@ -162,6 +182,57 @@ test "titles and terms aren't repetition, even a title that's added later" {
 
   _ = desk.press([escape, "aGrey Sea", escape])
   expect desk.styled(styles.shared) == []
+}
+
+test "a title that's an everyday word hides no repeat between other pictures" {
+  var desk = Desk.with_comments([
+    ("Light", "A quiet study."),
+    ("Moody", "Dark and still."),
+    ("Old Pier", "Here the light is lovely. A moody sky."),
+    ("Red Kite", "So moody, and the light is lovely."),
+  ])
+  expect desk.marked() == ["Old Pier", "Red Kite"]
+  for (keys, other) in [(down.repeat(2), 4), (down.repeat(1), 3)] {
+    expect desk.press([keys]).contains("4 words: “the light is lovely” also in {other}")
+    expect desk.styled(styles.habit(:adjective)).has("moody")
+  }
+}
+
+fn desk_with_kite(kite: Str) -> Desk {
+  var desk = Desk.with_comments([
+    ("The Eye", ""),
+    ("Red Kite", ""),
+    ("Old Pier", "The eye is led left, better than {kite}."),
+    ("Dawn", "Better than {kite}. The eye is led right."),
+  ])
+  _ = desk.press([down, down])
+  desk
+}
+
+test "a title of two words counts where either begins with a small letter, unless it's a term" {
+  var desk = desk_with_kite(each("Red Kite", "Red Kite's", "RED KITE"))
+  expect desk.styled(styles.shared) == ["The eye is led", "The eye is led"]
+  expect desk.press(["tthe eye", escape]).contains("Shared phrases: 0")
+
+  kite = each("red kite", "Red kite", "red Kite")
+  desk = desk_with_kite(kite)
+  expect desk.styled(styles.shared).first_items(2) == ["The eye is led", "better than {kite}"]
+}
+
+test "a title is let off in its own entry's comment, wherever that's moved" {
+  comment = "The light is lovely."
+  var desk = Desk.with_comments([("Light", comment), ("Old Pier", comment), ("Dawn", comment)])
+  expect desk.marked() == ["Old Pier", "Dawn"]
+  expect desk.press(["]]"]).contains("3 ✓ Light") and desk.marked() == ["Old Pier", "Dawn"]
+  _ = desk.press(["\r Truly."])
+  expect desk.marked() == ["Old Pier", "Dawn"]
+}
+
+test "a title of three words is let off even in small letters" {
+  comment = "She walks into the light."
+  var desk = Desk.with_comments([("Into the Light", ""), ("Old Pier", comment), ("Dawn", comment)])
+  screen = desk.press([])
+  expect screen.contains("2 ✓ Old Pier") and screen.contains("3 ✓ Dawn")
 }
 
 test "Tab goes to the phrases, and shows the nearest comment that has the selected one" {
