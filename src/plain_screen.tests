@@ -1,5 +1,6 @@
 // A slow, plain version of what the screen should show, written from SPEC.md, README.md and
 // NOTES.md. It calls none of the program's code, so that a slip there can't change both.
+import unicode
 
 // A word's key, how it was typed, and what was typed after it.
 pub data Token { key: Text, typed: Text, gap: Text }
@@ -8,10 +9,10 @@ pub data Picture { title: Text, tokens: List<Token> }
 
 pub fn Picture.comment(self) -> Text { @tokens.map(token => token.typed + token.gap).join("") }
 
-// `exempt` has the titles and terms that any comment uses, in lower case.
+// `terms` has those that any comment uses, in lower case.
 pub data PlainEvening {
   pictures: List<Picture>,
-  exempt: List<Text>,
+  terms: List<Text>,
   adjectives: List<Text>,
   min_words: Int,
 }
@@ -37,7 +38,7 @@ pub type PlainScreen {
 }
 
 pub fn PlainScreen.new(evening: PlainEvening) -> PlainScreen {
-  is_exempt = evening.pictures.map(picture => exempt_words(picture.tokens, evening.exempt))
+  is_exempt = evening.pictures.map(picture => exempt_words(picture, evening))
   var screen = PlainScreen { evening, is_exempt }
   for entry in 0..evening.pictures.size {
     screen.matches.push(screen.find_matches(entry))
@@ -47,11 +48,17 @@ pub fn PlainScreen.new(evening: PlainEvening) -> PlainScreen {
   screen
 }
 
-fn exempt_words(tokens: [Token], exempt: [Text]) -> List<Bool> {
+fn exempt_words(picture: Picture, evening: PlainEvening) -> List<Bool> {
+  tokens = picture.tokens
+  titles = Set.of(evening.pictures.map(other => unicode.lower(other.title)))
   var is_exempt = List.filled(tokens.size, false)
   for first in 0..tokens.size {
     for end in first + 1..=tokens.size {
-      if exempt.has(tokens[first..end].map(token => token.key).join(" ")) {
+      phrase = tokens[first..end].map(token => token.key).join(" ")
+      is_ordinary = phrase != unicode.lower(picture.title)
+        and end - first <= 2
+        and tokens[first..end].any(token => token.typed.char_list()[0] is 'a'..='z' | 'é')
+      if evening.terms.has(phrase) or (titles.has(phrase) and not is_ordinary) {
         for at in first..end { is_exempt[at] = true }
       }
     }

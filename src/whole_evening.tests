@@ -20,13 +20,24 @@ const down = "\x1b[B"
 const delete = "\x1b[3~"
 const escape = "\x1b"
 
-// With few words, comments share runs by chance, and have parts of the title and the term.
+// With few words, comments share runs by chance, and have parts of the titles and the term.
 const common: List<Text> = [
   "the", "sky", "is", "été", "red", "kite", "red kite", "high", "high key", "bokeh",
 ]
 
 const adjectives: List<Text> = ["crisp", "lovely", "peaceful", "wow"]
 const gaps: List<Text> = [" ", " ", ", ", ". ", "—"]
+
+// Some pictures have titles that the comments use, and several have the same one.
+fn title_of(index: Size) -> Text {
+  match index % 10 {
+    0 => "Red Kite"
+    3 => "Été"
+    5 => "Crisp"
+    8 => "The Red Kite"
+    else => "Picture {index}"
+  }
+}
 
 // Some comments are empty, and some borrow a stretch of another.
 fn draw_comment(edit rng: random.Rng, pictures: [Picture]) -> List<Token> {
@@ -54,7 +65,7 @@ type Trial { app: App, session: ui.Session, plain: PlainEvening }
 fn Trial.open(edit rng: random.Rng, min_words: Int) -> Trial {
   var pictures = List<Picture>(), evening = Evening.new()
   for index in 0..70 {
-    title = if index == 40 { "Red Kite" } else { "Picture {index}" }
+    title = title_of(index)
     pictures.push(Picture { title, tokens: draw_comment(edit rng, pictures) })
     evening.add(title)
     evening.set_comment(index, pictures[index].comment())
@@ -63,7 +74,7 @@ fn Trial.open(edit rng: random.Rng, min_words: Int) -> Trial {
   evening.min_words = min_words
   evening.terms.push("High-key")
   evening.watched_words.push("WOW")
-  plain = PlainEvening { pictures, exempt: ["red kite", "high key"], adjectives, min_words }
+  plain = PlainEvening { pictures, terms: ["high key"], adjectives, min_words }
   Trial { app: App.new(evening), session: ui.Session.new((columns, rows)), plain }
 }
 
@@ -143,7 +154,7 @@ test "every entry's screen is right after writing, moving, removing and new sett
   trial.press_each([delete, "\t\r", "-", "tbokeh", escape])
   trial.plain.pictures.remove(7)
   trial.plain.min_words = 3
-  trial.plain.exempt.push("bokeh")
+  trial.plain.terms.push("bokeh")
 
   for _ in 0..15 {
     entry = rng.below(68)
