@@ -1,19 +1,20 @@
 # Notes
 
 ## Open questions about the spec
+- **Is a title such as "50mm" written in small letters?** It's taken not to be, since it begins with a digit, so it's let off in every comment. Otherwise "5th Avenue" would count even when it's written just as the title is.
 - **What is "the closest earlier one"?** It's taken to be the comment, read earlier in the evening, that shares the most words with this one in runs. It could also mean the nearest in the reading order, which here only breaks a tie.
 - **How do titles and terms "not count"?** Their words add nothing toward the chosen number, but they don't cut a run in two. So with 4 chosen, "the depth of field is" isn't reported, and "a clever use of depth of field here" is reported whole.
-- **Should a title that's an everyday word be let off everywhere?** It is, since the spec makes no exception. With a picture called "Light", that word counts in no comment, so "the light is lovely" in two comments isn't reported with 4 chosen. The alternative is to let a title off only in its own entry's comment.
 - **Does "ignoring punctuation" make "over-exposed" the same as "overexposed"?** It doesn't: a hyphen or a dot is taken as a space, so that "well-seen" is "well seen". So a run is cut where two comments spell a word in those two ways, or as "H.D.R." and "HDR". Matching both ways would need a rule for how many words that is.
 - **Should the script and slips follow later changes?** They don't. They're as of the last `x`, and nothing warns that they're out of date, even on the way out. They could be written again on quitting, but that would overwrite any edits made to them by hand.
 
 ## Rules that must always hold
 1. Every run of at least the chosen number of words that two of my comments share is found, whatever its case and punctuation.
 2. A run is reported at its full length, and only if both comments really have it.
-3. Picture titles and my technical terms never count as repetition.
+3. My technical terms never count as repetition, and nor do picture titles, but for rule 7.
 4. A habit in a nearby entry never weighs less than the same habit further off.
 5. Each slip has its own entry's comment, and nobody else's.
 6. What I write stays under the title that I wrote it for, and is there when I come back.
+7. A title of one or two words, written in small letters, never hides a repeat between two other pictures.
 
 ## Other rules
 - A word is a stretch of letters and digits. An apostrophe inside one is dropped, even if it's typed as an accent, so "it's" and "it´s" are "its". Any other punctuation separates words, so "well-seen" is "well seen", and "f/2.8" is three words.
@@ -22,6 +23,7 @@
 - A comment is compared with later ones too, but not with itself. If no earlier one shares a run, the closest later one is shown, and is labeled so.
 - The panel with the other comment shows as much as fits, around the first shared run, and doesn't scroll. To read the rest, go to that entry.
 - A title or a term is let off only where all of it appears, with or without an 's after it. A word of a run counts only if it's let off in neither comment, both toward the chosen number and toward the closest comment.
+- If two entries have the same title, it's each one's own, and is let off in both comments whatever its case.
 - A new evening starts with a dozen common photographic terms, which can be removed.
 - Adjectives are English. They're recognized by a built-in list (src/adjectives.txt) and by endings such as -ful and -ous, with no regard for grammar. Listing one as a term stops it from being tracked.
 - Each line of the watched words is one adjective, tracked only where all of it appears. So "eye-catching" doesn't make a habit of "eye".

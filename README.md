@@ -14,6 +14,8 @@ A terminal editor for a judge who writes many short critiques, all to be read al
 | Underlined cyan | A repeated opening |
 | Green italics | A title or a technical term, which doesn't count |
 
+In another entry's comment, a title of one or two words is ordinary words wherever one of them begins with a small letter. So "the light" and "The eye" count, while "Red Kite" and "Red Kite's" don't. That has a limit: with a picture called "Light", "Light" at the start of a sentence is taken for the title. A title in its own entry's comment, a longer title and a term never count, whatever their case.
+
 In the reading order, `!` marks a comment that shares a run, `✓` one that doesn't, and `·` an entry that has no comment yet.
 
 Each other comment with the same adjective or opening weighs 4 if it's next door in the reading order, 3 or 2 if it's two or three away, and 1 further off. They're highlighted from a total of 4. "Habits here" lists as many as fit, heaviest first, and `h` lists them all.
@@ -38,9 +40,9 @@ Each other comment with the same adjective or opening weighs 4 if it's next door
 | Esc | Go back to the reading order |
 
 ## What's proved
-These hold for any evening, and are about the calls that return. None says that the program can't panic. They start from the words that each comment, title and term is split into. That those come in order is proved, but splitting text into words, ignoring case and punctuation, and spotting an 's are only tested.
+These hold for any evening, and are about the calls that return. None says that the program can't panic. They start from the words that each comment, title and term is split into. That those come in order is proved, but splitting text into words, ignoring case and punctuation, and spotting an 's or a small first letter are only tested.
 
-- **Titles and terms.** A word is let off exactly when it's inside a whole title or term of the evening, which may have an 's after it.
+- **Titles and terms.** A word is let off exactly when it's inside a whole title or term of the evening, which may have an 's after it. The one exception is a title of one or two words, of which one begins with a small letter. That lets nothing off, unless it's the entry's own title or is also a term.
 - **Runs.** Every run that the selected comment shares with any other, and that has at least the chosen number of words that count, becomes a phrase, with its place in both comments. Each phrase is really shared, has that many words that count, and can't be made longer at either end. The highlights that are worked out for the comment put all of every phrase on yellow, and nothing else.
 - **The marks.** The test behind `!` is true of exactly the entries that share a run, and the total at the top counts them.
 - **The closest comment.** If any earlier comment shares a run, the one chosen is the earlier one that shares the most words, and the nearest in a tie. If none does, it's chosen among the later ones in the same way. A word that's let off in either comment isn't counted.

@@ -109,7 +109,7 @@ pub fn App.write(edit self, change: fn(edit Editor) -> Bool) -> Bool {
   comment = @editor.text()
   if comment != @evening.entries[@selected].comment {
     @evening.set_comment(@selected, comment)
-    @review.set_comment(@selected, comment)
+    @review.set_comment(@selected, @evening.entries[@selected])
     @findings = findings_for(@review, @selected)
   }
 

@@ -1,7 +1,15 @@
-// Returns the words of the comment that still count.
-fn counted(phrases: [Text], comment: Str) -> Text {
-  found = Exemptions(phrases).words_of(comment)
+fn still_counting(found: [Word]) -> Text {
   found.filter(word => not word.is_exempt).map(word => word.key).join(" ")
+}
+
+// Returns the words of the comment that still count, given these terms.
+fn counted(terms: [Text], comment: Str) -> Text {
+  still_counting(Exemptions([], terms).words_of("Untitled", comment))
+}
+
+// The same, given these titles, in the comment on the first of them.
+fn counted_among(titles: [Text], comment: Str) -> Text {
+  still_counting(Exemptions(titles, []).words_of(titles[0], comment))
 }
 
 test "a phrase is exempt wherever it's whole, whatever its case and punctuation" {
@@ -24,11 +32,24 @@ test "phrases may overlap, or start alike" {
 
 test "a title with no words exempts nothing" {
   expect counted(["?!", ""], "why not?!") == "why not"
+  expect counted_among(["?!", ""], "why not?!") == "why not"
+}
+
+test "only the first character of each word says whether a short title is in small letters" {
+  titles: List<Text> = ["Untitled", "Été", "5th Avenue", "Light"]
+  expect counted_among(titles, "Été, “été”, 'lIGHT', Light's, light's") == "été light lights"
+  expect counted_among(titles, "5th Avenue, 5th avenue") == "5th avenue"
+}
+
+test "a short title that counts doesn't stop another that overlaps it from being let off" {
+  expect counted_among(["Untitled", "Red", "Red Kite"], "Red kite") == "kite"
+  expect counted_among(["Kite", "Red Kite"], "a red kite") == "a red"
+  expect counted_among(["Untitled", "Light", "Into the Light"], "light, into the light") == "light"
 }
 
 type Name = dawn | kites | pier | its
 
-test "a title never counts, however it's worked into a sentence" (
+test "a term or an entry's own title never counts, however it's worked into a sentence" (
   title: List<(Name, Bool)>,
   is_quoted: Bool,
 ) {
@@ -38,6 +59,10 @@ test "a title never counts, however it's worked into a sentence" (
     title.map(((name, is_upper)) => if is_upper { name.name.upper_ascii() } else { name.name })
   quote = if is_quoted { "'" } else { "" }
   ending = each("", ",", "'", "'s", "’s", "'S", "’s,")
-  expect counted([listed], "See {quote}{typed.join(each(" ", "-"))}{quote}{ending} sky")
-    == "see sky"
+  comment = "See {quote}{typed.join(each(" ", "-"))}{quote}{ending} sky"
+  expect counted([listed], comment) == "see sky" and counted_among([listed], comment) == "see sky"
+
+  // Nor does another entry's, if it's long or in capitals.
+  expect (counted_among(["Untitled", listed], comment) == "see sky")
+    == (title.size > 2 or title.all(((_, is_upper)) => is_upper))
 }

@@ -1,7 +1,7 @@
 import ./exemptions { Exemptions }
 
 fn found(kind: Kind, comment: Str) -> List<Text> {
-  words = Exemptions(["Red Kite", "Frost", "soft focus"]).words_of(comment)
+  words = Exemptions(["Red Kite", "Frost"], ["soft focus"]).words_of("Untitled", comment)
   uses_in(words, [["wow"]]).keys().filter(habit => habit.kind == kind).map(habit => habit.key)
 }
 
@@ -11,7 +11,7 @@ test "adjectives and watched words are found, but not inside a term" {
 }
 
 test "a word that's known and also watched is used once" {
-  uses = uses_in(Exemptions([]).words_of("Crisp."), [["crisp"], ["crisp"]])
+  uses = uses_in(Exemptions([], []).words_of("Untitled", "Crisp."), [["crisp"], ["crisp"]])
   expect uses.values() == [[Span { start: 0, end: 5 }]]
 }
 

@@ -1,5 +1,5 @@
 // Compares each of an evening's comments with all the others.
-import ./evening { Evening }
+import ./evening { Entry, Evening }
 import ./exemptions { Exemptions, Keys }
 import ./habits { Habit, Tally, Uses, uses_in, weight }
 import ./partners { are_partner_counts, are_partners, count_partners, has_partner, recount }
@@ -30,8 +30,10 @@ pub type Review {
 pub fn Review.new(evening: Evening) -> Review {
   claim result.is_of(evening)
 
-  exemptions = Exemptions(evening.entries.map(entry => entry.title) + evening.terms)
-  passages = evening.entries.map(entry => Frozen.of(Passage(exemptions.words_of(entry.comment))))
+  exemptions = Exemptions(evening.entries.map(entry => entry.title), evening.terms)
+  passages = evening.entries.map(
+    entry => Frozen.of(Passage(exemptions.words_of(entry.title, entry.comment)))
+  )
   watched = evening.watched_words.map(line => keys(line))
   Review {
     habit_uses: passages.map(passage => Frozen.of(uses_in(passage.words, watched))),
@@ -43,17 +45,17 @@ pub fn Review.new(evening: Evening) -> Review {
   }
 }
 
-// Follows a change to one comment.
-pub fn Review.set_comment(edit self, entry: Size, comment: Str) {
+// Follows a change to one entry's comment.
+pub fn Review.set_comment(edit self, entry: Size, changed: Entry) {
   require entry < @passages.size
 
   claim @has_settings_of(old self)
-  claim @passages.size == old @passages.size and @has_comment(entry, comment)
+  claim @passages.size == old @passages.size and @has_comment(entry, changed)
   claim every other in 0..@passages.size {
     other == entry or identical(@passages[other], (old @passages)[other])
   }
 
-  passage = Frozen.of(Passage(@exemptions.words_of(comment)))
+  passage = Frozen.of(Passage(@exemptions.words_of(changed.title, changed.comment)))
   recount(edit @partner_counts, @passages, entry, passage, @min_words)
   @habit_uses[entry] = Frozen.of(uses_in(passage.words, @watched.value))
   @passages[entry] = passage
@@ -135,10 +137,11 @@ pub fn Review.overlaps(self, entry: Size) -> List<Overlap> {
 pub spec fn Review.is_of(self, evening: Evening) -> Bool {
   @min_words == evening.min_words
     and @passages.size == evening.entries.size
-    and (every index, entry in evening.entries { @has_comment(index, entry.comment) })
+    and (every index, entry in evening.entries { @has_comment(index, entry) })
     and (every phrase: Keys {
       @exemptions.has(phrase) == (phrase.size > 0 and is_title_or_term(phrase, evening))
     })
+    and @exemptions.terms == evening.terms.map(term => keys(term))
     and @watched.value == evening.watched_words.map(line => keys(line))
 }
 
@@ -147,8 +150,9 @@ spec fn is_title_or_term(phrase: Keys, evening: Evening) -> Bool {
     or any term in evening.terms { keys(term) == phrase }
 }
 
-pub spec fn Review.has_comment(self, entry: Int, comment: Str) -> Bool {
-  @passages.get(entry) is some(passage) and @exemptions.is_marked(passage.words, split(comment))
+pub spec fn Review.has_comment(self, index: Int, entry: Entry) -> Bool {
+  @passages.get(index) is some(passage)
+    and @exemptions.is_marked(passage.words, keys(entry.title), split(entry.comment))
 }
 
 pub spec fn Review.has_settings_of(self, other: Review) -> Bool {

@@ -16,7 +16,7 @@ test "a word counts once, however often the other comment has it" {
 
 test "a title or a term adds nothing toward the closest comment" {
   expect closest_entry(["a b c", "d e depth of field", "a b c x d e depth of field"], 2) == 0
-  expect closest_entry(["a b c", "d e picture 1", "a b c x d e picture 1"], 2) == 0
+  expect closest_entry(["a b c", "d e Picture 1", "a b c x d e Picture 1"], 2) == 0
 }
 
 test "a word adds nothing toward the closest comment if it's a term in just one of the two" {
@@ -31,25 +31,26 @@ test "a later comment is the closest only if no earlier one shares a run" {
 
 test "a comment isn't compared with itself" { expect closest_entry(["a b c a b c"], 0) is none }
 
-test "any entry's title is exempt in every comment" {
-  review = Review(evening_of(["like picture 2", "like picture 2", ""]))
+test "any entry's title is exempt in every comment that writes it as a title" {
+  review = Review(evening_of(["like Picture 2", "like Picture 2", ""]))
   expect not review.has_repeats(0) and not review.has_repeats(1)
 }
 
-// A plain version, which works on letters. Each stands for a word. "ab" is a title and "c" a term.
+// A plain version, which works on letters. Each stands for a word. "AB" is a title and "C" a term.
 fn is_exempt_letter(letters: Str, at: Int) -> Bool {
-  letters[at] == 'c'
-    or letters[at..].starts_with("ab")
-    or (at > 0 and letters[at - 1..].starts_with("ab"))
+  letters[at] is 'c' | 'C'
+    or letters[at..].starts_with("AB")
+    or (at > 0 and letters[at - 1..].starts_with("AB"))
 }
 
 fn plain_runs(ours: Str, theirs: Str, min_words: Int) -> List<SharedRun> {
+  (our_keys, their_keys) = (ours.lower_ascii(), theirs.lower_ascii())
   var found = List<SharedRun>()
   for there in 0..theirs.size {
     for here in 0..ours.size {
-      if here > 0 and there > 0 and ours[here - 1] == theirs[there - 1] { continue }
+      if here > 0 and there > 0 and our_keys[here - 1] == their_keys[there - 1] { continue }
       var counted = 0, size = ours.size - here
-      while not theirs[there..].starts_with(ours[here..here + size]) { size -= 1 }
+      while not their_keys[there..].starts_with(our_keys[here..here + size]) { size -= 1 }
       for at in 0..size {
         if not is_exempt_letter(ours, here + at) and not is_exempt_letter(theirs, there + at) {
           counted += 1
@@ -76,10 +77,11 @@ test "after any edits, the runs and the marks match a plain version" (
   evening.terms = ["C"]
   var review = Review(evening), letters = List.filled(5, Text())
   for (entry, chosen) in edits {
-    letters[entry] = chosen.map(letter => letter.name).join("")
-    comment = chosen.map(letter => letter.name).join(if entry == 0 { "! " } else { " " })
-    evening.set_comment(entry, if entry == 1 { comment.upper_ascii() } else { comment })
-    review.set_comment(entry, evening.entries[entry].comment)
+    typed: List<Text> =
+      chosen.map(letter => if entry % 2 == 1 { letter.name.upper_ascii() } else { letter.name })
+    letters[entry] = typed.join("")
+    evening.set_comment(entry, typed.join(if entry == 0 { "! " } else { " " }))
+    review.set_comment(entry, evening.entries[entry])
   }
 
   expect review == Review(evening)
@@ -121,9 +123,9 @@ test "the first and last of seventy comments are marked, when opened and when ed
   expect review.has_repeats(0) and review.has_repeats(69) and review.count_with_repeats() == 2
   expect review.overlaps(69).map(overlap => overlap.entry) == [0]
 
-  review.set_comment(69, "a c")
+  review.set_comment(69, Entry { title: "Picture 69", comment: "a c" })
   expect review.count_with_repeats() == 0
-  review.set_comment(0, "a c")
+  review.set_comment(0, Entry { title: "Picture 0", comment: "a c" })
   expect review.has_repeats(0) and review.has_repeats(69)
 }
 

@@ -1,10 +1,16 @@
 import ./exemptions { Exemptions }
 
 // Returns the text of each run, as it's written in `ours`.
-fn shared(ours: Str, theirs: Str, min_words: MinWords, exempt: [Text] = []) -> List<Text> {
-  exemptions = Exemptions(exempt)
-  passage = Passage(exemptions.words_of(ours))
-  passage.shared_runs(exemptions.words_of(theirs), min_words).map(run => {
+fn shared(
+  ours: Str,
+  theirs: Str,
+  min_words: MinWords,
+  terms: [Text] = [],
+  titles: [Text] = [],
+) -> List<Text> {
+  exemptions = Exemptions(titles, terms)
+  passage = Passage(exemptions.words_of("Ours", ours))
+  passage.shared_runs(exemptions.words_of("Theirs", theirs), min_words).map(run => {
     "{ours[passage.words[run.here].start..passage.words[run.here + run.size - 1].end]}"
   })
 }
@@ -39,7 +45,7 @@ test "a word that's exempt in just one of the comments doesn't count" {
 
 test "a title isn't repetition when it's a possessive" {
   titles: List<Text> = ["Old Pier at Dawn"]
-  expect shared("Old Pier at Dawn's sky", "unlike Old Pier at Dawn's sea", 4, titles) == []
+  expect shared("Old Pier at Dawn's sky", "unlike Old Pier at Dawn's sea", 4, titles: titles) == []
 }
 
 test "a run is found whichever key was used for its apostrophe" {

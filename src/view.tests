@@ -174,11 +174,11 @@ test "every shared phrase is lit, and so is a habit or a term that's inside one"
 test "titles and terms aren't repetition, even a title that's added later" {
   var desk = Desk(["Dawn", "Red Kite"])
   _ = desk.write([
-    "The depth of field. A cold grey sea.",
-    "The depth of field! Oh, a cold grey sea.",
+    "The depth of field. A cold Grey Sea.",
+    "The depth of field! Oh, a cold Grey Sea.",
   ])
   expect desk.styled(styles.exempt) == ["depth", "of", "field"]
-  expect desk.styled(styles.shared) == ["a cold grey sea", "A cold grey sea"]
+  expect desk.styled(styles.shared) == ["a cold Grey Sea", "A cold Grey Sea"]
 
   _ = desk.press([escape, "aGrey Sea", escape])
   expect desk.styled(styles.shared) == []

@@ -11,6 +11,8 @@ pub data Word {
   key: Text,
   // If it ends in 's, this is its key without that.
   stem: Text? = none,
+  // As it's typed, it begins with a small letter.
+  starts_small: Bool,
   // Its bytes in the comment.
   start: Size,
   end: Size,
@@ -50,7 +52,10 @@ pub fn split(text: Str) -> List<Word> {
 
     match role(char) {
       :letter => {
-        if not is_in_word { words.push(Word { key: "", start: at, end: at }) }
+        if not is_in_word {
+          words.push(Word { key: "", starts_small: unicode.is_lower(char), start: at, end: at })
+        }
+
         is_in_word = true
         edit word = words[words.size - 1]
         word.key.push_char(char)
