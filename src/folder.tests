@@ -1,8 +1,7 @@
 import system { FakeDisk }
 import tasks
-import extra/tui
 import server/scenarios { HostProcess, becomes_true, main_host, read_file, start_command }
-import ./helpers { evening_of }
+import ./helpers { evening_of, press, screen }
 import ./main
 
 fn evening_with(comment: Str) -> Evening {
@@ -104,11 +103,6 @@ fn start_writing() -> HostProcess {
   program
 }
 
-fn press(program: HostProcess, keys: Str, pause: Duration) {
-  program.type_text(keys)
-  _ = tasks.sleep(pause)
-}
-
 fn saved_evening() -> Evening {
   json.decode_saved<Evening>(read_file("club/evening.json") else panic("nothing is saved"))
 }
@@ -137,12 +131,6 @@ test "a change to the settings alone is saved too" with scenarios {
     expect saved_evening().watched_words == ["wow"]
     program.signal(:kill)
   })
-}
-
-fn screen(program: HostProcess) -> Text {
-  var pane = tui.Pane.new(80, 24, 0)
-  _ = pane.push(program.terminal_output().bytes)
-  pane.frame(0).text()
 }
 
 test "the warning stays until a save works, which needs no more typing" with scenarios {

@@ -1,3 +1,6 @@
+import tasks
+import extra/tui
+import server/scenarios { HostProcess }
 import ./evening { Evening }
 import ./runs { MinWords }
 
@@ -11,4 +14,16 @@ pub fn evening_of(comments: [Str], min_words: MinWords = 2) -> Evening {
   }
 
   evening
+}
+
+pub fn press(program: HostProcess, keys: Str, pause: Duration) {
+  program.type_text(keys)
+  _ = tasks.sleep(pause)
+}
+
+// What the program shows on its terminal of 80 by 24.
+pub fn screen(program: HostProcess) -> Text {
+  var pane = tui.Pane.new(80, 24, 0)
+  _ = pane.push(program.terminal_output().bytes)
+  pane.frame(0).text()
 }
