@@ -1,8 +1,11 @@
 // Runs the real program, to see that it warns of a script and slips that are out of date.
 import io
+import json
+import random
 import server/scenarios {
   HostProcess, main_host, read_file, remove_file, start_command, write_file,
 }
+import ./evening { Entry, Evening }
 import ./helpers { press, screen }
 import ./main
 
@@ -127,5 +130,121 @@ test "a script from before exports were recorded is out of date until the next" 
     program = open()
     expect warns_after(program, []) and not warns_after(program, ["x", escape])
     quit(program, ["q"])
+  })
+}
+
+type Step =
+  | type_letter
+  | erase_letter
+  | move_later
+  | add_entry
+  | remove_entry
+  | lengthen_title
+  | shorten_title
+  | change_settings
+  | edit_script
+  | remove_script
+  | export
+  | fail_to_export
+  | reopen
+
+type Exit = quit | ctrl_c | closed_terminal | kill
+
+// Each starts and ends in the reading order.
+fn keys_for(step: Step) -> List<Text> {
+  match step {
+    :type_letter => ["\rs", escape]
+    :erase_letter => ["\r{backspace}", escape]
+    :move_later => ["]"]
+    :add_entry => ["aDawn\r", escape]
+    :remove_entry => ["aDawn\r", escape, delete, "\t\r"]
+    :lengthen_title => ["rs\r"]
+    :shorten_title => ["r{backspace}\r"]
+    :change_settings => ["+", "tbokeh", escape, "wwow", escape]
+    :export | :fail_to_export => ["x", escape]
+    :edit_script | :remove_script | :reopen => []
+  }
+}
+
+fn saved_entries() -> List<Entry> {
+  json.decode_saved<Evening>(read_file("club/evening.json") else panic("nothing is saved")).entries
+}
+
+fn handouts() -> List<Text?> {
+  names: List<Text> = ["script.txt", "slips.html", "slips/slip-001.txt", "slips/slip-002.txt"]
+  names.map(name => read_file("club/{name}"))
+}
+
+// Ctrl-C, a closed terminal and a kill come while any question is open.
+fn leave(program: HostProcess, exit: Exit, is_asked: Bool) {
+  if is_asked { press(program, "q", 100ms) }
+  match exit {
+    :quit => program.type_text(if is_asked { just_quit } else { "q" })
+    :ctrl_c => program.type_text(ctrl_c)
+    :closed_terminal => program.signal(:hup)
+    :kill => program.signal(:kill)
+  }
+
+  expect program.wait_for_exit(1s) is not none
+}
+
+test "whatever is done, it warns just when it should, and exports only when it's asked"
+    with scenarios {
+  set_time_limit(120s)
+  var rng = random.new(u64(each(0..8)))
+  scenarios.run(main.main, autostart: false, () => {
+    write_evening()
+    var program = open(), has_tried = false, should_warn = false
+    var exported: List<Entry>? = none
+    for _ in 0..40 {
+      step = if rng.chance(0.15) { Step.reopen } else { Step.all[rng.below(Step.all.size)] }
+      if step is :edit_script {
+        if has_tried { write_file("club/script.txt", "My own words.") }
+      }
+
+      if step is :remove_script { remove_file("club/script.txt") }
+      before = handouts()
+
+      if step is :fail_to_export { block_slips() }
+      for keys in keys_for(step) { press(program, keys, 100ms) }
+      if step is :fail_to_export { remove_file("club/slips") }
+      if step is :reopen {
+        leave(program, Exit.all[rng.below(Exit.all.size)], should_warn)
+        program = open()
+      }
+
+      press(program, home, 1s)
+      if step is :export | :fail_to_export {
+        has_tried = true
+        exported = if step is :export { saved_entries() } else { none }
+      } else {
+        expect handouts() == before
+      }
+
+      should_warn = has_tried and exported != saved_entries()
+      expect warns_after(program, []) == should_warn
+    }
+
+    leave(program, :quit, should_warn)
+  })
+}
+
+test "wherever an export is cut short, no warning means that every file is right" with scenarios {
+  set_time_limit(120s)
+  scenarios.run(main.main, autostart: false, () => {
+    first = open_and_export()
+    as_it_was = handouts()
+    press(first, "]", 1s)
+    simulate(() => press(first, "x", 1s))
+    if first.exit_code() is none { leave(first, :kill, false) }
+
+    second = open()
+    if not warns_after(second, []) {
+      expect has("script.txt", "2 of 2: Old Pier") and has("slips.html", "eye.\n</section>\n<")
+      expect has("slips/slip-001.txt", "Red Kite") and has("slips/slip-002.txt", "Old Pier")
+    }
+
+    if not warns_after(second, ["]"]) { expect handouts() == as_it_was }
+    leave(second, :kill, false)
   })
 }
