@@ -5,7 +5,6 @@
 - **What is "the closest earlier one"?** It's taken to be the comment, read earlier in the evening, that shares the most words with this one in runs. It could also mean the nearest in the reading order, which here only breaks a tie.
 - **How do titles and terms "not count"?** Their words add nothing toward the chosen number, but they don't cut a run in two. So with 4 chosen, "the depth of field is" isn't reported, and "a clever use of depth of field here" is reported whole.
 - **Does "ignoring punctuation" make "over-exposed" the same as "overexposed"?** It doesn't: a hyphen or a dot is taken as a space, so that "well-seen" is "well seen". So a run is cut where two comments spell a word in those two ways, or as "H.D.R." and "HDR". Matching both ways would need a rule for how many words that is.
-- **Should the script and slips follow later changes?** They don't. They're as of the last `x`, and nothing warns that they're out of date, even on the way out. They could be written again on quitting, but that would overwrite any edits made to them by hand.
 
 ## Rules that must always hold
 1. Every run of at least the chosen number of words that two of my comments share is found, whatever its case and punctuation.
@@ -15,6 +14,8 @@
 5. Each slip has its own entry's comment, and nobody else's.
 6. What I write stays under the title that I wrote it for, and is there when I come back.
 7. A title of one or two words, written in small letters, never hides a repeat between two other pictures.
+8. If I've exported and no warning shows, the last export had every title and comment as it is now, in this order.
+9. My script and slips are written only when I ask.
 
 ## Other rules
 - A word is a stretch of letters and digits. An apostrophe inside one is dropped, even if it's typed as an accent, so "it's" and "it´s" are "its". Any other punctuation separates words, so "well-seen" is "well seen", and "f/2.8" is three words.
@@ -35,6 +36,7 @@
 - Changes are saved to evening.json every half second, and on the way out. If that fails, a warning stays until a save works, and if the last one fails, the evening is printed.
 - What's typed into a dialog is saved only once it's accepted, so a kill loses it. Ctrl-C or a closed terminal accepts it, even a half-typed new title.
 - An evening.json that can't be understood is refused and left alone. So is an evening that's open in another window.
-- The script and slips are written only by `x`, so export again after a change. That replaces the old ones, and removes any slips/slip-NNN.txt past the last entry.
+- Each export is recorded in last-export.json, and fails if it can't be. Handouts whose record is missing or damaged count as out of date. An export that can't write at all, even on the way out, changes nothing on disk, so reopening goes by the export before it.
+- An export replaces the old script and slips, with any edits made to them by hand, and removes any slips/slip-NNN.txt past the last entry.
 - Pasted control characters, such as a word processor's soft line break, are kept as they are, in the slips too.
 - Slips are numbered by reading order. An entry with no comment gets a slip with just its title.

@@ -20,6 +20,8 @@ In the reading order, `!` marks a comment that shares a run, `✓` one that does
 
 Each other comment with the same adjective or opening weighs 4 if it's next door in the reading order, 3 or 2 if it's two or three away, and 1 further off. They're highlighted from a total of 4. "Habits here" lists as many as fit, heaviest first, and `h` lists them all.
 
+Once you've exported, "Script and slips are out of date" shows on the last row whenever the titles, the comments or their order differ from those last exported, even after you reopen the evening. It goes when you export again, or put things back as they were. After an export that failed or was cut short, or one made by an earlier version, it shows until one succeeds. Terms, watched words, the run length and your own edits to the exported files make no difference to it. Ctrl-C and a closed terminal never export or ask.
+
 ## Keys
 | In the reading order | |
 |-|-|
@@ -30,7 +32,7 @@ Each other comment with the same adjective or opening weighs 4 if it's next door
 | `t`, `w` | Edit the technical terms, or more words to watch as adjectives |
 | `h` | List the habits of the whole evening |
 | `x` | Export script.txt, a file for each slip in slips/, and slips.html to print and cut apart |
-| `q` | Quit |
+| `q` | Quit. If the script and slips are out of date, it asks first: Enter quits without exporting, Tab and then Enter exports and quits, and Esc goes back |
 
 | In a comment | |
 |-|-|

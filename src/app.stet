@@ -1,8 +1,10 @@
 // The state of the editor, and what the judge can do to it. This module doesn't draw anything.
+import io
 import extra/tui { Editor }
 import ./evening { Entry, Evening, tidy_lines }
 import ./findings { Findings }
 import ./habits { Tally }
+import ./last_export { LastExport }
 import ./review { Review }
 import ./runs { MinWords }
 
@@ -14,11 +16,13 @@ pub type Dialog =
   | watched_words
   | exported
   | export_failed(Text)
+  | quit
   | habits(Frozen<List<Tally>>)
 
 pub type App {
   pub readonly evening: Evening,
   pub readonly review: Review,
+  pub readonly last_export: LastExport,
   // This is 0 while there are no entries.
   pub readonly selected: Size,
   // This holds the selected entry's comment, with its cursor and its undo steps.
@@ -39,13 +43,21 @@ pub type App {
   claim if @evening.entries.get(@selected) is some(entry) { @editor.text() == entry.comment }
 
 // Starts at the first entry that has no comment, or asks for titles if there are no entries.
-pub fn App.new(take evening: Evening) -> App {
+pub fn App.new(take evening: Evening, take last_export: LastExport = :untried) -> App {
   claim result.evening == old evening
 
   selected = evening.entries.find_where(entry => not entry.is_written()) else 0
   review = Review(evening)
   editor = editor_for(evening, selected)
-  var app = App { findings: findings_for(review, selected), editor, evening, review, selected }
+  var app = App {
+    findings: findings_for(review, selected),
+    editor,
+    evening,
+    review,
+    last_export,
+    selected,
+  }
+
   if app.evening.entries.is_empty() { app.open(:add_entries) }
   app
 }
@@ -116,6 +128,23 @@ pub fn App.write(edit self, change: fn(edit Editor) -> Bool) -> Bool {
   is_handled
 }
 
+pub fn App.is_export_out_of_date(self) -> Bool { @last_export.is_out_of_date(@evening.entries) }
+
+// `write_files` writes the script and slips. If it fails, a dialog says why, and this returns
+// false.
+pub fn App.export(edit self, write_files: fn(Evening) fails io.Error) -> Bool {
+  claim @evening == old @evening
+
+  @last_export = :unfinished
+  write_files(@evening) catch e {
+    @open(:export_failed("{e}"))
+    return false
+  }
+
+  @last_export = :finished(Frozen.of(@evening.entries))
+  true
+}
+
 pub fn App.open(edit self, dialog: Dialog) {
   claim @evening == old @evening
 
@@ -124,7 +153,7 @@ pub fn App.open(edit self, dialog: Dialog) {
     :rename => @evening.entries[@selected].title
     :terms => as_lines(@evening.terms)
     :watched_words => as_lines(@evening.watched_words)
-    :add_entries | :remove | :exported | :export_failed(_) | :habits(_) => ""
+    :add_entries | :remove | :exported | :export_failed(_) | :quit | :habits(_) => ""
   }
 }
 
@@ -161,7 +190,7 @@ pub fn App.close_dialog(edit self) {
       changed.watched_words = tidy_lines(@draft)
       @review_all(changed)
     }
-    :remove | :exported | :export_failed(_) | :habits(_) => {}
+    :remove | :exported | :export_failed(_) | :quit | :habits(_) => {}
   }
 }
 

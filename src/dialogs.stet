@@ -1,11 +1,12 @@
 // The boxes that open over the main screen.
+import io
 import extra/term_ui as ui
 import ./app { App }
 import ./evening { Evening }
 import ./habits { Tally }
 import ./habits_view
 
-pub fn show(edit app: App) {
+pub fn show(edit app: App, export: fn(Evening) fails io.Error) {
   dialog = app.dialog else return
   match dialog {
     :add_entries => add_entries(edit app)
@@ -23,6 +24,7 @@ pub fn show(edit app: App) {
       "Not written",
       "The script and slips are incomplete, so don't use them yet: {reason}",
     )
+    :quit => confirm_quit(edit app, export)
     :habits(tallies) => all_habits(edit app, copy tallies)
   }
 }
@@ -59,6 +61,20 @@ fn confirm_removal(edit app: App) {
         app.remove_entry()
       }
     })
+  })
+}
+
+// The focus starts away from the export, so that a stray space or Enter can't overwrite the files.
+fn confirm_quit(edit app: App, export: fn(Evening) fails io.Error) {
+  ui.dialog("quit", "Export before you quit?", width: :fixed(60), gap: 1, () => {
+    ui.text("Exporting replaces the script and slips, with any edits that you've made to them.")
+    ui.row(gap: 2, () => {
+      if ui.button("just quit", "Quit without exporting") { ui.quit() }
+      if ui.button("export", "Export and quit") and app.export(export) { ui.quit() }
+    })
+
+    if ui.is_pressed(:escape, help: "back") { app.close_dialog() }
+    ui.key_help()
   })
 }
 

@@ -3,6 +3,7 @@ import io
 import json
 import ./evening { Evening }
 import ./handouts
+import ./last_export { LastExport }
 
 // Creates the folder if it's missing, and keeps other copies of the program out of it until the
 // lock is dropped. Two of them would overwrite each other's comments.
@@ -32,8 +33,37 @@ pub fn save(folder: Path, evening: Evening) {
   io.save(evening_path(folder), evening.to_json())
 }
 
-// Writes the script and the slips, in place of any from before.
+// A record that can't be read vouches for nothing, and the next export replaces it.
+pub fn load_last_export(folder: Path) -> LastExport {
+  read_last_export(folder) catch _ { :unfinished }
+}
+
+fn read_last_export(folder: Path) -> LastExport {
+  saved = io.read(last_export_path(folder)) catch io.Error { reason: :missing, .. } {
+    // Earlier versions exported without keeping a record.
+    for path in [script_path(folder), sheet_path(folder), slip_path(folder, 0)] {
+      if io.stat(path)?.kind == :file { return :unfinished }
+    }
+
+    return :untried
+  }
+
+  json.decode_saved<LastExport>(saved)
+}
+
+pub fn save_last_export(folder: Path, last_export: LastExport) {
+  io.save(last_export_path(folder), json.encode(last_export))
+}
+
+// The old record is withdrawn first, so that it can't outlast the files that it describes.
 pub fn export(folder: Path, evening: Evening) {
+  save_last_export(folder, :unfinished)
+  write_handouts(folder, evening)
+  save_last_export(folder, :finished(Frozen.of(evening.entries)))
+}
+
+// Writes the script and the slips, in place of any from before.
+fn write_handouts(folder: Path, evening: Evening) {
   // Unless it fails, it has saved the script, a sheet of all the slips, and each entry's own slip.
   claim if succeeds {
     any io.save(path, saved, _) returned _ {
@@ -82,6 +112,8 @@ pub fn export(folder: Path, evening: Evening) {
 }
 
 fn evening_path(folder: Path) -> Path { "{folder}/evening.json" }
+
+fn last_export_path(folder: Path) -> Path { "{folder}/last-export.json" }
 
 fn script_path(folder: Path) -> Path { "{folder}/script.txt" }
 

@@ -81,7 +81,7 @@ fn run(path: Path) -> ui.Ending {
 
   saved = folder.load(path) catch e { fail Failure { message: "can't read the evening: {e}" } }
 
-  var state = State { app: App.new(saved), saved }
+  var state = State { app: App.new(saved, folder.load_last_export(path)), saved }
   ending = run_on_screen(path, edit state) catch e {
     fail Failure { message: "can't use the terminal: {e}" }
   }
@@ -92,6 +92,12 @@ fn run(path: Path) -> ui.Ending {
       Console.print(state.app.evening.to_json())
       fail Failure { message: "can't save the evening, so it's printed above: {e}" }
     }
+  }
+
+  // An export that failed on a full disk may not have been able to record that. If this fails too,
+  // the record that's left is still true of the files.
+  if state.app.last_export is :unfinished {
+    folder.save_last_export(path, :unfinished) catch _ {}
   }
 
   ending

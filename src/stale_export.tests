@@ -248,3 +248,33 @@ test "wherever an export is cut short, no warning means that every file is right
     leave(second, :kill, false)
   })
 }
+
+test "an export that a full disk stopped before it began is still warned of on reopening"
+    with scenarios {
+  scenarios.run(main.main, autostart: false, () => {
+    write_evening()
+    first = open()
+    if each(false, true) { expect not warns_after(first, ["x", escape]) }
+    main_host().edit_disk(disk => disk.free_bytes = 0)
+    expect warns_after(first, ["x", escape])
+    main_host().edit_disk(disk => disk.free_bytes = 1_000_000)
+    leave(first, each(Exit.ctrl_c, Exit.closed_terminal), false)
+
+    second = open()
+    expect warns_after(second, [])
+    leave(second, :kill, false)
+  })
+}
+
+test "a record that's lost or damaged brings the warning, even with the script gone"
+    with scenarios {
+  scenarios.run(main.main, autostart: false, () => {
+    quit(open_and_export(), ["q"])
+    remove_file("club/script.txt")
+    remove_file("club/last-export.json")
+    if each(false, true) { write_file("club/last-export.json", "shopping list") }
+    program = open()
+    expect warns_after(program, []) and not warns_after(program, ["x", escape])
+    quit(program, ["q"])
+  })
+}

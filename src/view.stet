@@ -28,7 +28,13 @@ pub fn show(edit app: App, export: fn(Evening) fails io.Error) {
   if app.save_failure is some(failure) { ui.text(failure, style: styles.warning) }
 
   ui.key_help()
-  dialogs.show(edit app)
+
+  // This is on the last row, where no dialog covers it.
+  if app.is_export_out_of_date() {
+    ui.text("Script and slips are out of date", style: styles.warning)
+  }
+
+  dialogs.show(edit app, export)
 }
 
 fn summary(app: App) {
@@ -50,12 +56,11 @@ fn reading_order(edit app: App, export: fn(Evening) fails io.Error) {
     if ui.is_pressed(:char('w'), help: "watch") { app.open(:watched_words) }
     if ui.is_pressed(:char('+'), help: "longer runs") { app.change_min_words(1) }
     if ui.is_pressed(:char('-'), help: "shorter runs") { app.change_min_words(-1) }
-    if ui.is_pressed(:char('x'), help: "export") {
-      app.open(:exported)
-      export(app.evening) catch e { app.open(:export_failed("{e}")) }
-    }
+    if ui.is_pressed(:char('x'), help: "export") and app.export(export) { app.open(:exported) }
 
-    if ui.is_pressed(:char('q'), help: "quit") { ui.quit() }
+    if ui.is_pressed(:char('q'), help: "quit") {
+      if app.is_export_out_of_date() { app.open(:quit) } else { ui.quit() }
+    }
   })
 }
 
