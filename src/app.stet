@@ -42,6 +42,9 @@ pub type App {
   claim identical(@findings, findings_for(@review, @selected))
   claim if @evening.entries.get(@selected) is some(entry) { @editor.text() == entry.comment }
 
+  // Nothing but an export changes what's known of the last one.
+  claim every method except [export] { identical(@last_export, old @last_export) }
+
 // Starts at the first entry that has no comment, or asks for titles if there are no entries.
 pub fn App.new(take evening: Evening, take last_export: LastExport = :untried) -> App {
   claim result.evening == old evening
@@ -128,12 +131,26 @@ pub fn App.write(edit self, change: fn(edit Editor) -> Bool) -> Bool {
   is_handled
 }
 
-pub fn App.is_export_out_of_date(self) -> Bool { @last_export.is_out_of_date(@evening.entries) }
+pub fn App.is_export_out_of_date(self) -> Bool {
+  // There's no warning just if there has been no export, or the last had these very entries.
+  claim result
+    != (@last_export is :untried
+      or (@last_export is :finished(exported) and exported.value == @evening.entries))
+
+  @last_export.is_out_of_date(@evening.entries)
+}
 
 // `write_files` writes the script and slips. If it fails, a dialog says why, and this returns
 // false.
 pub fn App.export(edit self, write_files: fn(Evening) fails io.Error) -> Bool {
   claim @evening == old @evening
+
+  // After a failure, no edit can take the warning away.
+  claim if result {
+    @last_export is :finished(exported) and exported.value == @evening.entries
+  } else {
+    @last_export is :unfinished
+  }
 
   @last_export = :unfinished
   write_files(@evening) catch e {

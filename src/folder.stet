@@ -52,11 +52,40 @@ fn read_last_export(folder: Path) -> LastExport {
 }
 
 pub fn save_last_export(folder: Path, last_export: LastExport) {
+  // No failure is hidden, and no other file is touched.
+  claim if succeeds { io.save returned _ }
+  claim before io.save(path, saved, _) {
+    path == last_export_path(folder) and saved == json.encode(last_export)
+  }
+
+  claim never uses files except [io.save]
+
   io.save(last_export_path(folder), json.encode(last_export))
 }
 
 // The old record is withdrawn first, so that it can't outlast the files that it describes.
 pub fn export(folder: Path, evening: Evening) {
+  claim if succeeds { write_handouts returned _ }
+
+  // While the files are being replaced, the record says so.
+  claim before write_handouts(to, written) {
+    to == folder
+      and written == evening
+      and last save_last_export(at, record) returned _
+      and at == folder
+      and record is :unfinished
+  }
+
+  // It vouches only for entries that have all been written.
+  claim before save_last_export(_, record) {
+    record is :unfinished
+      or (record is :finished(entries)
+        and entries.value == evening.entries
+        and write_handouts returned _)
+  }
+
+  claim never uses files except [write_handouts, save_last_export]
+
   save_last_export(folder, :unfinished)
   write_handouts(folder, evening)
   save_last_export(folder, :finished(Frozen.of(evening.entries)))
