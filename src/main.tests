@@ -47,6 +47,16 @@ test "Ctrl-C keeps what's in an open dialog" {
   expect main() == 130 and saved_entries() == ["Dawn: "]
 }
 
+test "Ctrl-C backs out of a rename, but keeps a term" {
+  run_as_written()
+  Stdin.after(1s, "Old Pier\x1b")
+  Stdin.after(2s, "r{"\x7f".repeat(6)}\x03")
+  expect main() == 130 and saved_entries() == ["Old Pier: "]
+
+  Stdin.after(1s, "tbokeh\x03")
+  expect main() == 130 and folder.load("club").terms.last() == "bokeh"
+}
+
 test "an evening that can't be saved shows a warning, and is printed at the end" {
   io.make_folders("club")
   Fs.free_bytes = 0
