@@ -1,7 +1,7 @@
 // These tests run the real main on a fake terminal. Time is simulated, so waiting takes no time.
 import sockets { FakeSignals }
 import system { FakeDisk, FakeEnv, FakeLog, FakeStdin, FakeStdout }
-import unix { FakeTerminal }
+import unix { FakeTerminal, SignalKind }
 
 with Env = FakeEnv { vars: Map(), arguments: ["club"] },
   Fs, Disk, FileInfo, FileControl = FakeDisk.new(),
@@ -55,6 +55,30 @@ test "Ctrl-C backs out of a rename, but keeps a term" {
 
   Stdin.after(1s, "tbokeh\x03")
   expect main() == 130 and folder.load("club").terms.last() == "bokeh"
+}
+
+test "whatever is open, Ctrl-C or a signal leaves the evening as Esc would have" {
+  opening = each("a", "r", "t", "w", "h", "x", "\x1b[3~", "\r")
+  typed = each("", "Frost", "\x7f\x7f", "\x15", "\t")
+  signal = each<SignalKind?>(none, :hup, :term)
+
+  var saved = List<Evening>()
+  for last_key in ["\x1b", ""] {
+    io.remove_tree("club")
+    start_writing()
+    Stdin.after(3s, "\x1b")
+    Stdin.after(4s, opening + typed + last_key)
+    if last_key == "" and signal is some(kind) {
+      Signals.after(5s, kind)
+    } else {
+      Stdin.after(5s, "\x03")
+    }
+
+    _ = main()
+    saved.push(folder.load("club"))
+  }
+
+  expect saved[1] == saved[0]
 }
 
 test "an evening that can't be saved shows a warning, and is printed at the end" {
