@@ -34,7 +34,7 @@
 - A click in the reading order chooses an entry. The wheel does so only while the focus is there, and never while a comment is being written.
 - Undo reaches back only to when the entry was selected. Removing an entry asks first, and can't be undone.
 - Changes are saved to evening.json every half second, and on the way out. If that fails, a warning stays until a save works, and if the last one fails, the evening is printed.
-- What's typed into a dialog is saved only once it's accepted, so a kill loses it. Ctrl-C or a closed terminal accepts it, even a half-typed new title.
+- What's typed into a dialog is saved only once it's accepted, so a kill loses it. Ctrl-C or a closed terminal accepts it, except in a rename, which leaves the title as it was.
 - An evening.json that can't be understood is refused and left alone. So is an evening that's open in another window.
 - Each export is recorded in last-export.json, and fails if it can't be. Handouts whose record is missing or damaged count as out of date. An export that can't write at all, even on the way out, changes nothing on disk, so reopening goes by the export before it.
 - An export replaces the old script and slips, with any edits made to them by hand, and removes any slips/slip-NNN.txt past the last entry.

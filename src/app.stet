@@ -217,6 +217,13 @@ pub fn App.cancel_dialog(edit self) {
   @dialog = none
 }
 
+// For when the program is stopped. Like Esc, this keeps what's in a list, but not a new title.
+pub fn App.leave_dialog(edit self) {
+  claim (old @evening.entries).is_prefix_of(@evening.entries)
+
+  if @dialog is some(:rename) { @cancel_dialog() } else { @close_dialog() }
+}
+
 // Adds an entry for each line of the draft, at the end of the reading order.
 pub fn App.add_entries(edit self) {
   claim (old @evening.entries).is_prefix_of(@evening.entries)

@@ -86,7 +86,7 @@ fn run(path: Path) -> ui.Ending {
     fail Failure { message: "can't use the terminal: {e}" }
   }
 
-  state.app.close_dialog()
+  state.app.leave_dialog()
   if not state.is_saved() {
     state.save(path) catch e {
       Console.print(state.app.evening.to_json())
