@@ -1,6 +1,7 @@
 // These tests type into the view with no terminal.
 import extra/tui { Frame }
 import ./findings { Findings }
+import ./handouts
 import ./helpers { evening_of }
 import ./review { Review }
 
@@ -78,6 +79,14 @@ test "a new evening asks for titles, which can be typed or pasted" {
     .contains("3 entries so far")
   expect desk.press(["Frost", escape]).contains("Frost")
   expect desk.titles() == ["Dawn", "Red Kite", "Old Pier", "Frost"] and desk.app.dialog is none
+}
+
+test "a pasted soft line break is an ordinary one, on a slip and in a list of titles" {
+  var desk = Desk(["Old Pier"])
+  _ = desk.press(["\r", pasted("One line\u{b}next line")])
+  expect handouts.slips(desk.app.evening.entries) == ["Old Pier\n\nOne line\nnext line\n"]
+  _ = desk.press([escape, "a", pasted("One\u{b}Two\u{2028}Three"), "\r"])
+  expect desk.titles() == ["Old Pier", "One", "Two", "Three"]
 }
 
 test "a late entry goes at the end, and the selection stays where it was" {
