@@ -38,5 +38,5 @@
 - An evening.json that can't be understood is refused and left alone. So is an evening that's open in another window.
 - Each export is recorded in last-export.json, and fails if it can't be. Handouts whose record is missing or damaged count as out of date. An export that can't write at all, even on the way out, changes nothing on disk, so reopening goes by the export before it.
 - An export replaces the old script and slips, with any edits made to them by hand, and removes any slips/slip-NNN.txt past the last entry.
-- Pasted control characters, such as a word processor's soft line break, are kept as they are, in the slips too.
+- U+000B, U+000C, U+0085, U+2028 and U+2029 become ordinary line breaks as they're pasted into a comment or a list, and spaces in a rename. Comments that were saved with them stay as they are. Other pasted control characters are kept, in the slips too.
 - Slips are numbered by reading order. An entry with no comment gets a slip with just its title.

@@ -31,8 +31,9 @@ pub type App {
   pub readonly findings: Frozen<Findings>,
   pub selected_phrase: Size = 0,
   pub readonly dialog: Dialog? = none,
-  // What has been typed into the dialog.
-  pub draft: Text = "",
+  // What has been typed into the dialog, which is a new title or a list.
+  pub draft_title: Text = "",
+  pub draft_list: Editor = Editor.new([]),
   // This is shown until a save succeeds.
   pub save_failure: Text? = none,
 }
@@ -166,16 +167,19 @@ pub fn App.open(edit self, dialog: Dialog) {
   claim @evening == old @evening
 
   @dialog = dialog
-  @draft = match dialog {
-    :rename => @evening.entries[@selected].title
-    :terms => as_lines(@evening.terms)
-    :watched_words => as_lines(@evening.watched_words)
-    :add_entries | :remove | :exported | :export_failed(_) | :quit | :habits(_) => ""
+  match dialog {
+    :rename => @draft_title = @evening.entries[@selected].title
+    :add_entries => @draft_list = list_editor([])
+    :terms => @draft_list = list_editor(@evening.terms)
+    :watched_words => @draft_list = list_editor(@evening.watched_words)
+    :remove | :exported | :export_failed(_) | :quit | :habits(_) => {}
   }
 }
 
-// This ends with a line break, so that the cursor starts on a new line.
-fn as_lines(items: [Text]) -> Text { items.map(item => "{item}\n").join("") }
+// Each item ends with a line break, so that the cursor starts on a new line.
+fn list_editor(items: [Text]) -> Editor {
+  Editor.with_text(items.map(item => "{item}\n").join(""), [])
+}
 
 pub fn App.open_habits(edit self) { @open(:habits(Frozen.of(@review.all_habits()))) }
 
@@ -199,12 +203,12 @@ pub fn App.close_dialog(edit self) {
     :rename => @rename()
     :terms => {
       var changed = copy @evening
-      changed.terms = tidy_lines(@draft)
+      changed.terms = tidy_lines(@draft_list.text())
       @review_all(changed)
     }
     :watched_words => {
       var changed = copy @evening
-      changed.watched_words = tidy_lines(@draft)
+      changed.watched_words = tidy_lines(@draft_list.text())
       @review_all(changed)
     }
     :remove | :exported | :export_failed(_) | :quit | :habits(_) => {}
@@ -230,13 +234,14 @@ pub fn App.add_entries(edit self) {
   claim @evening.has_settings_of(old @evening)
 
   var changed = copy @evening
-  for title in tidy_lines(replace(edit @draft, "")) { changed.add(title) }
+  for title in tidy_lines(@draft_list.text()) { changed.add(title) }
+  @draft_list = list_editor([])
   @review_all(changed)
 }
 
 // A blank draft leaves the title as it was.
 fn App.rename(edit self) {
-  title = tidy_lines(@draft).first() else return
+  title = tidy_lines(@draft_title).first() else return
   var changed = copy @evening
   changed.rename(@selected, title)
   @review_all(changed)

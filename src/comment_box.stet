@@ -3,6 +3,7 @@ import extra/term_ui as ui
 import extra/tui { Editor, Event, Style, StyledRange }
 import ./app { App }
 import ./findings { Findings }
+import ./line_breaks
 import ./styles
 
 pub fn show(edit app: App) {
@@ -71,6 +72,6 @@ fn apply(edit editor: Editor, event: Event, columns: Size) -> Bool {
     :key(:enter, :plain) => editor.handle_event(:paste("\n"))
     :key(:up, :plain) => editor.move_by_row(false, columns)
     :key(:down, :plain) => editor.move_by_row(true, columns)
-    else => editor.handle_event(event)
+    else => editor.handle_event(line_breaks.made_ordinary(event))
   }
 }

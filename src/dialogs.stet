@@ -1,10 +1,12 @@
 // The boxes that open over the main screen.
 import io
 import extra/term_ui as ui
+import extra/tui { Editor }
 import ./app { App }
 import ./evening { Evening }
 import ./habits { Tally }
 import ./habits_view
+import ./line_breaks
 
 pub fn show(edit app: App, export: fn(Evening) fails io.Error) {
   dialog = app.dialog else return
@@ -33,7 +35,10 @@ pub fn show(edit app: App, export: fn(Evening) fails io.Error) {
 fn add_entries(edit app: App) {
   ui.dialog("add", "Add entries", gap: 1, () => {
     ui.text("Type a title and press Enter, or paste a list with one title on each line.")
-    if ui.text_input("titles", edit app.draft, max_rows: 8) { app.add_entries() }
+    if list_input("titles", edit app.draft_list, max_rows: 8, at_enter: :valid) {
+      app.add_entries()
+    }
+
     ui.label("{app.evening.entries.size.with_noun("entry", "entries")} so far")
     if ui.is_pressed(:escape, help: "done") { app.close_dialog() }
     ui.key_help()
@@ -42,7 +47,7 @@ fn add_entries(edit app: App) {
 
 fn rename(edit app: App) {
   ui.dialog("rename", "Rename entry {app.selected + 1}", gap: 1, () => {
-    if ui.text_input("title", edit app.draft) { app.close_dialog() }
+    if ui.text_input("title", edit app.draft_title) { app.close_dialog() }
     if ui.is_pressed(:escape, help: "cancel") { app.cancel_dialog() }
     ui.key_help()
   })
@@ -81,10 +86,22 @@ fn confirm_quit(edit app: App, export: fn(Evening) fails io.Error) {
 fn edit_list(edit app: App, title: Str, purpose: Str) {
   ui.dialog(title, title, gap: 1, () => {
     ui.text("{purpose} Put one on each line.")
-    _ = ui.text_input("lines", edit app.draft, max_rows: 13, submits_on_enter: false)
+    _ = list_input("lines", edit app.draft_list, max_rows: 13, at_enter: :incomplete(""))
     if ui.is_pressed(:escape, help: "done") { app.close_dialog() }
     ui.key_help()
   })
+}
+
+// A `text_input` hides its editor, so a paste couldn't be changed without losing the cursor and the
+// undo steps. This is the same field with our own editor, and without a search of its history.
+fn list_input(name: Str, edit editor: Editor, max_rows: Size, at_enter: ui.Validation) -> Bool {
+  ui.intercept_keys(event => match line_breaks.made_ordinary(event) {
+    :paste(text) => editor.handle_event(:paste(text))
+    :key(:char('r' | 's'), :ctrl) => true
+    else => false
+  })
+
+  ui.command_input(name, edit editor, max_rows: max_rows, validate: (_, _) => at_enter)
 }
 
 fn message(edit app: App, title: Str, text: Str) {
