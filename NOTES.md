@@ -2,9 +2,6 @@
 
 ## Open questions about the spec
 - **Is a title such as "50mm" written in small letters?** It's taken not to be, since it begins with a digit, so it's let off in every comment. Otherwise "5th Avenue" would count even when it's written just as the title is.
-- **What is "the closest earlier one"?** It's taken to be the comment, read earlier in the evening, that shares the most words with this one in runs. It could also mean the nearest in the reading order, which here only breaks a tie.
-- **How do titles and terms "not count"?** Their words add nothing toward the chosen number, but they don't cut a run in two. So with 4 chosen, "the depth of field is" isn't reported, and "a clever use of depth of field here" is reported whole.
-- **Does "ignoring punctuation" make "over-exposed" the same as "overexposed"?** It doesn't: a hyphen or a dot is taken as a space, so that "well-seen" is "well seen". So a run is cut where two comments spell a word in those two ways, or as "H.D.R." and "HDR". Matching both ways would need a rule for how many words that is.
 
 ## Rules that must always hold
 1. Every run of at least the chosen number of words that two of my comments share is found, whatever its case and punctuation.
@@ -21,6 +18,8 @@
 - A word is a stretch of letters and digits. An apostrophe inside one is dropped, even if it's typed as an accent, so "it's" and "it´s" are "its". Any other punctuation separates words, so "well-seen" is "well seen", and "f/2.8" is three words.
 - Accents matter, and so do endings: "leading line" and "leading lines" are two terms.
 - A run may cross the end of a sentence or a paragraph.
+- A title's or a term's words add nothing to a run's count, and don't cut it. So with 4 chosen, "the depth of field is" isn't reported, and "a clever use of depth of field here" is reported whole.
+- The closest comment is the earlier one that shares the most words with this one in runs. The nearest in the reading order breaks a tie.
 - A comment is compared with later ones too, but not with itself. If no earlier one shares a run, the closest later one is shown, and is labeled so.
 - The panel with the other comment shows as much as fits, around the first shared run, and doesn't scroll. To read the rest, go to that entry.
 - A title or a term is let off only where all of it appears, with or without an 's after it. A word of a run counts only if it's let off in neither comment, both toward the chosen number and toward the closest comment.

@@ -14,6 +14,8 @@ A terminal editor for a judge who writes many short critiques, all to be read al
 | Underlined cyan | A repeated opening |
 | Green italics | A title or a technical term, which doesn't count |
 
+Runs are compared without their case or punctuation, and a hyphen or a dot is taken as a space. So "over-exposed" matches "over exposed", but differs from "overexposed".
+
 In another entry's comment, a title of one or two words is ordinary words wherever one of them begins with a small letter. So "the light" and "The eye" count, while "Red Kite" and "Red Kite's" don't. That has a limit: with a picture called "Light", "Light" at the start of a sentence is taken for the title. A title in its own entry's comment, a longer title and a term never count, whatever their case.
 
 In the reading order, `!` marks a comment that shares a run, `✓` one that doesn't, and `·` an entry that has no comment yet.
@@ -50,7 +52,7 @@ These hold for any evening, and are about the calls that return. None says that 
 - **The closest comment.** If any earlier comment shares a run, the one chosen is the earlier one that shares the most words, and the nearest in a tie. If none does, it's chosen among the later ones in the same way. A word that's let off in either comment isn't counted.
 - **Habits.** Each of the selected comment's habits is weighed by every other comment that has it, however far away. A use never weighs less for being nearer, and a use next door weighs more than any further off, and is enough for a highlight. Just the heavy habits are highlighted, unless a shared phrase covers them. A word that's let off is never a pet adjective, and a watched one such as "eye-catching" is tracked just where all of it appears. Which other words are adjectives, finding openings, the exact weights and the list under `h` are only tested.
 - **Nothing is out of date.** After every change, the editor holds the selected entry's comment, and all of the above is about the evening as it now is.
-- **Edits.** Typing changes only the selected entry's comment. Renaming changes no comment and no other entry, and leaving a dialog open on the way out changes no entry that was there. Adding, moving or removing an entry keeps every remaining title with its comment. None of those changes the terms, the watched words or the run length, and changing those changes no entry. That each key does its job is only tested.
+- **Edits.** Typing changes only the selected entry's comment. Renaming changes no comment and no other entry, and leaving a dialog open on the way out changes no entry that was there. Adding, moving or removing an entry keeps every remaining title with its comment. None of those changes the terms, the watched words or the run length, and changing those changes no entry. That each key does its job, and what becomes of a pasted line break, are only tested.
 - **The export.** If it succeeds, it has saved each entry's slip, which is exactly its own title and comment, a script that has every comment that isn't blank under its number and title, and a sheet that has a box for every slip. Apart from its record in last-export.json, it saves no other file, and it only removes slips that are numbered past the last entry. That no two slips have the same file name, that all the old ones are removed, the order of the script and the sheet, that they have nothing more, and what a box looks like, with its escaping, are only tested.
 - **The warning.** The test behind it is false just if no export is known of, or the last finished with exactly these titles and comments in this order. Only an export changes what's known. It marks its record as unfinished before it touches a handout, and records the entries only once they've all been written. That the editor notices an export's failure, reading the record back, the question on quitting, and that nothing is exported unless you ask, are only tested. So is a kill, a power cut or a failing disk during an export.
 - **Saving.** A save counts as done only if writing that very evening succeeded. When it saves, and that the file reads back, are only tested, including with a full disk, a power cut, a kill and a second copy of the program.
