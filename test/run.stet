@@ -63,7 +63,15 @@ fn main() {
   terminal.add("x".bytes)
   wait_for(terminal, edit screen, "70 slips")
   terminal.add("\r".bytes)
+
+  // The last comment gets a postscript, which is exported on the way out.
+  terminal.add("\r\x1b[200~\u{b}Well done.\x1b[201~".bytes)
+  wait_for(terminal, edit screen, "Script and slips are out of date")
+  terminal.add(escape.bytes)
+  wait_for(terminal, edit screen, "quit")
   terminal.add("q".bytes)
+  wait_for(terminal, edit screen, "Export and quit")
+  terminal.add("\t\r".bytes)
 
   // Read to the end, since it can't end while the terminal's buffer is full.
   while tasks.limit_waits(10s, () => terminal.next()) is not none {}
@@ -71,6 +79,9 @@ fn main() {
 
   for number in 1..=entry_count {
     slip = io.read_text("club/slips/slip-{number.zero_pad(3)}.txt")
-    if slip != "Picture {number}\n\n{comment(number)}\n" { panic("slip {number} is wrong") }
+    postscript = if number == entry_count { "\nWell done." } else { "" }
+    if slip != "Picture {number}\n\n{comment(number)}{postscript}\n" {
+      panic("slip {number} is wrong")
+    }
   }
 }
