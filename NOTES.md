@@ -6,7 +6,7 @@
 ## Rules that must always hold
 1. Every run of at least the chosen number of words that two of my comments share is found, whatever its case and punctuation.
 2. A run is reported at its full length, and only if both comments really have it.
-3. My technical terms never count as repetition, and nor do picture titles, but for rule 7.
+3. My technical terms never count as repetition, and nor do picture titles, except another entry's title of one or two words where one of them begins with a small letter.
 4. A habit in a nearby entry never weighs less than the same habit further off.
 5. Each slip has its own entry's comment, and nobody else's.
 6. What I write stays under the title that I wrote it for, and is there when I come back.
