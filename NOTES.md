@@ -1,7 +1,7 @@
 # Notes
 
 ## Open questions about the spec
-- **Is a title such as "50mm" written in small letters?** It's taken not to be, since it begins with a digit, so it's let off in every comment. Otherwise "5th Avenue" would count even when it's written just as the title is.
+None.
 
 ## Rules that must always hold
 1. Every run of at least the chosen number of words that two of my comments share is found, whatever its case and punctuation.
@@ -13,22 +13,30 @@
 7. A title of one or two words, written in small letters, never hides a repeat between two other pictures.
 8. If I've exported and no warning shows, the last export had every title and comment as it is now, in this order.
 9. My script and slips are written only when I ask.
+10. Keeping never hides a repeat unless I kept those very words for both of those pictures.
+11. Every shared run, kept or not, is in the evening's list at its full length.
 
 ## Other rules
 - A word is a stretch of letters and digits. An apostrophe inside one is dropped, even if it's typed as an accent, so "it's" and "it´s" are "its". Any other punctuation separates words, so "well-seen" is "well seen", and "f/2.8" is three words.
 - Accents matter, and so do endings: "leading line" and "leading lines" are two terms.
 - A run may cross the end of a sentence or a paragraph.
 - A title's or a term's words add nothing to a run's count, and don't cut it. So with 4 chosen, "the depth of field is" isn't reported, and "a clever use of depth of field here" is reported whole.
-- The closest comment is the earlier one that shares the most words with this one in runs. The nearest in the reading order breaks a tie.
-- A comment is compared with later ones too, but not with itself. If no earlier one shares a run, the closest later one is shown, and is labeled so.
+- The closest comment is the earlier one that shares the most words with this one in runs that aren't kept. The nearest in the reading order breaks a tie.
+- A comment is compared with later ones too, but not with itself. If no earlier one shares such a run, the closest later one is shown, and is labeled so.
 - The panel with the other comment shows as much as fits, around the first shared run, and doesn't scroll. To read the rest, go to that entry.
 - A title or a term is let off only where all of it appears, with or without an 's after it. A word of a run counts only if it's let off in neither comment, both toward the chosen number and toward the closest comment.
+- A word that begins with a digit, like "50mm", doesn't begin with a small letter.
 - If two entries have the same title, it's each one's own, and is let off in both comments whatever its case.
 - A new evening starts with a dozen common photographic terms, which can be removed.
 - Adjectives are English. They're recognized by a built-in list (src/adjectives.txt) and by endings such as -ful and -ous, with no regard for grammar. Listing one as a term stops it from being tracked.
 - Each line of the watched words is one adjective, tracked only where all of it appears. So "eye-catching" doesn't make a habit of "eye".
 - A habit weighs once for each other comment that has it, however often it's there.
 - An opening is a comment's first two words that count. A title or a term among them stands for any, so "Red Kite is a" and "Old Pier is a" open alike.
+- In the evening's list, runs with the same words make one row, whose entries are those that share it at that full length. Rows with more entries come first, then longer ones, then the one that's read out earlier.
+- The chosen entry is the row's last whenever the list opens or another row is chosen. Until quitting, the list reopens at the same row number, or at its last row if it's now shorter. Opening it while it's empty doesn't change that number.
+- `k` keeps a row's phrase for just the entries now on it, in place of any that it was kept for before. On a kept row it withdraws the keep from every entry, even one that no longer has the phrase.
+- A run is kept if exactly its words are kept for both its entries, and a row is if all its runs are. A kept run earns no `!` and isn't put on yellow, in either comment.
+- Keeps are saved in evening.json, each with its entry, and outlast their runs. They change nothing in the script or slips, and never make them out of date.
 - New entries go at the end. Two may have the same title.
 - A click in the reading order chooses an entry. The wheel does so only while the focus is there, and never while a comment is being written.
 - Undo reaches back only to when the entry was selected. Removing an entry asks first, and can't be undone.
