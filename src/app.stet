@@ -5,6 +5,7 @@ import ./evening { Entry, Evening, tidy_lines }
 import ./findings { Findings }
 import ./habits { Tally }
 import ./last_export { LastExport }
+import ./phrase_list { Row }
 import ./review { Review }
 import ./runs { MinWords }
 
@@ -18,6 +19,7 @@ pub type Dialog =
   | export_failed(Text)
   | quit
   | habits(Frozen<List<Tally>>)
+  | phrases(Frozen<List<Row>>)
 
 pub type App {
   pub readonly evening: Evening,
@@ -31,6 +33,8 @@ pub type App {
   pub readonly findings: Frozen<Findings>,
   pub selected_phrase: Size = 0,
   pub readonly dialog: Dialog? = none,
+  // In the list of the evening's phrases. This is remembered while the list is closed.
+  pub chosen_row: Size = 0,
   // What has been typed into the dialog, which is a new title or a list.
   pub draft_title: Text = "",
   pub draft_list: Editor = Editor.new([]),
@@ -172,7 +176,7 @@ pub fn App.open(edit self, dialog: Dialog) {
     :add_entries => @draft_list = list_editor([])
     :terms => @draft_list = list_editor(@evening.terms)
     :watched_words => @draft_list = list_editor(@evening.watched_words)
-    :remove | :exported | :export_failed(_) | :quit | :habits(_) => {}
+    :remove | :exported | :export_failed(_) | :quit | :habits(_) | :phrases(_) => {}
   }
 }
 
@@ -182,6 +186,8 @@ fn list_editor(items: [Text]) -> Editor {
 }
 
 pub fn App.open_habits(edit self) { @open(:habits(Frozen.of(@review.all_habits()))) }
+
+pub fn App.open_phrases(edit self) { @open(:phrases(Frozen.of(phrase_list.rows(@review)))) }
 
 // Closes the dialog, and keeps what was typed into it.
 pub fn App.close_dialog(edit self) {
@@ -211,7 +217,7 @@ pub fn App.close_dialog(edit self) {
       changed.watched_words = tidy_lines(@draft_list.text())
       @review_all(changed)
     }
-    :remove | :exported | :export_failed(_) | :quit | :habits(_) => {}
+    :remove | :exported | :export_failed(_) | :quit | :habits(_) | :phrases(_) => {}
   }
 }
 

@@ -7,6 +7,8 @@ import ./evening { Evening }
 import ./habits { Tally }
 import ./habits_view
 import ./line_breaks
+import ./phrase_list { Row }
+import ./phrase_list_view
 
 pub fn show(edit app: App, export: fn(Evening) fails io.Error) {
   dialog = app.dialog else return
@@ -28,6 +30,7 @@ pub fn show(edit app: App, export: fn(Evening) fails io.Error) {
     )
     :quit => confirm_quit(edit app, export)
     :habits(tallies) => all_habits(edit app, copy tallies)
+    :phrases(rows) => all_phrases(edit app, copy rows)
   }
 }
 
@@ -138,4 +141,15 @@ fn all_habits(edit app: App, tallies: Frozen<List<Tally>>) {
       ui.key_help()
     },
   )
+}
+
+fn all_phrases(edit app: App, rows: Frozen<List<Row>>) {
+  title = "The evening's shared phrases: {rows.value.size}"
+
+  // It's as wide as the screen, or the reading order's numbers would show beside its rows.
+  ui.dialog("phrases", title, width: :percent(100), height: :percent(90), gap: 1, () => {
+    phrase_list_view.show(edit app, rows.value)
+    if ui.is_pressed(:escape, help: "close") { app.close_dialog() }
+    ui.key_help()
+  })
 }

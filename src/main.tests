@@ -58,7 +58,7 @@ test "Ctrl-C backs out of a rename, but keeps a term" {
 }
 
 test "whatever is open, Ctrl-C or a signal leaves the evening as Esc would have" {
-  opening = each("a", "r", "t", "w", "h", "x", "\x1b[3~", "\r")
+  opening = each("a", "r", "t", "w", "h", "p", "x", "\x1b[3~", "\r")
   typed = each("", "Frost", "\x7f\x7f", "\x15", "\t")
   signal = each<SignalKind?>(none, :hup, :term)
 

@@ -1,4 +1,5 @@
 // Finds the runs of words that two comments share.
+import ./exemptions { Keys }
 import ./words { Word, are_in_order }
 
 // How many words a run needs before it's reported.
@@ -24,6 +25,10 @@ pub fn Passage.new(take words: List<Word>) -> Passage {
   }
 
   Passage { words, places }
+}
+
+pub fn Passage.keys_at(self, first: Size, count: Size) -> Keys {
+  @words[first..first + count].map(word => word.key)
 }
 
 // Returns the runs that this passage shares with another comment. An exempt word is part of a run,

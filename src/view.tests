@@ -415,7 +415,7 @@ test "the warning of an old export is whole at 80 by 24, whatever else is on the
   evening.watched_words = evening.terms
   var desk = Desk { app: App.new(evening, :unfinished), session: ui.Session.new((80, 24)) }
   desk.app.save_failure = each(none, "Not saved: {"long ".repeat(30)}")
-  keys = each("", "\r", "\r\t", "a", "r", "t", "w", "h", "q", delete)
+  keys = each("", "\r", "\r\t", "a", "r", "t", "w", "h", "p", "q", delete)
   expect desk.press([keys]).contains("Script and slips are out of date")
 }
 
@@ -423,11 +423,63 @@ test "a screen of any size can be drawn" (columns: u8, rows: u8) {
   var desk = Desk(["A1", "B2"])
   _ = desk.write(["What a lovely crisp sky.", "What a lovely crisp tree."])
   desk.session.resize((Int(columns), Int(rows)))
-  _ = desk.press([up, "\t", escape, escape, "h", escape, delete])
+  _ = desk.press([up, "\t", escape, escape, "h", escape, "p", escape, delete])
 }
 
 test "the help names the keys for where the focus is, and fits 80 columns" {
   var desk = Desk(["Dawn"])
   expect desk.press([]).contains("h habits\nt terms")
   expect desk.press(["\r"]).contains("escape list  tab phrases")
+}
+
+// An evening with three shared phrases.
+fn club_night() -> Desk {
+  Desk.with_comments([
+    ("Old Pier", "A bright patch in the top left corner."),
+    ("Red Kite", "Crop in the top left corner. The eye is led away."),
+    ("Dawn", "Look in the top left, where the eye is led."),
+    ("Frost", "Nicely seen."),
+  ])
+}
+
+const top_left = "4 words: “in the top left” in 1, 2, 3"
+const corner = "5 words: “in the top left corner” in 1, 2"
+const eye_is_led = "4 words: “The eye is led” in 2, 3"
+
+fn without_borders(line: Str) -> Text { line.replace("│", " ").words().list().join(" ") }
+
+// The rows that the evening's list shows.
+fn Desk.rows(edit self) -> List<Text> {
+  @frame()
+    .text()
+    .lines()
+    .filter(line => line.contains(": “") and not line.contains("also in"))
+    .map(line => without_borders(line))
+}
+
+fn Desk.chosen_row(edit self) -> Text {
+  without_borders(ui.highlighted_text(@frame()).lines().first() else "")
+}
+
+test "p lists the evening's shared phrases, and Esc closes the list" {
+  var desk = club_night()
+  _ = desk.press(["p"])
+  expect desk.rows() == [top_left, corner, eye_is_led] and desk.chosen_row() == top_left
+  _ = desk.press([down, down, down, up])
+  expect desk.chosen_row() == corner
+  _ = desk.press([escape])
+  expect desk.rows() == [] and desk.session.focused_name() == "entries"
+}
+
+test "the list reopens at the same row number, or at its last row, and says if it's empty" {
+  var desk = club_night()
+  _ = desk.press(["p", down, down, escape, "p"])
+  expect desk.chosen_row() == eye_is_led
+  expect desk.press([escape, "++p"]).contains("No phrases are shared")
+  _ = desk.press([escape, "--p"])
+  expect desk.chosen_row() == eye_is_led
+  _ = desk.press([escape, "+p"])
+  expect desk.chosen_row() == corner
+  _ = desk.press([escape, "-p"])
+  expect desk.chosen_row() == top_left
 }

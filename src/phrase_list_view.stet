@@ -1,0 +1,43 @@
+// The list of the whole evening's shared phrases.
+import unicode
+import extra/term_ui as ui
+import ./app { App }
+import ./phrase_list { Row }
+import ./styles
+
+pub fn show(edit app: App, rows: [Row]) {
+  if rows.is_empty() {
+    ui.text("No phrases are shared.")
+    return
+  }
+
+  app.chosen_row = ui.list("rows", rows.size, app.chosen_row, index => one_line(app, rows[index]))
+  row = rows[app.chosen_row]
+
+  // There's room here for what a row's one line leaves out.
+  ui.column(() => {
+    ui.column(height: :at_most(5), () => ui.text(quoted(app, row)))
+    ui.column(height: :at_most(4), () => ui.text(entry_numbers(row), style: styles.muted))
+  })
+}
+
+// Neither a long phrase nor many entries can push the rest out of sight.
+fn one_line(app: App, row: Row) {
+  ui.row(gap: 1, () => {
+    length = "{row.keys.size.with_noun("word", "words")}:"
+    ui.label(length, style: styles.muted, align: :right, width: :fixed(max(length.size, 9)))
+    ui.label(quoted(app, row), width: :fill)
+    ui.label(entry_numbers(row), style: styles.muted, width: :at_most(24))
+  })
+}
+
+// The row's first run, as it's written.
+fn quoted(app: App, row: Row) -> Text {
+  first = row.places[0]
+  comment = app.evening.entries[first.entry].comment
+  "“{unicode.words(comment[first.span.start..first.span.end]).join(" ")}”"
+}
+
+fn entry_numbers(row: Row) -> Text {
+  "in {row.places.map(place => "{place.entry + 1}").join(", ")}"
+}
