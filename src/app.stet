@@ -5,7 +5,7 @@ import ./evening { Entry, Evening, tidy_lines }
 import ./findings { Findings }
 import ./habits { Tally }
 import ./last_export { LastExport }
-import ./phrase_list { Row }
+import ./phrase_list { Place, Row }
 import ./review { Review }
 import ./runs { MinWords }
 
@@ -35,6 +35,8 @@ pub type App {
   pub readonly dialog: Dialog? = none,
   // In the list of the evening's phrases. This is remembered while the list is closed.
   pub chosen_row: Size = 0,
+  // Which of that row's places is chosen, counting back from its last.
+  pub places_back: Size = 0,
   // What has been typed into the dialog, which is a new title or a list.
   pub draft_title: Text = "",
   pub draft_list: Editor = Editor.new([]),
@@ -82,6 +84,16 @@ pub fn App.select(edit self, index: Int) {
     @editor = editor_for(@evening, index)
     @findings = findings_for(@review, index)
   }
+}
+
+// Selects the place's entry, and puts the cursor at its start.
+pub fn App.go_to(edit self, place: Place) {
+  require place.entry < @evening.entries.size
+
+  claim @evening == old @evening and @selected == place.entry
+
+  @select(place.entry)
+  @editor.set_cursor(place.span.start)
 }
 
 // Each entry gets a new editor, so that an undo can't bring back another entry's words.
@@ -187,7 +199,10 @@ fn list_editor(items: [Text]) -> Editor {
 
 pub fn App.open_habits(edit self) { @open(:habits(Frozen.of(@review.all_habits()))) }
 
-pub fn App.open_phrases(edit self) { @open(:phrases(Frozen.of(phrase_list.rows(@review)))) }
+pub fn App.open_phrases(edit self) {
+  @places_back = 0
+  @open(:phrases(Frozen.of(phrase_list.rows(@review))))
+}
 
 // Closes the dialog, and keeps what was typed into it.
 pub fn App.close_dialog(edit self) {

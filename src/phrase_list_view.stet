@@ -11,13 +11,33 @@ pub fn show(edit app: App, rows: [Row]) {
     return
   }
 
-  app.chosen_row = ui.list("rows", rows.size, app.chosen_row, index => one_line(app, rows[index]))
-  row = rows[app.chosen_row]
+  chosen = ui.list("rows", rows.size, app.chosen_row, index => one_line(app, rows[index]))
+  if chosen != app.chosen_row { (app.chosen_row, app.places_back) = (chosen, 0) }
+  row = rows[chosen]
 
-  // There's room here for what a row's one line leaves out.
+  if ui.is_pressed(:left, help: "earlier entry") and app.places_back < row.places.size - 1 {
+    app.places_back += 1
+  }
+
+  if ui.is_pressed(:right, help: "later entry") and app.places_back > 0 { app.places_back -= 1 }
+  place = row.places[row.places.size - 1 - app.places_back]
+  details(app, row, place.entry)
+
+  if ui.is_pressed(:enter, help: "write") {
+    app.close_dialog()
+    app.go_to(place)
+    ui.focus("comment")
+  }
+}
+
+// There's room here for what a row's one line leaves out.
+fn details(app: App, row: Row, entry: Size) {
   ui.column(() => {
     ui.column(height: :at_most(5), () => ui.text(quoted(app, row)))
     ui.column(height: :at_most(4), () => ui.text(entry_numbers(row), style: styles.muted))
+    ui.column(height: :at_most(2), () => {
+      ui.text("Entry {entry + 1}. {app.evening.entries[entry].title}", style: styles.chosen)
+    })
   })
 }
 

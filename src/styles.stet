@@ -6,6 +6,7 @@ import ./words { Span }
 pub const shared = Style { color: :yellow, reverse: true }
 pub const exempt = Style { color: :green, italic: true }
 pub const muted = Style { dim: true }
+pub const chosen = Style { bold: true }
 pub const fresh = Style { color: :green }
 pub const repeated = Style { color: :yellow, bold: true }
 pub const warning = Style { color: :red, bold: true }

@@ -11,6 +11,8 @@ const page_down = "\x1b[6~"
 const delete = "\x1b[3~"
 const undo = "\x1a"
 const down = "\x1b[B"
+const left = "\x1b[D"
+const right = "\x1b[C"
 const wheel_down = "\x1b[<65;5;4M"  // over the reading order
 const escape = "\x1b"
 
@@ -482,4 +484,65 @@ test "the list reopens at the same row number, or at its last row, and says if i
   expect desk.chosen_row() == corner
   _ = desk.press([escape, "-p"])
   expect desk.chosen_row() == top_left
+}
+
+test "Left and Right choose among a row's entries, from the last, and stop at either end" {
+  var desk = club_night()
+  for (keys, entry) in [
+    ("p", "3. Dawn"),
+    (right, "3. Dawn"),
+    (left, "2. Red Kite"),
+    (left, "1. Old Pier"),
+    (left, "1. Old Pier"),
+    (up, "1. Old Pier"),
+    (right, "2. Red Kite"),
+    (down, "2. Red Kite"),
+    (left, "1. Old Pier"),
+    (down, "3. Dawn"),
+    (left, "2. Red Kite"),
+  ] {
+    expect desk.press([keys]).contains("Entry {entry}")
+  }
+
+  expect desk.press([escape, "p"]).contains("Entry 3. Dawn")
+}
+
+test "Enter in the list opens the chosen entry's comment at the start of the run" {
+  var desk = club_night()
+  _ = desk.press(["p\rup "])
+  expect desk.comments()[2] == "Look up in the top left, where the eye is led."
+  _ = desk.press([escape, "p", down, down, left, "\r"])
+  expect desk.app.selected == 1 and desk.app.editor.after_cursor == "The eye is led away."
+  expect desk.session.focused_name() == "comment"
+  _ = desk.press([escape, "p"])
+  expect desk.chosen_row() == eye_is_led
+}
+
+test "Enter moves the cursor in the entry that's already selected, and keeps its undo steps" {
+  var desk = Desk.with_comments([("A1", "one two three four"), ("B2", "“Été”: one two three")])
+  _ = desk.press([down, "\r four", escape, "p\r"])
+  expect desk.app.editor.before_cursor == "“Été”: "
+  _ = desk.press([undo, undo])
+  expect desk.comments()[1] == "“Été”: one two three"
+}
+
+// Seventy entries share a paragraph, and the first two share forty short phrases too.
+fn crowded_desk() -> Desk {
+  paragraph = List.filled_by(200, index => "word{index}").join(" ")
+  comments = List.filled_by(70, entry => {
+    short = List.filled_by(if entry < 2 { 40 } else { 0 }, at => "x{entry} a{at} b c d{at}")
+    "{paragraph} {short.join(" ")}"
+  })
+
+  evening = evening_of(comments.map(comment => comment[..]), 4)
+  Desk { app: App.new(evening, :unfinished), session: ui.Session.new((80, 24)) }
+}
+
+test "the chosen entry shows at 80 by 24, however long the phrase and however many have it" {
+  var desk = crowded_desk()
+  screen = desk.press(["p"])
+  expect screen.contains("Entry 70. Picture 69") and desk.chosen_row().starts_with("200 words")
+  expect desk.press([left.repeat(35)]).contains("Entry 35. Picture 34")
+  expect desk.press([down.repeat(40)]).contains("Entry 2. Picture 1")
+  expect desk.chosen_row() == "4 words: “a39 b c d39” in 1, 2"
 }
