@@ -149,10 +149,8 @@ pub fn App.write(edit self, change: fn(edit Editor) -> Bool) -> Bool {
 }
 
 pub fn App.is_export_out_of_date(self) -> Bool {
-  // There's no warning just if there has been no export, or the last had these very entries.
-  claim result
-    != (@last_export is :untried
-      or (@last_export is :finished(exported) and exported.value == @evening.entries))
+  // There's no warning just if there has been no export, or the last had these very words.
+  claim result != (@last_export is :untried or @last_export.vouches_for(@evening.entries))
 
   @last_export.is_out_of_date(@evening.entries)
 }
@@ -164,7 +162,7 @@ pub fn App.export(edit self, write_files: fn(Evening) fails io.Error) -> Bool {
 
   // After a failure, no edit can take the warning away.
   claim if result {
-    @last_export is :finished(exported) and exported.value == @evening.entries
+    @last_export.vouches_for(@evening.entries)
   } else {
     @last_export is :unfinished
   }
@@ -175,7 +173,7 @@ pub fn App.export(edit self, write_files: fn(Evening) fails io.Error) -> Bool {
     return false
   }
 
-  @last_export = :finished(Frozen.of(@evening.entries))
+  @last_export = LastExport.of(@evening.entries)
   true
 }
 

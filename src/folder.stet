@@ -78,17 +78,14 @@ pub fn export(folder: Path, evening: Evening) {
 
   // It vouches only for entries that have all been written.
   claim before save_last_export(_, record) {
-    record is :unfinished
-      or (record is :finished(entries)
-        and entries.value == evening.entries
-        and write_handouts returned _)
+    record is :unfinished or (record.vouches_for(evening.entries) and write_handouts returned _)
   }
 
   claim never uses files except [write_handouts, save_last_export]
 
   save_last_export(folder, :unfinished)
   write_handouts(folder, evening)
-  save_last_export(folder, :finished(Frozen.of(evening.entries)))
+  save_last_export(folder, LastExport.of(evening.entries))
 }
 
 // Writes the script and the slips, in place of any from before.

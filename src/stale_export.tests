@@ -278,3 +278,17 @@ test "a record that's lost or damaged brings the warning, even with the script g
     quit(program, ["q"])
   })
 }
+
+test "a record that the last version wrote still vouches for its export" with scenarios {
+  scenarios.run(main.main, autostart: false, () => {
+    write_evening()
+    write_file(
+      "club/last-export.json",
+      `{"finished":[{"title":"Old Pier","comment":"The horizon slopes."},`
+        + `{"title":"Red Kite","comment":"Sharp eye."}]}`,
+    )
+    program = open()
+    expect not warns_after(program, []) and warns_after(program, ["]"])
+    leave(program, :kill, false)
+  })
+}
