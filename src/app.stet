@@ -202,6 +202,22 @@ pub fn App.open_phrases(edit self) {
   @open(:phrases(Frozen.of(phrase_list.rows(@review))))
 }
 
+// Keeps the row's phrase for just its entries, or withdraws it altogether if the row is kept.
+pub fn App.toggle_keep(edit self, row: Row) {
+  claim @evening.entries.size == old @evening.entries.size
+    and @evening.has_settings_of(old @evening)
+  claim every index, entry in @evening.entries {
+    entry.differs_only_in(row.keys, (old @evening.entries)[index])
+      and entry.kept.has(row.keys)
+        == (not row.is_kept(old @evening.entries) and row.places.any(place => place.entry == index))
+  }
+
+  var changed = copy @evening
+  entries = if row.is_kept(@evening.entries) { [] } else { row.places.map(place => place.entry) }
+  changed.keep(row.keys, entries)
+  @review_all(changed)
+}
+
 // Closes the dialog, and keeps what was typed into it.
 pub fn App.close_dialog(edit self) {
   claim keeps_comments(@evening.entries, old @evening.entries)

@@ -1,13 +1,27 @@
 // All that the judge has entered for one evening.
 import json { Json }
 import unicode
+import ./exemptions { Keys }
 import ./runs { MinWords }
 
 pub type Title = Text where not it.is_empty(), "can't be blank"
 
-pub data Entry { title: Title, comment: Text = "" }
+pub data Entry {
+  title: Title,
+  comment: Text = "",
+  // The phrases that are kept for this entry, whether or not it still has them. They're frozen
+  // because the state is copied for each key.
+  kept: Frozen<List<Keys>> = Frozen.of([]),
+}
 
 pub fn Entry.is_written(self) -> Bool { not unicode.trim(@comment).is_empty() }
+
+// The two are alike, except perhaps in whether this phrase is kept for them.
+pub spec fn Entry.differs_only_in(self, phrase: Keys, other: Entry) -> Bool {
+  @title == other.title
+    and @comment == other.comment
+    and every keys: Keys { keys == phrase or @kept.has(keys) == other.kept.has(keys) }
+}
 
 pub type Evening {
   // These are in reading order.
@@ -46,6 +60,7 @@ pub fn Evening.set_comment(edit self, index: Size, comment: Str) {
 
   claim @entries.size == old @entries.size
   claim @entries[index].comment == comment and @entries[index].title == (old @entries)[index].title
+  claim @entries[index].kept == (old @entries)[index].kept
   claim every other in 0..@entries.size {
     other == index or @entries[other] == (old @entries)[other]
   }
@@ -62,7 +77,22 @@ pub fn Evening.rename(edit self, index: Size, take title: Title) {
   @entries[index].title = title
 }
 
-// Each title takes its comment with it.
+// Keeps the phrase for just these entries. With none, that withdraws it.
+pub fn Evening.keep(edit self, phrase: Keys, entries: [Size]) {
+  claim @entries.size == old @entries.size and @has_settings_of(old self)
+  claim every index, entry in @entries { entry.kept.has(phrase) == entries.has(index) }
+  claim every index, entry in @entries { entry.differs_only_in(phrase, (old @entries)[index]) }
+
+  for index, edit entry in @entries {
+    if entries.has(index) {
+      _ = entry.kept.edit_value(kept => kept.push_unique(phrase))
+    } else if entry.kept.has(phrase) {
+      entry.kept.edit_value(kept => kept.retain(keys => keys != phrase))
+    }
+  }
+}
+
+// Each title takes its comment and its keeps with it.
 pub fn Evening.swap(edit self, first: Size, second: Size) {
   require first < @entries.size and second < @entries.size
 

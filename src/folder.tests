@@ -146,3 +146,11 @@ test "the warning stays until a save works, which needs no more typing" with sce
     program.signal(:kill)
   })
 }
+
+test "an evening from before there were keeps opens with nothing kept"
+    with Fs, Disk, FileInfo, FileControl = FakeDisk.new() {
+  io.make_folders("club")
+  io.save("club/evening.json", `{"entries":[{"title":"Dawn","comment":"Quiet."}],"min_words":4}`)
+  expect load("club").entries == evening_with("Quiet.").entries
+  expect load("club").entries[0].kept.is_empty()
+}

@@ -1,11 +1,13 @@
-const entries: List<Entry> = [
-  Entry { title: "Dawn", comment: "Quiet.\nAnd pale." },
-  Entry { title: "Untitled", comment: " " },
-  Entry { title: "Untitled", comment: "</section> & more" },
-]
+fn entries() -> List<Entry> {
+  [
+    Entry { title: "Dawn", comment: "Quiet.\nAnd pale." },
+    Entry { title: "Untitled", comment: " " },
+    Entry { title: "Untitled", comment: "</section> & more" },
+  ]
+}
 
 test "the script has every entry in reading order, and says which have no comment" {
-  expect script(entries) == """
+  expect script(entries()) == """
     1 of 3: Dawn
 
     Quiet.
@@ -25,7 +27,7 @@ test "the script has every entry in reading order, and says which have no commen
 }
 
 test "the sheet has a box for each slip, which no comment can break out of" {
-  sheet = slip_sheet(slips(entries)).text()
+  sheet = slip_sheet(slips(entries())).text()
   expect sheet.count("</section>") == 3
   expect sheet.contains("<section>Dawn\n\nQuiet.\nAnd pale.\n</section>")
   expect sheet.contains("<section>Untitled\n\n&lt;/section&gt; &amp; more\n</section>")

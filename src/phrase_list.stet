@@ -1,4 +1,5 @@
 // The whole evening's shared phrases. Runs that have the same words make one row.
+import ./evening { Entry }
 import ./exemptions { Keys }
 import ./review { Review }
 import ./words { Span, span_of }
@@ -8,6 +9,11 @@ pub data Place { entry: Size, span: Span }
 
 // The places are in reading order, and there's one for each of the row's entries.
 pub data Row { keys: Keys, places: List<Place> }
+
+// Each of the row's entries is in one of its runs, so they're all kept just if this is true.
+pub fn Row.is_kept(self, entries: [Entry]) -> Bool {
+  @places.all(place => entries[place.entry].kept.has(@keys))
+}
 
 // Rows with more entries come first, then longer ones, then the one that's read out earlier.
 pub fn rows(review: Review) -> List<Row> {

@@ -15,13 +15,16 @@ pub fn show(edit app: App, rows: [Row]) {
   if chosen != app.chosen_row { (app.chosen_row, app.places_back) = (chosen, 0) }
   row = rows[chosen]
 
-  if ui.is_pressed(:left, help: "earlier entry") and app.places_back < row.places.size - 1 {
+  if ui.is_pressed(:left, help: "earlier") and app.places_back < row.places.size - 1 {
     app.places_back += 1
   }
 
-  if ui.is_pressed(:right, help: "later entry") and app.places_back > 0 { app.places_back -= 1 }
+  if ui.is_pressed(:right, help: "later") and app.places_back > 0 { app.places_back -= 1 }
   place = row.places[row.places.size - 1 - app.places_back]
   details(app, row, place.entry)
+
+  action = if row.is_kept(app.evening.entries) { "withdraw" } else { "keep" }
+  if ui.is_pressed(:char('k'), help: action) { app.toggle_keep(row) }
 
   if ui.is_pressed(:enter, help: "write") {
     app.close_dialog()
@@ -44,6 +47,8 @@ fn details(app: App, row: Row, entry: Size) {
 // Neither a long phrase nor many entries can push the rest out of sight.
 fn one_line(app: App, row: Row) {
   ui.row(gap: 1, () => {
+    mark = if row.is_kept(app.evening.entries) { "kept" } else { "" }
+    ui.label(mark, style: styles.fresh, width: :fixed(4))
     length = "{row.keys.size.with_noun("word", "words")}:"
     ui.label(length, style: styles.muted, align: :right, width: :fixed(max(length.size, 9)))
     ui.label(quoted(app, row), width: :fill)

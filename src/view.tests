@@ -4,6 +4,7 @@ import ./findings { Findings }
 import ./handouts
 import ./helpers { evening_of }
 import ./review { Review }
+import ./words
 
 const up = "\x1b[A"
 const page_up = "\x1b[5~"
@@ -538,11 +539,51 @@ fn crowded_desk() -> Desk {
   Desk { app: App.new(evening, :unfinished), session: ui.Session.new((80, 24)) }
 }
 
-test "the chosen entry shows at 80 by 24, however long the phrase and however many have it" {
+test "the chosen entry and \"kept\" show at 80 by 24, however long or common the phrase" {
   var desk = crowded_desk()
   screen = desk.press(["p"])
   expect screen.contains("Entry 70. Picture 69") and desk.chosen_row().starts_with("200 words")
-  expect desk.press([left.repeat(35)]).contains("Entry 35. Picture 34")
+  expect desk.press([left.repeat(35), "k"]).contains("Entry 35. Picture 34")
+  expect desk.chosen_row().starts_with("kept 200 words")
   expect desk.press([down.repeat(40)]).contains("Entry 2. Picture 1")
   expect desk.chosen_row() == "4 words: “a39 b c d39” in 1, 2"
+}
+
+// Keeps each of the three rows, and goes back to the reading order.
+fn club_night_all_kept() -> Desk {
+  var desk = club_night()
+  _ = desk.press(["pk", down, "k", down, "k", escape])
+  desk
+}
+
+test "k keeps a row where it is, and withdraws the keep from a kept one" {
+  var desk = club_night()
+  _ = desk.press(["p", down, "k"])
+  expect desk.rows() == [top_left, "kept {corner}", eye_is_led]
+  _ = desk.press([up, "k", down, "k"])
+  expect desk.rows() == ["kept {top_left}", corner, eye_is_led]
+}
+
+// The numbers of the entries that this phrase is kept for.
+fn Desk.keepers(self, phrase: Str) -> List<Int> {
+  var numbers = List<Int>()
+  for index, entry in @app.evening.entries {
+    if entry.kept.has(words.keys(phrase)) { numbers.push(index + 1) }
+  }
+
+  numbers
+}
+
+test "k replaces or withdraws a keep even for an entry that has lost the phrase" {
+  var desk = Desk.with_comments([("A1", "a b c d"), ("B2", "a b c d"), ("C3", "a b c d")])
+  _ = desk.press(["pk\rx", escape, "p"])
+  expect desk.rows() == ["kept 4 words: “a b c d” in 1, 2"] and desk.keepers("a b c d") == [1, 2, 3]
+  _ = desk.press(["k"])
+  expect desk.keepers("a b c d") == []
+
+  // It's kept for 1 and 2, and then 2 loses the phrase and 3 gets it back.
+  _ = desk.press(["k\rx", page_down, "\x15a b c d", escape, "p"])
+  expect desk.rows() == ["4 words: “a b c d” in 1, 3"] and desk.keepers("a b c d") == [1, 2]
+  _ = desk.press(["k"])
+  expect desk.keepers("a b c d") == [1, 3]
 }
