@@ -1,6 +1,5 @@
-// Counts each comment's partners, which are the other comments that it shares a run with.
-import ./runs { MinWords, Passage, shares_a_run }
-import ./words { Word }
+// Counts each comment's partners, which are the others with which it shares a run that isn't kept.
+import ./runs { MinWords, Passage, shares_unkept }
 
 // Compares each pair of comments once.
 pub fn count_partners(passages: [Frozen<Passage>], min_words: MinWords) -> List<Int> {
@@ -12,14 +11,14 @@ pub fn count_partners(passages: [Frozen<Passage>], min_words: MinWords) -> List<
     spec before = counts
     for earlier in 0..later {
       // The pairs with this comment that have been compared are counted on both sides.
-      invariant count == count_sharing(passages[..earlier], passage.words, min_words)
+      invariant count == count_sharing(passages[..earlier], passage.value, min_words)
       invariant counts.size == later and every at in 0..later {
         counts[at]
           == before[at]
-            + Int(at < earlier and shares_a_run(passages[at].words, passage.words, min_words))
+            + Int(at < earlier and shares_unkept(passages[at].value, passage.value, min_words))
       }
 
-      if passage.shares_with(passages[earlier].value, min_words) {
+      if passage.shares_unkept_with(passages[earlier].value, min_words) {
         counts[earlier] += 1
         count += 1
       }
@@ -48,22 +47,22 @@ pub fn recount(
   for other, theirs in passages {
     // Each entry so far has traded its tie to the old comment for its tie to the new one.
     invariant count
-      == count_sharing(passages[..other], passage.words, min_words)
-        - Int(entry < other and shares_a_run(passage.words, passages[entry].words, min_words))
+      == count_sharing(passages[..other], passage.value, min_words)
+        - Int(entry < other and shares_unkept(passage.value, passages[entry].value, min_words))
     invariant counts.size == passages.size and every at in 0..passages.size {
       counts[at]
         == (old counts)[at]
           + if at < other and at != entry {
-            Int(shares_a_run(passages[at].words, passage.words, min_words))
-              - Int(shares_a_run(passages[at].words, passages[entry].words, min_words))
+            Int(shares_unkept(passages[at].value, passage.value, min_words))
+              - Int(shares_unkept(passages[at].value, passages[entry].value, min_words))
           } else {
             0
           }
     }
 
     if other == entry { continue }
-    if passages[entry].shares_with(theirs.value, min_words) { counts[other] -= 1 }
-    if passage.shares_with(theirs.value, min_words) {
+    if passages[entry].shares_unkept_with(theirs.value, min_words) { counts[other] -= 1 }
+    if passage.shares_unkept_with(theirs.value, min_words) {
       counts[other] += 1
       count += 1
     }
@@ -72,7 +71,7 @@ pub fn recount(
   counts[entry] = count
 }
 
-// These are two different entries, and their comments share a run.
+// These are two different entries, and their comments share a run that isn't kept.
 pub spec fn are_partners(
   passages: [Frozen<Passage>],
   entry: Int,
@@ -82,7 +81,7 @@ pub spec fn are_partners(
   0 <= entry < passages.size
     and 0 <= other < passages.size
     and entry != other
-    and shares_a_run(passages[entry].words, passages[other].words, min_words)
+    and shares_unkept(passages[entry].value, passages[other].value, min_words)
 }
 
 pub spec fn has_partner(passages: [Frozen<Passage>], entry: Int, min_words: Int) -> Bool {
@@ -98,9 +97,10 @@ pub spec fn are_partner_counts(counts: [Int], passages: [Frozen<Passage>], min_w
 // A comment isn't its own partner.
 spec fn partner_count(passages: [Frozen<Passage>], entry: Int, min_words: Int) -> Int {
   own = passages.get(entry) else return 0
-  count_sharing(passages, own.words, min_words) - Int(shares_a_run(own.words, own.words, min_words))
+  count_sharing(passages, own.value, min_words)
+    - Int(shares_unkept(own.value, own.value, min_words))
 }
 
-spec fn count_sharing(passages: [Frozen<Passage>], words: [Word], min_words: Int) -> Int {
-  passages.count(passage => shares_a_run(words, passage.words, min_words))
+spec fn count_sharing(passages: [Frozen<Passage>], own: Passage, min_words: Int) -> Int {
+  passages.count(passage => shares_unkept(own, passage.value, min_words))
 }

@@ -2,8 +2,8 @@
 import ./evening { Entry, Evening }
 import ./exemptions { Exemptions, Keys }
 import ./habits { Habit, Tally, Uses, uses_in, weight }
-import ./partners { are_partner_counts, are_partners, count_partners, has_partner, recount }
-import ./runs { MinWords, Passage, SharedRun, are_the_repeats, is_repeat }
+import ./partners { are_partner_counts, count_partners, has_partner, recount }
+import ./runs { MinWords, Passage, SharedRun, are_the_repeats, is_repeat, shares_a_run }
 import ./words { Span, Word, keys, split }
 
 // The runs that a comment shares with one other entry's. `word_count` is how many of its words are
@@ -18,7 +18,7 @@ pub type Review {
   pub readonly watched: Frozen<List<Keys>>,
   pub readonly passages: List<Frozen<Passage>>,
   pub readonly habit_uses: List<Frozen<Uses>>,
-  // For each entry, how many others it shares a run with.
+  // For each entry, how many others it shares a run with that isn't kept.
   partner_counts: List<Int>,
 }
   // What's kept between keys is never out of date.
@@ -31,9 +31,7 @@ pub fn Review.new(evening: Evening) -> Review {
   claim result.is_of(evening)
 
   exemptions = Exemptions(evening.entries.map(entry => entry.title), evening.terms)
-  passages = evening.entries.map(
-    entry => Frozen.of(Passage(exemptions.words_of(entry.title, entry.comment)))
-  )
+  passages = evening.entries.map(entry => passage_of(entry, exemptions))
   watched = evening.watched_words.map(line => keys(line))
   Review {
     habit_uses: passages.map(passage => Frozen.of(uses_in(passage.words, watched))),
@@ -43,6 +41,10 @@ pub fn Review.new(evening: Evening) -> Review {
     partner_counts: count_partners(passages, evening.min_words),
     passages,
   }
+}
+
+fn passage_of(entry: Entry, exemptions: Exemptions) -> Frozen<Passage> {
+  Frozen.of(Passage(exemptions.words_of(entry.title, entry.comment), entry.kept))
 }
 
 // Follows a change to one entry's comment.
@@ -55,7 +57,7 @@ pub fn Review.set_comment(edit self, entry: Size, changed: Entry) {
     other == entry or identical(@passages[other], (old @passages)[other])
   }
 
-  passage = Frozen.of(Passage(@exemptions.words_of(changed.title, changed.comment)))
+  passage = passage_of(changed, @exemptions.value)
   recount(edit @partner_counts, @passages, entry, passage, @min_words)
   @habit_uses[entry] = Frozen.of(uses_in(passage.words, @watched.value))
   @passages[entry] = passage
@@ -102,9 +104,7 @@ pub fn Review.overlaps(self, entry: Size) -> List<Overlap> {
 
   // No entry that shares a run is left out, however far away it is.
   claim every other in 0..@passages.size {
-    if are_partners(@passages, entry, other, @min_words) {
-      result.any(overlap => overlap.entry == other)
-    }
+    if @share_a_run(entry, other) { result.any(overlap => overlap.entry == other) }
   }
 
   // Nor is any of the runs.
@@ -153,6 +153,7 @@ spec fn is_title_or_term(phrase: Keys, evening: Evening) -> Bool {
 pub spec fn Review.has_comment(self, index: Int, entry: Entry) -> Bool {
   @passages.get(index) is some(passage)
     and @exemptions.is_marked(passage.words, keys(entry.title), split(entry.comment))
+    and passage.kept == entry.kept
 }
 
 pub spec fn Review.has_settings_of(self, other: Review) -> Bool {
@@ -169,9 +170,17 @@ pub spec fn Review.is_repeat_of(self, entry: Int, other: Int, run: SharedRun) ->
     and is_repeat(ours.words, theirs.words, run.here, run.there, run.size, @min_words)
 }
 
-// This is exactly what the entry shares with one of its partners.
+// These are two different entries, and their comments share a run, whether or not it's kept.
+spec fn Review.share_a_run(self, entry: Int, other: Int) -> Bool {
+  0 <= entry < @passages.size
+    and 0 <= other < @passages.size
+    and entry != other
+    and shares_a_run(@passages[entry].words, @passages[other].words, @min_words)
+}
+
+// This is exactly what the entry shares with one other.
 pub spec fn Review.is_overlap(self, entry: Int, overlap: Overlap) -> Bool {
-  if not are_partners(@passages, entry, overlap.entry, @min_words) { return false }
+  if not @share_a_run(entry, overlap.entry) { return false }
   ours = @passages[entry].words
   theirs = @passages[overlap.entry].words
   are_the_repeats(overlap.runs, ours, theirs, @min_words)

@@ -9,13 +9,21 @@ pub type MinWords = Int where it >= 1
 pub data SharedRun { here: Size, there: Size, size: Size }
 
 // A comment's words, with the places where each one is used.
-pub type Passage { pub readonly words: List<Word>, places: Map<Text, List<Size>> }
+pub type Passage {
+  pub readonly words: List<Word>,
+  places: Map<Text, List<Size>>,
+  // The phrases that are kept for its entry.
+  pub readonly kept: Frozen<List<Keys>>,
+  // For each word, the sizes of those that start there. So typing never has to look up a run.
+  kept_sizes: List<List<Size>>,
+}
   claim are_in_order(@words) and is_indexed(@words, @words.size, @places)
+  claim are_kept_sizes(@kept_sizes, @words, @kept.value)
 
-pub fn Passage.new(take words: List<Word>) -> Passage {
+pub fn Passage.new(take words: List<Word>, take kept: Frozen<List<Keys>>) -> Passage {
   proved require are_in_order(words)
 
-  claim result.words == old words
+  claim result.words == old words and result.kept == old kept
 
   var places = Map<Text, List<Size>>()
   for at, word in words {
@@ -24,7 +32,27 @@ pub fn Passage.new(take words: List<Word>) -> Passage {
     places.get_or_insert(word.key, []).push(at)
   }
 
-  Passage { words, places }
+  Passage { kept_sizes: find_kept(words, places, kept.value), words, places, kept }
+}
+
+fn find_kept(words: [Word], places: Map<Text, List<Size>>, kept: [Keys]) -> List<List<Size>> {
+  proved require is_indexed(words, words.size, places)
+
+  claim are_kept_sizes(result, words, kept)
+
+  var sizes = List.filled(words.size, List<Size>())
+  for phrase in kept {
+    starts = places.get(phrase.first() else continue) else continue
+    for first in starts {
+      if starts_with(words[first..], phrase) { sizes[first].push(phrase.size) }
+    }
+  }
+
+  sizes
+}
+
+fn starts_with(words: [Word], phrase: [Text]) -> Bool {
+  phrase.size <= words.size and every at, key in phrase { words[at].key == key }
 }
 
 pub fn Passage.keys_at(self, first: Size, count: Size) -> Keys {
@@ -69,12 +97,21 @@ pub fn Passage.shared_runs(self, other: [Word], min_words: MinWords) -> List<Sha
   runs
 }
 
-pub fn Passage.shares_with(self, other: Passage, min_words: MinWords) -> Bool {
-  claim result == shares_a_run(@words, other.words, min_words)
-  claim result == shares_a_run(other.words, @words, min_words)
+pub fn Passage.is_kept_with(self, other: Passage, run: SharedRun) -> Bool {
+  require run.here < @words.size and run.there < other.words.size
 
-  proof sharing_is_mutual(@words, other.words, min_words)
-  not @shared_runs(other.words, min_words).is_empty()
+  claim result == is_kept(self, other, run)
+
+  @kept_sizes[run.here].has(run.size) and other.kept_sizes[run.there].has(run.size)
+}
+
+pub fn Passage.shares_unkept_with(self, other: Passage, min_words: MinWords) -> Bool {
+  claim result == shares_unkept(self, other, min_words)
+  claim result == shares_unkept(other, self, min_words)
+
+  proof sharing_is_mutual(self, other, min_words)
+  proof sharing_is_mutual(other, self, min_words)
+  @shared_runs(other.words, min_words).any(run => not @is_kept_with(other, run))
 }
 
 // Returns the size of the run that starts at these two words, if it's one to report.
@@ -185,6 +222,39 @@ pub spec fn shares_a_run(ours: [Word], theirs: [Word], min_words: Int) -> Bool {
   }
 }
 
+pub spec fn shares_unkept(ours: Passage, theirs: Passage, min_words: Int) -> Bool {
+  any run: SharedRun {
+    is_repeat(ours.words, theirs.words, run.here, run.there, run.size, min_words)
+      and not is_kept(ours, theirs, run)
+  }
+}
+
+// Exactly the run's words are kept for both entries.
+pub spec fn is_kept(ours: Passage, theirs: Passage, run: SharedRun) -> Bool {
+  has_phrase_at(ours.kept.value, ours.words, run.here, run.size)
+    and has_phrase_at(theirs.kept.value, theirs.words, run.there, run.size)
+}
+
+// One of the phrases is just these words, with none more and none fewer.
+spec fn has_phrase_at(phrases: [Keys], words: [Word], first: Int, count: Int) -> Bool {
+  any phrase in phrases { is_spelled(phrase, words, first, count) }
+}
+
+// The phrase is the `count` words that start at the word `first`.
+pub spec fn is_spelled(phrase: [Text], words: [Word], first: Int, count: Int) -> Bool {
+  phrase.size == count
+    and 0 <= first < first + count <= words.size
+    and every at, key in phrase { words[first + at].key == key }
+}
+
+spec fn are_kept_sizes(sizes: [List<Size>], words: [Word], kept: [Keys]) -> Bool {
+  sizes.size == words.size and every first in 0..words.size {
+    every size: Size {
+      sizes[first].has(size) == has_phrase_at(kept, words, first, size)
+    }
+  }
+}
+
 // Nothing that the audience would hear twice gets past: any shared words that are enough to count
 // lie inside a reported run, wherever they start and end.
 pub proof fn no_shared_words_are_missed(
@@ -228,21 +298,25 @@ proof fn earlier_start_counts_no_fewer(
   }
 }
 
-proof fn sharing_is_mutual(ours: [Word], theirs: [Word], min_words: Int) {
-  claim if shares_a_run(ours, theirs, min_words) { shares_a_run(theirs, ours, min_words) }
+proof fn sharing_is_mutual(ours: Passage, theirs: Passage, min_words: Int) {
+  claim if shares_unkept(ours, theirs, min_words) { shares_unkept(theirs, ours, min_words) }
 
   prove every run: SharedRun {
-    if is_repeat(ours, theirs, run.here, run.there, run.size, min_words) {
-      shares_a_run(theirs, ours, min_words)
+    if is_repeat(ours.words, theirs.words, run.here, run.there, run.size, min_words)
+        and not is_kept(ours, theirs, run) {
+      shares_unkept(theirs, ours, min_words)
     }
   } by {
-    counting_is_mutual(ours, theirs, run.here, run.there, run.size)
+    counting_is_mutual(ours.words, theirs.words, run.here, run.there, run.size)
     spec mirrored = SharedRun { here: run.there, there: run.here, size: run.size }
     prove every at in run.there..run.there + run.size {
-      is_same_word(ours, theirs, at - run.there + run.here, at)
+      is_same_word(ours.words, theirs.words, at - run.there + run.here, at)
     }
 
-    prove is_repeat(theirs, ours, mirrored.here, mirrored.there, mirrored.size, min_words)
+    prove is_repeat(
+      theirs.words, ours.words, mirrored.here, mirrored.there, mirrored.size, min_words,
+    )
+    prove not is_kept(theirs, ours, mirrored)
   }
 }
 

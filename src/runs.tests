@@ -9,7 +9,7 @@ fn shared(
   titles: [Text] = [],
 ) -> List<Text> {
   exemptions = Exemptions(titles, terms)
-  passage = Passage(exemptions.words_of("Ours", ours))
+  passage = Passage(exemptions.words_of("Ours", ours), Frozen.of([]))
   passage.shared_runs(exemptions.words_of("Theirs", theirs), min_words).map(run => {
     "{ours[passage.words[run.here].start..passage.words[run.here + run.size - 1].end]}"
   })

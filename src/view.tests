@@ -1,4 +1,5 @@
 // These tests type into the view with no terminal.
+import json
 import extra/tui { Frame }
 import ./findings { Findings }
 import ./handouts
@@ -10,6 +11,7 @@ const up = "\x1b[A"
 const page_up = "\x1b[5~"
 const page_down = "\x1b[6~"
 const delete = "\x1b[3~"
+const backspace = "\x7f"
 const undo = "\x1a"
 const down = "\x1b[B"
 const left = "\x1b[D"
@@ -586,4 +588,71 @@ test "k replaces or withdraws a keep even for an entry that has lost the phrase"
   expect desk.rows() == ["4 words: “a b c d” in 1, 3"] and desk.keepers("a b c d") == [1, 2]
   _ = desk.press(["k"])
   expect desk.keepers("a b c d") == [1, 3]
+}
+
+test "a kept run earns no mark and isn't in the total, until the keep is withdrawn" {
+  var desk = club_night_all_kept()
+  screen = desk.press([])
+  expect screen.count(" ✓ ") == 4 and screen.contains(" 0 with shared phrases")
+  _ = desk.press(["p"])
+  expect desk.rows() == [top_left, corner, eye_is_led].map(row => "kept {row}")
+  expect desk.press(["k", escape]).contains("2 with shared phrases")
+  expect desk.marked() == ["Red Kite", "Dawn"]
+}
+
+test "a further entry with a kept phrase is flagged, along with its partners" {
+  var desk = club_night_all_kept()
+  _ = desk.press([down.repeat(3), "\r The eye is led in.", escape])
+  expect desk.marked() == ["Red Kite", "Dawn", "Frost"]
+  _ = desk.press(["p"])
+  expect desk.rows() == ["kept {top_left}", "{eye_is_led}, 4", "kept {corner}"]
+  _ = desk.press([escape, "\r", backspace.repeat(19)])
+  expect desk.comments()[3] == "Nicely seen." and desk.marked() == []
+}
+
+test "a run that grows isn't kept, and is again when it comes back" {
+  var desk = club_night_all_kept()
+  expect desk.press([down, down, "\r{backspace} away."]).contains("“the eye is led away” also in 2")
+  expect desk.marked() == ["Red Kite", "Dawn"]
+  _ = desk.press([left, backspace.repeat(5)])
+  expect desk.marked() == []
+  _ = desk.press([escape, "++--"])
+  expect desk.marked() == []
+  expect desk.press(["teye is", escape, "p"]).contains("phrases: 2")
+  expect desk.press([escape, "t{backspace}\x15", escape, "p"]).contains("phrases: 3")
+  expect desk.rows().all(row => row.starts_with("kept"))
+}
+
+test "a run that shrinks isn't kept" {
+  var desk = Desk.with_comments([("A1", "a b c d e"), ("B2", "a b c d e")])
+  _ = desk.press(["pk\r", each("x", "\x05x"), escape])
+  expect desk.marked() == ["A1", "B2"]
+}
+
+test "keeps stay with their entries, and a removed entry's pass to no other" {
+  var desk = club_night_all_kept()
+  _ = desk.press([down, down, "[[r\x15Frost\r"])
+  desk.app = App.new(json.decode_saved<Evening>(desk.app.evening.to_json()))
+  expect desk.titles() == ["Frost", "Old Pier", "Red Kite", "Frost"] and desk.marked() == []
+
+  comment = desk.comments()[0]
+  _ = desk.press([delete, "\t\r", "aDawn", escape, down.repeat(3), "\r{comment}", escape])
+  expect desk.marked() == ["Old Pier", "Red Kite", "Dawn"]
+  _ = desk.press(["p"])
+  expect desk.rows().filter(row => row.starts_with("kept")) == ["kept {corner}"]
+}
+
+test "keeps tell apart entries that have the same title" {
+  var desk = Desk.with_comments(List.filled(3, ("Untitled"[..], ""[..])))
+  before = desk.app.evening
+  screen = desk.press(["p"])
+  expect screen.contains("No phrases are shared")
+  expect desk.press(["k\r"]) == screen and desk.app.evening == before
+
+  _ = desk.press([escape])
+  _ = desk.write(["A very fine print.", "A very fine print."])
+  expect desk.press([escape, "pk", escape]).count(" ✓ Untitled") == 2
+  expect desk.press([down, "[[\ra very fine print", escape]).count(" ! Untitled") == 3
+  _ = desk.press(["p"])
+  expect desk.rows() == ["4 words: “a very fine print” in 1, 2, 3"]
 }
