@@ -38,9 +38,11 @@ fn draw_comment(app: App, has_focus: Bool) {
 
 // Where two of these overlap, the later one shows.
 fn highlights(findings: Findings) -> List<StyledRange> {
-  // All of every shared phrase is lit, and nothing else is.
+  // All of every shared phrase is lit, unless it's kept wherever it's shared, and nothing else is.
   claim every at: Size {
-    shows(result, at, styles.shared) == any phrase in findings.phrases { phrase.span.has(at) }
+    shows(result, at, styles.shared) == any phrase in findings.phrases {
+      phrase.span.has(at) and any echo in phrase.echoes { not echo.is_kept }
+    }
   }
 
   // Outside those, each heavy habit is highlighted.
@@ -52,7 +54,9 @@ fn highlights(findings: Findings) -> List<StyledRange> {
 
   findings.exempt_words.map(span => styles.over(span, styles.exempt))
     + findings.heavy_habits.map(((kind, span)) => styles.over(span, styles.habit(kind)))
-    + findings.phrases.map(phrase => styles.over(phrase.span, styles.shared))
+    + findings.phrases.filter_map(phrase => {
+      if phrase.is_kept() { none } else { styles.over(phrase.span, styles.shared) }
+    })
 }
 
 // The last of the ranges that has the byte `at` gives it this style.

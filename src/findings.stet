@@ -4,8 +4,8 @@ import ./review { Overlap, Review, closest }
 import ./runs { SharedRun }
 import ./words { Span, span_of }
 
-// A place in another entry's comment.
-pub data Echo { entry: Size, span: Span }
+// A place in another entry's comment, and whether the run with it is kept.
+pub data Echo { entry: Size, span: Span, is_kept: Bool }
 
 // A run of words in this comment, and where else it is, in reading order.
 pub data Phrase { span: Span, word_count: Size, echoes: List<Echo> }
@@ -126,7 +126,12 @@ fn add_run(
   }
 
   span = span_of(review.words(entry), run.here, run.size)
-  echo = Echo { entry: other, span: span_of(review.words(other), run.there, run.size) }
+  echo = Echo {
+    entry: other,
+    span: span_of(review.words(other), run.there, run.size),
+    is_kept: review.is_kept(entry, other, run),
+  }
+
   prove covers(span, review, entry, run.here, run.size)
     and covers(echo.span, review, other, run.there, run.size)
 
@@ -151,9 +156,12 @@ pub fn Phrase.entries(self) -> List<Size> {
   entries
 }
 
+// It's kept with every entry that has it.
+pub fn Phrase.is_kept(self) -> Bool { @echoes.all(echo => echo.is_kept) }
+
 // Where this phrase is in that entry's comment.
-pub fn Phrase.spans_in(self, entry: Size) -> List<Span> {
-  @echoes.filter(echo => echo.entry == entry).map(echo => echo.span)
+pub fn Phrase.echoes_in(self, entry: Size) -> List<Echo> {
+  @echoes.filter(echo => echo.entry == entry)
 }
 
 // Every repeat between this entry and any other is reported.
@@ -182,9 +190,10 @@ spec fn reports(phrase: Phrase, review: Review, entry: Int, other: Int, run: Sha
   }
 }
 
-// The phrase and its echo are all of this run, in their two comments.
+// The phrase and its echo are all of this run, in their two comments, and say if it's kept.
 spec fn is_run(phrase: Phrase, echo: Echo, review: Review, entry: Int, run: SharedRun) -> Bool {
   phrase.word_count == run.size
+    and echo.is_kept == review.is_kept_between(entry, echo.entry, run)
     and covers(phrase.span, review, entry, run.here, run.size)
     and covers(echo.span, review, echo.entry, run.there, run.size)
 }

@@ -3,28 +3,27 @@ import unicode
 import extra/term_ui as ui
 import extra/tui { Run }
 import ./app { App }
-import ./findings { Phrase }
+import ./findings { Echo, Phrase }
 import ./styles
-import ./words { Span }
 
 pub fn show(edit app: App) {
   phrase_list(edit app)
   if ui.has_focus("phrases") and app.findings.phrases.get(app.selected_phrase) is some(phrase) {
     nearest = phrase.entries().min_by(entry => (entry - app.selected).abs())
       else panic("a phrase is shared with some entry")
-    other_comment(app, "Also in", nearest, phrase.spans_in(nearest))
+    other_comment(app, "Also in", nearest, phrase.echoes_in(nearest))
   } else if app.findings.closest_entry is some(entry) {
     heading = if entry < app.selected { "Closest earlier" } else { "Closest later" }
-    other_comment(
-      app,
-      heading,
-      entry,
-      app.findings.phrases.flat_map(phrase => phrase.spans_in(entry)),
-    )
+    echoes = app.findings.phrases.flat_map(phrase => phrase.echoes_in(entry))
+    other_comment(app, heading, entry, echoes.filter(echo => not echo.is_kept))
   } else {
-    ui.panel("Closest earlier", height: :weighted(3), () => {
-      ui.text("No other comment shares a phrase with this one.", style: styles.muted)
-    })
+    reason = if app.findings.phrases.is_empty() {
+      "No other comment shares a phrase with this one."
+    } else {
+      "You've chosen to keep all that this one shares."
+    }
+
+    ui.panel("Closest earlier", height: :weighted(3), () => ui.text(reason, style: styles.muted))
   }
 }
 
@@ -39,30 +38,33 @@ fn phrase_list(edit app: App) {
   })
 }
 
-// The length comes first, since a long phrase runs off the end of the panel.
+// "kept" and the length come first, since a long phrase runs off the end of the panel.
 fn phrase_row(app: App, phrase: Phrase) {
   comment = app.evening.entries[app.selected].comment
   words = unicode.words(comment[phrase.span.start..phrase.span.end]).join(" ")
   entries = phrase.entries().map(entry => "{entry + 1}").join(", ")
   ui.styled_text([
+    Run { text: if phrase.is_kept() { "kept · " } else { "" }, style: styles.fresh },
     Run { text: "{phrase.word_count.with_noun("word", "words")}: ", style: styles.muted },
     Run { text: "“{words}”" },
     Run { text: " also in {entries}", style: styles.muted },
   ])
 }
 
-// A comment that's too long for the panel is scrolled to the first of the spans.
-fn other_comment(app: App, heading: Str, index: Size, spans: [Span]) {
+// A comment that's too long for the panel is scrolled to the first of the echoes, even if
+// that's kept and so isn't lit.
+fn other_comment(app: App, heading: Str, index: Size, echoes: [Echo]) {
   entry = app.evening.entries[index]
   ui.panel(
     "{heading}: {index + 1}. {entry.title}",
     height: :weighted(3),
     () => ui.canvas((edit frame) => {
-      runs = tui.styled_runs(entry.comment, spans.map(span => styles.over(span, styles.shared)))
-
       // The last column is for the arrows that show there's more.
-      rows = tui.wrap(runs, max(frame.columns - 1, 1))
-      first_shared = rows.find_where(row => row.any(run => run.style == styles.shared)) else 0
+      columns = max(frame.columns - 1, 1)
+      rows = lit_rows(entry.comment, echoes.filter(echo => not echo.is_kept), columns)
+      first_shared = lit_rows(entry.comment, echoes, columns)
+          .find_where(row => row.any(run => run.style == styles.shared))
+        else 0
       top = min(first_shared, max(rows.size - frame.rows, 0))
       for at, row in rows[top..].first_items(frame.rows) { frame.put_row(0, at, row) }
       if top > 0 { frame.put(frame.columns - 1, 0, "↑", styles.muted) }
@@ -71,4 +73,9 @@ fn other_comment(app: App, heading: Str, index: Size, spans: [Span]) {
       }
     }),
   )
+}
+
+fn lit_rows(comment: Str, echoes: [Echo], columns: Size) -> List<List<Run>> {
+  ranges = echoes.map(echo => styles.over(echo.span, styles.shared))
+  tui.wrap(tui.styled_runs(comment, ranges), columns)
 }

@@ -3,12 +3,12 @@ import ./evening { Entry, Evening }
 import ./exemptions { Exemptions, Keys }
 import ./habits { Habit, Tally, Uses, uses_in, weight }
 import ./partners { are_partner_counts, count_partners, has_partner, recount }
-import ./runs { MinWords, Passage, SharedRun, are_the_repeats, is_repeat, shares_a_run }
+import ./runs { MinWords, Passage, SharedRun, are_the_repeats, is_kept, is_repeat, shares_a_run }
 import ./words { Span, Word, keys, split }
 
 // The runs that a comment shares with one other entry's. `word_count` is how many of its words are
-// in them, apart from those that are exempt in either comment.
-pub data Overlap { entry: Size, runs: List<SharedRun>, word_count: Size }
+// in those that aren't kept, apart from words that are exempt in either comment.
+pub data Overlap { entry: Size, runs: List<SharedRun>, is_all_kept: Bool, word_count: Size }
 
 // This is kept between keys, so that typing compares just one comment with the rest. Its large
 // parts are frozen because the state is copied for each key.
@@ -82,6 +82,12 @@ pub fn Review.swap(edit self, first: Size, second: Size) {
 
 pub fn Review.words(self, entry: Size) -> [Word] { @passages[entry].words }
 
+pub fn Review.is_kept(self, entry: Size, other: Size, run: SharedRun) -> Bool {
+  claim result == @is_kept_between(entry, other, run)
+
+  @passages[entry].is_kept_with(@passages[other].value, run)
+}
+
 pub fn Review.has_repeats(self, entry: Size) -> Bool {
   claim result == has_partner(@passages, entry, @min_words)
 
@@ -125,8 +131,9 @@ pub fn Review.overlaps(self, entry: Size) -> List<Overlap> {
     if other == entry { continue }
     runs = @passages[entry].shared_runs(passage.words, @min_words)
     if not runs.is_empty() {
-      word_count = count_words_in(runs, @words(entry), passage.words)
-      overlaps.push(Overlap { entry: other, runs, word_count })
+      unkept = runs.filter(run => not @is_kept(entry, other, run))
+      word_count = count_words_in(unkept, @words(entry), passage.words)
+      overlaps.push(Overlap { entry: other, runs, is_all_kept: unkept.is_empty(), word_count })
     }
   }
 
@@ -170,6 +177,12 @@ pub spec fn Review.is_repeat_of(self, entry: Int, other: Int, run: SharedRun) ->
     and is_repeat(ours.words, theirs.words, run.here, run.there, run.size, @min_words)
 }
 
+pub spec fn Review.is_kept_between(self, entry: Int, other: Int, run: SharedRun) -> Bool {
+  @passages.get(entry) is some(ours)
+    and @passages.get(other) is some(theirs)
+    and is_kept(ours.value, theirs.value, run)
+}
+
 // These are two different entries, and their comments share a run, whether or not it's kept.
 spec fn Review.share_a_run(self, entry: Int, other: Int) -> Bool {
   0 <= entry < @passages.size
@@ -183,8 +196,10 @@ pub spec fn Review.is_overlap(self, entry: Int, overlap: Overlap) -> Bool {
   if not @share_a_run(entry, overlap.entry) { return false }
   ours = @passages[entry].words
   theirs = @passages[overlap.entry].words
+  unkept = overlap.runs.filter(run => not @is_kept_between(entry, overlap.entry, run))
   are_the_repeats(overlap.runs, ours, theirs, @min_words)
-    and overlap.word_count == shared_word_count(overlap.runs, ours, theirs)
+    and overlap.is_all_kept == unkept.is_empty()
+    and overlap.word_count == shared_word_count(unkept, ours, theirs)
 }
 
 // Returns the habits that this entry shares, each with the other entries, and the heaviest first.
@@ -313,13 +328,14 @@ spec fn counts_in(run: SharedRun, ours: [Word], theirs: [Word], at: Int) -> Bool
 }
 
 // Returns the earlier comment that shares the most words with this entry's, and the nearest of them
-// in a tie. If no earlier one shares any, it chooses among the later ones in the same way.
+// in a tie. If no earlier one shares any, it chooses among the later ones in the same way. Kept
+// runs play no part.
 pub fn closest(overlaps: [Overlap], entry: Size) -> read Overlap? {
-  claim (result is none) == overlaps.is_empty()
-  claim if result is some(chosen) { overlaps.has(chosen) }
+  claim (result is none) == overlaps.all(overlap => overlap.is_all_kept)
+  claim if result is some(chosen) { overlaps.has(chosen) and not chosen.is_all_kept }
   claim if result is some(chosen) {
     every other in overlaps {
-      if other.entry < entry {
+      if not other.is_all_kept and other.entry < entry {
         chosen.entry < entry and chosen.word_count >= other.word_count
       }
     }
@@ -328,7 +344,7 @@ pub fn closest(overlaps: [Overlap], entry: Size) -> read Overlap? {
   // On its side of this entry, no other shares more words, or is nearer and shares as many.
   claim if result is some(chosen) {
     every other in overlaps {
-      if (other.entry < entry) == (chosen.entry < entry) {
+      if not other.is_all_kept and (other.entry < entry) == (chosen.entry < entry) {
         other.word_count < chosen.word_count
           or (other.word_count == chosen.word_count
             and (other.entry - entry).abs() >= (chosen.entry - entry).abs())
@@ -336,7 +352,14 @@ pub fn closest(overlaps: [Overlap], entry: Size) -> read Overlap? {
     }
   }
 
-  overlaps.min_by(
-    overlap => (overlap.entry >= entry, -overlap.word_count, (overlap.entry - entry).abs())
-  )
+  best = try overlaps.min_by(overlap => {
+    (
+      overlap.is_all_kept,
+      overlap.entry >= entry,
+      -overlap.word_count,
+      (overlap.entry - entry).abs(),
+    )
+  })
+
+  if best.is_all_kept { none } else { best }
 }

@@ -656,3 +656,42 @@ test "keeps tell apart entries that have the same title" {
   _ = desk.press(["p"])
   expect desk.rows() == ["4 words: “a very fine print” in 1, 2, 3"]
 }
+
+test "a kept run is listed, but isn't on yellow and doesn't choose the closest comment" {
+  var desk = club_night()
+  expect desk.press([down]).contains("Closest earlier: 1. Old Pier")
+  expect desk.press(["p", down, "k", escape]).contains("Closest later: 3. Dawn")
+  expect desk.marked() == ["Old Pier", "Red Kite", "Dawn"]
+
+  screen = desk.press([up])
+  expect desk.styled(styles.shared) == ["in the top left", "in the top left"]
+  expect screen.contains("Shared phrases: 2")
+    and screen.contains("│kept · 5 words: “in the top left corner” also in 2")
+    and screen.contains("│4 words: “in the top left” also in 3")
+}
+
+test "with every row kept, nothing is on yellow in any entry or panel" {
+  var desk = club_night_all_kept()
+  screen = desk.press([down.repeat(each(0..3)), each("", "\r\t", "\r\t{down}")])
+  expect desk.styled(styles.shared) == [] and not screen.contains("No other comment")
+}
+
+test "a phrase says kept only if it's kept with every entry that it names" {
+  var desk = club_night_all_kept()
+  _ = desk.press([down.repeat(3), "\r The eye is led in.", page_up])
+  screen = desk.press([])
+  expect screen.contains("│4 words: “the eye is led” also in 2, 4")
+    and screen.contains("│kept · 4 words: “in the top left” also in 1, 2")
+  expect desk.styled(styles.shared) == ["the eye is led", "The eye is led"]
+}
+
+test "a habit inside a kept run is tracked as ever" {
+  var desk = Desk.with_comments([("A1", "So, a lovely old tree."), ("B2", "A lovely old tree.")])
+  _ = desk.press(["pk", escape])
+  expect desk.styled(styles.habit(:adjective)) == ["lovely", "lovely"]
+}
+
+test "Tab scrolls a long comment to a kept run too" {
+  var desk = Desk.with_comments([("A1", "a b c d"), ("B2", "{"filler\n".repeat(20)}A B C D!")])
+  expect desk.press(["pk", escape, "\r\t"]).contains("A B C D!")
+}
