@@ -22,7 +22,7 @@ pub fn show(edit app: App, export: fn(Evening) fails io.Error) {
       "Watched words",
       "These are tracked as pet adjectives, besides those the program knows.",
     )
-    :exported => message(edit app, "Script and slips", export_summary(app.evening))
+    :exported => message(edit app, "Script and slips", export_summary(app))
     :export_failed(reason) => message(
       edit app,
       "Not written",
@@ -114,18 +114,28 @@ fn message(edit app: App, title: Str, text: Str) {
   })
 }
 
-fn export_summary(evening: Evening) -> Text {
-  unwritten = evening.entries.count(entry => not entry.is_written())
-  summary = """
+fn export_summary(app: App) -> Text {
+  entries = app.evening.entries
+  var summary = """
     These are now in the evening's folder:
 
     script.txt   every comment, in reading order
     slips.html   the slips, to print and cut apart
-    slips/       {evening.entries.size.with_noun("slip", "slips")}, each in its own file
+    slips/       {entries.size.with_noun("slip", "slips")}, each in its own file
     """
 
-  if unwritten == 0 { return summary }
-  "{summary}\n\n{unwritten.with_noun("entry has", "entries have")} no comment yet."
+  unwritten = entries.count(entry => not entry.is_written())
+  if unwritten > 0 {
+    summary.add("\n\n{unwritten.with_noun("entry has", "entries have")} no comment yet.")
+  }
+
+  // It takes two to share a phrase, so this is never 1.
+  repeated = app.review.count_with_repeats()
+  if repeated > 0 {
+    summary.add("\n\n{repeated} entries still have shared phrases.")
+  }
+
+  summary
 }
 
 fn all_habits(edit app: App, tallies: Frozen<List<Tally>>) {

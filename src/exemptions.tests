@@ -39,6 +39,7 @@ test "only the first character of each word says whether a short title is in sma
   titles: List<Text> = ["Untitled", "Été", "5th Avenue", "Light"]
   expect counted_among(titles, "Été, “été”, 'lIGHT', Light's, light's") == "été light lights"
   expect counted_among(titles, "5th Avenue, 5th avenue") == "5th avenue"
+  expect counted_among(["Untitled", "50mm"], "a 50mm lens") == "a lens"
 }
 
 test "a short title that counts doesn't stop another that overlaps it from being let off" {

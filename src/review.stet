@@ -101,6 +101,35 @@ pub fn Review.count_with_repeats(self) -> Size {
   @partner_counts.count(partners => partners > 0)
 }
 
+// Returns the next entry that has repeats, going round from the end, or this one if no other has.
+pub fn Review.next_with_repeats(self, entry: Size) -> Size {
+  require entry < @passages.size
+
+  claim result < @passages.size
+  claim result == entry or has_partner(@passages, result, @min_words)
+
+  // None is passed over.
+  claim every other in 0..@passages.size {
+    is_passed = if entry < result {
+      entry < other < result
+    } else {
+      other > entry or other < result
+    }
+
+    not (is_passed and has_partner(@passages, other, @min_words))
+  }
+
+  for later in entry + 1..@passages.size {
+    if @has_repeats(later) { return later }
+  }
+
+  for earlier in 0..entry {
+    if @has_repeats(earlier) { return earlier }
+  }
+
+  entry
+}
+
 // Returns what this entry shares with each of the others, in reading order.
 pub fn Review.overlaps(self, entry: Size) -> List<Overlap> {
   require entry < @passages.size

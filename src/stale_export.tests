@@ -12,6 +12,7 @@ import ./main
 const escape = "\x1b"
 const backspace = "\x7f"
 const delete = "\x1b[3~"
+const down = "\x1b[B"
 const home = "\x1b[H"
 const ctrl_c = "\x03"
 
@@ -290,5 +291,38 @@ test "a record that the last version wrote still vouches for its export" with sc
     program = open()
     expect not warns_after(program, []) and warns_after(program, ["]"])
     leave(program, :kill, false)
+  })
+}
+
+test "x counts the entries that still have a mark, and keeps make no difference to the handouts"
+    with scenarios {
+  scenarios.run(main.main, autostart: false, () => {
+    write_file(
+      "club/evening.json",
+      """
+        \{"entries": [
+          \{"title": "Old Pier", "comment": "A bright patch in the top left corner."},
+          \{"title": "Red Kite", "comment": "Crop in the top left corner. The eye is led away."},
+          \{"title": "Dawn", "comment": "Look in the top left, where the eye is led."},
+          \{"title": "Frost", "comment": "Nicely seen."}
+        ]}
+        """,
+    )
+    first = open()
+    expect not warns_after(first, ["x"])
+    expect screen(first).contains("3 entries still have shared phrases.")
+    before = handouts()
+    expect not warns_after(first, [escape, "pk", down, "k", down, "k", escape])
+
+    // The keeps are saved without being asked for.
+    press(first, "", 1s)
+    leave(first, each(Exit.all), false)
+    second = open()
+    expect not warns_after(second, []) and screen(second).count(" ✓ ") == 4
+
+    // Only the summary at the top speaks of them now.
+    expect not warns_after(second, ["x"]) and handouts() == before
+    expect screen(second).contains("4 slips") and screen(second).count("shared phrases") == 1
+    quit(second, [escape, "q"])
   })
 }

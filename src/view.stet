@@ -57,6 +57,10 @@ fn reading_order(edit app: App, export: fn(Evening) fails io.Error) {
     if ui.is_pressed(:char('+'), help: "longer runs") { app.change_min_words(1) }
     if ui.is_pressed(:char('-'), help: "shorter runs") { app.change_min_words(-1) }
     if ui.is_pressed(:char('p'), help: "phrases") { app.open_phrases() }
+    if app.entry() is not none and ui.is_pressed(:char('n'), help: "next !") {
+      app.select(app.review.next_with_repeats(app.selected))
+    }
+
     if ui.is_pressed(:char('x'), help: "export") and app.export(export) { app.open(:exported) }
 
     if ui.is_pressed(:char('q'), help: "quit") {

@@ -695,3 +695,22 @@ test "Tab scrolls a long comment to a kept run too" {
   var desk = Desk.with_comments([("A1", "a b c d"), ("B2", "{"filler\n".repeat(20)}A B C D!")])
   expect desk.press(["pk", escape, "\r\t"]).contains("A B C D!")
 }
+
+test "n goes round the entries that have a mark, and stays put if there are none" {
+  var desk = club_night()
+  _ = desk.press([down.repeat(3)])
+  for expected in [0, 1, 2, 0] {
+    _ = desk.press(["n"])
+    expect desk.app.selected == expected
+  }
+
+  _ = desk.press(["pk", down, "k", escape, "nnn"])
+  expect desk.app.selected == 1
+  _ = desk.press(["p", down, "k", escape, "n"])
+  expect desk.app.selected == 1 and desk.marked() == []
+}
+
+test "n and p do no harm in an evening with no entries" {
+  var desk = Desk([])
+  expect desk.press([escape, "npk\r"]).contains("No phrases are shared")
+}
