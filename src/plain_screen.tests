@@ -5,7 +5,8 @@ import unicode
 // A word's key, how it was typed, and what was typed after it.
 pub data Token { key: Text, typed: Text, gap: Text }
 
-pub data Picture { title: Text, tokens: List<Token> }
+// No two pictures ever have the same `id`.
+pub data Picture { id: Int, title: Text, tokens: List<Token> }
 
 pub fn Picture.comment(self) -> Text { @tokens.map(token => token.typed + token.gap).join("") }
 
@@ -15,10 +16,19 @@ pub data PlainEvening {
   terms: List<Text>,
   adjectives: List<Text>,
   min_words: Int,
+  // Each kept phrase, in lower case, with the ids of the pictures that it's kept for.
+  keeps: Map<Text, List<Int>> = Map(),
+}
+
+// A row of the evening's list. `first` is its first run, which is in the first of the entries.
+pub data PlainRow { phrase: Text, first: Text, size: Int, entries: List<Size>, is_kept: Bool }
+
+pub fn PlainEvening.press_k(edit self, row: PlainRow) {
+  @keeps[row.phrase] = if row.is_kept { [] } else { row.entries.map(entry => @pictures[entry].id) }
 }
 
 // A run that one comment shares with `other`. `counted` has the places of its words that count.
-data Match { other: Size, here: Int, there: Int, size: Int, counted: List<Int> }
+data Match { other: Size, here: Int, there: Int, size: Int, counted: List<Int>, is_kept: Bool }
 
 // `places` are the words that it covers.
 data PlainHabit { name: Text, tag: Text, places: List<Int> }
@@ -85,7 +95,10 @@ fn PlainScreen.find_matches(self, entry: Size) -> List<Match> {
         }
 
         if counted.size >= @evening.min_words {
-          matches.push(Match { other, here, there, size, counted })
+          is_kept = @evening.keeps.get(phrase_at(ours, here, size)) is some(ids)
+            and ids.has(@evening.pictures[entry].id)
+            and ids.has(picture.id)
+          matches.push(Match { other, here, there, size, counted, is_kept })
         }
       }
     }
@@ -93,6 +106,17 @@ fn PlainScreen.find_matches(self, entry: Size) -> List<Match> {
 
   matches
 }
+
+fn phrase_at(tokens: [Token], first: Int, size: Int) -> Text {
+  tokens[first..first + size].map(token => token.key).join(" ")
+}
+
+fn typed_at(tokens: [Token], first: Int, size: Int) -> Text {
+  last = first + size - 1
+  tokens[first..last].map(token => token.typed + token.gap).join("") + tokens[last].typed
+}
+
+fn unkept(matches: [Match]) -> List<Match> { matches.filter(found => not found.is_kept) }
 
 fn is_same(ours: [Token], here: Int, theirs: [Token], there: Int) -> Bool {
   0 <= here < ours.size and 0 <= there < theirs.size and ours[here].key == theirs[there].key
@@ -149,7 +173,7 @@ fn PlainScreen.shared_habits(self, entry: Size) -> List<SharedHabit> {
 
 pub fn PlainScreen.summary(self) -> Text {
   written = @evening.pictures.count(picture => not picture.tokens.is_empty())
-  repeated = @matches.count(matches => not matches.is_empty())
+  repeated = @matches.count(matches => not unkept(matches).is_empty())
   "{written} of {@matches.size} written · {repeated} with shared phrases"
     + " · runs of {@evening.min_words} or more words"
 }
@@ -160,7 +184,7 @@ pub fn PlainScreen.left(self, entry: Size) -> List<Text> {
   for index, picture in @evening.pictures {
     mark = if picture.tokens.is_empty() {
       "·"
-    } else if @matches[index].is_empty() {
+    } else if unkept(@matches[index]).is_empty() {
       "✓"
     } else {
       "!"
@@ -181,7 +205,7 @@ pub fn PlainScreen.left(self, entry: Size) -> List<Text> {
 // The lines of the entry's comment, its phrases and the closest comment.
 pub fn PlainScreen.right(self, entry: Size) -> List<Text> {
   picture = @evening.pictures[entry]
-  matches = @matches[entry]
+  matches = unkept(@matches[entry])
   var marks = List<(Text, List<Int>)>()
   for at, is_exempt in @is_exempt[entry] {
     if is_exempt { marks.push(("exempt", [at])) }
@@ -223,9 +247,8 @@ fn PlainScreen.phrase_list(self, entry: Size) -> List<Text> {
     var others = group.map(found => found.other)
     others.dedup()
     (here, size) = (group[0].here, group[0].size)
-    last = here + size - 1
-    text = tokens[here..last].map(token => token.typed + token.gap).join("") + tokens[last].typed
-    lines.push("{size} words: “{text}” also in {numbers(others)}")
+    mark = if unkept(group).is_empty() { "kept · " } else { "" }
+    lines.push("{mark}{size} words: “{typed_at(tokens, here, size)}” also in {numbers(others)}")
   }
 
   ["Shared phrases: {lines.size}"] + lines
@@ -235,7 +258,7 @@ fn PlainScreen.phrase_list(self, entry: Size) -> List<Text> {
 pub fn PlainScreen.also_in(self, entry: Size) -> List<List<Text>> {
   @phrases(entry).map(group => {
     nearest = group.sorted_by(found => (found.other - entry).abs())[0].other
-    @other_comment("Also in", nearest, group.filter(found => found.other == nearest))
+    @other_comment("Also in", nearest, unkept(group).filter(found => found.other == nearest))
   })
 }
 
@@ -243,6 +266,38 @@ fn PlainScreen.other_comment(self, heading: Str, other: Size, matches: [Match]) 
   picture = @evening.pictures[other]
   marks: List<(Text, List<Int>)> = matches.map(found => ("shared", places(found.there, found.size)))
   ["{heading}: {other + 1}. {picture.title}", marked(picture.tokens, marks)]
+}
+
+pub fn PlainScreen.rows(self) -> List<PlainRow> {
+  // These are found in the order that they're read out, which the sort keeps in a tie.
+  var rows = Map<Text, PlainRow>()
+  for entry, picture in @evening.pictures {
+    for found in @matches[entry].sorted_by(found => found.here) {
+      phrase = phrase_at(picture.tokens, found.here, found.size)
+      first = typed_at(picture.tokens, found.here, found.size)
+      edit row = rows.get_or_insert(phrase, PlainRow {
+        phrase,
+        first,
+        size: found.size,
+        entries: [],
+        is_kept: true,
+      })
+
+      row.entries.push_unique(entry)
+      if not found.is_kept { row.is_kept = false }
+    }
+  }
+
+  rows.values().sorted_by(row => (-row.entries.size, -row.size))
+}
+
+// What's before the cursor once Enter has opened this entry from the row.
+pub fn PlainScreen.before_run(self, row: PlainRow, entry: Size) -> Text {
+  tokens = @evening.pictures[entry].tokens
+  starts = @matches[entry]
+    .filter(found => phrase_at(tokens, found.here, found.size) == row.phrase)
+    .map(found => found.here)
+  tokens[..starts.sorted()[0]].map(token => token.typed + token.gap).join("")
 }
 
 // The habits of the whole evening, each weighed in the entry where it weighs most.
@@ -267,7 +322,7 @@ fn PlainScreen.closest(self, entry: Size) -> List<Text> {
   for side in [places(0, entry).reversed(), places(entry + 1, @matches.size - entry - 1)] {
     var most = 0, lines = List<Text>()
     for other in side {
-      matches = @matches[entry].filter(found => found.other == other)
+      matches = unkept(@matches[entry]).filter(found => found.other == other)
       count = Set.of(matches.flat_map(found => found.counted)).size
       if count > most {
         most = count
@@ -279,10 +334,14 @@ fn PlainScreen.closest(self, entry: Size) -> List<Text> {
     if most > 0 { return lines }
   }
 
+  if not @matches[entry].is_empty() {
+    return ["Closest earlier", "You've chosen to keep all that this one shares."]
+  }
+
   ["Closest earlier", "No other comment shares a phrase with this one."]
 }
 
-fn numbers(entries: [Size]) -> Text { entries.map(entry => "{entry + 1}").join(", ") }
+pub fn numbers(entries: [Size]) -> Text { entries.map(entry => "{entry + 1}").join(", ") }
 
 // Each mark covers some words and the gaps between them, and hides the marks before it.
 fn marked(tokens: [Token], marks: [(Text, List<Int>)]) -> Text {

@@ -6,7 +6,7 @@ import extra/term_ui as ui
 import extra/tui { Run }
 import ./app { App }
 import ./evening { Evening }
-import ./plain_screen { Picture, PlainEvening, PlainScreen, Token, tagged }
+import ./plain_screen { Picture, PlainEvening, PlainScreen, Token, numbers, tagged }
 import ./styles
 import ./view
 
@@ -17,6 +17,7 @@ const left_columns = 120
 
 const home = "\x1b[H"
 const down = "\x1b[B"
+const left = "\x1b[D"
 const delete = "\x1b[3~"
 const escape = "\x1b"
 
@@ -62,11 +63,11 @@ fn draw_comment(edit rng: random.Rng, pictures: [Picture]) -> List<Token> {
 // The program, and beside it what the plain version takes the evening to be.
 type Trial { app: App, session: ui.Session, plain: PlainEvening }
 
-fn Trial.open(edit rng: random.Rng, min_words: Int) -> Trial {
+fn Trial.open(edit rng: random.Rng, min_words: Int, entry_count: Size = 70) -> Trial {
   var pictures = List<Picture>(), evening = Evening.new()
-  for index in 0..70 {
+  for index in 0..entry_count {
     title = title_of(index)
-    pictures.push(Picture { title, tokens: draw_comment(edit rng, pictures) })
+    pictures.push(Picture { id: index, title, tokens: draw_comment(edit rng, pictures) })
     evening.add(title)
     evening.set_comment(index, pictures[index].comment())
   }
@@ -105,6 +106,34 @@ fn Trial.check_every_screen(edit self) {
     expect lines_between(screen[1..rows - 1], 0, left_columns) == expected.left(entry)
     expect lines_between(screen[1..rows - 1], left_columns, columns) == expected.right(entry)
   }
+}
+
+// Goes down the evening's list, and presses k on some of its rows.
+fn Trial.check_list_and_keep(edit self, edit rng: random.Rng) {
+  expected = PlainScreen(@plain).rows()
+  for at, row in expected {
+    screen = @press(if at == 0 { "p{home}" } else { down })
+    dialog = screen[6..rows - 6]
+    lines = lines_between(dialog, 0, columns)
+    last = row.entries[row.entries.size - 1]
+    expect lines[0] == "The evening's shared phrases: {expected.size}"
+    expect lines[..lines.size - 1].last_items(3) == [
+      "“{row.first}”",
+      "in {numbers(row.entries)}",
+      "Entry {last + 1}. {@plain.pictures[last].title}",
+    ]
+
+    lit = dialog.flat_map(line => line.filter(run => run.style.reverse).map(run => run.text))
+    chosen = lit.join("").words().list().join(" ")
+    mark = if row.is_kept { "kept " } else { "" }
+    expect chosen.starts_with("{mark}{row.size} words: “{row.first}” in")
+    if rng.chance(if row.is_kept { 0.2 } else { 0.7 }) {
+      _ = @press("k")
+      @plain.press_k(row)
+    }
+  }
+
+  _ = @press(escape)
 }
 
 // Returns what's between two columns, with its highlights, but without borders or blank lines.
@@ -192,4 +221,54 @@ test "h lists every habit of the evening, with the heaviest first" {
   lines = lines_between(trial.press("h")[9..rows - 9], 20, columns - 20)
   expect lines[1..lines.size - 1].map(line => line.words().list().join(" "))
     == PlainScreen(trial.plain).habit_list()
+}
+
+test "the evening's list is right, and so is every screen once much of it is kept" {
+  set_time_limit(120s)
+  var rng = random.new(4)
+  var trial = Trial.open(edit rng, 4)
+  trial.check_list_and_keep(edit rng)
+  trial.check_every_screen()
+}
+
+test "keeps hide just what they should, through any writing, moving, removing and adding" {
+  set_time_limit(120s)
+  var rng = random.new(u64(each(0..4)))
+  var trial = Trial.open(edit rng, 2, entry_count: 8)
+  for round in 0..6 {
+    trial.check_list_and_keep(edit rng)
+
+    // One entry is removed, and its comment goes to a new one with the same title.
+    removed = rng.below(8)
+    added = Picture { ..trial.plain.pictures.remove(removed), id: 100 + round }
+    trial.plain.pictures.push(added)
+    trial.go_to(removed)
+    trial.press_each([delete, "\t\r", "a{added.title}", escape])
+    trial.go_to(7)
+    trial.press_each(["\r{added.comment()}", escape])
+
+    // Another is written again, and moved.
+    entry = rng.below(7)
+    trial.go_to(entry)
+    tokens = draw_comment(edit rng, trial.plain.pictures)
+    trial.plain.pictures[entry].tokens = tokens
+    trial.press_each(["\r\x15{trial.plain.pictures[entry].comment()}", escape, "]"])
+    trial.plain.pictures.swap(entry, entry + 1)
+    trial.check_every_screen()
+  }
+}
+
+test "Enter puts the cursor at a row's first run in each of its entries" {
+  set_time_limit(120s)
+  var rng = random.new(5)
+  var trial = Trial.open(edit rng, 2, entry_count: 12)
+  expected = PlainScreen(trial.plain)
+  for at, row in expected.rows() {
+    for back, entry in row.entries.reversed() {
+      _ = trial.press("p{if at > 0 and back == 0 { down } else { "" }}{left.repeat(back)}\r")
+      expect trial.app.selected == entry
+      expect trial.app.editor.before_cursor == expected.before_run(row, entry)
+      _ = trial.press(escape)
+    }
+  }
 }
