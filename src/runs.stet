@@ -41,9 +41,21 @@ fn find_kept(words: [Word], places: Map<Text, List<Size>>, kept: [Keys]) -> List
   claim are_kept_sizes(result, words, kept)
 
   var sizes = List.filled(words.size, List<Size>())
-  for phrase in kept {
+  for done, phrase in kept {
+    invariant are_kept_sizes(sizes, words, kept[..done])
+
     starts = places.get(phrase.first() else continue) else continue
-    for first in starts {
+    spec before = sizes
+    for tried, first in starts {
+      // This phrase has been added at the starts that have been tried, wherever it's all there.
+      invariant sizes.size == words.size and every at in 0..words.size {
+        every size: Size {
+          sizes[at].has(size)
+            == (before[at].has(size)
+              or (starts[..tried].has(at) and is_spelled(phrase, words, at, size)))
+        }
+      }
+
       if starts_with(words[first..], phrase) { sizes[first].push(phrase.size) }
     }
   }
