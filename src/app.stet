@@ -225,6 +225,15 @@ pub fn App.close_dialog(edit self) {
     index == old @selected or @evening.entries[index] == entry
   }
 
+  // No entry gains or loses a keep, and a new one has none.
+  claim every index, entry in @evening.entries {
+    if (old @evening.entries).get(index) is some(before) {
+      entry.kept == before.kept
+    } else {
+      entry.kept.is_empty()
+    }
+  }
+
   // Each dialog changes only what it's for.
   claim old @dialog is some(:add_entries | :rename) or @evening.entries == old @evening.entries
   claim old @dialog is some(:rename) or (old @evening.entries).is_prefix_of(@evening.entries)
@@ -266,6 +275,7 @@ pub fn App.leave_dialog(edit self) {
 // Adds an entry for each line of the draft, at the end of the reading order.
 pub fn App.add_entries(edit self) {
   claim (old @evening.entries).is_prefix_of(@evening.entries)
+  claim every entry in @evening.entries[(old @evening.entries.size)..] { entry.kept.is_empty() }
   claim @evening.has_settings_of(old @evening)
 
   var changed = copy @evening

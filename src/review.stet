@@ -3,7 +3,10 @@ import ./evening { Entry, Evening }
 import ./exemptions { Exemptions, Keys }
 import ./habits { Habit, Tally, Uses, uses_in, weight }
 import ./partners { are_partner_counts, count_partners, has_partner, recount }
-import ./runs { MinWords, Passage, SharedRun, are_the_repeats, is_kept, is_repeat, shares_a_run }
+import ./runs {
+  MinWords, Passage, SharedRun, are_the_repeats, is_kept, is_repeat, is_spelled, shares_a_run,
+  sharing_is_mutual,
+}
 import ./words { Span, Word, keys, split }
 
 // The runs that a comment shares with one other entry's. `word_count` is how many of its words are
@@ -229,6 +232,26 @@ pub spec fn Review.is_overlap(self, entry: Int, overlap: Overlap) -> Bool {
   are_the_repeats(overlap.runs, ours, theirs, @min_words)
     and overlap.is_all_kept == unkept.is_empty()
     and overlap.word_count == shared_word_count(unkept, ours, theirs)
+}
+
+// Keeping hides a repeat only if those very words are kept for both of its pictures.
+pub proof fn only_kept_words_are_hidden(
+  review: Review,
+  evening: Evening,
+  entry: Size,
+  other: Size,
+  run: SharedRun,
+  phrase: Keys,
+) {
+  require review.is_of(evening) and review.is_repeat_of(entry, other, run)
+  require is_spelled(phrase, review.passages[entry].words, run.here, run.size)
+
+  spec is_kept_for_both =
+    evening.entries[entry].kept.has(phrase) and evening.entries[other].kept.has(phrase)
+  claim review.is_kept_between(entry, other, run) == is_kept_for_both
+  claim is_kept_for_both or (review.has_repeats(entry) and review.has_repeats(other))
+
+  sharing_is_mutual(review.passages[entry].value, review.passages[other].value, review.min_words)
 }
 
 // Returns the habits that this entry shares, each with the other entries, and the heaviest first.

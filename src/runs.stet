@@ -68,6 +68,8 @@ fn starts_with(words: [Word], phrase: [Text]) -> Bool {
 }
 
 pub fn Passage.keys_at(self, first: Size, count: Size) -> Keys {
+  claim count == 0 or is_spelled(result, @words, first, count)
+
   @words[first..first + count].map(word => word.key)
 }
 
@@ -310,7 +312,7 @@ proof fn earlier_start_counts_no_fewer(
   }
 }
 
-proof fn sharing_is_mutual(ours: Passage, theirs: Passage, min_words: Int) {
+pub proof fn sharing_is_mutual(ours: Passage, theirs: Passage, min_words: Int) {
   claim if shares_unkept(ours, theirs, min_words) { shares_unkept(theirs, ours, min_words) }
 
   prove every run: SharedRun {
