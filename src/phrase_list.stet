@@ -2,6 +2,7 @@
 import ./evening { Entry }
 import ./exemptions { Keys }
 import ./review { Review }
+import ./runs { SharedRun, is_spelled }
 import ./words { Span, span_of }
 
 // Where an entry first has a run of a row's words.
@@ -17,11 +18,34 @@ pub fn Row.is_kept(self, entries: [Entry]) -> Bool {
 
 // Rows with more entries come first, then longer ones, then the one that's read out earlier.
 pub fn rows(review: Review) -> List<Row> {
+  // Every run, kept or not, is on a row that has all of its words and names its entry.
+  claim every entry in 0..review.passages.size {
+    every other: Size {
+      every run: SharedRun {
+        if review.is_repeat_of(entry, other, run) {
+          any row in result { reports(row, review, entry, run) }
+        }
+      }
+    }
+  }
+
+  // A row names only entries that share just its words.
+  claim every row in result { is_shared(row, review) }
+
   var by_keys = Map<Keys, Row>()
   for entry in 0..review.passages.size {
-    for keys, span in first_runs(review, entry) {
-      by_keys.get_or_insert(keys, Row { keys, places: [] }).places.push(Place { entry, span })
+    invariant every keys, row in by_keys { row.keys == keys and is_shared(row, review) }
+    invariant every done in 0..entry { has_entry(by_keys, review, done) }
+
+    firsts = first_runs(review, entry)
+    spec before = by_keys
+    add_places(edit by_keys, entry, firsts)
+    prove every done in 0..entry { has_entry(by_keys, review, done) } by {
+      stays_listed(before, by_keys, review, done)
     }
+
+    prove every keys, span in firsts { is_listed(by_keys, keys, Place { entry, span }) }
+    prove has_entry(by_keys, review, entry)
   }
 
   by_keys.values().sorted_by(row => {
@@ -29,18 +53,133 @@ pub fn rows(review: Review) -> List<Row> {
   })
 }
 
+proof fn stays_listed(before: Map<Keys, Row>, after: Map<Keys, Row>, review: Review, entry: Int) {
+  require has_entry(before, review, entry)
+  require every keys, row in before {
+    every place in row.places { is_listed(after, keys, place) }
+  }
+
+  require every keys, row in before { row.keys == keys }
+  require every keys, row in after { row.keys == keys }
+
+  claim has_entry(after, review, entry)
+}
+
+fn add_places(edit by_keys: Map<Keys, Row>, entry: Size, firsts: Map<Keys, Span>) {
+  proved require every keys, row in by_keys { row.keys == keys and row.places.size > 0 }
+
+  claim every keys, row in by_keys { row.keys == keys and row.places.size > 0 }
+  claim every keys: Keys {
+    every place: Place {
+      is_listed(by_keys, keys, place)
+        == (is_listed(old by_keys, keys, place)
+          or (place.entry == entry and firsts.get(keys) == place.span))
+    }
+  }
+
+  for keys, span in firsts {
+    invariant every known: Keys {
+      every place: Place {
+        is_listed(by_keys, known, place)
+          == (is_listed(old by_keys, known, place)
+            or (place.entry == entry and not _rest.has(known) and firsts.get(known) == place.span))
+      }
+    }
+
+    by_keys.get_or_insert(keys, Row { keys, places: [] }).places.push(Place { entry, span })
+  }
+}
+
 // Returns the words of each of this entry's runs, with the first place where they're a run.
 fn first_runs(review: Review, entry: Size) -> Map<Keys, Span> {
   require entry < review.passages.size
 
+  claim every keys, span in result { is_run(keys, span, review, entry) }
+  claim every other: Size {
+    every run: SharedRun {
+      if review.is_repeat_of(entry, other, run) { has_run(result, review, entry, run) }
+    }
+  }
+
+  overlaps = review.overlaps(entry)
   var firsts = Map<Keys, Span>()
-  for overlap in review.overlaps(entry) {
-    for run in overlap.runs {
-      span = span_of(review.words(entry), run.here, run.size)
-      edit first = firsts.get_or_insert(review.passages[entry].keys_at(run.here, run.size), span)
-      if span.start < first.start { first = span }
+  for done, overlap in overlaps {
+    for at, run in overlap.runs {
+      // Every run so far is in.
+      invariant every earlier in overlaps[..done] {
+        every known in earlier.runs { has_run(firsts, review, entry, known) }
+      }
+
+      invariant every known in overlap.runs[..at] { has_run(firsts, review, entry, known) }
+
+      add_run(edit firsts, review, entry, run)
     }
   }
 
   firsts
+}
+
+fn add_run(edit firsts: Map<Keys, Span>, review: Review, entry: Size, run: SharedRun) {
+  proved require any other: Size { review.is_repeat_of(entry, other, run) }
+  proved require every keys, span in firsts { is_run(keys, span, review, entry) }
+
+  claim every keys, span in firsts { is_run(keys, span, review, entry) }
+  claim has_run(firsts, review, entry, run)
+  claim every keys, before in old firsts {
+    firsts.get(keys) is some(after) and after.start <= before.start
+  }
+
+  span = span_of(review.words(entry), run.here, run.size)
+  edit first = firsts.get_or_insert(review.passages[entry].keys_at(run.here, run.size), span)
+  if span.start < first.start { first = span }
+}
+
+spec fn is_listed(by_keys: Map<Keys, Row>, keys: Keys, place: Place) -> Bool {
+  by_keys.get(keys) is some(row) and row.places.has(place)
+}
+
+// Each of the entry's runs is on a row.
+spec fn has_entry(by_keys: Map<Keys, Row>, review: Review, entry: Int) -> Bool {
+  every other: Size {
+    every run: SharedRun {
+      if review.is_repeat_of(entry, other, run) {
+        any _, row in by_keys { reports(row, review, entry, run) }
+      }
+    }
+  }
+}
+
+spec fn reports(row: Row, review: Review, entry: Int, run: SharedRun) -> Bool {
+  any place in row.places {
+    place.entry == entry and stands_for(row.keys, place.span, review, entry, run)
+  }
+}
+
+spec fn has_run(firsts: Map<Keys, Span>, review: Review, entry: Int, run: SharedRun) -> Bool {
+  any keys, span in firsts { stands_for(keys, span, review, entry, run) }
+}
+
+// The keys are all of the run's words, and the span starts no later than it does.
+spec fn stands_for(keys: Keys, span: Span, review: Review, entry: Int, run: SharedRun) -> Bool {
+  opaque
+  review.passages.get(entry) is some(passage)
+    and is_spelled(keys, passage.words, run.here, run.size)
+    and span.start <= passage.words[run.here].start
+}
+
+spec fn is_shared(row: Row, review: Review) -> Bool {
+  row.places.size > 0
+    and every place in row.places { is_run(row.keys, place.span, review, place.entry) }
+}
+
+// The entry shares a run of just these words with another, and the span covers it.
+spec fn is_run(keys: Keys, span: Span, review: Review, entry: Int) -> Bool {
+  any other: Size {
+    any run: SharedRun {
+      review.is_repeat_of(entry, other, run)
+        and is_spelled(keys, review.passages[entry].words, run.here, run.size)
+        and span.start == review.passages[entry].words[run.here].start
+        and span.end == review.passages[entry].words[run.here + run.size - 1].end
+    }
+  }
 }
