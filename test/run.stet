@@ -9,6 +9,7 @@ import extra/tui
 
 const entry_count = 70
 const escape = "\x1b"
+const end_of_line = "\x05"
 const page_down = "\x1b[6~"
 
 // Each comment has 200 words of its own, and every fifth ends in the same phrase.
@@ -62,10 +63,18 @@ fn main() {
   wait_for(terminal, edit screen, "quit")
   terminal.add("x".bytes)
   wait_for(terminal, edit screen, "70 slips")
+  wait_for(terminal, edit screen, "14 entries still have shared phrases")
   terminal.add("\r".bytes)
 
-  // The last comment gets a postscript, which is exported on the way out.
-  terminal.add("\r\x1b[200~\u{b}Well done.\x1b[201~".bytes)
+  // The phrase is kept, and the list leads back to the last comment.
+  terminal.add("p".bytes)
+  wait_for(terminal, edit screen, "Entry 70. Picture 70")
+  terminal.add("k\r".bytes)
+  wait_for(terminal, edit screen, " 0 with shared phrases")
+  wait_for(terminal, edit screen, "kept · 6 words")
+
+  // That gets a postscript, which is exported on the way out.
+  terminal.add("{end_of_line}\x1b[200~\u{b}Well done.\x1b[201~".bytes)
   wait_for(terminal, edit screen, "Script and slips are out of date")
   terminal.add(escape.bytes)
   wait_for(terminal, edit screen, "quit")
