@@ -36,6 +36,7 @@ None.
 - The chosen entry is the row's last whenever the list opens or another row is chosen. Until quitting, the list reopens at the same row number, or at its last row if it's now shorter. Opening it while it's empty doesn't change that number.
 - `k` keeps a row's phrase for just the entries now on it, in place of any that it was kept for before. On a kept row it withdraws the keep from every entry, even one that no longer has the phrase.
 - A run is kept if exactly its words are kept for both its entries, and a row is if all its runs are. A kept run earns no `!` and isn't put on yellow, in either comment.
+- A comment whose runs are all kept has no closest comment, and the panel says why. Tab still shows a kept phrase's nearest comment, scrolled to the run but with no yellow.
 - Keeps are saved in evening.json, each with its entry, and outlast their runs. They change nothing in the script or slips, and never make them out of date.
 - New entries go at the end. Two may have the same title.
 - A click in the reading order chooses an entry. The wheel does so only while the focus is there, and never while a comment is being written.
