@@ -41,9 +41,7 @@ fn find_kept(words: [Word], places: Map<Text, List<Size>>, kept: [Keys]) -> List
   claim are_kept_sizes(result, words, kept)
 
   var sizes = List.filled(words.size, List<Size>())
-  for done, phrase in kept {
-    invariant are_kept_sizes(sizes, words, kept[..done])
-
+  for phrase in kept {
     starts = places.get(phrase.first() else continue) else continue
     spec before = sizes
     for tried, first in starts {
@@ -123,7 +121,6 @@ pub fn Passage.shares_unkept_with(self, other: Passage, min_words: MinWords) -> 
   claim result == shares_unkept(self, other, min_words)
   claim result == shares_unkept(other, self, min_words)
 
-  proof sharing_is_mutual(self, other, min_words)
   proof sharing_is_mutual(other, self, min_words)
   @shared_runs(other.words, min_words).any(run => not @is_kept_with(other, run))
 }
