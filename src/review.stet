@@ -165,7 +165,13 @@ pub fn Review.overlaps(self, entry: Size) -> List<Overlap> {
     if not runs.is_empty() {
       unkept = runs.filter(run => not @is_kept(entry, other, run))
       word_count = count_words_in(unkept, @words(entry), passage.words)
-      overlaps.push(Overlap { entry: other, runs, is_all_kept: unkept.is_empty(), word_count })
+      overlap = Overlap { entry: other, runs, is_all_kept: unkept.is_empty(), word_count }
+
+      // These spare the prover a long search.
+      prove unkept == overlap.runs.filter(run => not @is_kept_between(entry, other, run))
+      prove @is_overlap(entry, overlap)
+
+      overlaps.push(overlap)
     }
   }
 
