@@ -22,7 +22,8 @@ pub fn Exemptions.new(titles: [Text], terms: [Text]) -> Exemptions {
 
   claim result.terms == terms.map(term => words.keys(term))
 
-  texts = titles + terms
+  // They're sorted so that moving an entry makes no difference here.
+  texts = (titles + terms).sorted()
   var by_first_word = Map<Text, List<Keys>>()
   for at, text in texts {
     invariant every keys: Keys {

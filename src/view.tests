@@ -714,3 +714,9 @@ test "n and p do no harm in an evening with no entries" {
   var desk = Desk([])
   expect desk.press([escape, "npk\r"]).contains("No phrases are shared")
 }
+
+test "moving an entry past one whose title begins alike leaves the review as a new one would be" {
+  var desk = Desk(["Red Kite", "Red Sky"])
+  _ = desk.press(["]"])
+  expect desk.app.review == Review(desk.app.evening)
+}
