@@ -1,7 +1,7 @@
 # Notes
 
 ## Open questions about the spec
-None.
+- Should `k` reach an entry that's been removed? Such an entry "plays no part in anything", but `u` "undoes nothing else", so it shouldn't revive a keep that was withdrawn. For now `k` does reach it, since that can only flag a repeat, and never hides one.
 
 ## Rules that must always hold
 1. Every run of at least the chosen number of words that two of my comments share is found, whatever its case and punctuation.
@@ -15,6 +15,8 @@ None.
 9. My script and slips are written only when I ask.
 10. Keeping never hides a repeat unless I kept those very words for both of those pictures.
 11. Every shared run, kept or not, is in the evening's list at its full length.
+12. An entry comes back with exactly the title and comment that it had, and no other entry's title or comment changes.
+13. Removing an entry and bringing it straight back leaves the evening just as it was.
 
 ## Other rules
 - A word is a stretch of letters and digits. An apostrophe inside one is dropped, even if it's typed as an accent, so "it's" and "it´s" are "its". Any other punctuation separates words, so "well-seen" is "well seen", and "f/2.8" is three words.
@@ -40,7 +42,9 @@ None.
 - Keeps are saved in evening.json, each with its entry, and outlast their runs. They change nothing in the script or slips, and never make them out of date.
 - New entries go at the end. Two may have the same title.
 - A click in the reading order chooses an entry. The wheel does so only while the focus is there, and never while a comment is being written.
-- Undo reaches back only to when the entry was selected. Removing an entry asks first, and can't be undone.
+- Ctrl-Z reaches back only to when the entry was selected or brought back, and never brings back an entry.
+- Removing an entry asks first. Until quitting, `u` in the reading order brings back the removed entries, the latest first, each at the number that it had. They aren't saved while they're away, so a kill loses them too.
+- An entry comes back with its keeps, except for a phrase that `k` has withdrawn, or has kept for just other entries, while it was away.
 - Changes are saved to evening.json every half second, and on the way out. If that fails, a warning stays until a save works, and if the last one fails, the evening is printed.
 - What's typed into a dialog is saved only once it's accepted, so a kill loses it. Ctrl-C or a closed terminal accepts it, except in a rename, which leaves the title as it was.
 - An evening.json that can't be understood is refused and left alone. So is an evening that's open in another window.
