@@ -21,10 +21,15 @@ pub type Dialog =
   | habits(Frozen<List<Tally>>)
   | phrases(Frozen<List<Row>>)
 
+// An entry that was removed, and where it was in the reading order then.
+pub data Removal { index: Size, entry: Entry }
+
 pub type App {
   pub readonly evening: Evening,
   pub readonly review: Review,
   pub readonly last_export: LastExport,
+  // These can still be brought back. The latest is last.
+  pub readonly removals: List<Removal> = [],
   // This is 0 while there are no entries.
   pub readonly selected: Size,
   // This holds the selected entry's comment, with its cursor and its undo steps.
@@ -314,9 +319,20 @@ pub fn App.remove_entry(edit self) {
   claim @evening.entries == (old @evening.entries).without(old @selected)
   claim @evening.has_settings_of(old @evening)
 
+  @removals.push(Removal { index: @selected, entry: @evening.entries[@selected] })
   @evening.remove(@selected)
   if @selected > 0 and @selected == @evening.entries.size { @selected -= 1 }
   @selected_phrase = 0
+  @editor = editor_for(@evening, @selected)
+  @review = Review(@evening)
+  @findings = findings_for(@review, @selected)
+}
+
+// Undoes the latest removal, if there is one, and selects its entry.
+pub fn App.bring_back(edit self) {
+  removal = @removals.pop() else return
+  @evening.insert(removal.index, removal.entry)
+  (@selected, @selected_phrase) = (removal.index, 0)
   @editor = editor_for(@evening, @selected)
   @review = Review(@evening)
   @findings = findings_for(@review, @selected)

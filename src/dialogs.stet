@@ -61,7 +61,8 @@ fn rename(edit app: App) {
 fn confirm_removal(edit app: App) {
   entry = app.evening.entries[app.selected]
   ui.dialog("remove", "Remove entry {app.selected + 1}?", gap: 1, () => {
-    ui.text("“{entry.title}” and its comment will be gone for good.")
+    ui.text("“{entry.title}” and its comment will be removed.")
+    ui.text("Until you quit, u brings the entry back.")
     ui.row(gap: 2, () => {
       if ui.button("keep", "Keep") or ui.is_pressed(:escape) { app.close_dialog() }
       if ui.button("remove", "Remove") {

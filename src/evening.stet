@@ -111,6 +111,12 @@ pub fn Evening.remove(edit self, index: Size) {
   @entries.remove(index)
 }
 
+pub fn Evening.insert(edit self, index: Size, take entry: Entry) {
+  require index <= @entries.size
+
+  @entries.insert(index, entry)
+}
+
 // Returns the lines that aren't blank, each with single spaces between its words.
 pub fn tidy_lines(text: Str) -> List<Title> {
   text.lines().filter_map(line => Title.of(unicode.words(line).join(" ")))

@@ -720,3 +720,93 @@ test "moving an entry past one whose title begins alike leaves the review as a n
   _ = desk.press(["]"])
   expect desk.app.review == Review(desk.app.evening)
 }
+
+// Removes the selected entry, and answers the question.
+const remove = "{delete}\t\r"
+
+test "the question on removing says that u brings the entry back" {
+  var desk = club_night()
+  expect desk.press([delete]).contains("Until you quit, u brings the entry back.")
+}
+
+test "u brings back the removed entry just once, and the help shows it just until then" {
+  var desk = club_night()
+  before = desk.press([down])
+  expect not before.contains("u bring back") and desk.press(["u"]) == before
+  screen = desk.press([remove])
+  expect screen.contains("u bring back") and screen.contains("q quit")
+  for _ in 0..2 {
+    expect desk.press(["u"]) == before and desk.app.evening == club_night().app.evening
+    expect desk.app.selected == 1 and desk.session.focused_name() == "entries"
+    expect desk.marked() == ["Old Pier", "Red Kite", "Dawn"]
+  }
+}
+
+test "u brings back the latest removal first" {
+  var desk = club_night()
+  screen = desk.press([down, remove, up, remove])
+  expect screen.contains("1 ✓ Dawn") and screen.contains("2 ✓ Frost")
+  _ = desk.press(["u"])
+  expect desk.titles() == ["Old Pier", "Dawn", "Frost"] and desk.app.selected == 0
+  expect desk.marked() == ["Old Pier", "Dawn"]
+  _ = desk.press(["u"])
+  expect desk.app.evening == club_night().app.evening
+}
+
+test "u leaves what was moved, written and added in between" {
+  var desk = club_night()
+  _ = desk.press([down, remove, down, "[[\r Well done.", escape, "aMist", escape, "u\r Good."])
+  expect desk.titles() == ["Frost", "Red Kite", "Old Pier", "Dawn", "Mist"]
+  expect desk.comments() == [
+    "Nicely seen. Well done.",
+    "Crop in the top left corner. The eye is led away. Good.",
+    "A bright patch in the top left corner.",
+    "Look in the top left, where the eye is led.",
+    "",
+  ]
+}
+
+test "an entry comes back with its keeps, and the export is up to date again" {
+  var desk = club_night_all_kept()
+  expect desk.press(["x", escape, down, down, remove]).contains("out of date")
+  screen = desk.press(["u"])
+  expect not screen.contains("out of date") and screen.count(" ✓ ") == 4
+  _ = desk.press(["p"])
+  expect desk.rows() == [top_left, corner, eye_is_led].map(row => "kept {row}")
+}
+
+test "an entry that's back is compared with the run length and terms as they are by then" {
+  var desk = club_night()
+  expect desk.press([down, remove, "+"]).count(" ✓ ") == 3
+  _ = desk.press(["u"])
+  expect desk.marked() == ["Old Pier", "Red Kite"]
+  _ = desk.press(["p"])
+  expect desk.rows() == [corner]
+  expect desk.press([escape, remove, "tcorner", escape, "u"]).count(" ✓ ") == 4
+}
+
+test "u works when no entries are left" {
+  var desk = club_night()
+  expect desk.press([remove.repeat(4)]).contains("0 of 0 written")
+  expect desk.press(["u"]).contains("Nicely seen.") and desk.titles() == ["Frost"]
+  _ = desk.press(["uuu"])
+  expect desk.app.evening == club_night().app.evening and desk.app.selected == 0
+}
+
+test "u tells apart entries that have the same title" {
+  var desk = Desk.with_comments([("Untitled", "First."), ("Untitled", "Second.")])
+  _ = desk.press([remove, "aUntitled", escape, "u"])
+  expect desk.comments() == ["First.", "Second.", ""]
+}
+
+test "neither u outside the reading order nor Ctrl-Z brings an entry back" {
+  var desk = club_night()
+  _ = desk.press([remove, each("\r{undo}", "\ru", "\r\tu", "au", "ru", "hu", "pu", "{delete}u")])
+  expect desk.titles() == ["Red Kite", "Dawn", "Frost"]
+}
+
+test "Ctrl-Z in an entry that's back can't reach the entry that had its number" {
+  var desk = Desk.with_comments([("A1", "First."), ("B2", "Second.")])
+  _ = desk.press([remove, "\r Again.", escape, "u\r", undo, undo])
+  expect desk.comments() == ["First.", "Second. Again."]
+}
