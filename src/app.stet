@@ -221,6 +221,9 @@ pub fn App.toggle_keep(edit self, row: Row) {
   entries = if row.is_kept(@evening.entries) { [] } else { row.places.map(place => place.entry) }
   changed.keep(row.keys, entries)
   @review_all(changed)
+
+  // Otherwise, bringing an entry back would revive a keep that has been withdrawn or replaced.
+  for edit removal in @removals { removal.entry.withdraw_keep(row.keys) }
 }
 
 // Closes the dialog, and keeps what was typed into it.

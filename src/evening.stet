@@ -23,6 +23,12 @@ pub spec fn Entry.differs_only_in(self, phrase: Keys, other: Entry) -> Bool {
     and every keys: Keys { keys == phrase or @kept.has(keys) == other.kept.has(keys) }
 }
 
+pub fn Entry.withdraw_keep(edit self, phrase: Keys) {
+  if @kept.has(phrase) {
+    @kept.edit_value(kept => kept.retain(keys => keys != phrase))
+  }
+}
+
 pub type Evening {
   // These are in reading order.
   pub readonly entries: List<Entry> = [],
@@ -86,8 +92,8 @@ pub fn Evening.keep(edit self, phrase: Keys, entries: [Size]) {
   for index, edit entry in @entries {
     if entries.has(index) {
       _ = entry.kept.edit_value(kept => kept.push_unique(phrase))
-    } else if entry.kept.has(phrase) {
-      entry.kept.edit_value(kept => kept.retain(keys => keys != phrase))
+    } else {
+      entry.withdraw_keep(phrase)
     }
   }
 }

@@ -810,3 +810,17 @@ test "Ctrl-Z in an entry that's back can't reach the entry that had its number" 
   _ = desk.press([remove, "\r Again.", escape, "u\r", undo, undo])
   expect desk.comments() == ["First.", "Second. Again."]
 }
+
+test "u doesn't revive a keep that was withdrawn or replaced while its entries were away" {
+  var desk = Desk.with_comments([
+    ("A1", "a b c d 1 e f g h"),
+    ("B2", "a b c d 2 e f g h"),
+    ("C3", "a b c d"),
+    ("D4", "a b c d"),
+  ])
+  is_kept_again = each(false, true)
+  _ = desk.press(["p", down, "k", up, "k", escape, remove, remove])
+  _ = desk.press([if is_kept_again { "pkk" } else { "pk" }, escape, "uu"])
+  expect desk.keepers("a b c d") == if is_kept_again { [3, 4] } else { [] }
+  expect desk.keepers("e f g h") == [1, 2]
+}
