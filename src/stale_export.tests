@@ -32,6 +32,21 @@ fn write_evening() {
   )
 }
 
+// An evening with three shared phrases.
+fn write_club_night() {
+  write_file(
+    "club/evening.json",
+    """
+      \{"entries": [
+        \{"title": "Old Pier", "comment": "A bright patch in the top left corner."},
+        \{"title": "Red Kite", "comment": "Crop in the top left corner. The eye is led away."},
+        \{"title": "Dawn", "comment": "Look in the top left, where the eye is led."},
+        \{"title": "Frost", "comment": "Nicely seen."}
+      ]}
+      """,
+  )
+}
+
 fn open() -> HostProcess {
   program = start_command("club", has_terminal: true)
   press(program, "", 100ms)
@@ -297,17 +312,7 @@ test "a record that the last version wrote still vouches for its export" with sc
 test "x counts the entries that still have a mark, and keeps make no difference to the handouts"
     with scenarios {
   scenarios.run(main.main, autostart: false, () => {
-    write_file(
-      "club/evening.json",
-      """
-        \{"entries": [
-          \{"title": "Old Pier", "comment": "A bright patch in the top left corner."},
-          \{"title": "Red Kite", "comment": "Crop in the top left corner. The eye is led away."},
-          \{"title": "Dawn", "comment": "Look in the top left, where the eye is led."},
-          \{"title": "Frost", "comment": "Nicely seen."}
-        ]}
-        """,
-    )
+    write_club_night()
     first = open()
     expect not warns_after(first, ["x"])
     expect screen(first).contains("3 entries still have shared phrases.")
@@ -324,5 +329,40 @@ test "x counts the entries that still have a mark, and keeps make no difference 
     expect not warns_after(second, ["x"]) and handouts() == before
     expect screen(second).contains("4 slips") and screen(second).count("shared phrases") == 1
     quit(second, [escape, "q"])
+  })
+}
+
+test "an entry that's back is saved like any other" with scenarios {
+  scenarios.run(main.main, autostart: false, () => {
+    write_club_night()
+    before = saved_entries()
+    first = open()
+    press(first, "{down}{delete}\t\r", 1s)
+    expect saved_entries().size == 3
+    press(first, "u", 1s)
+    leave(first, each(Exit.all), false)
+
+    second = open()
+    expect screen(second).contains("4 of 4 written") and saved_entries() == before
+    quit(second, ["q"])
+  })
+}
+
+test "an entry that's back is exported, and one that's away on quitting is gone" with scenarios {
+  scenarios.run(main.main, autostart: false, () => {
+    write_club_night()
+    first = open()
+    expect not warns_after(first, [down.repeat(3), delete, "\t\r", "x", escape])
+    expect has("slips/slip-003.txt", "Dawn") and read_file("club/slips/slip-004.txt") is none
+    expect warns_after(first, ["u"]) and not warns_after(first, ["x", escape])
+    expect read_file("club/slips/slip-004.txt") == "Frost\n\nNicely seen.\n"
+    quit(first, [delete, "\t\r", "q", just_quit])
+
+    second = open()
+    before = screen(second)
+    expect before.contains("3 of 3 written") and not has("evening.json", "Frost")
+    press(second, "u", 1s)
+    expect screen(second) == before
+    quit(second, ["q", just_quit])
   })
 }

@@ -258,6 +258,47 @@ test "keeps hide just what they should, through any writing, moving, removing an
   }
 }
 
+test "every screen is right as entries are removed and brought back, whatever is done in between" {
+  set_time_limit(120s)
+  var rng = random.new(u64(each(0..4)))
+  var trial = Trial.open(edit rng, 2, entry_count: 6), away = List<(Size, Picture)>()
+  trial.check_list_and_keep(edit rng)
+  for step in 0..30 {
+    count = trial.plain.pictures.size
+    entry = rng.below(max(count, 1))
+    trial.go_to(entry)
+    match rng.below(10) {
+      0..=2 if count > 0 => {
+        away.push((entry, trial.plain.pictures.remove(entry)))
+        trial.press_each([delete, "\t\r"])
+      }
+      3 if entry + 1 < count => {
+        trial.plain.pictures[entry].tokens = draw_comment(edit rng, trial.plain.pictures)
+        trial.press_each(["\r\x15{trial.plain.pictures[entry].comment()}", escape, "]"])
+        trial.plain.pictures.swap(entry, entry + 1)
+      }
+      4 if count > 0 => {
+        trial.plain.pictures[entry].title = title_of(step)
+        _ = trial.press("r\x15{title_of(step)}\r")
+      }
+      5 => {
+        trial.plain.pictures.push(Picture { id: 100 + step, title: title_of(step), tokens: [] })
+        trial.press_each(["a{title_of(step)}", escape])
+      }
+      6 => trial.check_list_and_keep(edit rng)
+      else => {
+        _ = trial.press("u")
+        if away.pop() is some((index, picture)) {
+          trial.plain.pictures.insert(index, picture)
+          expect trial.app.selected == index
+        }
+      }
+    }
+
+    trial.check_every_screen()
+  }
+}
+
 test "Enter puts the cursor at a row's first run in each of its entries" {
   set_time_limit(120s)
   var rng = random.new(5)

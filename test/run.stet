@@ -10,6 +10,7 @@ import extra/tui
 const entry_count = 70
 const escape = "\x1b"
 const end_of_line = "\x05"
+const delete = "\x1b[3~"
 const page_down = "\x1b[6~"
 
 // Each comment has 200 words of its own, and every fifth ends in the same phrase.
@@ -65,6 +66,17 @@ fn main() {
   wait_for(terminal, edit screen, "70 slips")
   wait_for(terminal, edit screen, "14 entries still have shared phrases")
   terminal.add("\r".bytes)
+
+  // Every entry is removed, and then they're all brought back.
+  for left in reverse 0..entry_count {
+    terminal.add("{delete}\t\r".bytes)
+    wait_for(terminal, edit screen, " {left} of {left} written")
+  }
+
+  for back in 1..=entry_count {
+    terminal.add("u".bytes)
+    wait_for(terminal, edit screen, " {back} of {back} written")
+  }
 
   // The phrase is kept, and the list leads back to the last comment.
   terminal.add("p".bytes)
