@@ -57,6 +57,14 @@ pub type App {
   // Nothing but an export changes what's known of the last one.
   claim every method except [export] { identical(@last_export, old @last_export) }
 
+  // Whatever is done in between, each removed entry's place will be there when its turn comes.
+  claim every at, removal in @removals {
+    removal.index < @evening.entries.size + @removals.size - at
+  }
+
+  // Nothing else loses or changes an entry that's away.
+  claim every method except [remove_entry, bring_back, toggle_keep] { @removals == old @removals }
+
 // Starts at the first entry that has no comment, or asks for titles if there are no entries.
 pub fn App.new(take evening: Evening, take last_export: LastExport = :untried) -> App {
   claim result.evening == old evening
@@ -217,6 +225,13 @@ pub fn App.toggle_keep(edit self, row: Row) {
         == (not row.is_kept(old @evening.entries) and row.places.any(place => place.entry == index))
   }
 
+  // An entry that's away loses that keep, and nothing else.
+  claim @removals.size == old @removals.size and every at, removal in @removals {
+    removal.index == (old @removals)[at].index
+      and removal.entry.differs_only_in(row.keys, (old @removals)[at].entry)
+      and not removal.entry.kept.has(row.keys)
+  }
+
   var changed = copy @evening
   entries = if row.is_kept(@evening.entries) { [] } else { row.places.map(place => place.entry) }
   changed.keep(row.keys, entries)
@@ -321,6 +336,9 @@ pub fn App.move_to(edit self, index: Int) {
 pub fn App.remove_entry(edit self) {
   claim @evening.entries == (old @evening.entries).without(old @selected)
   claim @evening.has_settings_of(old @evening)
+  claim @removals
+    == old @removals
+      + [Removal { index: old @selected, entry: (old @evening.entries)[old @selected] }]
 
   @removals.push(Removal { index: @selected, entry: @evening.entries[@selected] })
   @evening.remove(@selected)
@@ -333,12 +351,37 @@ pub fn App.remove_entry(edit self) {
 
 // Undoes the latest removal, if there is one, and selects its entry.
 pub fn App.bring_back(edit self) {
+  claim if (old @removals).last() is some(latest) {
+    @removals + [latest] == old @removals
+      and @selected == latest.index
+      and @evening.entries[@selected] == latest.entry
+      and @evening.entries.without(@selected) == old @evening.entries
+      and @evening.has_settings_of(old @evening)
+  } else {
+    identical(self, old self)
+  }
+
   removal = @removals.pop() else return
   @evening.insert(removal.index, removal.entry)
   (@selected, @selected_phrase) = (removal.index, 0)
   @editor = editor_for(@evening, @selected)
   @review = Review(@evening)
   @findings = findings_for(@review, @selected)
+}
+
+// Removing an entry and bringing it straight back leaves the evening just as it was. This is here
+// only for its claim, which can't make those calls itself.
+pub fn removal_is_undone(before: App) -> Bool {
+  require before.selected < before.evening.entries.size
+
+  claim result
+
+  var after = copy before
+  after.remove_entry()
+  after.bring_back()
+  after.evening == before.evening
+    and after.selected == before.selected
+    and after.removals == before.removals
 }
 
 // Does nothing if that would make runs shorter than one word.

@@ -118,7 +118,9 @@ pub fn Evening.remove(edit self, index: Size) {
 }
 
 pub fn Evening.insert(edit self, index: Size, take entry: Entry) {
-  require index <= @entries.size
+  proved require index <= @entries.size
+
+  claim @entries[index] == old entry and @entries.without(index) == old @entries
 
   @entries.insert(index, entry)
 }
