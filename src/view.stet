@@ -50,10 +50,6 @@ fn reading_order(edit app: App, export: fn(Evening) fails io.Error) {
   ui.panel("Reading order", () => {
     entry_list(edit app)
     if app.entry() is not none { entry_keys(edit app) }
-    if not app.removals.is_empty() and ui.is_pressed(:char('u'), help: "bring back") {
-      app.bring_back()
-    }
-
     if ui.is_pressed(:char('a'), help: "add titles") { app.open(:add_entries) }
     if ui.is_pressed(:char('h'), help: "habits") { app.open_habits() }
     if ui.is_pressed(:char('t'), help: "terms") { app.open(:terms) }
@@ -66,6 +62,10 @@ fn reading_order(edit app: App, export: fn(Evening) fails io.Error) {
     }
 
     if ui.is_pressed(:char('x'), help: "export") and app.export(export) { app.open(:exported) }
+
+    if not app.removals.is_empty() and ui.is_pressed(:char('u'), help: "bring back") {
+      app.bring_back()
+    }
 
     if ui.is_pressed(:char('q'), help: "quit") {
       if app.is_export_out_of_date() { app.open(:quit) } else { ui.quit() }

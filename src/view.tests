@@ -787,7 +787,8 @@ test "an entry that's back is compared with the run length and terms as they are
 
 test "u works when no entries are left" {
   var desk = club_night()
-  expect desk.press([remove.repeat(4)]).contains("0 of 0 written")
+  screen = desk.press([remove.repeat(4)])
+  expect screen.contains("0 of 0 written") and screen.contains("u bring back")
   expect desk.press(["u"]).contains("Nicely seen.") and desk.titles() == ["Frost"]
   _ = desk.press(["uuu"])
   expect desk.app.evening == club_night().app.evening and desk.app.selected == 0
