@@ -29,11 +29,15 @@ Once you've exported, "Script and slips are out of date" shows on the last row w
 
 `k` keeps a phrase for just the entries now on its row. Between those it earns no `!`, isn't on yellow and doesn't choose the closest comment, though "Shared phrases" still lists it. If another entry gets the phrase, or the run grows or shrinks, it's flagged again. Keeps are saved with the evening, follow their entries, and still hold if a run goes away and comes back. An earlier version of the program can't open an evening that this one has saved.
 
+## Bringing back an entry
+`u` in the reading order brings back the entry that you removed last, with its title, comment and keeps, at the number that it had. Press it again for the one before, and so on. It undoes nothing else, so if you've pressed `k` on a phrase in between, the entry comes back without that keep. Once you quit, a removed entry is gone for good.
+
 ## Keys
 | In the reading order | |
 |-|-|
 | Up, Down, Enter | Choose an entry, and write its comment |
 | `a`, `r`, Delete | Add titles, rename the entry, remove it |
+| `u` | Bring back the entry that was removed last. The help shows it just when there is one |
 | `[`, `]` | Move the entry earlier or later |
 | `+`, `-` | Choose how many words make a run (4 at first) |
 | `t`, `w` | Edit the technical terms, or more words to watch as adjectives |
@@ -70,10 +74,11 @@ These hold for any evening, and are about the calls that return. None says that 
 - **Habits.** Each of the selected comment's habits is weighed by every other comment that has it, however far away. A use never weighs less for being nearer, and a use next door weighs more than any further off, and is enough for a highlight. Just the heavy habits are highlighted, unless a phrase on yellow covers them. A word that's let off is never a pet adjective, and a watched one such as "eye-catching" is tracked just where all of it appears. Which other words are adjectives, finding openings, the exact weights and the list under `h` are only tested.
 - **Nothing is out of date.** After every change, the editor holds the selected entry's comment, and all of the above is about the evening as it now is.
 - **Edits.** Typing changes only the selected entry's comment. Renaming changes no comment and no other entry, and leaving a dialog open on the way out changes no entry that was there. Adding, moving or removing an entry keeps every remaining title with its comment. None of those changes the terms, the watched words or the run length, and changing those changes no entry. That each key does its job, and what becomes of a pasted line break, are only tested.
+- **Bringing back.** Removing an entry sets it aside whole, with its number. Nothing changes it there, except that `k` takes away its keep of that phrase. Bringing back undoes just the latest removal, once: that very entry returns at that number and is selected, and the other entries, their order and the settings stay as they are. With nothing to bring back, nothing changes. Removing an entry and bringing it straight back leaves the evening just as it was. That `u` does this and no other key does, the help, and that quitting forgets the entries, are only tested.
 - **The export.** If it succeeds, it has saved each entry's slip, which is exactly its own title and comment, a script that has every comment that isn't blank under its number and title, and a sheet that has a box for every slip. Apart from its record in last-export.json, it saves no other file, and it only removes slips that are numbered past the last entry. That no two slips have the same file name, that all the old ones are removed, the order of the script and the sheet, that they have nothing more, and what a box looks like, with its escaping, are only tested.
 - **The warning.** The test behind it is false just if no export is known of, or the last finished with exactly these titles and comments in this order. Only an export changes what's known. It marks its record as unfinished before it touches a handout, and records the entries only once they've all been written. That the editor notices an export's failure, reading the record back, the question on quitting, and that nothing is exported unless you ask, are only tested. So is a kill, a power cut or a failing disk during an export.
 - **Saving.** A save counts as done only if writing that very evening succeeded. When it saves, and that the file reads back, are only tested, including with a full disk, a power cut, a kill and a second copy of the program.
 
-Drawing is only tested. For evenings of seventy comments, src/whole_evening.tests compares each entry's screen, with its marks and highlights, against a plain version that shares no code with the program. It does so after opening, after edits and after keeping, and compares the evening's list too.
+Drawing is only tested. For evenings of seventy comments, src/whole_evening.tests compares each entry's screen, with its marks and highlights, against a plain version that shares no code with the program. It does so after opening, after edits and after keeping, and compares the evening's list too. On smaller evenings, it also does so as entries are removed and brought back.
 
-Seventy comments of 150 words open in about 50 ms, and a key takes 5 ms to reach the screen, with or without thousands of keeps. Opening, `p`, `k`, and changing the titles, terms or run length, compare every pair of comments, which takes about 3 seconds for 700.
+Seventy comments of 150 words open in about 50 ms, and a key takes 5 ms to reach the screen, with or without thousands of keeps. Opening, `p`, `k`, `u`, and changing the titles, terms or run length, compare every pair of comments, which takes about 3 seconds for 700.
