@@ -63,22 +63,26 @@ Once you've exported, "Script and slips are out of date" shows on the last row w
 | Esc | Go back to the reading order |
 
 ## What's proved
-These hold for any evening, and are about the calls that return. None says that the program can't panic. They start from the words that each comment, title and term is split into. That those come in order is proved, but splitting text into words, ignoring case and punctuation, and spotting an 's or a small first letter are only tested.
+These rules are proved for any evening, within three limits:
+- They start from the words that a comment, title or term is split into. Splitting text into words, ignoring case and punctuation, and spotting an 's or a small first letter are only tested.
+- They're about what the program works out. That each key does its job, and that the screen shows the result, are only tested.
+- None of them says that the program can't crash.
 
-- **Titles and terms.** A word is let off exactly when it's inside a whole title or term of the evening, which may have an 's after it. The one exception is a title of one or two words, of which one begins with a small letter. That lets nothing off, unless it's the entry's own title or is also a term.
-- **Runs.** Every run that the selected comment shares with any other, and that has at least the chosen number of words that count, becomes a phrase, with its place in both comments. Each phrase is really shared, has that many words that count, and can't be made longer at either end. The highlights that are worked out for the comment put all of every phrase on yellow, unless all its runs are kept, and nothing else.
-- **The evening's list.** When it's worked out, every run, kept or not, is on a row that has exactly its words and names its entry, at that run or an earlier one. A row names only entries that share just those words, each at such a run. That no two rows are alike, their order, that the open list stays true, and the word "kept" on the screen are only tested.
-- **Keeps.** A run counts as kept exactly when those very words are kept for both of its entries. Otherwise the test behind `!` is true of both. `k` keeps the phrase for just the row's entries, or for none if they all had it, and changes no other keep, title, comment or setting. Typing, renaming, moving and removing leave each remaining entry its own keeps, and a new entry has none.
-- **The marks.** The test behind `!` is true of exactly the entries that share a run that isn't kept, and the total at the top counts them. The search behind `n` finds the next of those, going round, or stays put if there's no other.
-- **The closest comment.** Kept runs are left out. If any earlier comment shares a run, the one chosen is the earlier one that shares the most words, and the nearest in a tie. If none does, it's chosen among the later ones in the same way. A word that's let off in either comment isn't counted.
-- **Habits.** Each of the selected comment's habits is weighed by every other comment that has it, however far away. A use never weighs less for being nearer, and a use next door weighs more than any further off, and is enough for a highlight. Just the heavy habits are highlighted, unless a phrase on yellow covers them. A word that's let off is never a pet adjective, and a watched one such as "eye-catching" is tracked just where all of it appears. Which other words are adjectives, finding openings, the exact weights and the list under `h` are only tested.
-- **Nothing is out of date.** After every change, the editor holds the selected entry's comment, and all of the above is about the evening as it now is.
-- **Edits.** Typing changes only the selected entry's comment. Renaming changes no comment and no other entry, and leaving a dialog open on the way out changes no entry that was there. Adding, moving or removing an entry keeps every remaining title with its comment. None of those changes the terms, the watched words or the run length, and changing those changes no entry. That each key does its job, and what becomes of a pasted line break, are only tested.
-- **Bringing back.** Removing an entry sets it aside whole, with its number. Nothing changes it there, except that `k` takes away its keep of that phrase. Bringing back undoes just the latest removal, once: that very entry returns at that number and is selected, and the other entries, their order and the settings stay as they are. With nothing to bring back, nothing changes. Removing an entry and bringing it straight back leaves the evening just as it was. That `u` does this and no other key does, the help, and that quitting forgets the entries, are only tested.
-- **The export.** If it succeeds, it has saved each entry's slip, which is exactly its own title and comment, a script that has every comment that isn't blank under its number and title, and a sheet that has a box for every slip. Apart from its record in last-export.json, it saves no other file, and it only removes slips that are numbered past the last entry. That no two slips have the same file name, that all the old ones are removed, the order of the script and the sheet, that they have nothing more, and what a box looks like, with its escaping, are only tested.
-- **The warning.** The test behind it is false just if no export is known of, or the last finished with exactly these titles and comments in this order. Only an export changes what's known. It marks its record as unfinished before it touches a handout, and records the entries only once they've all been written. That the editor notices an export's failure, reading the record back, the question on quitting, and that nothing is exported unless you ask, are only tested. So is a kill, a power cut or a failing disk during an export.
-- **Saving.** A save counts as done only if writing that very evening succeeded. When it saves, and that the file reads back, are only tested, including with a full disk, a power cut, a kill and a second copy of the program.
+The rules:
+- **Titles and terms.** A word doesn't count if it's inside a whole title or term, even one with an 's after it or a full stop in the middle. Every other word counts. There's one exception: another entry's title of one or two words does count where the comment begins either word with a small letter, unless it's also a term.
+- **Runs.** Every run that the selected comment shares with another is found, with its place in both, if enough of its words count. Each run that's found is really shared, has enough words that count, and can't be made longer at either end. In the selected comment, all of each run that isn't kept is on yellow, and nothing else is.
+- **The evening's list.** When the list opens, every run, kept or not, is on a row that has exactly its words and names its entry. A row names only entries that share that very run, and has its first place in each. That no two rows are alike, their order, and that the list stays true while it's open, are only tested.
+- **Keeps.** A run is kept exactly when those very words are kept for both of its entries. `k` either keeps the phrase for just the row's entries or withdraws it from all, and changes no other keep, title, comment or setting. Which of the two it does is only tested, and so is the word "kept" beside a row. Typing, renaming, moving and removing leave each remaining entry its own keeps, and a new entry has none.
+- **The marks.** An entry gets `!` exactly when it shares a run that isn't kept, and the total at the top counts those entries. `n` finds the next of them, going round, or stays put if there's no other.
+- **The closest comment.** It's the earlier comment that shares the most words, and the nearest in a tie. If no earlier one shares a run, it's chosen among the later ones in the same way. Kept runs are left out, and so is a word that doesn't count in one of the two comments.
+- **Habits.** Each of the selected comment's habits is weighed by every other comment that has it, however far away. A use never weighs less for being nearer, and a use next door weighs more than any further off, and is enough for a highlight. Just the habits that weigh 4 or more are highlighted, except where yellow covers them. A word that doesn't count is never a pet adjective, and a watched one such as "eye-catching" is tracked just where all of it appears. Which other words are adjectives, finding openings, the exact weights and the list under `h` are only tested.
+- **Keeping up.** After every change, you're editing the selected entry's comment, and its runs, its habits, its closest comment and all the marks are those of the evening as it now is.
+- **Edits.** Typing changes only the selected entry's comment. Renaming changes no comment and no other entry. Adding, moving or removing an entry keeps every remaining title with its comment. None of those changes the terms, the watched words or the run length, and changing those settings changes no entry. Stopping the program with a dialog open changes no entry that was there. What becomes of a pasted line break is only tested.
+- **Bringing back.** A removed entry is set aside whole, with its number. Nothing changes it there, except that `k` takes away its keep of that phrase. Bringing back undoes just the latest removal, once: that very entry returns at that number and is selected, and the other entries, their order and the settings stay as they are. With nothing to bring back, nothing changes. Removing an entry and bringing it straight back leaves the evening just as it was. That quitting forgets the removed entries is only tested.
+- **The export.** If it succeeds, it has saved a slip file for each entry, with exactly its own title and comment. The script has every comment that isn't blank, under its number and title, and slips.html has a box for every slip. It saves no other file but last-export.json, and removes only slips that are numbered past the last entry. The rest is only tested: that a box in slips.html holds its slip's words and no others, that the script and slips.html are in order and have nothing more, that no two slips have the same file name, and that all the old ones are removed.
+- **The out-of-date warning.** It shows unless no export is known of, or the last one finished with exactly these titles and comments in this order. It goes by the record of that export, so it doesn't notice if you change or delete the files. An export marks its record as unfinished before it touches the script or a slip, and as finished only once they've all been written. Noticing that an export failed, reading the record back, the question on quitting, and that nothing is exported unless you ask, are only tested. So is a kill, a power cut or a failing disk during an export.
+- **Saving.** A save counts as done only if writing that very evening succeeded. When it saves, and that the file reads back, are only tested, including with a full disk, a power cut, a kill and a second copy of the program. The program doesn't notice if evening.json is replaced or deleted while the evening is open, and comments can then be lost. So quit before you sync, restore or rename the folder.
 
-Drawing is only tested. For evenings of seventy comments, src/whole_evening.tests compares each entry's screen, with its marks and highlights, against a plain version that shares no code with the program. It does so after opening, after edits and after keeping, and compares the evening's list too. On smaller evenings, it also does so as entries are removed and brought back.
+For evenings of seventy comments, src/whole_evening.tests compares each entry's screen, with its marks and highlights, against a plain version that shares no code with the program. It does so after opening, after edits and after keeping, and compares the evening's list too. On smaller evenings, it also does so as entries are removed and brought back.
 
 Seventy comments of 150 words open in about 50 ms, and a key takes 5 ms to reach the screen, with or without thousands of keeps. Opening, `p`, `k`, `u`, and changing the titles, terms or run length, compare every pair of comments, which takes about 3 seconds for 700.
