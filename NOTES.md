@@ -1,7 +1,7 @@
 # Notes
 
 ## Open questions about the spec
-- Should `k` reach an entry that's been removed? Such an entry "plays no part in anything", but `u` "undoes nothing else", so it shouldn't revive a keep that was withdrawn. For now `k` does reach it, since that can only flag a repeat, and never hides one.
+None.
 
 ## Rules that must always hold
 1. Every run of at least the chosen number of words that two of my comments share is found, whatever its case and punctuation.
