@@ -1,6 +1,6 @@
 import tasks
 import extra/tui
-import server/scenarios { HostProcess }
+import server/scenarios { HostProcess, read_file, start_command }
 import ./evening { Evening }
 import ./runs { MinWords }
 
@@ -26,4 +26,20 @@ pub fn screen(program: HostProcess) -> Text {
   var pane = tui.Pane.new(80, 24, 0)
   _ = pane.push(program.terminal_output().bytes)
   pane.frame(0).text()
+}
+
+pub fn open() -> HostProcess {
+  program = start_command("club", has_terminal: true)
+  press(program, "", 100ms)
+  expect screen(program).contains("Reading order")
+  program
+}
+
+pub fn quit(program: HostProcess, groups: [Str]) {
+  for keys in groups { press(program, keys, 100ms) }
+  expect program.wait_for_exit(1s) == 0
+}
+
+pub fn has(name: Str, text: Str) -> Bool {
+  read_file("club/{name}") is some(all) and all.contains(text)
 }

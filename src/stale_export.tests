@@ -2,11 +2,9 @@
 import io
 import json
 import random
-import server/scenarios {
-  HostProcess, main_host, read_file, remove_file, start_command, write_file,
-}
+import server/scenarios { HostProcess, main_host, read_file, remove_file, write_file }
 import ./evening { Entry, Evening }
-import ./helpers { press, screen }
+import ./helpers { has, open, press, quit, screen }
 import ./main
 
 const escape = "\x1b"
@@ -47,13 +45,6 @@ fn write_club_night() {
   )
 }
 
-fn open() -> HostProcess {
-  program = start_command("club", has_terminal: true)
-  press(program, "", 100ms)
-  expect screen(program).contains("Reading order")
-  program
-}
-
 // Types each group of keys, and returns whether the warning then shows.
 fn warns_after(program: HostProcess, groups: [Str]) -> Bool {
   for keys in groups { press(program, keys, 100ms) }
@@ -65,15 +56,6 @@ fn open_and_export() -> HostProcess {
   program = open()
   expect not warns_after(program, []) and not warns_after(program, ["x", escape])
   program
-}
-
-fn quit(program: HostProcess, groups: [Str]) {
-  for keys in groups { press(program, keys, 100ms) }
-  expect program.wait_for_exit(1s) == 0
-}
-
-fn has(name: Str, text: Str) -> Bool {
-  read_file("club/{name}") is some(all) and all.contains(text)
 }
 
 // Puts a plain file in place of the folder of slips.
