@@ -1,6 +1,6 @@
 import tasks
 import extra/tui
-import server/scenarios { HostProcess, read_file, start_command }
+import server/scenarios { HostProcess, read_file, start_command, write_file }
 import ./evening { Evening }
 import ./runs { MinWords }
 
@@ -42,4 +42,25 @@ pub fn quit(program: HostProcess, groups: [Str]) {
 
 pub fn has(name: Str, text: Str) -> Bool {
   read_file("club/{name}") is some(all) and all.contains(text)
+}
+
+// Types each group of keys, and returns what's then on the screen.
+pub fn screen_after(program: HostProcess, groups: [Str]) -> Text {
+  for keys in groups { press(program, keys, 100ms) }
+  screen(program)
+}
+
+// An evening.json that has never been exported. Its first comment shares two phrases.
+pub const spring = """
+  \{"entries": [
+    \{"title": "Old Pier", "comment": "A bright patch in the top left corner. The eye is led."},
+    \{"title": "Red Kite", "comment": "Crop in the top left corner, please."},
+    \{"title": "Dawn", "comment": "Here the eye is led away."},
+    \{"title": "Frost", "comment": "Nicely seen."}
+  ]}
+  """
+
+pub fn open_spring() -> HostProcess {
+  write_file("club/evening.json", spring)
+  open()
 }
