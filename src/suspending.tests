@@ -28,3 +28,42 @@ test "Ctrl-Z does nothing in the reading order or the shared phrases" with scena
     quit(program, [escape, "q"])
   })
 }
+
+test "wherever the judge is, Ctrl-Z leaves the editor on the screen" with scenarios {
+  set_time_limit(120s)
+
+  // Each leads from the reading order to a panel or a dialog.
+  ways: List<Str> = [
+    "",
+    "\r",
+    "\t",
+    "\r\t",
+    "\r\t\t",
+    "\x1b[Z",
+    "a",
+    "r",
+    "t",
+    "w",
+    "h",
+    "p",
+    "x",
+    delete,
+    "q",
+  ]
+
+  scenarios.run(main.main, autostart: false, () => {
+    program = open_spring()
+
+    // An export that's out of date makes `q` ask. With no entries, there's only the reading order.
+    _ = screen_after(program, ["x", escape, remove.repeat(each(1, 4))])
+    (columns, rows) = each((80, 24), (1, 1))
+    program.resize(columns, rows)
+    for way in ways {
+      _ = screen_after(program, [way, ctrl_z, escape, escape])
+      expect not has_left_the_screen(program)
+      if way == "x" { _ = screen_after(program, ["aMist", escape]) }
+    }
+
+    program.signal(:kill)
+  })
+}
