@@ -25,6 +25,9 @@ pub fn show(edit app: App, export: fn(Evening) fails io.Error) {
     })
   })
 
+  // A Ctrl-Z that nothing takes would suspend the program.
+  _ = ui.is_pressed(:char('z'), mods: :ctrl)
+
   if app.save_failure is some(failure) { ui.text(failure, style: styles.warning) }
 
   ui.key_help()
