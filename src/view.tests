@@ -3,7 +3,7 @@ import json
 import extra/tui { Frame }
 import ./findings { Findings }
 import ./handouts
-import ./helpers { evening_of }
+import ./helpers { evening_of, spring }
 import ./review { Review }
 import ./words
 
@@ -824,4 +824,23 @@ test "u doesn't revive a keep that was withdrawn or replaced while its entries w
   _ = desk.press([if is_kept_again { "pkk" } else { "pk" }, escape, "uu"])
   expect desk.keepers("a b c d") == if is_kept_again { [3, 4] } else { [] }
   expect desk.keepers("e f g h") == [1, 2]
+}
+
+// Its first comment shares one phrase with Red Kite, and another with Dawn.
+fn spring_desk() -> Desk {
+  Desk { app: App.new(json.decode_saved<Evening>(spring)), session: ui.Session.new((80, 24)) }
+}
+
+test "a second Tab goes to the next phrase, where typing does nothing" {
+  var desk = spring_desk()
+  expect desk.press(["\r\t"]).contains("Also in: 2. Red Kite")
+  expect desk.press(["\t"]).contains("Also in: 3. Dawn")
+  screen = desk.press(["\t"])
+  expect screen.contains("Also in: 2. Red Kite") and screen.contains("tab next phrase")
+  expect desk.press(["Excellent"]) == screen and desk.app.last_export is :untried
+  _ = desk.press([escape])
+  expect desk.session.focused_name() == "comment"
+
+  expect desk.press([page_down.repeat(3), "\t\t\t"]).contains("Shared phrases: 0")
+  expect desk.session.focused_name() == "phrases"
 }
