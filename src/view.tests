@@ -844,3 +844,40 @@ test "a second Tab goes to the next phrase, where typing does nothing" {
   expect desk.press([page_down.repeat(3), "\t\t\t"]).contains("Shared phrases: 0")
   expect desk.session.focused_name() == "phrases"
 }
+
+type PhraseKey = tab | up | down | enter | delete | letter(u8)
+
+test "only Esc and Shift-Tab leave the shared phrases, and Tab goes round them" (
+  keys: List<PhraseKey>,
+) {
+  // The first comment shares a phrase with each of the others. Seven don't fit the panel.
+  count = each(0, 1, 2, 7)
+  phrases = List.filled_by(count, at => "a{at} b{at}")
+  comments = [phrases.join(" and ")] + phrases
+  var app = App.new(evening_of(comments.map(comment => comment[..])))
+  app.select(0)
+  var desk = Desk { app, session: ui.Session.new((80, 24)) }, chosen = 0
+  _ = desk.press(["\r\t"])
+
+  for key in keys.first_items(30) {
+    (typed, next) = match key {
+      :tab => (Text("\t"), if chosen + 1 < count { chosen + 1 } else { 0 })
+      :up => (Text(up), max(chosen - 1, 0))
+      :down => (Text(down), if chosen + 1 < count { chosen + 1 } else { chosen })
+      :enter => (Text("\r"), chosen)
+      :delete => (Text(delete), chosen)
+      :letter(number) => ("{Char('a' + number % 26)}", chosen)
+    }
+
+    chosen = next
+    screen = desk.press([typed])
+    expect desk.session.focused_name() == "phrases"
+    expect desk.app.evening == app.evening and desk.app.last_export is :untried
+    if count > 0 {
+      expect screen.contains("Also in: {chosen + 2}.") and screen.contains("“{phrases[chosen]}”")
+    }
+  }
+
+  _ = desk.press([each(escape, "\x1b[Z")])
+  expect desk.session.focused_name() == "comment"
+}
