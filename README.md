@@ -58,9 +58,15 @@ Once you've exported, "Script and slips are out of date" shows on the last row w
 | In a comment | |
 |-|-|
 | Page Down, Page Up | Go to the next or previous entry |
-| Tab | Step through the shared phrases, with the nearest comment that has each |
+| Tab | Go to "Shared phrases", which shows the nearest comment that has the chosen phrase |
 | Ctrl-Z, Ctrl-R | Undo, redo |
 | Esc | Go back to the reading order |
+
+| In "Shared phrases" | |
+|-|-|
+| Tab | Go to the next phrase, round from the last to the first |
+| Up, Down | Choose a phrase |
+| Esc, Shift-Tab | Go back to the comment |
 
 ## What's proved
 These rules are proved for any evening, within three limits:

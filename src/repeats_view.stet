@@ -34,6 +34,15 @@ fn phrase_list(edit app: App) {
       phrase_row(app, app.findings.phrases[index])
     })
 
+    // Tab is taken even with no phrases, or it would lead on to the reading order's commands.
+    if ui.is_pressed(:tab, help: "next phrase") {
+      app.selected_phrase = if app.selected_phrase + 1 < count {
+        app.selected_phrase + 1
+      } else {
+        0
+      }
+    }
+
     if ui.is_pressed(:escape, help: "back to the comment") { ui.focus("comment") }
   })
 }
