@@ -33,6 +33,15 @@ test "q saves the evening and puts the terminal back, and the next run carries o
   expect saved_entries() == ["Dawn: A quiet start.", "Red Kite: Sharp."]
 }
 
+test "quitting forgets what was cut" {
+  start_writing()
+  Stdin.after(3s, "\x15Cold.\x03")
+  expect main() == 130
+
+  Stdin.after(1s, "\r\x19\x03")
+  expect main() == 130 and saved_entries() == ["Dawn: Cold.", "Red Kite: "]
+}
+
 test "the last keys before a signal are saved" {
   start_writing()
   Signals.after(2001ms, each(:term, :hup))

@@ -881,3 +881,18 @@ test "only Esc and Shift-Tab leave the shared phrases, and Tab goes round them" 
   _ = desk.press([each(escape, "\x1b[Z")])
   expect desk.session.focused_name() == "comment"
 }
+
+const cut_to_start = "\x15"
+const put_in = "\x19"
+
+test "text that's cut from one comment can be put into others" {
+  var desk = spring_desk()
+  _ = desk.press([down, down, "\r", cut_to_start, cut_to_start, page_down, " ", put_in])
+  expect desk.comments()[2..] == ["", "Nicely seen. Here the eye is led away."]
+  expect desk.marked().has("Frost")
+
+  _ = desk.press([escape, up, remove, "aMist", escape, down, "\r", put_in])
+  expect desk.titles()[3] == "Mist" and desk.comments()[3] == "Here the eye is led away."
+  _ = desk.press([undo])
+  expect desk.comments()[3] == ""
+}
