@@ -4,6 +4,7 @@ import extra/tui { Frame }
 import ./findings { Findings }
 import ./handouts
 import ./helpers { evening_of, spring }
+import ./phrase_list { Place }
 import ./review { Review }
 import ./words
 
@@ -895,4 +896,66 @@ test "text that's cut from one comment can be put into others" {
   expect desk.titles()[3] == "Mist" and desk.comments()[3] == "Here the eye is led away."
   _ = desk.press([undo])
   expect desk.comments()[3] == ""
+}
+
+// A lone editor says which keys cut, and what Ctrl-Y then gives.
+test "whichever key cuts, Ctrl-Y gives in another comment what it would in the same one" {
+  comment = "top\nuné two\u{b}three\rfour\n\u{301}end"
+  cursor = each(0, 3, 8, 23, comment.size)
+  var keys: List<tui.Key> = [:backspace, :delete, :insert, :left, :right, :home, :end]
+  for char in "abcdefghijklmnopqrstuvwxyz".chars { keys.push(:char(char)) }
+
+  for key in keys {
+    for mods in tui.Mods.all {
+      var lone = tui.Editor.with_text("{comment} earlier", [])
+      _ = lone.handle_event(:key(:char('w'), :ctrl))
+      lone.set_cursor(cursor)
+      if not lone.handle_event(:key(key, mods)) { continue }
+      lone.set_text("", "")
+      _ = lone.handle_event(:key(:char('y'), :ctrl))
+
+      var desk = Desk.with_comments([("A1", "{comment} earlier"), ("B2", "")])
+      _ = desk.press(["\r\x17"])
+      desk.app.go_to(Place { entry: 0, span: words.Span { start: cursor, end: cursor } })
+      desk.session.send_event(:key(key, mods))
+      _ = desk.press([page_down, put_in])
+      expect desk.comments()[1] == lone.text() and lone.text() != ""
+    }
+  }
+}
+
+test "whatever is done in between, Ctrl-Y puts in the last cut, as one undo step" (
+  choices: List<u8>,
+) {
+  // Each starts and ends in the reading order. The cuts among them aren't from a comment.
+  steps: List<List<Text>> = [
+    [down],
+    [up],
+    ["]"],
+    ["n"],
+    ["+"],
+    ["u"],
+    ["aMist", escape, remove],
+    ["x", escape],
+    ["pk\r", escape],
+    ["rs\x17New\r"],
+    ["tbokeh{cut_to_start}", escape],
+    ["\rab{backspace}", escape],
+    ["\r{undo}", escape],
+    ["\r{put_in}{page_down}", escape],
+  ]
+
+  var desk = spring_desk()
+  _ = desk.press(["\r\x17", escape])
+  for choice in choices.first_items(12) {
+    for keys in steps[choice % steps.size] { _ = desk.press([keys]) }
+  }
+
+  before = desk.comments()[desk.app.selected]
+  _ = desk.press(["\r\x05<", put_in, put_in, ">"])
+  expect desk.comments()[desk.app.selected] == "{before}<led.led.>"
+  for rest in ["<led.led.", "<led.", "<"] {
+    _ = desk.press([undo])
+    expect desk.comments()[desk.app.selected] == before + rest
+  }
 }
