@@ -43,6 +43,7 @@ None.
 - New entries go at the end. Two may have the same title.
 - A click in the reading order chooses an entry. The wheel does so only while the focus is there, and never while a comment is being written.
 - Ctrl-Z reaches back only to when the entry was selected or brought back, and never brings back an entry. Outside a comment it does nothing, and it never suspends the program.
+- A dialog's cuts are its own. They don't replace the text that was cut from a comment, and Ctrl-Y there doesn't put that in.
 - Removing an entry asks first. Until quitting, `u` in the reading order brings back the removed entries, the latest first, each at the number that it had. They aren't saved while they're away, so a kill loses them too.
 - An entry comes back with its keeps, except for a phrase that `k` has withdrawn, or has kept for just other entries, while it was away.
 - Changes are saved to evening.json every half second, and on the way out. If that fails, a warning stays until a save works, and if the last one fails, the evening is printed.

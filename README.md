@@ -32,6 +32,11 @@ Once you've exported, "Script and slips are out of date" shows on the last row w
 ## Bringing back an entry
 `u` in the reading order brings back the entry that you removed last, with its title, comment and keeps, at the number that it had. Press it again for the one before, and so on. It undoes nothing else, so if you've pressed `k` on a phrase in between, the entry comes back without that keep. Once you quit, a removed entry is gone for good.
 
+## Moving text between comments
+Cut it, go to the other comment, and press Ctrl-Y, as often as you like. There are two limits:
+- Only the last cut is held, and only until you quit. Each cut replaces the one before, unless it cuts nothing, so move a comment one paragraph at a time.
+- Ctrl-Z reaches back only to when you selected the entry, or brought it back. Once you've been to another entry, it can't undo a cut.
+
 ## Keys
 | In the reading order | |
 |-|-|
@@ -59,6 +64,10 @@ Once you've exported, "Script and slips are out of date" shows on the last row w
 |-|-|
 | Page Down, Page Up | Go to the next or previous entry |
 | Tab | Go to "Shared phrases", which shows the nearest comment that has the chosen phrase |
+| Ctrl-U, Ctrl-K | Cut back to the start of the paragraph, or on to its end. At its end, Ctrl-K cuts the line break |
+| Ctrl-W, Alt-Backspace | Cut the word before the cursor. So does Ctrl-Backspace, in some terminals |
+| Alt-D | Cut the word after the cursor |
+| Ctrl-Y | Put in the text that was cut last, from any comment |
 | Ctrl-Z, Ctrl-R | Undo, redo |
 | Esc | Go back to the reading order |
 

@@ -1,6 +1,7 @@
 // The state of the editor, and what the judge can do to it. This module doesn't draw anything.
 import io
 import extra/tui { Editor }
+import ./clipboard { Clipboard }
 import ./evening { Entry, Evening, tidy_lines }
 import ./findings { Findings }
 import ./habits { Tally }
@@ -34,6 +35,7 @@ pub type App {
   pub readonly selected: Size,
   // This holds the selected entry's comment, with its cursor and its undo steps.
   pub readonly editor: Editor,
+  pub readonly clipboard: Clipboard = Clipboard.new(),
   // These are for the selected entry.
   pub readonly findings: Frozen<Findings>,
   pub selected_phrase: Size = 0,
@@ -64,6 +66,9 @@ pub type App {
 
   // Nothing else loses or changes an entry that's away.
   claim every method except [remove_entry, bring_back, toggle_keep] { @removals == old @removals }
+
+  // What was cut outlasts all that's done outside a comment.
+  claim every method except [write] { identical(@clipboard, old @clipboard) }
 
 // Starts at the first entry that has no comment, or asks for titles if there are no entries.
 pub fn App.new(take evening: Evening, take last_export: LastExport = :untried) -> App {
@@ -140,7 +145,7 @@ spec fn keeps_comments(after: [Entry], before: [Entry]) -> Bool {
 }
 
 // Passes the editor to `change`, which returns whether it did anything, and keeps what it wrote.
-pub fn App.write(edit self, change: fn(edit Editor) -> Bool) -> Bool {
+pub fn App.write(edit self, change: fn(edit Editor, edit Clipboard) -> Bool) -> Bool {
   require @selected < @evening.entries.size
 
   // What's in the editor goes under the selected entry's title, and nowhere else.
@@ -150,7 +155,7 @@ pub fn App.write(edit self, change: fn(edit Editor) -> Bool) -> Bool {
     comment: @editor.text(),
   })
 
-  is_handled = change(edit @editor)
+  is_handled = change(edit @editor, edit @clipboard)
   comment = @editor.text()
   if comment != @evening.entries[@selected].comment {
     @evening.set_comment(@selected, comment)

@@ -2,6 +2,7 @@
 import extra/term_ui as ui
 import extra/tui { Editor, Event, Style, StyledRange }
 import ./app { App }
+import ./clipboard { Clipboard }
 import ./findings { Findings }
 import ./line_breaks
 import ./styles
@@ -11,7 +12,9 @@ pub fn show(edit app: App) {
   ui.panel("{app.selected + 1}. {entry.title}", height: :weighted(4), () => {
     ui.control("comment", height: :fill, has_focus => ui.with_size((columns, _) => {
       draw_comment(app, has_focus)
-      ui.on_event(event => app.write((edit editor) => apply(edit editor, event, columns)))
+      ui.on_event(event => app.write((edit editor, edit clipboard) => {
+        apply(edit editor, edit clipboard, event, columns)
+      }))
     }))
 
     if ui.is_pressed(:escape, help: "list") { ui.focus("entries") }
@@ -19,11 +22,11 @@ pub fn show(edit app: App) {
     if ui.is_pressed(:page_down, help: "next") { app.select(app.selected + 1) }
     if ui.is_pressed(:page_up, help: "previous") { app.select(app.selected - 1) }
     if ui.is_pressed(:char('z'), mods: :ctrl, help: "undo") {
-      _ = app.write((edit editor) => editor.undo())
+      _ = app.write((edit editor, edit _) => editor.undo())
     }
 
     if ui.is_pressed(:char('r'), mods: :ctrl, help: "redo") {
-      _ = app.write((edit editor) => editor.redo())
+      _ = app.write((edit editor, edit _) => editor.redo())
     }
   })
 }
@@ -71,11 +74,11 @@ spec fn shows(ranges: [StyledRange], at: Int, style: Style) -> Bool {
 }
 
 // Returns false for an event that the editor has no use for.
-fn apply(edit editor: Editor, event: Event, columns: Size) -> Bool {
+fn apply(edit editor: Editor, edit clipboard: Clipboard, event: Event, columns: Size) -> Bool {
   match event {
     :key(:enter, :plain) => editor.handle_event(:paste("\n"))
     :key(:up, :plain) => editor.move_by_row(false, columns)
     :key(:down, :plain) => editor.move_by_row(true, columns)
-    else => editor.handle_event(line_breaks.made_ordinary(event))
+    else => clipboard.handle_event(edit editor, line_breaks.made_ordinary(event))
   }
 }
