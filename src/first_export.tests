@@ -1,6 +1,7 @@
 // Runs the real program, to see that an evening's first export asks before it destroys a file.
-import server/scenarios { read_file, write_file }
-import ./helpers { has, open, open_spring, quit, screen_after }
+import io
+import server/scenarios { HostProcess, main_host, read_file, remove_file, write_file }
+import ./helpers { has, open, open_spring, quit, rename, screen_after, spring }
 import ./main
 
 const escape = "\x1b"
@@ -61,5 +62,115 @@ test "exporting on q asks too, and quits only if it goes ahead" with scenarios {
 
     quit(program, ["q", second_button, second_button])
     expect has("slips.html", "Nicely seen.") and has("script.txt", "Nicely seen.")
+  })
+}
+
+// The ways for the folder to come to hold an evening that has never been exported there.
+type Past =
+  | nothing
+  | declined_export
+  | failed_export
+  // In these, another evening had been exported in the folder.
+  | begun_afresh
+  | copied_over_another
+  | saved_over_another
+  // Its evening.json is all that was brought here.
+  | exported_elsewhere
+
+fn remove_handouts() {
+  for name in ["script.txt", "slips.html"] { remove_file("club/{name}") }
+  main_host().run_function(() => io.remove_tree("club/slips") catch e { panic("{e}") })
+}
+
+fn open_new(title: Str) -> HostProcess {
+  program = open()
+  _ = screen_after(program, [title, escape])
+  program
+}
+
+fn open_after(past: Past) -> HostProcess {
+  match past {
+    :nothing => open_spring()
+    :declined_export => {
+      write_file("club/script.txt", "Mine")
+      program = open_spring()
+      _ = screen_after(program, ["x", escape])
+      program
+    }
+    :failed_export => {
+      write_file("club/slips", "not a folder")
+      program = open_spring()
+      expect screen_after(program, ["x"]).contains("Not written")
+      _ = screen_after(program, [escape])
+      program
+    }
+    :begun_afresh => {
+      quit(open_new("Frost"), ["x", escape, "q"])
+      remove_file("club/evening.json")
+      open_new("Frost")
+    }
+    :copied_over_another => {
+      quit(open_new("Frost"), ["x", escape, "q"])
+      open_spring()
+    }
+    :saved_over_another => {
+      program = open_spring()
+      rename("club", "old")
+      quit(open_new("Frost"), ["x", escape, "q"])
+      _ = screen_after(program, ["\r More.", escape])
+      program
+    }
+    :exported_elsewhere => {
+      quit(open_spring(), ["x", escape, "q"])
+      remove_file("club/last-export.json")
+      open()
+    }
+  }
+}
+
+test "however an evening came to its folder, just its first export there asks about any handout"
+    with scenarios {
+  set_time_limit(120s)
+  scenarios.run(main.main, autostart: false, () => {
+    var program = open_after(each(Past.all))
+    is_reopened = each(false, true)
+    if is_reopened { program = reopen(program) }
+
+    for name in ["script.txt", "slips.html", "slips/slip-001.txt", "slips/slip-1000.txt"] {
+      remove_handouts()
+      write_file("club/{name}", "Mine")
+      record = read_file("club/last-export.json")
+      asked = screen_after(program, ["x"])
+      _ = screen_after(program, [first_button])
+      expect has(name, "Mine") and read_file("club/last-export.json") == record
+      expect asked.contains(question) and asked.contains(name)
+    }
+
+    // It's still the same evening with every entry changed.
+    _ = screen_after(program, ["x", second_button, escape, "r II\r\x1b[B".repeat(4)])
+    if is_reopened { program = reopen(program) }
+    expect not screen_after(program, ["x"]).contains(question) and has("script.txt", "Frost II")
+    quit(program, [escape, "q"])
+  })
+}
+
+fn reopen(program: HostProcess) -> HostProcess {
+  program.type_text("\x03")
+  expect program.wait_for_exit(1s) == 130
+  open()
+}
+
+test "an evening that an earlier version exported isn't asked about, even if it's been edited"
+    with scenarios {
+  scenarios.run(main.main, autostart: false, () => {
+    quit(open_spring(), ["x", escape, "q"])
+
+    // That version wrote the same record, and left evening.json as it was.
+    write_file("club/evening.json", spring.replace("Nicely", each("Nicely", "Well")))
+    first = open()
+    _ = screen_after(first, ["r II\r\x1b[B".repeat(each(0, 4))])
+    second = reopen(first)
+    expect screen_after(second, ["x"]).contains("4 slips")
+    quit(second, [escape, "q"])
   })
 }

@@ -1,6 +1,7 @@
+import io
 import tasks
 import extra/tui
-import server/scenarios { HostProcess, read_file, start_command, write_file }
+import server/scenarios { HostProcess, main_host, read_file, start_command, write_file }
 import ./evening { Evening }
 import ./runs { MinWords }
 
@@ -63,4 +64,8 @@ pub const spring = """
 pub fn open_spring() -> HostProcess {
   write_file("club/evening.json", spring)
   open()
+}
+
+pub fn rename(from: Path, to: Path) {
+  main_host().run_function(() => io.rename(from, to) catch e { panic("{e}") })
 }
