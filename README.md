@@ -24,6 +24,9 @@ Each other comment with the same adjective or opening weighs 4 if it's next door
 
 Once you've exported, "Script and slips are out of date" shows on the last row whenever the titles, the comments or their order differ from those last exported, even after you reopen the evening. It goes when you export again, or put things back as they were. After an export that failed or was cut short, or one made by an earlier version, it shows until one succeeds. Terms, watched words, the run length, keeps and your own edits to the exported files make no difference to it. Ctrl-C and a closed terminal never export or ask.
 
+## The first export
+If an evening's first export would replace or remove a script.txt, a slips.html or a slips/slip-NNN.txt, it asks first, and names one of them. Enter or Esc goes back with nothing touched, and Tab and then Enter goes ahead. Later exports replace those files without asking, along with any edits of yours. It asks again if it can't tell whose they are, as after a failed export.
+
 ## Keeping the repeats that you mean
 `p` lists the whole evening's shared phrases, with those in the most entries first. Each row is one line. Below the list are as much of the chosen row's phrase as fits in five lines, its entries, and the one that Enter will open.
 

@@ -5,10 +5,12 @@ import ./clipboard { Clipboard }
 import ./evening { Entry, Evening, tidy_lines }
 import ./findings { Findings }
 import ./habits { Tally }
-import ./last_export { LastExport }
+import ./last_export { InTheWay, LastExport }
 import ./phrase_list { Place, Row }
 import ./review { Review }
 import ./runs { MinWords }
+
+pub type AfterExport = stay | quit
 
 pub type Dialog =
   | add_entries
@@ -16,6 +18,7 @@ pub type Dialog =
   | remove
   | terms
   | watched_words
+  | replace_files(example: Text, then: AfterExport)
   | exported
   | export_failed(Text)
   | quit
@@ -173,24 +176,43 @@ pub fn App.is_export_out_of_date(self) -> Bool {
   @last_export.is_out_of_date(@evening.entries)
 }
 
-// `write_files` writes the script and slips. If it fails, a dialog says why, and this returns
-// false.
-pub fn App.export(edit self, write_files: fn(Evening) fails io.Error) -> Bool {
-  claim @evening == old @evening
+// The script and slips are known to be this evening's, or the judge is being asked about them.
+fn App.may_replace_files(self) -> Bool {
+  (@evening.was_exported == true and @last_export is :finished(_))
+    or @dialog is some(:replace_files(..))
+}
 
-  // After a failure, no edit can take the warning away.
+// `write_files` writes the script and slips, and is told whether it may replace any. If it doesn't
+// finish, a dialog asks for leave or says what went wrong, and this returns false.
+pub fn App.export(
+  edit self,
+  then: AfterExport,
+  write_files: fn(Evening, Bool) fails io.Error | InTheWay,
+) -> Bool {
+  claim @evening.entries == old @evening.entries and @evening.has_settings_of(old @evening)
+
+  // A question changes nothing. After a failure, no edit can take the warning away.
   claim if result {
     @last_export.vouches_for(@evening.entries)
+  } else if @dialog is some(:replace_files(..)) {
+    identical(@last_export, old @last_export)
   } else {
     @last_export is :unfinished
   }
 
-  @last_export = :unfinished
-  write_files(@evening) catch e {
-    @open(:export_failed("{e}"))
+  write_files(@evening, @may_replace_files()) catch e {
+    match e {
+      InTheWay(file) => @open(:replace_files(file.name, then))
+      io.Error(reason) => {
+        @last_export = :unfinished
+        @open(:export_failed("{reason}"))
+      }
+    }
+
     return false
   }
 
+  @evening.was_exported = true
   @last_export = LastExport.of(@evening.entries)
   true
 }
@@ -204,7 +226,13 @@ pub fn App.open(edit self, dialog: Dialog) {
     :add_entries => @draft_list = list_editor([])
     :terms => @draft_list = list_editor(@evening.terms)
     :watched_words => @draft_list = list_editor(@evening.watched_words)
-    :remove | :exported | :export_failed(_) | :quit | :habits(_) | :phrases(_) => {}
+    :remove
+      | :replace_files(..)
+      | :exported
+      | :export_failed(_)
+      | :quit
+      | :habits(_)
+      | :phrases(_) => {}
   }
 }
 
@@ -283,7 +311,13 @@ pub fn App.close_dialog(edit self) {
       changed.watched_words = tidy_lines(@draft_list.text())
       @review_all(changed)
     }
-    :remove | :exported | :export_failed(_) | :quit | :habits(_) | :phrases(_) => {}
+    :remove
+      | :replace_files(..)
+      | :exported
+      | :export_failed(_)
+      | :quit
+      | :habits(_)
+      | :phrases(_) => {}
   }
 }
 

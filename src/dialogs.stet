@@ -2,15 +2,16 @@
 import io
 import extra/term_ui as ui
 import extra/tui { Editor }
-import ./app { App }
+import ./app { AfterExport, App }
 import ./evening { Evening }
 import ./habits { Tally }
 import ./habits_view
+import ./last_export { InTheWay }
 import ./line_breaks
 import ./phrase_list { Row }
 import ./phrase_list_view
 
-pub fn show(edit app: App, export: fn(Evening) fails io.Error) {
+pub fn show(edit app: App, export: fn(Evening, Bool) fails io.Error | InTheWay) {
   dialog = app.dialog else return
   match dialog {
     :add_entries => add_entries(edit app)
@@ -22,6 +23,7 @@ pub fn show(edit app: App, export: fn(Evening) fails io.Error) {
       "Watched words",
       "These are tracked as pet adjectives, besides those the program knows.",
     )
+    :replace_files(example, then) => confirm_replacing(edit app, example, then, export)
     :exported => message(edit app, "Script and slips", export_summary(app))
     :export_failed(reason) => message(
       edit app,
@@ -74,17 +76,49 @@ fn confirm_removal(edit app: App) {
 }
 
 // The focus starts away from the export, so that a stray space or Enter can't overwrite the files.
-fn confirm_quit(edit app: App, export: fn(Evening) fails io.Error) {
+fn confirm_quit(edit app: App, export: fn(Evening, Bool) fails io.Error | InTheWay) {
   ui.dialog("quit", "Export before you quit?", width: :fixed(60), gap: 1, () => {
     ui.text("Exporting replaces the script and slips, with any edits that you've made to them.")
     ui.row(gap: 2, () => {
       if ui.button("just quit", "Quit without exporting") { ui.quit() }
-      if ui.button("export", "Export and quit") and app.export(export) { ui.quit() }
+      if ui.button("export", "Export and quit") { try_export(edit app, :quit, export) }
     })
 
     if ui.is_pressed(:escape, help: "back") { app.close_dialog() }
     ui.key_help()
   })
+}
+
+// Here too, the focus starts away from the export.
+fn confirm_replacing(
+  edit app: App,
+  example: Str,
+  then: AfterExport,
+  export: fn(Evening, Bool) fails io.Error | InTheWay,
+) {
+  ui.dialog("replace", "Replace the files that are there?", width: :fixed(60), gap: 1, () => {
+    ui.text("The folder already has {example}, which may not be this evening's.")
+    ui.text("Exporting replaces or removes it, and any other script or slips there.")
+    ui.row(gap: 2, () => {
+      if ui.button("back", "Go back") { app.close_dialog() }
+      if ui.button("replace", "Replace them") { try_export(edit app, then, export) }
+    })
+
+    if ui.is_pressed(:escape, help: "back") { app.close_dialog() }
+    ui.key_help()
+  })
+}
+
+pub fn try_export(
+  edit app: App,
+  then: AfterExport,
+  export: fn(Evening, Bool) fails io.Error | InTheWay,
+) {
+  if not app.export(then, export) { return }
+  match then {
+    :stay => app.open(:exported)
+    :quit => ui.quit()
+  }
 }
 
 fn edit_list(edit app: App, title: Str, purpose: Str) {

@@ -37,6 +37,9 @@ pub type Evening {
   pub terms: List<Text> = [],
   // Words to track as pet adjectives, besides those that the program knows.
   pub watched_words: List<Text> = [],
+  // Whether an export of this evening has ever finished. The folder's record can't say, since that
+  // may be another evening's. It's none in a file from an earlier version.
+  pub was_exported: Bool? = none,
 }
 
 pub Evening is Json { is_saved = true }
@@ -47,7 +50,7 @@ const starting_terms: List<Text> = [
   "shutter speed", "white balance",
 ]
 
-pub fn Evening.new() -> Evening { Evening { terms: starting_terms } }
+pub fn Evening.new() -> Evening { Evening { terms: starting_terms, was_exported: false } }
 
 pub fn Evening.to_json(self) -> Text { json.pretty(json.encode(self)) }
 

@@ -3,7 +3,7 @@ import io
 import json
 import ./evening { Evening }
 import ./handouts
-import ./last_export { LastExport }
+import ./last_export { InTheWay, LastExport }
 
 // Creates the folder if it's missing, and keeps other copies of the program out of it until the
 // lock is dropped. Two of them would overwrite each other's comments.
@@ -42,7 +42,7 @@ fn read_last_export(folder: Path) -> LastExport {
   saved = io.read(last_export_path(folder)) catch io.Error { reason: :missing, .. } {
     // Earlier versions exported without keeping a record.
     for path in [script_path(folder), sheet_path(folder), slip_path(folder, 0)] {
-      if io.stat(path)?.kind == :file { return :unfinished }
+      if is_file(path) { return :unfinished }
     }
 
     return :untried
@@ -64,7 +64,7 @@ pub fn save_last_export(folder: Path, last_export: LastExport) {
 }
 
 // The old record is withdrawn first, so that it can't outlast the files that it describes.
-pub fn export(folder: Path, evening: Evening) {
+pub fn export(folder: Path, evening: Evening, may_replace: Bool) {
   claim if succeeds { write_handouts returned _ }
 
   // While the files are being replaced, the record says so.
@@ -81,12 +81,35 @@ pub fn export(folder: Path, evening: Evening) {
     record is :unfinished or (record.vouches_for(evening.entries) and write_handouts returned _)
   }
 
-  claim never uses files except [write_handouts, save_last_export]
+  claim never uses files except [files.read, write_handouts, save_last_export]
+
+  if not may_replace and file_in_the_way(folder, evening.entries.size) is some(name) {
+    fail InTheWay { name }
+  }
 
   save_last_export(folder, :unfinished)
   write_handouts(folder, evening)
   save_last_export(folder, LastExport.of(evening.entries))
 }
+
+// Names a file that an export of this many entries would replace or remove, if there is one.
+fn file_in_the_way(folder: Path, entry_count: Size) -> Text? {
+  if is_file(script_path(folder)) { return "script.txt" }
+  if is_file(sheet_path(folder)) { return "slips.html" }
+
+  // On a disk that ignores case, a slip's file may be listed under another spelling.
+  for index in 0..entry_count {
+    if is_file(slip_path(folder, index)) { return "slips/{handouts.slip_name(index)}" }
+  }
+
+  names = io.list_names("{folder}/slips") catch io.Error { reason: :missing | :not_folder, .. } {
+    return none
+  }
+
+  "slips/{try names.first_where(name => handouts.slip_index(name) is not none)}"
+}
+
+fn is_file(path: Path) -> Bool { io.stat(path)?.kind == :file }
 
 // Writes the script and the slips, in place of any from before.
 fn write_handouts(folder: Path, evening: Evening) {

@@ -60,7 +60,7 @@ fn autosave(path: Path, edit state: State) {
 fn run_on_screen(path: Path, edit state: State) -> ui.Ending {
   (ending, received) = terminal.full_screen(time_to_stop, screen => with ScreenIo = screen.io() {
     ui.run(edit state, (edit draft, edit provider) => with ui.View = edit provider {
-      view.show(edit draft.app, evening => folder.export(path, evening))
+      view.show(edit draft.app, (evening, may_replace) => folder.export(path, evening, may_replace))
       autosave(path, edit draft)
     })
   })
@@ -79,9 +79,12 @@ fn run(path: Path) -> ui.Ending {
     fail Failure { message: "can't open the folder: {e}" }
   }
 
-  saved = folder.load(path) catch e { fail Failure { message: "can't read the evening: {e}" } }
+  var saved = folder.load(path) catch e { fail Failure { message: "can't read the evening: {e}" } }
 
-  var state = State { app: App.new(saved, folder.load_last_export(path)), saved }
+  last_export = folder.load_last_export(path)
+  if saved.was_exported is none { saved.was_exported = last_export.is_mostly_of(saved.entries) }
+
+  var state = State { app: App.new(saved, last_export), saved }
   ending = run_on_screen(path, edit state) catch e {
     fail Failure { message: "can't use the terminal: {e}" }
   }

@@ -18,6 +18,9 @@ const ctrl_c = "\x03"
 const just_quit = "\r"
 const export_and_quit = "\t\r"
 
+// This answers an export that can't tell whose the files are.
+const replace_files = "\t\r"
+
 fn write_evening() {
   write_file(
     "club/evening.json",
@@ -126,7 +129,7 @@ test "a script from before exports were recorded is out of date until the next" 
     write_evening()
     write_file("club/script.txt", "1 of 2: Old Pier")
     program = open()
-    expect warns_after(program, []) and not warns_after(program, ["x", escape])
+    expect warns_after(program, []) and not warns_after(program, ["x", replace_files, escape])
     quit(program, ["q"])
   })
 }
@@ -149,7 +152,7 @@ type Step =
 type Exit = quit | ctrl_c | closed_terminal | kill
 
 // Each starts and ends in the reading order.
-fn keys_for(step: Step) -> List<Text> {
+fn keys_for(step: Step, has_export_failed: Bool) -> List<Text> {
   match step {
     :type_letter => ["\rs", escape]
     :erase_letter => ["\r{backspace}", escape]
@@ -159,6 +162,7 @@ fn keys_for(step: Step) -> List<Text> {
     :lengthen_title => ["rs\r"]
     :shorten_title => ["r{backspace}\r"]
     :change_settings => ["+", "tbokeh", escape, "wwow", escape]
+    :export | :fail_to_export if has_export_failed => ["x", replace_files, escape]
     :export | :fail_to_export => ["x", escape]
     :edit_script | :remove_script | :reopen => []
   }
@@ -204,7 +208,7 @@ test "whatever is done, it warns just when it should, and exports only when it's
       before = handouts()
 
       if step is :fail_to_export { block_slips() }
-      for keys in keys_for(step) { press(program, keys, 100ms) }
+      for keys in keys_for(step, has_tried and exported is none) { press(program, keys, 100ms) }
       if step is :fail_to_export { remove_file("club/slips") }
       if step is :reopen {
         leave(program, Exit.all[rng.below(Exit.all.size)], should_warn)
@@ -272,7 +276,7 @@ test "a record that's lost or damaged brings the warning, even with the script g
     remove_file("club/last-export.json")
     if each(false, true) { write_file("club/last-export.json", "shopping list") }
     program = open()
-    expect warns_after(program, []) and not warns_after(program, ["x", escape])
+    expect warns_after(program, []) and not warns_after(program, ["x", replace_files, escape])
     quit(program, ["q"])
   })
 }

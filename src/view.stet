@@ -7,11 +7,12 @@ import ./comment_box
 import ./dialogs
 import ./evening { Evening }
 import ./habits_view
+import ./last_export { InTheWay }
 import ./repeats_view
 import ./styles
 
 // This runs again after every key or timer, so it changes the state only inside a handler.
-pub fn show(edit app: App, export: fn(Evening) fails io.Error) {
+pub fn show(edit app: App, export: fn(Evening, Bool) fails io.Error | InTheWay) {
   summary(app)
   ui.row(() => {
     ui.column(width: :percent(30), () => {
@@ -49,7 +50,7 @@ fn summary(app: App) {
   )
 }
 
-fn reading_order(edit app: App, export: fn(Evening) fails io.Error) {
+fn reading_order(edit app: App, export: fn(Evening, Bool) fails io.Error | InTheWay) {
   ui.panel("Reading order", () => {
     entry_list(edit app)
     if app.entry() is not none { entry_keys(edit app) }
@@ -64,7 +65,7 @@ fn reading_order(edit app: App, export: fn(Evening) fails io.Error) {
       app.select(app.review.next_with_repeats(app.selected))
     }
 
-    if ui.is_pressed(:char('x'), help: "export") and app.export(export) { app.open(:exported) }
+    if ui.is_pressed(:char('x'), help: "export") { dialogs.try_export(edit app, :stay, export) }
 
     if not app.removals.is_empty() and ui.is_pressed(:char('u'), help: "bring back") {
       app.bring_back()

@@ -45,7 +45,7 @@ fn Desk.with_comments(entries: [(Str, Str)]) -> Desk {
 
 fn Desk.frame(edit self) -> Frame {
   @session.render((edit provider) => with ui.View = edit provider {
-    show(edit @app, _ => {})
+    show(edit @app, (_, _) => {})
   })
 }
 

@@ -82,7 +82,7 @@ fn Trial.open(edit rng: random.Rng, min_words: Int, entry_count: Size = 70) -> T
 fn Trial.press(edit self, keys: Str) -> List<List<Run>> {
   @session.send_keys(keys)
   frame = @session.render((edit provider) => with ui.View = edit provider {
-    view.show(edit @app, _ => {})
+    view.show(edit @app, (_, _) => {})
   })
 
   frame.runs()
