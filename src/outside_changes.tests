@@ -1,6 +1,10 @@
 // Runs the real program while something else changes its evening.json.
 import json
-import server/scenarios { HostProcess, read_file, remove_file, write_file }
+import random
+import sim
+import server/scenarios {
+  HostProcess, main_host, read_file, read_file_bytes, remove_file, write_file,
+}
 import ./evening { Evening }
 import ./helpers { has, open, open_spring, press, quit, rename, screen, screen_after, spring }
 import ./main
@@ -94,5 +98,145 @@ test "an evening whose folder has gone is printed, even if it's unchanged" with 
     _ = screen_after(program, ["q"])
     expect program.exit_code() == 1 and printed(program).contains("Nicely seen.")
     expect read_file("club/evening.json") is none and read_file("old/evening.json") == spring
+  })
+}
+
+type Change = nothing | other_evening | not_text | emptied | deleted
+type Trouble = nothing | full_disk | unreadable | folder_away
+
+fn set_trouble(trouble: Trouble, is_on: Bool) {
+  match trouble {
+    :nothing => {}
+    :full_disk => main_host().edit_disk(disk => disk.free_bytes = if is_on { 0 } else { 1 << 20 })
+    :unreadable => main_host().edit_disk(disk => {
+      disk.denied = if is_on { ["club/evening.json"] } else { [] }
+    })
+    :folder_away => if is_on { rename("club", "old") } else { rename("old", "club") }
+  }
+}
+
+// Returns what evening.json now holds, if it has been replaced.
+fn make_change(change: Change, round: Int) -> List<u8>? {
+  contents: List<u8> = match change {
+    :nothing => return none
+    :deleted => {
+      remove_file("club/evening.json")
+      return none
+    }
+    :other_evening => spring.replace("Nicely", "Round {round}").into_bytes()
+    :not_text => concat([[0xff, 0], "\r\n{round}"])
+    :emptied => []
+  }
+
+  write_file("club/evening.json", contents)
+  contents
+}
+
+test "whatever happens to the file, each outside version is kept once, and mine is saved or printed"
+    with scenarios {
+  set_time_limit(120s)
+  rounds = 6
+  var rng = random.new(u64(each(0..40)))
+  scenarios.run(main.main, autostart: false, () => {
+    // The second name is taken from the start.
+    var copies = List.filled<List<u8>?>(rounds + 2, none), made = List<Text>()
+    copies[1] = copy "older".bytes
+    write_file("club/evening-other-2.json", "older")
+    program = open_spring()
+    var comment = "The eye is led."
+
+    for round in 1..=rounds {
+      if make_change(Change.all[rng.below(Change.all.size)], round) is some(outside) {
+        free = copies.find(none) else panic("there's a name for each round")
+        copies[free] = outside
+        made.push("evening-other-{free + 1}.json")
+      }
+
+      if round < rounds {
+        trouble = Trouble.all[rng.below(Trouble.all.size)]
+        before = read_file_bytes("club/evening.json")
+        set_trouble(trouble, true)
+        add_more(program)
+        comment += " More."
+        expect screen(program).contains("Not saved") == (trouble != :nothing)
+        set_trouble(trouble, false)
+        if trouble != :nothing { expect read_file_bytes("club/evening.json") == before }
+
+        press(program, "", 1s)
+        expect not screen(program).contains("Not saved")
+        expect screen(program).contains(made.last() else "evening-other") == not made.is_empty()
+      } else {
+        match rng.below(3) {
+          0 => program.type_text("q")
+          1 => program.type_text(ctrl_c)
+          else => program.signal(:term)
+        }
+
+        expect program.wait_for_exit(1s) is not none
+      }
+
+      expect has("evening.json", "{comment}\"") and has("evening.json", "Nicely seen.")
+      for index, contents in copies {
+        expect read_file_bytes("club/evening-other-{index + 1}.json") == contents
+      }
+    }
+
+    expect printed(program).count("evening-other") == made.size
+    for name in made { expect printed(program).contains(name) }
+  })
+}
+
+test "on the way out, a file that can't be read or kept is left alone, and the evening is printed"
+    with scenarios {
+  scenarios.run(main.main, autostart: false, () => {
+    program = open_spring()
+    write_file("club/evening.json", "half a fi")
+    add_more(program)
+    write_file("club/evening.json", laptop)
+    trouble = each(Trouble.full_disk, Trouble.unreadable)
+    set_trouble(trouble, true)
+    program.type_text("q")
+    expect program.wait_for_exit(1s) == 1
+    set_trouble(trouble, false)
+    expect read_file("club/evening.json") == laptop and other(2) is none
+    expect printed(program).contains("More.") and printed(program).contains("evening-other-1.json")
+  })
+}
+
+test "wherever a save is cut short, the outside version is still in the folder" with scenarios {
+  set_time_limit(120s)
+  scenarios.run(main.main, autostart: false, () => {
+    program = open_spring()
+    write_file("club/evening.json", laptop)
+    simulate(() => press(program, "\rs", 1s))
+    if program.exit_code() is none { program.signal(:kill) }
+    expect read_file("club/evening.json") == laptop or other(1) == laptop or other(2) == laptop
+  })
+}
+
+test "two windows that quit at the same time both leave their evenings in the folder"
+    with scenarios {
+  set_time_limit(120s)
+  scenarios.run(main.main, autostart: false, () => {
+    first = open_spring()
+    rename("club", "old")
+    second = open()
+    _ = screen_after(second, ["Heron", escape])
+
+    last_operation = 40
+    operation = each(1..=last_operation)
+    (_, overlap) = sim.pause_at_file_operation(
+      operation,
+      1m,
+      () => press(first, "\r More.{ctrl_c}", 100ms),
+      _ => second.type_text("\rA patient bird.{ctrl_c}"),
+    )
+
+    if operation == last_operation { expect overlap is none }
+    if overlap is none { second.type_text("\rA patient bird.{ctrl_c}") }
+    expect first.wait_for_exit(1s) == 130 and second.wait_for_exit(1s) == 130
+    for text in ["More.", "A patient bird."] {
+      expect has("evening.json", text) or has("evening-other-1.json", text)
+    }
   })
 }
