@@ -18,6 +18,7 @@ None.
 12. An entry comes back with exactly the title and comment that it had, and no other entry's title or comment changes.
 13. Removing an entry and bringing it straight back leaves the evening just as it was.
 14. An evening's first export never replaces or removes a script or slip without asking.
+15. Saving never destroys comments that came from elsewhere, and when I quit, my evening is on disk or printed.
 
 ## Other rules
 - A word is a stretch of letters and digits. An apostrophe inside one is dropped, even if it's typed as an accent, so "it's" and "it´s" are "its". Any other punctuation separates words, so "well-seen" is "well seen", and "f/2.8" is three words.
@@ -48,8 +49,9 @@ None.
 - Removing an entry asks first. Until quitting, `u` in the reading order brings back the removed entries, the latest first, each at the number that it had. They aren't saved while they're away, so a kill loses them too.
 - An entry comes back with its keeps, except for a phrase that `k` has withdrawn, or has kept for just other entries, while it was away.
 - Changes are saved to evening.json every half second, and on the way out. If that fails, a warning stays until a save works, and if the last one fails, the evening is printed.
+- Saves go to the folder's name as it was given. They don't follow a folder that's renamed, or make a missing one again.
 - What's typed into a dialog is saved only once it's accepted, so a kill loses it. Ctrl-C or a closed terminal accepts it, except in a rename, which leaves the title as it was.
-- An evening.json that can't be understood is refused and left alone. So is an evening that's open in another window.
+- On opening, an evening.json that can't be understood is refused and left alone. So is an evening that's open in another window.
 - Each export is recorded in last-export.json, and fails if it can't be. Handouts whose record is missing or damaged count as out of date. An export that can't write at all, even on the way out, changes nothing on disk, so reopening goes by the export before it.
 - evening.json says whether its evening has ever been exported, since last-export.json may be another evening's. An export replaces files without asking only if it has, and the last export is recorded as finished. A file from an earlier version doesn't say, and counts as exported if it has at least half of the recorded entries, word for word.
 - An export replaces the old script and slips, with any edits made to them by hand, and removes any slips/slip-NNN.txt past the last entry.

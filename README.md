@@ -24,6 +24,24 @@ Each other comment with the same adjective or opening weighs 4 if it's next door
 
 Once you've exported, "Script and slips are out of date" shows on the last row whenever the titles, the comments or their order differ from those last exported, even after you reopen the evening. It goes when you export again, or put things back as they were. After an export that failed or was cut short, or one made by an earlier version, it shows until one succeeds. Terms, watched words, the run length, keeps and your own edits to the exported files make no difference to it. Ctrl-C and a closed terminal never export or ask.
 
+## If evening.json changes while it's open
+A sync or a restore may replace the file. So at every save, and on the way out, anything in it that this window didn't last read or write is first kept beside it, byte for byte, as evening-other-N.json, with the lowest free N. Then your evening is saved. The last row names the latest copy until you quit, and then each copy is named on the terminal.
+
+Nothing is merged. To open a copy, put it in a new folder under the name evening.json:
+
+    mkdir other
+    cp spring-open/evening-other-1.json other/evening.json
+    tmp/main other
+
+A copy that isn't a whole evening is refused, so read that one in a text editor.
+
+A missing evening.json is written again. If the file can't be read or kept, or the folder is missing, nothing is overwritten, and "Not saved" shows until a save works. If it still fails on the way out, the evening is printed.
+
+The limits:
+- Another program's change at the very instant of saving, between the last look at the file and its replacement, can still be lost.
+- The file is looked at only when saving and on the way out. If it's replaced twice in between, just the later version is kept. If it's replaced or deleted, and then the program is killed before it saves, your evening isn't written again.
+- An evening that's printed to a terminal that has been closed is lost.
+
 ## The first export
 If an evening's first export would replace or remove a script.txt, a slips.html or a slips/slip-NNN.txt, it asks first, and names one of them. Enter or Esc goes back with nothing touched, and Tab and then Enter goes ahead. Later exports replace those files without asking, along with any edits of yours. It asks again if it can't tell whose they are, as after a failed export.
 
@@ -99,7 +117,7 @@ The rules:
 - **Bringing back.** A removed entry is set aside whole, with its number. Nothing changes it there, except that `k` takes away its keep of that phrase. Bringing back undoes just the latest removal, once: that very entry returns at that number and is selected, and the other entries, their order and the settings stay as they are. With nothing to bring back, nothing changes. Removing an entry and bringing it straight back leaves the evening just as it was. That quitting forgets the removed entries is only tested.
 - **The export.** If it succeeds, it has saved a slip file for each entry, with exactly its own title and comment. The script has every comment that isn't blank, under its number and title, and slips.html has a box for every slip. It saves no other file but last-export.json, and removes only slips that are numbered past the last entry. The rest is only tested: that a box in slips.html holds its slip's words and no others, that the script and slips.html are in order and have nothing more, that no two slips have the same file name, and that all the old ones are removed.
 - **The out-of-date warning.** It shows unless no export is known of, or the last one finished with exactly these titles and comments in this order. It goes by the record of that export, so it doesn't notice if you change or delete the files. An export marks its record as unfinished before it touches the script or a slip, and as finished only once they've all been written. Noticing that an export failed, reading the record back, the question on quitting, and that nothing is exported unless you ask, are only tested. So is a kill, a power cut or a failing disk during an export.
-- **Saving.** A save counts as done only if writing that very evening succeeded. When it saves, and that the file reads back, are only tested, including with a full disk, a power cut, a kill and a second copy of the program. The program doesn't notice if evening.json is replaced or deleted while the evening is open, and comments can then be lost. So quit before you sync, restore or rename the folder.
+- **Saving.** A save counts as done only if writing that very evening succeeded. When it saves, and that the file reads back, are only tested, including with a full disk, a power cut, a kill and a second copy of the program.
 
 For evenings of seventy comments, src/whole_evening.tests compares each entry's screen, with its marks and highlights, against a plain version that shares no code with the program. It does so after opening, after edits and after keeping, and compares the evening's list too. On smaller evenings, it also does so as entries are removed and brought back.
 

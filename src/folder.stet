@@ -1,4 +1,5 @@
 // The folder that holds one evening.
+import file_changes { Snapshot }
 import io
 import json
 import ./evening { Evening }
@@ -12,25 +13,68 @@ pub fn lock(folder: Path) -> io.Lock {
   io.lock("{folder}/", 0s)
 }
 
-// A file that can't be understood is a failure and not an empty evening, which the next save would
-// write over it.
-pub fn load(folder: Path) -> Evening {
-  saved = io.read(evening_path(folder)) catch io.Error { reason: :missing, .. } {
-    return Evening.new()
-  }
-
-  json.decode_saved<Evening>(saved)
+// What this window knows of evening.json. The lock doesn't keep out a sync or a restore, or another
+// window once the folder has been renamed.
+pub type EveningFile {
+  // What this window last loaded, wrote or kept a copy of. It's frozen because the state is copied
+  // for each key.
+  last_seen: Frozen<List<u8>?> = Frozen.of(none),
+  // A write that fails may still have replaced the file.
+  last_tried: Frozen<List<u8>?> = Frozen.of(none),
+  // The names of the copies that it has made, with the latest last.
+  pub readonly copies: List<Text> = [],
 }
 
-pub fn save(folder: Path, evening: Evening) {
+// A file that can't be understood is a failure and not an empty evening, which the next save would
+// write over it.
+pub fn load(folder: Path) -> (Evening, EveningFile) {
+  saved = io.read(evening_path(folder)) catch io.Error { reason: :missing, .. } {
+    return (Evening.new(), EveningFile {})
+  }
+
+  (json.decode_saved<Evening>(saved), EveningFile { last_seen: Frozen.of(saved) })
+}
+
+// This is false if the file is missing or can't be read.
+pub fn EveningFile.is_as_last_seen(self, folder: Path) -> Bool {
+  contents = io.read(evening_path(folder)) catch _ { return false }
+  @last_seen.value == contents
+}
+
+// Saves the evening, after keeping a copy of anything that came from elsewhere. Fails with
+// `:changed` if the file changes meanwhile.
+pub fn EveningFile.save(edit self, folder: Path, evening: Evening) {
   // No failure is hidden.
   claim if succeeds {
-    any io.save(path, saved, _) returned _ {
+    any Snapshot.replace_if_unchanged(_, path, saved, _) returned _ {
       path == evening_path(folder) and saved == evening.to_json()
     }
   }
 
-  io.save(evening_path(folder), evening.to_json())
+  found = file_changes.snapshot(evening_path(folder))
+  if found.bytes is some(contents) {
+    if @last_seen.value != contents and @last_tried.value != contents {
+      @copies.push(keep_copy(folder, contents))
+    }
+
+    @last_seen = Frozen.of(found.bytes)
+  }
+
+  saved = evening.to_json().into_bytes()
+  @last_tried = Frozen.of(saved)
+  found.replace_if_unchanged(evening_path(folder), saved)
+  @last_seen = @last_tried
+}
+
+// Saves the contents under the first name that's free, and returns that name.
+fn keep_copy(folder: Path, contents: [u8]) -> Text {
+  var number = 0
+  loop {
+    number += 1
+    name = "evening-other-{number}.json"
+    io.save_new("{folder}/{name}", contents) catch io.Error { reason: :exists, .. } { continue }
+    return name
+  }
 }
 
 // A record that can't be read vouches for nothing, and the next export replaces it.

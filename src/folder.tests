@@ -11,11 +11,17 @@ fn evening_with(comment: Str) -> Evening {
   evening
 }
 
+// Saves as a window that has just opened the folder would.
+fn save(folder: Path, evening: Evening) {
+  var file = load(folder).1
+  file.save(folder, evening)
+}
+
 test "an evening reads back as it was saved" (evening: Evening)
     with Fs, Disk, FileInfo, FileControl = FakeDisk.new() {
   io.make_folders("club")
   save("club", evening)
-  expect load("club") == evening
+  expect load("club").0 == evening
 }
 
 test "a long evening reads back whole" with Fs, Disk, FileInfo, FileControl = FakeDisk.new() {
@@ -23,7 +29,7 @@ test "a long evening reads back whole" with Fs, Disk, FileInfo, FileControl = Fa
   evening = evening_of(List.filled(200, comment[..]))
   io.make_folders("club")
   save("club", evening)
-  expect load("club") == evening
+  expect load("club").0 == evening
 }
 
 test "an evening that can't be read isn't taken for a new one"
@@ -40,7 +46,22 @@ test "a power cut during a save leaves the old evening or the new one"
   var allowed: List<Evening> = [evening_with("new")]
   save("club", evening_with("new")) catch _ { allowed.push(evening_with("old")) }
   Disk.restart(each(0..10))
-  expect allowed.has(load("club"))
+  expect allowed.has(load("club").0)
+}
+
+test "a save that fails at any point isn't taken for an outside change by the next"
+    with Fs, Disk, FileInfo, FileControl = FakeDisk.new() {
+  io.make_folders("club")
+  var file = load("club").1
+  file.save("club", evening_with("old"))
+  for comment in ["new", "newer"] {
+    Fs.failing_changes = [each(0..10)]
+    file.save("club", evening_with(comment)) catch _ {}
+  }
+
+  Fs.failing_changes = []
+  file.save("club", evening_with("newest"))
+  expect file.copies == [] and load("club").0 == evening_with("newest")
 }
 
 test "a new export leaves no slip of a removed entry, and leaves other files alone"
@@ -151,6 +172,6 @@ test "an evening from before there were keeps opens with nothing kept"
     with Fs, Disk, FileInfo, FileControl = FakeDisk.new() {
   io.make_folders("club")
   io.save("club/evening.json", `{"entries":[{"title":"Dawn","comment":"Quiet."}],"min_words":4}`)
-  expect load("club").entries == evening_with("Quiet.").entries
-  expect load("club").entries[0].kept.is_empty()
+  expect load("club").0.entries == evening_with("Quiet.").entries
+  expect load("club").0.entries[0].kept.is_empty()
 }

@@ -8,7 +8,7 @@ import terminal
 import extra/term_ui as ui
 import ./app { App }
 import ./evening { Evening }
-import ./folder
+import ./folder { EveningFile }
 import ./view
 
 // Edits a judge's comments for one evening, and shows which phrases they share.
@@ -25,9 +25,9 @@ const time_to_stop = 5s
 
 type Failure { message: LogLine }
 
-// `saved` is the evening that the folder holds. It's none after a save has failed, since that may
-// or may not have replaced the file.
-type State { app: App, saved: Evening? }
+// `saved` is the evening that was last loaded or saved. It's none after a save has failed, since
+// that may or may not have replaced the file.
+type State { app: App, saved: Evening?, file: EveningFile }
 
 fn State.is_saved(self) -> Bool {
   // Any change at all needs a save, even one to the settings.
@@ -40,11 +40,11 @@ fn State.save(edit self, path: Path) {
   // An evening only counts as saved once that very evening has been written.
   claim @is_saved() == succeeds
   claim if succeeds {
-    any folder.save(to, written) returned _ { to == path and written == @app.evening }
+    any EveningFile.save(_, to, written) returned _ { to == path and written == @app.evening }
   }
 
   @saved = none
-  folder.save(path, @app.evening)
+  @file.save(path, @app.evening)
   @saved = @app.evening
 }
 
@@ -53,6 +53,20 @@ fn autosave(path: Path, edit state: State) {
   if not state.is_saved() and ui.every("save", save_interval) {
     state.app.save_failure = none
     state.save(path) catch e { state.app.save_failure = "Not saved: {e}" }
+    state.app.latest_copy = state.file.copies.last()
+  }
+}
+
+fn State.save_on_the_way_out(edit self, path: Path) {
+  if @is_saved() and @file.is_as_last_seen(path) { return }
+
+  // No later save will make up for one that meets another window's.
+  @save(path) catch io.Error { reason: :changed, .. } { @save(path) }
+}
+
+fn print_copies(file: EveningFile) {
+  for name in file.copies {
+    Console.print("Outside changes to evening.json are kept in {name}")
   }
 }
 
@@ -79,22 +93,24 @@ fn run(path: Path) -> ui.Ending {
     fail Failure { message: "can't open the folder: {e}" }
   }
 
-  var saved = folder.load(path) catch e { fail Failure { message: "can't read the evening: {e}" } }
+  (loaded, file) = folder.load(path) catch e {
+    fail Failure { message: "can't read the evening: {e}" }
+  }
 
   last_export = folder.load_last_export(path)
+  var saved = loaded
   if saved.was_exported is none { saved.was_exported = last_export.is_mostly_of(saved.entries) }
 
-  var state = State { app: App.new(saved, last_export), saved }
+  var state = State { app: App.new(saved, last_export), saved, file }
   ending = run_on_screen(path, edit state) catch e {
     fail Failure { message: "can't use the terminal: {e}" }
   }
 
   state.app.leave_dialog()
-  if not state.is_saved() {
-    state.save(path) catch e {
-      Console.print(state.app.evening.to_json())
-      fail Failure { message: "can't save the evening, so it's printed above: {e}" }
-    }
+  state.save_on_the_way_out(path) catch e {
+    Console.print(state.app.evening.to_json())
+    print_copies(state.file)
+    fail Failure { message: "can't save the evening, so it's printed above: {e}" }
   }
 
   // An export that failed on a full disk may not have been able to record that. If this fails too,
@@ -103,6 +119,7 @@ fn run(path: Path) -> ui.Ending {
     folder.save_last_export(path, :unfinished) catch _ {}
   }
 
+  print_copies(state.file)
   ending
 }
 

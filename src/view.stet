@@ -32,13 +32,16 @@ pub fn show(edit app: App, export: fn(Evening, Bool) fails io.Error | InTheWay) 
   if app.save_failure is some(failure) { ui.text(failure, style: styles.warning) }
 
   ui.key_help()
-
-  // This is on the last row, where no dialog covers it.
-  if app.is_export_out_of_date() {
-    ui.text("Script and slips are out of date", style: styles.warning)
-  }
-
+  lasting_warnings(app)
   dialogs.show(edit app, export)
+}
+
+// These share the last row, where no dialog covers them.
+fn lasting_warnings(app: App) {
+  var warnings = List<Text>()
+  if app.is_export_out_of_date() { warnings.push("Script and slips are out of date") }
+  if app.latest_copy is some(name) { warnings.push("Outside changes kept: {name}") }
+  if not warnings.is_empty() { ui.text(warnings.join(" · "), style: styles.warning) }
 }
 
 fn summary(app: App) {

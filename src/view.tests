@@ -415,14 +415,17 @@ test "whatever is pressed, the screen is about the selected entry and is up to d
   }
 }
 
-test "the warning of an old export is whole at 80 by 24, whatever else is on the screen" {
+test "the warnings of an old export and a copy are whole at 80 by 24, whatever else is shown" {
   var evening = evening_of(List.filled(70, "What a lovely crisp sky."[..]))
   evening.terms = List.filled(30, "bokeh")
   evening.watched_words = evening.terms
   var desk = Desk { app: App.new(evening, :unfinished), session: ui.Session.new((80, 24)) }
   desk.app.save_failure = each(none, "Not saved: {"long ".repeat(30)}")
   keys = each("", "\r", "\r\t", "a", "r", "t", "w", "h", "p", "q", delete)
-  expect desk.press([keys]).contains("Script and slips are out of date")
+  desk.app.latest_copy = each(none, "evening-other-999.json")
+  screen = desk.press([keys])
+  expect screen.contains("Script and slips are out of date")
+  if desk.app.latest_copy is some(name) { expect screen.contains("Outside changes kept: {name}") }
 }
 
 test "a screen of any size can be drawn" (columns: u8, rows: u8) {
