@@ -37,8 +37,15 @@ pub fn load(folder: Path) -> (Evening, EveningFile) {
 
 // This is false if the file is missing or can't be read.
 pub fn EveningFile.is_as_last_seen(self, folder: Path) -> Bool {
-  contents = io.read(evening_path(folder)) catch _ { return false }
-  @last_seen.value == contents
+  found = read_again(folder) catch _ { return false }
+  found.bytes is not none and found.bytes == @last_seen.value
+}
+
+fn read_again(folder: Path) -> Snapshot {
+  // Reading a pipe would hang the editor, with the evening neither saved nor printed.
+  path = evening_path(folder)
+  if io.stat(path) is some(stat) and stat.kind != :file { fail io.error(path, :not_file) }
+  file_changes.snapshot(path)
 }
 
 // Saves the evening, after keeping a copy of anything that came from elsewhere. Fails with
@@ -51,7 +58,7 @@ pub fn EveningFile.save(edit self, folder: Path, evening: Evening) {
     }
   }
 
-  found = file_changes.snapshot(evening_path(folder))
+  found = read_again(folder)
   if found.bytes is some(contents) {
     if @last_seen.value != contents and @last_tried.value != contents {
       @copies.push(keep_copy(folder, contents))

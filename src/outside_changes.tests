@@ -1,4 +1,6 @@
 // Runs the real program while something else changes its evening.json.
+import file_details
+import io
 import json
 import random
 import sim
@@ -238,5 +240,25 @@ test "two windows that quit at the same time both leave their evenings in the fo
     for text in ["More.", "A patient bird."] {
       expect has("evening.json", text) or has("evening-other-1.json", text)
     }
+  })
+}
+
+test "a pipe or a folder in the file's place is left alone, and the evening is printed"
+    with scenarios {
+  scenarios.run(main.main, autostart: false, () => {
+    program = open_spring()
+    remove_file("club/evening.json")
+    is_pipe = each(true, false)
+    main_host().run_function(() => {
+      if is_pipe {
+        file_details.make_pipe("club/evening.json", 0o600) catch e { panic("{e}") }
+      } else {
+        io.make_folders("club/evening.json") catch e { panic("{e}") }
+      }
+    })
+
+    program.type_text("q")
+    expect program.wait_for_exit(1s) == 1 and printed(program).contains("Nicely seen.")
+    expect other(1) is none
   })
 }
