@@ -262,3 +262,29 @@ test "a pipe or a folder in the file's place is left alone, and the evening is p
     expect other(1) is none
   })
 }
+
+test "a change during a save is kept too, unless it comes at the very last instant" with scenarios {
+  set_time_limit(120s)
+  scenarios.run(main.main, autostart: false, () => {
+    program = open_spring()
+    press(program, "\r", 1s)
+    var kept = 0, lost = 0
+    loop {
+      operation = kept + lost + 1
+      (_, change) = sim.pause_at_file_operation(
+        operation,
+        1m,
+        () => press(program, "s", 2s),
+        _ => write_file("club/evening.json", "at {operation}"),
+      )
+
+      if change is none { break }
+      press(program, "s", 1s)
+      if other(kept + 1) == "at {operation}" { kept += 1 } else { lost += 1 }
+    }
+
+    // The new file is written and synced before the last look. The rename is five operations later.
+    expect lost <= 5 and kept > 10
+    program.signal(:kill)
+  })
+}
