@@ -114,10 +114,12 @@ The rules:
 - **Habits.** Each of the selected comment's habits is weighed by every other comment that has it, however far away. A use never weighs less for being nearer, and a use next door weighs more than any further off, and is enough for a highlight. Just the habits that weigh 4 or more are highlighted, except where yellow covers them. A word that doesn't count is never a pet adjective, and a watched one such as "eye-catching" is tracked just where all of it appears. Which other words are adjectives, finding openings, the exact weights and the list under `h` are only tested.
 - **Keeping up.** After every change, you're editing the selected entry's comment, and its runs, its habits, its closest comment and all the marks are those of the evening as it now is.
 - **Edits.** Typing changes only the selected entry's comment. Renaming changes no comment and no other entry. Adding, moving or removing an entry keeps every remaining title with its comment. None of those changes the terms, the watched words or the run length, and changing those settings changes no entry. Stopping the program with a dialog open changes no entry that was there. What becomes of a pasted line break is only tested.
+- **Cut text.** Nothing that you do outside a comment changes the text that was cut last. What each key cuts, and that Ctrl-Y puts it in, are only tested.
 - **Bringing back.** A removed entry is set aside whole, with its number. Nothing changes it there, except that `k` takes away its keep of that phrase. Bringing back undoes just the latest removal, once: that very entry returns at that number and is selected, and the other entries, their order and the settings stay as they are. With nothing to bring back, nothing changes. Removing an entry and bringing it straight back leaves the evening just as it was. That quitting forgets the removed entries is only tested.
 - **The export.** If it succeeds, it has saved a slip file for each entry, with exactly its own title and comment. The script has every comment that isn't blank, under its number and title, and slips.html has a box for every slip. It saves no other file but last-export.json, and removes only slips that are numbered past the last entry. The rest is only tested: that a box in slips.html holds its slip's words and no others, that the script and slips.html are in order and have nothing more, that no two slips have the same file name, and that all the old ones are removed.
+- **The first export.** Nothing that you do in the editor makes an evening count as exported, except an export that finishes. An export that hasn't been told that it may replace files writes nothing unless it has found no file at any name that it would write. When it's told so, looking for the slips that it would remove, and judging an evening from an earlier version, are only tested. A file that arrives in the middle of an export isn't noticed.
 - **The out-of-date warning.** It shows unless no export is known of, or the last one finished with exactly these titles and comments in this order. It goes by the record of that export, so it doesn't notice if you change or delete the files. An export marks its record as unfinished before it touches the script or a slip, and as finished only once they've all been written. Noticing that an export failed, reading the record back, the question on quitting, and that nothing is exported unless you ask, are only tested. So is a kill, a power cut or a failing disk during an export.
-- **Saving.** A save counts as done only if writing that very evening succeeded. When it saves, and that the file reads back, are only tested, including with a full disk, a power cut, a kill and a second copy of the program.
+- **Saving.** A save counts as done only if writing that very evening succeeded. Whatever a save finds in evening.json is first copied to a new file, byte for byte, unless this window has itself loaded, copied or tried to write those very bytes. The save on the way out is skipped only if the evening is unchanged, and the file has just been found unchanged too. When it saves, that last look at the file, the copies' names, the warnings, the printing, and that the file reads back, are only tested, including with a full disk, a power cut, a kill and a second copy of the program.
 
 For evenings of seventy comments, src/whole_evening.tests compares each entry's screen, with its marks and highlights, against a plain version that shares no code with the program. It does so after opening, after edits and after keeping, and compares the evening's list too. On smaller evenings, it also does so as entries are removed and brought back.
 

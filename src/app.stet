@@ -64,6 +64,9 @@ pub type App {
   // Nothing but an export changes what's known of the last one.
   claim every method except [export] { identical(@last_export, old @last_export) }
 
+  // Nor can anything else make an evening count as exported.
+  claim every method except [export] { @evening.was_exported == old @evening.was_exported }
+
   // Whatever is done in between, each removed entry's place will be there when its turn comes.
   claim every at, removal in @removals {
     removal.index < @evening.entries.size + @removals.size - at
@@ -134,6 +137,7 @@ fn findings_for(review: Review, index: Size) -> Frozen<Findings> {
 // Makes a change that can affect any comment's findings, such as one to the titles or the terms.
 fn App.review_all(edit self, take changed: Evening) {
   proved require keeps_comments(changed.entries, @evening.entries)
+  proved require changed.was_exported == @evening.was_exported
 
   claim @evening == old changed and @selected == old @selected
 
@@ -192,6 +196,7 @@ pub fn App.export(
   write_files: fn(Evening, Bool) fails io.Error | InTheWay,
 ) -> Bool {
   claim @evening.entries == old @evening.entries and @evening.has_settings_of(old @evening)
+  claim @evening.was_exported == if result { some(true) } else { old @evening.was_exported }
 
   // A question changes nothing. After a failure, no edit can take the warning away.
   claim if result {

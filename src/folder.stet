@@ -58,6 +58,20 @@ pub fn EveningFile.save(edit self, folder: Path, evening: Evening) {
     }
   }
 
+  // What it writes over is something that this window has seen or written, or has just been kept.
+  claim before Snapshot.replace_if_unchanged(replaced, _, _, _) {
+    if replaced.bytes is some(contents) { (old self).knows(contents) or is_kept(contents) }
+  }
+
+  // It comes to know of nothing but its own evening, and what it has kept.
+  claim every contents: List<u8> {
+    if @knows(contents) {
+      (old self).knows(contents) or is_kept(contents) or contents == evening.to_json().bytes
+    }
+  }
+
+  claim never uses files except [files.read, io.save_new, Snapshot.replace_if_unchanged]
+
   found = read_again(folder)
   if found.bytes is some(contents) {
     if @last_seen.value != contents and @last_tried.value != contents {
@@ -71,6 +85,14 @@ pub fn EveningFile.save(edit self, folder: Path, evening: Evening) {
   @last_tried = Frozen.of(saved)
   found.replace_if_unchanged(evening_path(folder), saved)
   @last_seen = @last_tried
+}
+
+spec fn EveningFile.knows(self, contents: List<u8>) -> Bool {
+  @last_seen.value == contents or @last_tried.value == contents
+}
+
+spec fn is_kept(contents: List<u8>) -> Bool {
+  any io.save_new(_, kept, _) returned _ { kept == contents }
 }
 
 // Saves the contents under the first name that's free, and returns that name.
@@ -118,6 +140,11 @@ pub fn save_last_export(folder: Path, last_export: LastExport) {
 pub fn export(folder: Path, evening: Evening, may_replace: Bool) {
   claim if succeeds { write_handouts returned _ }
 
+  // Without leave, it touches nothing unless it has looked, and found nothing in the way.
+  claim before save_last_export(_, _) {
+    may_replace or file_in_the_way(folder, evening.entries.size) returned none
+  }
+
   // While the files are being replaced, the record says so.
   claim before write_handouts(to, written) {
     to == folder
@@ -145,6 +172,13 @@ pub fn export(folder: Path, evening: Evening, may_replace: Bool) {
 
 // Names a file that an export of this many entries would replace or remove, if there is one.
 fn file_in_the_way(folder: Path, entry_count: Size) -> Text? {
+  // It finds nothing only if there's no file at any name that the export will write.
+  claim if succeeds and result is none {
+    is_file(script_path(folder)) returned false
+      and is_file(sheet_path(folder)) returned false
+      and every index in 0..entry_count { is_file(slip_path(folder, index)) returned false }
+  }
+
   if is_file(script_path(folder)) { return "script.txt" }
   if is_file(sheet_path(folder)) { return "slips.html" }
 

@@ -58,6 +58,11 @@ fn autosave(path: Path, edit state: State) {
 }
 
 fn State.save_on_the_way_out(edit self, path: Path) {
+  // It writes the evening, unless that's unchanged and the file has just been found unchanged too.
+  claim if succeeds {
+    State.save returned _ or (old @is_saved() and EveningFile.is_as_last_seen returned true)
+  }
+
   if @is_saved() and @file.is_as_last_seen(path) { return }
 
   // No later save will make up for one that meets another window's.
