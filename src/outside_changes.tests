@@ -288,3 +288,29 @@ test "a change during a save is kept too, unless it comes at the very last insta
     program.signal(:kill)
   })
 }
+
+test "wherever a signal meets a save, both evenings are kept, and each copy is named"
+    with scenarios {
+  set_time_limit(120s)
+  scenarios.run(main.main, autostart: false, () => {
+    program = open_spring()
+    write_file("club/evening.json", laptop)
+
+    last_operation = 40
+    operation = each(1..=last_operation)
+    (_, signal) = sim.pause_at_file_operation(
+      operation,
+      1m,
+      () => press(program, "\r More.", 1s),
+      _ => program.signal(:term),
+    )
+
+    if operation == last_operation { expect signal is none }
+    if signal is none { program.signal(:term) }
+    expect program.wait_for_exit(1s) is not none
+    expect has("evening.json", "More.") and other(1) == laptop
+    for number in 1..=2 {
+      expect printed(program).contains("evening-other-{number}.json") == (other(number) is not none)
+    }
+  })
+}
