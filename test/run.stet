@@ -10,6 +10,7 @@ import extra/tui
 const entry_count = 70
 const escape = "\x1b"
 const end_of_line = "\x05"
+const ctrl_z = "\x1a"
 const delete = "\x1b[3~"
 const page_down = "\x1b[6~"
 
@@ -27,6 +28,16 @@ fn wait_for(terminal: net.Conn, edit screen: tui.Pane, text: Str) {
     output = tasks.limit_waits(10s, () => terminal.next()) catch _ { none }
     _ = screen.push(output else panic("it didn't show {text}, but {screen.frame(0).text()}"))
   }
+}
+
+fn wait_until_saved(text: Str) {
+  for _ in 0..200 {
+    saved = io.read_text("club/evening.json") catch io.Error { reason: :missing, .. } { "" }
+    if saved.contains(text) { return }
+    _ = tasks.sleep(50ms)
+  }
+
+  panic("it wasn't saved")
 }
 
 fn main() {
@@ -62,7 +73,16 @@ fn main() {
   wait_for(terminal, edit screen, "6 words: “The eye is led gently in”")
   terminal.add(escape.bytes)
   wait_for(terminal, edit screen, "quit")
-  terminal.add("x".bytes)
+
+  // Once the last comment is saved, the folder gets a script of the judge's own, and an evening
+  // from elsewhere.
+  wait_until_saved(comment(entry_count))
+  io.save("club/script.txt", "Mine")
+  io.save("club/evening.json", "From the laptop")
+  terminal.add("{ctrl_z}x".bytes)
+  wait_for(terminal, edit screen, "already has script.txt")
+  terminal.add("\t\r".bytes)
+  wait_for(terminal, edit screen, "evening-other-1.json")
   wait_for(terminal, edit screen, "70 slips")
   wait_for(terminal, edit screen, "14 entries still have shared phrases")
   terminal.add("\r".bytes)
@@ -97,6 +117,7 @@ fn main() {
   // Read to the end, since it can't end while the terminal's buffer is full.
   while tasks.limit_waits(10s, () => terminal.next()) is not none {}
   if not exec.wait_for_end(child) is :exited(0) { panic("it didn't end cleanly") }
+  if io.read_text("club/evening-other-1.json") != "From the laptop" { panic("the copy is wrong") }
 
   for number in 1..=entry_count {
     slip = io.read_text("club/slips/slip-{number.zero_pad(3)}.txt")
