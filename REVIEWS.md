@@ -1,4 +1,5 @@
 # Reviews
+Nothing below is still open. The bug and questions 4, 5, 8 and 9 are fixed, and the owner has settled the other questions as the program has them.
 
 ## 2027-01-07, at 5c3ab3d
 I read all the code, and drove the built program in a terminal. I tried:
