@@ -38,7 +38,7 @@ A copy that isn't a whole evening is refused, so read that one in a text editor.
 A missing evening.json is written again. If the file can't be read or kept, or the folder is missing, nothing is overwritten, and "Not saved" shows until a save works. If it still fails on the way out, the evening is printed.
 
 The limits:
-- Another program's change at the very instant of saving, between the last look at the file and its replacement, can still be lost.
+- Another program's change at the very instant of saving, between the last look at the file and its replacement, can still be lost. If that program is still writing the file, the copy has only what it had written by then.
 - The file is looked at only when saving and on the way out. If it's replaced twice in between, just the later version is kept. If it's replaced or deleted, and then the program is killed before it saves, your evening isn't written again.
 - An evening that's printed to a terminal that has been closed is lost.
 
@@ -119,7 +119,7 @@ The rules:
 - **The export.** If it succeeds, it has saved a slip file for each entry, with exactly its own title and comment. The script has every comment that isn't blank, under its number and title, and slips.html has a box for every slip. It saves no other file but last-export.json, and removes only slips that are numbered past the last entry. The rest is only tested: that a box in slips.html holds its slip's words and no others, that the script and slips.html are in order and have nothing more, that no two slips have the same file name, and that all the old ones are removed.
 - **The first export.** Nothing that you do in the editor makes an evening count as exported, except an export that finishes. An export that hasn't been told that it may replace files writes nothing unless it has found no file at any name that it would write. When it's told so, looking for the slips that it would remove, and judging an evening from an earlier version, are only tested. A file that arrives in the middle of an export isn't noticed.
 - **The out-of-date warning.** It shows unless no export is known of, or the last one finished with exactly these titles and comments in this order. It goes by the record of that export, so it doesn't notice if you change or delete the files. An export marks its record as unfinished before it touches the script or a slip, and as finished only once they've all been written. Noticing that an export failed, reading the record back, the question on quitting, and that nothing is exported unless you ask, are only tested. So is a kill, a power cut or a failing disk during an export.
-- **Saving.** A save counts as done only if writing that very evening succeeded. Whatever a save finds in evening.json is first copied to a new file, byte for byte, unless this window has itself loaded, copied or tried to write those very bytes. The save on the way out is skipped only if the evening is unchanged, and the file has just been found unchanged too. When it saves, that last look at the file, the copies' names, the warnings, the printing, and that the file reads back, are only tested, including with a full disk, a power cut, a kill and a second copy of the program.
+- **Saving.** A save counts as done only if writing that very evening succeeded. Before a save writes over what it has found in evening.json, it copies that to a new file, byte for byte, unless this window has itself loaded, copied or tried to write those very bytes. The save on the way out is skipped only if the evening is unchanged, and the file has just been found unchanged too. When it saves, that last look at the file, the copies' names, the warnings, the printing, and that the file reads back, are only tested, including with a full disk, a power cut, a kill and a second copy of the program.
 
 For evenings of seventy comments, src/whole_evening.tests compares each entry's screen, with its marks and highlights, against a plain version that shares no code with the program. It does so after opening, after edits and after keeping, and compares the evening's list too. On smaller evenings, it also does so as entries are removed and brought back.
 

@@ -28,6 +28,12 @@ pub type EveningFile {
 // A file that can't be understood is a failure and not an empty evening, which the next save would
 // write over it.
 pub fn load(folder: Path) -> (Evening, EveningFile) {
+  claim if succeeds {
+    every contents: List<u8> {
+      if result.1.knows(contents) { io.read(evening_path(folder)) returned contents }
+    }
+  }
+
   saved = io.read(evening_path(folder)) catch io.Error { reason: :missing, .. } {
     return (Evening.new(), EveningFile {})
   }
@@ -194,7 +200,13 @@ fn file_in_the_way(folder: Path, entry_count: Size) -> Text? {
   "slips/{try names.first_where(name => handouts.slip_index(name) is not none)}"
 }
 
-fn is_file(path: Path) -> Bool { io.stat(path)?.kind == :file }
+fn is_file(path: Path) -> Bool {
+  claim if succeeds {
+    any io.stat(asked) returned found { asked == path and result == (found?.kind == :file) }
+  }
+
+  io.stat(path)?.kind == :file
+}
 
 // Writes the script and the slips, in place of any from before.
 fn write_handouts(folder: Path, evening: Evening) {
