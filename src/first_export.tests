@@ -174,3 +174,47 @@ test "an evening that an earlier version exported isn't asked about, even if it'
     quit(second, [escape, "q"])
   })
 }
+
+test "an evening from an earlier version counts as exported while half its entries are unchanged"
+    with scenarios {
+  scenarios.run(main.main, autostart: false, () => {
+    quit(open_spring(), ["x", escape, "q"])
+    endings: List<Str> = ["is led.", "please.", "away."]
+    changed = each(2, 3)
+    var older = Text(spring)
+    for ending in endings[..changed] { older = older.replace(ending, "{ending} More.") }
+    write_file("club/evening.json", older)
+
+    program = open()
+    shown = screen_after(program, ["x"])
+    if changed == 2 {
+      expect shown.contains("4 slips") and has("script.txt", "please. More.")
+    } else {
+      expect shown.contains(question) and shown.contains("script.txt")
+      expect not has("script.txt", "More.")
+    }
+
+    program.signal(:kill)
+  })
+}
+
+test "going ahead with an export that then fails doesn't answer for the next one" with scenarios {
+  scenarios.run(main.main, autostart: false, () => {
+    quit(open_spring(), ["q"])
+    for name in ["script.txt", "slips"] { write_file("club/{name}", "Mine") }
+    program = open()
+    asked = screen_after(program, ["q", second_button])
+    expect asked.contains(question) and asked.contains("script.txt")
+    failed = screen_after(program, [second_button])
+    expect failed.contains("Not written") and program.exit_code() is none
+    expect failed.contains("Script and slips are out of date")
+
+    _ = screen_after(program, [escape])
+    remove_file("club/slips")
+    expect screen_after(program, ["x"]).contains(question)
+    exported = screen_after(program, [second_button])
+    expect exported.contains("4 slips") and not exported.contains("out of date")
+    expect has("slips/slip-004.txt", "Frost")
+    quit(program, [escape, "q"])
+  })
+}

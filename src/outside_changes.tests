@@ -5,7 +5,7 @@ import json
 import random
 import sim
 import server/scenarios {
-  HostProcess, main_host, read_file, read_file_bytes, remove_file, write_file,
+  HostProcess, main_host, read_file, read_file_bytes, remove_file, start_command, write_file,
 }
 import ./evening { Evening }
 import ./helpers { has, open, open_spring, press, quit, rename, screen, screen_after, spring }
@@ -47,6 +47,24 @@ test "an evening.json from elsewhere is kept and named, at a save and on the way
 
     second = open()
     expect screen(second).contains("More. More.") and not screen(second).contains("evening-other")
+    quit(second, ["q"])
+  })
+}
+
+test "a copy opens as an evening of its own in a new folder" with scenarios {
+  scenarios.run(main.main, autostart: false, () => {
+    first = open_spring()
+    write_file("club/evening.json", laptop)
+    quit(first, ["q"])
+    write_file("other/evening.json", other(1) else panic("there's no copy"))
+
+    second = start_command("other", has_terminal: true)
+    shown = screen_after(second, ["", "\x1b[B".repeat(3)])
+    expect shown.contains("4. Frost") and shown.contains("From the laptop.")
+    for warning in ["out of date", "Outside changes", "Not saved"] {
+      expect not shown.contains(warning)
+    }
+
     quit(second, ["q"])
   })
 }

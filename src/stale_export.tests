@@ -4,7 +4,7 @@ import json
 import random
 import server/scenarios { HostProcess, main_host, read_file, remove_file, write_file }
 import ./evening { Entry, Evening }
-import ./helpers { has, open, press, quit, screen }
+import ./helpers { has, open, open_spring, press, quit, screen }
 import ./main
 
 const escape = "\x1b"
@@ -131,6 +131,22 @@ test "a script from before exports were recorded is out of date until the next" 
     program = open()
     expect warns_after(program, []) and not warns_after(program, ["x", replace_files, escape])
     quit(program, ["q"])
+  })
+}
+
+test "an evening with no entries left exports an empty script and no slips" with scenarios {
+  scenarios.run(main.main, autostart: false, () => {
+    first = open_spring()
+    expect warns_after(first, ["x", escape, "{delete}\t\r".repeat(4)])
+    expect not warns_after(first, ["x"]) and screen(first).contains("0 slips")
+    expect read_file("club/script.txt") == ""
+    expect has("slips.html", "</style>") and not has("slips.html", "<section>")
+    main_host().run_function(() => { expect io.list_names("club/slips") == [] })
+    quit(first, [escape, "q"])
+
+    second = open()
+    expect screen(second).contains("Add entries")
+    quit(second, [escape, "q"])
   })
 }
 

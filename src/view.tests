@@ -14,6 +14,7 @@ const page_down = "\x1b[6~"
 const delete = "\x1b[3~"
 const backspace = "\x7f"
 const undo = "\x1a"
+const redo = "\x12"
 const down = "\x1b[B"
 const left = "\x1b[D"
 const right = "\x1b[C"
@@ -189,6 +190,16 @@ test "undo takes back this entry's typing, and never reaches another's" {
   expect desk.comments() == ["Quiet", ""]
 }
 
+test "redo puts back what was undone, unless something has been typed since" {
+  var desk = spring_desk()
+  _ = desk.press([down.repeat(3), "\rs", undo])
+  expect desk.comments()[3] == "Nicely seen."
+  _ = desk.press([redo])
+  expect desk.comments()[3] == "Nicely seen.s"
+  _ = desk.press([undo, "x", redo])
+  expect desk.comments()[3] == "Nicely seen.x"
+}
+
 test "Up moves through the rows of a comment that wraps" {
   var desk = Desk(["Dawn"])
   _ = desk.press(["\r", "a".repeat(40), " ", "b".repeat(40), up, "!"])
@@ -284,6 +295,41 @@ test "a title of three words is let off even in small letters" {
   var desk = Desk.with_comments([("Into the Light", ""), ("Old Pier", comment), ("Dawn", comment)])
   screen = desk.press([])
   expect screen.contains("2 ✓ Old Pier") and screen.contains("3 ✓ Dawn")
+}
+
+// The marks that Old Pier and Red Kite get for these comments, once the keys have been pressed.
+fn marks_after(pier: Str, kite: Str, groups: [Str]) -> List<Str> {
+  var desk = Desk.with_comments([("Old Pier", pier), ("Red Kite", kite)])
+  screen = desk.press(groups)
+  marks: List<Str> = ["✓", "!"]
+  marks.filter(
+    mark => screen.contains("1 {mark} Old Pier") and screen.contains("2 {mark} Red Kite")
+  )
+}
+
+test "& isn't the word and, in a run or in a term" {
+  expect marks_after("Good light & shade here.", "Good light and shade here.", []) == ["✓"]
+  comment = "It suits black & white."
+  expect marks_after(comment, comment, ["tblack and white", escape]) == ["!"]
+}
+
+test "an adjective that's listed as a term stops counting in runs too" {
+  comment = "Such a lovely sky."
+  expect marks_after(comment, comment, []) == ["!"]
+  expect marks_after(comment, comment, ["tlovely", escape]) == ["✓"]
+}
+
+test "a term is let off even with a full stop in the middle" {
+  pier = "The swan is pure white. Balance is good."
+  kite = "This bird is pure white. Balance is off."
+  expect marks_after(pier, kite, []) == ["!"]
+  expect marks_after(pier, kite, ["twhite balance", escape]) == ["✓"]
+}
+
+test "a number that's pasted with a title is part of that title" {
+  (pier, kite) = ("See Mist over the Long Water.", "Unlike Mist over the Long Water.")
+  expect marks_after(pier, kite, ["a", pasted("Mist over the Long Water"), escape]) == ["✓"]
+  expect marks_after(pier, kite, ["a", pasted("12 Mist over the Long Water"), escape]) == ["!"]
 }
 
 test "Tab goes to the phrases, and shows the nearest comment that has the selected one" {
@@ -899,6 +945,22 @@ test "text that's cut from one comment can be put into others" {
   expect desk.titles()[3] == "Mist" and desk.comments()[3] == "Here the eye is led away."
   _ = desk.press([undo])
   expect desk.comments()[3] == ""
+}
+
+test "Ctrl-Y in a dialog doesn't put in what was cut from a comment, or lose it" {
+  var desk = spring_desk()
+  _ = desk.press(["\r\x17", escape])
+  expect desk.comments()[0] == "A bright patch in the top left corner. The eye is "
+  before = desk.app.evening
+  for (opening, accepting) in [("r", "\r"), ("a", escape), ("t", escape)] {
+    _ = desk.press([opening, put_in])
+    expect desk.app.dialog is not none
+    _ = desk.press([accepting])
+    expect desk.app.dialog is none and desk.app.evening == before
+  }
+
+  _ = desk.press([down.repeat(3), "\r ", put_in])
+  expect desk.comments()[3] == "Nicely seen. led."
 }
 
 // A lone editor says which keys cut, and what Ctrl-Y then gives.
