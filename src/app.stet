@@ -3,9 +3,10 @@ import io
 import extra/tui { Editor }
 import ./clipboard { Clipboard }
 import ./evening { Entry, Evening, tidy_lines }
+import ./export_permission { Consent, Exporter, InTheWay }
 import ./findings { Findings }
 import ./habits { Tally }
-import ./last_export { InTheWay, LastExport }
+import ./last_export { LastExport }
 import ./phrase_list { Place, Row }
 import ./review { Review }
 import ./runs { MinWords }
@@ -182,19 +183,9 @@ pub fn App.is_export_out_of_date(self) -> Bool {
   @last_export.is_out_of_date(@evening.entries)
 }
 
-// The script and slips are known to be this evening's, or the judge is being asked about them.
-fn App.may_replace_files(self) -> Bool {
-  (@evening.was_exported == true and @last_export is :finished(_))
-    or @dialog is some(:replace_files(..))
-}
-
-// `write_files` writes the script and slips, and is told whether it may replace any. If it doesn't
-// finish, a dialog asks for leave or says what went wrong, and this returns false.
-pub fn App.export(
-  edit self,
-  then: AfterExport,
-  write_files: fn(Evening, Bool) fails io.Error | InTheWay,
-) -> Bool {
+// If the export doesn't finish, a dialog asks for consent or says what went wrong, and this returns
+// false.
+pub fn App.export(edit self, consent: Consent, then: AfterExport, write_files: Exporter) -> Bool {
   claim @evening.entries == old @evening.entries and @evening.has_settings_of(old @evening)
   claim @evening.was_exported == if result { some(true) } else { old @evening.was_exported }
 
@@ -207,7 +198,7 @@ pub fn App.export(
     @last_export is :unfinished
   }
 
-  write_files(@evening, @may_replace_files()) catch e {
+  write_files(@evening, export_permission.decide(consent, @evening, @last_export)) catch e {
     match e {
       InTheWay(file) => @open(:replace_files(file.name, then))
       io.Error(reason) => {

@@ -1,17 +1,15 @@
 // The boxes that open over the main screen.
-import io
 import extra/term_ui as ui
 import extra/tui { Editor }
 import ./app { AfterExport, App }
-import ./evening { Evening }
+import ./export_permission { Consent, Exporter }
 import ./habits { Tally }
 import ./habits_view
-import ./last_export { InTheWay }
 import ./line_breaks
 import ./phrase_list { Row }
 import ./phrase_list_view
 
-pub fn show(edit app: App, export: fn(Evening, Bool) fails io.Error | InTheWay) {
+pub fn show(edit app: App, export: Exporter) {
   dialog = app.dialog else return
   match dialog {
     :add_entries => add_entries(edit app)
@@ -76,12 +74,12 @@ fn confirm_removal(edit app: App) {
 }
 
 // The focus starts away from the export, so that a stray space or Enter can't overwrite the files.
-fn confirm_quit(edit app: App, export: fn(Evening, Bool) fails io.Error | InTheWay) {
+fn confirm_quit(edit app: App, export: Exporter) {
   ui.dialog("quit", "Export before you quit?", width: :fixed(60), gap: 1, () => {
     ui.text("Exporting replaces the script and slips, with any edits that you've made to them.")
     ui.row(gap: 2, () => {
       if ui.button("just quit", "Quit without exporting") { ui.quit() }
-      if ui.button("export", "Export and quit") { try_export(edit app, :quit, export) }
+      if ui.button("export", "Export and quit") { try_export(edit app, :not_asked, :quit, export) }
     })
 
     if ui.is_pressed(:escape, help: "back") { app.close_dialog() }
@@ -90,18 +88,13 @@ fn confirm_quit(edit app: App, export: fn(Evening, Bool) fails io.Error | InTheW
 }
 
 // Here too, the focus starts away from the export.
-fn confirm_replacing(
-  edit app: App,
-  example: Str,
-  then: AfterExport,
-  export: fn(Evening, Bool) fails io.Error | InTheWay,
-) {
+fn confirm_replacing(edit app: App, example: Str, then: AfterExport, export: Exporter) {
   ui.dialog("replace", "Replace the files that are there?", width: :fixed(60), gap: 1, () => {
     ui.text("The folder already has {example}, which may not be this evening's.")
     ui.text("Exporting replaces or removes it, and any other script or slips there.")
     ui.row(gap: 2, () => {
       if ui.button("back", "Go back") { app.close_dialog() }
-      if ui.button("replace", "Replace them") { try_export(edit app, then, export) }
+      if ui.button("replace", "Replace them") { try_export(edit app, :agreed, then, export) }
     })
 
     if ui.is_pressed(:escape, help: "back") { app.close_dialog() }
@@ -109,12 +102,8 @@ fn confirm_replacing(
   })
 }
 
-pub fn try_export(
-  edit app: App,
-  then: AfterExport,
-  export: fn(Evening, Bool) fails io.Error | InTheWay,
-) {
-  if not app.export(then, export) { return }
+pub fn try_export(edit app: App, consent: Consent, then: AfterExport, export: Exporter) {
+  if not app.export(consent, then, export) { return }
   match then {
     :stay => app.open(:exported)
     :quit => ui.quit()

@@ -37,8 +37,8 @@ pub type Evening {
   pub terms: List<Text> = [],
   // Words to track as pet adjectives, besides those that the program knows.
   pub watched_words: List<Text> = [],
-  // Whether an export of this evening has ever finished. The folder's record can't say, since that
-  // may be another evening's. It's none in a file from an earlier version.
+  // Whether an export of this evening has ever finished. It's none only in a file from an earlier
+  // version, until `export_permission.upgrade` has settled it.
   pub was_exported: Bool? = none,
 }
 

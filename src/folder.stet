@@ -3,8 +3,9 @@ import file_changes { Snapshot }
 import io
 import json
 import ./evening { Evening }
+import ./export_permission { InTheWay, Permission }
 import ./handouts
-import ./last_export { InTheWay, LastExport }
+import ./last_export { LastExport }
 
 // Creates the folder if it's missing, and keeps other copies of the program out of it until the
 // lock is dropped. Two of them would overwrite each other's comments.
@@ -143,12 +144,12 @@ pub fn save_last_export(folder: Path, last_export: LastExport) {
 }
 
 // The old record is withdrawn first, so that it can't outlast the files that it describes.
-pub fn export(folder: Path, evening: Evening, may_replace: Bool) {
+pub fn export(folder: Path, evening: Evening, permission: Permission) {
   claim if succeeds { write_handouts returned _ }
 
-  // Without leave, it touches nothing unless it has looked, and found nothing in the way.
+  // Without permission, it touches nothing unless it has looked, and found nothing in the way.
   claim before save_last_export(_, _) {
-    may_replace or file_in_the_way(folder, evening.entries.size) returned none
+    permission is :may_replace or file_in_the_way(folder, evening.entries.size) returned none
   }
 
   // While the files are being replaced, the record says so.
@@ -167,7 +168,7 @@ pub fn export(folder: Path, evening: Evening, may_replace: Bool) {
 
   claim never uses files except [files.read, write_handouts, save_last_export]
 
-  if not may_replace and file_in_the_way(folder, evening.entries.size) is some(name) {
+  if permission is :must_ask and file_in_the_way(folder, evening.entries.size) is some(name) {
     fail InTheWay { name }
   }
 
@@ -185,19 +186,28 @@ fn file_in_the_way(folder: Path, entry_count: Size) -> Text? {
       and every index in 0..entry_count { is_file(slip_path(folder, index)) returned false }
   }
 
-  if is_file(script_path(folder)) { return "script.txt" }
-  if is_file(sheet_path(folder)) { return "slips.html" }
+  if is_file(script_path(folder)) { return name_of(script_path(folder)) }
+  if is_file(sheet_path(folder)) { return name_of(sheet_path(folder)) }
 
   // On a disk that ignores case, a slip's file may be listed under another spelling.
   for index in 0..entry_count {
-    if is_file(slip_path(folder, index)) { return "slips/{handouts.slip_name(index)}" }
+    if is_file(slip_path(folder, index)) { return name_of_slip(folder, index) }
   }
 
-  names = io.list_names("{folder}/slips") catch io.Error { reason: :missing | :not_folder, .. } {
+  names = io.list_names(slips_path(folder)) catch io.Error { reason: :missing | :not_folder, .. } {
     return none
   }
 
-  "slips/{try names.first_where(name => handouts.slip_index(name) is not none)}"
+  index = try names.filter_map(name => handouts.slip_index(name)).first()
+  name_of_slip(folder, index)
+}
+
+fn name_of(path: Path) -> Text {
+  "{path.name() else panic("a handout's path ends in a name")}"
+}
+
+fn name_of_slip(folder: Path, index: Size) -> Text {
+  "{name_of(slips_path(folder))}/{name_of(slip_path(folder, index))}"
 }
 
 fn is_file(path: Path) -> Bool {
@@ -246,11 +256,11 @@ fn write_handouts(folder: Path, evening: Evening) {
   io.save(script_path(folder), handouts.script(evening.entries))
   io.save(sheet_path(folder), handouts.slip_sheet(slips).text())
 
-  io.make_folders("{folder}/slips")
+  io.make_folders(slips_path(folder))
   for index, slip in slips { io.save(slip_path(folder, index), slip) }
 
   // These are left from when there were more entries.
-  for name in io.list_names("{folder}/slips") {
+  for name in io.list_names(slips_path(folder)) {
     if handouts.slip_index(name) is some(index) and index >= slips.size {
       io.remove(slip_path(folder, index))
     }
@@ -264,5 +274,7 @@ fn last_export_path(folder: Path) -> Path { "{folder}/last-export.json" }
 fn script_path(folder: Path) -> Path { "{folder}/script.txt" }
 
 fn sheet_path(folder: Path) -> Path { "{folder}/slips.html" }
+
+fn slips_path(folder: Path) -> Path { "{folder}/slips" }
 
 fn slip_path(folder: Path, index: Size) -> Path { "{folder}/slips/{handouts.slip_name(index)}" }

@@ -71,11 +71,11 @@ test "a new export leaves no slip of a removed entry, and leaves other files alo
   evening.set_comment(1, "Cold.")
   io.make_folders("club/slips")
   io.save("club/slips/notes.txt", "mine")
-  export("club", evening, may_replace: true)
+  export("club", evening, :may_replace)
   expect io.list_names("club/slips") == ["notes.txt", "slip-001.txt", "slip-002.txt"]
 
   evening.remove(0)
-  export("club", evening, may_replace: true)
+  export("club", evening, :may_replace)
   expect io.list_names("club/slips") == ["notes.txt", "slip-001.txt"]
   expect io.read_text("club/slips/slip-001.txt") == "../Frost\n\nCold.\n"
   expect not io.read_text("club/slips.html").contains("Quiet.")
@@ -85,7 +85,7 @@ test "a whole evening's script, sheet and slips each have every comment once, in
     with Fs, Disk, FileInfo, FileControl = FakeDisk.new() {
   comments = List.filled_by(70, index => "On {index}. ".repeat(200))
   io.make_folders("club")
-  export("club", evening_of(comments.map(comment => comment[..])), may_replace: false)
+  export("club", evening_of(comments.map(comment => comment[..])), :must_ask)
 
   var parts = List<Text>(), boxes = ""
   for index, comment in comments {

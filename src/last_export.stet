@@ -14,9 +14,6 @@ pub type LastExport =
 
 pub LastExport is Json { is_saved = true }
 
-// An export didn't begin, because it would have replaced or removed this file without leave.
-pub data InTheWay { name: Text }
-
 // The record of an export that has written all of these entries.
 pub fn LastExport.of(entries: [Entry]) -> LastExport {
   claim result.vouches_for(entries)
@@ -35,16 +32,6 @@ pub fn LastExport.is_out_of_date(self, entries: [Entry]) -> Bool {
       exported.value[index].title != entry.title or exported.value[index].comment != entry.comment
     }
   }
-}
-
-// Whether at least half of the exported entries are among these, word for word.
-pub fn LastExport.is_mostly_of(self, entries: [Entry]) -> Bool {
-  :finished(exported) = self else return false
-  unchanged = exported.value.count(written => {
-    entries.any(entry => entry.title == written.title and entry.comment == written.comment)
-  })
-
-  unchanged > 0 and 2 * unchanged >= exported.value.size
 }
 
 // The export finished with exactly these titles and comments, in this order.

@@ -8,6 +8,7 @@ import terminal
 import extra/term_ui as ui
 import ./app { App }
 import ./evening { Evening }
+import ./export_permission
 import ./folder { EveningFile }
 import ./view
 
@@ -79,7 +80,7 @@ fn print_copies(file: EveningFile) {
 fn run_on_screen(path: Path, edit state: State) -> ui.Ending {
   (ending, received) = terminal.full_screen(time_to_stop, screen => with ScreenIo = screen.io() {
     ui.run(edit state, (edit draft, edit provider) => with ui.View = edit provider {
-      view.show(edit draft.app, (evening, may_replace) => folder.export(path, evening, may_replace))
+      view.show(edit draft.app, (evening, permission) => folder.export(path, evening, permission))
       autosave(path, edit draft)
     })
   })
@@ -104,7 +105,7 @@ fn run(path: Path) -> ui.Ending {
 
   last_export = folder.load_last_export(path)
   var saved = loaded
-  if saved.was_exported is none { saved.was_exported = last_export.is_mostly_of(saved.entries) }
+  export_permission.upgrade(edit saved, last_export)
 
   var state = State { app: App.new(saved, last_export), saved, file }
   ending = run_on_screen(path, edit state) catch e {

@@ -1,18 +1,16 @@
 // What the screen shows, and what each key does.
-import io
 import extra/term_ui as ui
 import extra/tui { Run }
 import ./app { App }
 import ./comment_box
 import ./dialogs
-import ./evening { Evening }
+import ./export_permission { Exporter }
 import ./habits_view
-import ./last_export { InTheWay }
 import ./repeats_view
 import ./styles
 
 // This runs again after every key or timer, so it changes the state only inside a handler.
-pub fn show(edit app: App, export: fn(Evening, Bool) fails io.Error | InTheWay) {
+pub fn show(edit app: App, export: Exporter) {
   summary(app)
   ui.row(() => {
     ui.column(width: :percent(30), () => {
@@ -53,7 +51,7 @@ fn summary(app: App) {
   )
 }
 
-fn reading_order(edit app: App, export: fn(Evening, Bool) fails io.Error | InTheWay) {
+fn reading_order(edit app: App, export: Exporter) {
   ui.panel("Reading order", () => {
     entry_list(edit app)
     if app.entry() is not none { entry_keys(edit app) }
@@ -68,7 +66,9 @@ fn reading_order(edit app: App, export: fn(Evening, Bool) fails io.Error | InThe
       app.select(app.review.next_with_repeats(app.selected))
     }
 
-    if ui.is_pressed(:char('x'), help: "export") { dialogs.try_export(edit app, :stay, export) }
+    if ui.is_pressed(:char('x'), help: "export") {
+      dialogs.try_export(edit app, :not_asked, :stay, export)
+    }
 
     if not app.removals.is_empty() and ui.is_pressed(:char('u'), help: "bring back") {
       app.bring_back()

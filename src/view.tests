@@ -1,6 +1,7 @@
 // These tests type into the view with no terminal.
 import json
 import extra/tui { Frame }
+import ./evening { Evening }
 import ./findings { Findings }
 import ./handouts
 import ./helpers { evening_of, spring }
