@@ -9,6 +9,7 @@ import extra/term_ui as ui
 import ./app { App }
 import ./evening { Evening }
 import ./export_permission
+import ./exporting
 import ./folder { EveningFile }
 import ./view
 
@@ -80,7 +81,10 @@ fn print_copies(file: EveningFile) {
 fn run_on_screen(path: Path, edit state: State) -> ui.Ending {
   (ending, received) = terminal.full_screen(time_to_stop, screen => with ScreenIo = screen.io() {
     ui.run(edit state, (edit draft, edit provider) => with ui.View = edit provider {
-      view.show(edit draft.app, (evening, permission) => folder.export(path, evening, permission))
+      view.show(
+        edit draft.app,
+        (evening, permission) => exporting.export(path, evening, permission),
+      )
       autosave(path, edit draft)
     })
   })
@@ -103,7 +107,7 @@ fn run(path: Path) -> ui.Ending {
     fail Failure { message: "can't read the evening: {e}" }
   }
 
-  last_export = folder.load_last_export(path)
+  last_export = exporting.load_last_export(path)
   var saved = loaded
   export_permission.upgrade(edit saved, last_export)
 
@@ -119,12 +123,7 @@ fn run(path: Path) -> ui.Ending {
     fail Failure { message: "can't save the evening, so it's printed above: {e}" }
   }
 
-  // An export that failed on a full disk may not have been able to record that. If this fails too,
-  // the record that's left is still true of the files.
-  if state.app.last_export is :unfinished {
-    folder.save_last_export(path, :unfinished) catch _ {}
-  }
-
+  exporting.record_any_failure(path, state.app.last_export)
   print_copies(state.file)
   ending
 }
