@@ -51,10 +51,6 @@ pub type App {
   // What has been typed into the dialog, which is a new title or a list.
   pub draft_title: Text = "",
   pub draft_list: Editor = Editor.new([]),
-  // This is shown until a save succeeds.
-  pub save_failure: Text? = none,
-  // The name of the latest copy that a save has kept of an evening.json from elsewhere.
-  pub latest_copy: Text? = none,
 }
   // All that's shown is about the selected entry, in the evening as it is now.
   claim @selected == 0 or @selected < @evening.entries.size

@@ -7,10 +7,8 @@ import screen_io { ScreenIo }
 import terminal
 import extra/term_ui as ui
 import ./app { App }
-import ./evening { Evening }
-import ./export_permission
 import ./exporting
-import ./folder { EveningFile }
+import ./saving { EveningFile }
 import ./view
 
 // Edits a judge's comments for one evening, and shows which phrases they share.
@@ -20,72 +18,40 @@ data Options {
 
 Options is cli.Cli { folder as "FOLDER" }
 
-const save_interval = 500ms
-
 // How long the program has to finish after a signal such as SIGTERM.
 const time_to_stop = 5s
 
 type Failure { message: LogLine }
 
-// `saved` is the evening that was last loaded or saved. It's none after a save has failed, since
-// that may or may not have replaced the file.
-type State { app: App, saved: Evening?, file: EveningFile }
+type State { app: App, file: EveningFile }
 
-fn State.is_saved(self) -> Bool {
-  // Any change at all needs a save, even one to the settings.
-  claim result == (@saved == @app.evening)
+fn lock(folder: Path) -> io.Lock {
+  saving.lock(folder) catch e {
+    if e.reason is :busy {
+      fail Failure { message: "that evening is open in another window" }
+    }
 
-  @saved is some(saved) and saved == @app.evening
-}
-
-fn State.save(edit self, path: Path) {
-  // An evening only counts as saved once that very evening has been written.
-  claim @is_saved() == succeeds
-  claim if succeeds {
-    any EveningFile.save(_, to, written) returned _ { to == path and written == @app.evening }
-  }
-
-  @saved = none
-  @file.save(path, @app.evening)
-  @saved = @app.evening
-}
-
-// Writing goes on after a failure, with a warning, and the save is tried again.
-fn autosave(path: Path, edit state: State) {
-  if not state.is_saved() and ui.every("save", save_interval) {
-    state.app.save_failure = none
-    state.save(path) catch e { state.app.save_failure = "Not saved: {e}" }
-    state.app.latest_copy = state.file.copies.last()
+    fail Failure { message: "can't open the folder: {e}" }
   }
 }
 
-fn State.save_on_the_way_out(edit self, path: Path) {
-  // It writes the evening, unless that's unchanged and the file has just been found unchanged too.
-  claim if succeeds {
-    State.save returned _ or (old @is_saved() and EveningFile.is_as_last_seen returned true)
+fn open(folder: Path) -> State {
+  (evening, last_export, file) = saving.open(folder) catch e {
+    fail Failure { message: "can't read the evening: {e}" }
   }
 
-  if @is_saved() and @file.is_as_last_seen(path) { return }
-
-  // No later save will make up for one that meets another window's.
-  @save(path) catch io.Error { reason: :changed, .. } { @save(path) }
-}
-
-fn print_copies(file: EveningFile) {
-  for name in file.copies {
-    Console.print("Outside changes to evening.json are kept in {name}")
-  }
+  State { app: App.new(evening, last_export), file }
 }
 
 // Takes over the terminal, runs the view until it ends, and then puts the terminal back.
-fn run_on_screen(path: Path, edit state: State) -> ui.Ending {
+fn run_on_screen(folder: Path, edit state: State) -> ui.Ending {
   (ending, received) = terminal.full_screen(time_to_stop, screen => with ScreenIo = screen.io() {
     ui.run(edit state, (edit draft, edit provider) => with ui.View = edit provider {
-      view.show(
-        edit draft.app,
-        (evening, permission) => exporting.export(path, evening, permission),
-      )
-      autosave(path, edit draft)
+      view.show(edit draft.app, draft.file.status(), (evening, permission) => {
+        exporting.export(folder, evening, permission)
+      })
+
+      draft.file.autosave(folder, draft.app.evening)
     })
   })
 
@@ -94,37 +60,24 @@ fn run_on_screen(path: Path, edit state: State) -> ui.Ending {
   ending
 }
 
-fn run(path: Path) -> ui.Ending {
-  _lock = folder.lock(path) catch e {
-    if e.reason is :busy {
-      fail Failure { message: "that evening is open in another window" }
-    }
-
-    fail Failure { message: "can't open the folder: {e}" }
-  }
-
-  (loaded, file) = folder.load(path) catch e {
-    fail Failure { message: "can't read the evening: {e}" }
-  }
-
-  last_export = exporting.load_last_export(path)
-  var saved = loaded
-  export_permission.upgrade(edit saved, last_export)
-
-  var state = State { app: App.new(saved, last_export), saved, file }
-  ending = run_on_screen(path, edit state) catch e {
-    fail Failure { message: "can't use the terminal: {e}" }
-  }
-
+fn close(folder: Path, edit state: State) {
   state.app.leave_dialog()
-  state.save_on_the_way_out(path) catch e {
-    Console.print(state.app.evening.to_json())
-    print_copies(state.file)
+  state.file.save_or_print(folder, state.app.evening) catch e {
     fail Failure { message: "can't save the evening, so it's printed above: {e}" }
   }
 
-  exporting.record_any_failure(path, state.app.last_export)
-  print_copies(state.file)
+  exporting.record_any_failure(folder, state.app.last_export)
+  state.file.print_copies()
+}
+
+fn run(folder: Path) -> ui.Ending {
+  _lock = lock(folder)
+  var state = open(folder)
+  ending = run_on_screen(folder, edit state) catch e {
+    fail Failure { message: "can't use the terminal: {e}" }
+  }
+
+  close(folder, edit state)
   ending
 }
 

@@ -2,6 +2,7 @@
 import sockets { FakeSignals }
 import system { FakeDisk, FakeEnv, FakeLog, FakeStdin, FakeStdout }
 import unix { FakeTerminal, SignalKind }
+import ./evening { Evening }
 
 with Env = FakeEnv { vars: Map(), arguments: ["club"] },
   Fs, Disk, FileInfo, FileControl = FakeDisk.new(),
@@ -12,7 +13,7 @@ with Env = FakeEnv { vars: Map(), arguments: ["club"] },
   Terminal = FakeTerminal.new()
 
 fn saved_entries() -> List<Text> {
-  folder.load("club").0.entries.map(entry => "{entry.title}: {entry.comment}")
+  saving.load("club").0.entries.map(entry => "{entry.title}: {entry.comment}")
 }
 
 // Adds two entries, and leaves the cursor in the first one's comment.
@@ -63,7 +64,7 @@ test "Ctrl-C backs out of a rename, but keeps a term" {
   expect main() == 130 and saved_entries() == ["Old Pier: "]
 
   Stdin.after(1s, "tbokeh\x03")
-  expect main() == 130 and folder.load("club").0.terms.last() == "bokeh"
+  expect main() == 130 and saving.load("club").0.terms.last() == "bokeh"
 }
 
 test "whatever is open, Ctrl-C or a signal leaves the evening as Esc would have" {
@@ -84,7 +85,7 @@ test "whatever is open, Ctrl-C or a signal leaves the evening as Esc would have"
     }
 
     _ = main()
-    saved.push(folder.load("club").0)
+    saved.push(saving.load("club").0)
   }
 
   expect saved[1] == saved[0]

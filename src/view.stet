@@ -7,10 +7,11 @@ import ./dialogs
 import ./export_permission { Exporter }
 import ./habits_view
 import ./repeats_view
+import ./saving { SaveStatus }
 import ./styles
 
 // This runs again after every key or timer, so it changes the state only inside a handler.
-pub fn show(edit app: App, export: Exporter) {
+pub fn show(edit app: App, saves: SaveStatus, export: Exporter) {
   summary(app)
   ui.row(() => {
     ui.column(width: :percent(30), () => {
@@ -27,18 +28,18 @@ pub fn show(edit app: App, export: Exporter) {
   // A Ctrl-Z that nothing takes would suspend the program.
   _ = ui.is_pressed(:char('z'), mods: :ctrl)
 
-  if app.save_failure is some(failure) { ui.text(failure, style: styles.warning) }
+  if saves.failure is some(reason) { ui.text("Not saved: {reason}", style: styles.warning) }
 
   ui.key_help()
-  lasting_warnings(app)
+  lasting_warnings(app, saves)
   dialogs.show(edit app, export)
 }
 
 // These share the last row, where no dialog covers them.
-fn lasting_warnings(app: App) {
+fn lasting_warnings(app: App, saves: SaveStatus) {
   var warnings = List<Text>()
   if app.is_export_out_of_date() { warnings.push("Script and slips are out of date") }
-  if app.latest_copy is some(name) { warnings.push("Outside changes kept: {name}") }
+  if saves.latest_copy is some(name) { warnings.push("Outside changes kept: {name}") }
   if not warnings.is_empty() { ui.text(warnings.join(" · "), style: styles.warning) }
 }
 

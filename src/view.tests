@@ -22,7 +22,7 @@ const right = "\x1b[C"
 const wheel_down = "\x1b[<65;5;4M"  // over the reading order
 const escape = "\x1b"
 
-type Desk { app: App, session: ui.Session }
+type Desk { app: App, session: ui.Session, saves: SaveStatus = SaveStatus {} }
 
 // Opens an evening that has these titles.
 fn Desk.new(titles: [Str]) -> Desk {
@@ -47,7 +47,7 @@ fn Desk.with_comments(entries: [(Str, Str)]) -> Desk {
 
 fn Desk.frame(edit self) -> Frame {
   @session.render((edit provider) => with ui.View = edit provider {
-    show(edit @app, (_, _) => {})
+    show(edit @app, @saves, (_, _) => {})
   })
 }
 
@@ -467,12 +467,12 @@ test "the warnings of an old export and a copy are whole at 80 by 24, whatever e
   evening.terms = List.filled(30, "bokeh")
   evening.watched_words = evening.terms
   var desk = Desk { app: App.new(evening, :unfinished), session: ui.Session.new((80, 24)) }
-  desk.app.save_failure = each(none, "Not saved: {"long ".repeat(30)}")
+  desk.saves.failure = each(none, "long ".repeat(30))
   keys = each("", "\r", "\r\t", "a", "r", "t", "w", "h", "p", "q", delete)
-  desk.app.latest_copy = each(none, "evening-other-999.json")
+  desk.saves.latest_copy = each(none, "evening-other-999.json")
   screen = desk.press([keys])
   expect screen.contains("Script and slips are out of date")
-  if desk.app.latest_copy is some(name) { expect screen.contains("Outside changes kept: {name}") }
+  if desk.saves.latest_copy is some(name) { expect screen.contains("Outside changes kept: {name}") }
 }
 
 test "a screen of any size can be drawn" (columns: u8, rows: u8) {

@@ -7,6 +7,7 @@ import extra/tui { Run }
 import ./app { App }
 import ./evening { Evening }
 import ./plain_screen { Picture, PlainEvening, PlainScreen, Token, numbers, tagged }
+import ./saving { SaveStatus }
 import ./styles
 import ./view
 
@@ -82,7 +83,7 @@ fn Trial.open(edit rng: random.Rng, min_words: Int, entry_count: Size = 70) -> T
 fn Trial.press(edit self, keys: Str) -> List<List<Run>> {
   @session.send_keys(keys)
   frame = @session.render((edit provider) => with ui.View = edit provider {
-    view.show(edit @app, (_, _) => {})
+    view.show(edit @app, SaveStatus {}, (_, _) => {})
   })
 
   frame.runs()
