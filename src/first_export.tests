@@ -2,14 +2,10 @@
 import io
 import server/scenarios { HostProcess, main_host, read_file, remove_file, write_file }
 import ./helpers { has, open, open_spring, quit, rename, screen_after, spring }
+import ./helpers/keyboard { ctrl_c, down, escape, first_button, second_button }
 import ./main
 
-const escape = "\x1b"
 const question = "Replace the files that are there?"
-
-// These choose a dialog's first button, and its second.
-const first_button = "\r"
-const second_button = "\t\r"
 
 test "the first x asks about the judge's own files, even after reopening, and later ones don't"
     with scenarios {
@@ -147,7 +143,7 @@ test "however an evening came to its folder, just its first export there asks ab
     }
 
     // It's still the same evening with every entry changed.
-    _ = screen_after(program, ["x", second_button, escape, "r II\r\x1b[B".repeat(4)])
+    _ = screen_after(program, ["x", second_button, escape, "r II\r{down}".repeat(4)])
     if is_reopened { program = reopen(program) }
     expect not screen_after(program, ["x"]).contains(question) and has("script.txt", "Frost II")
     quit(program, [escape, "q"])
@@ -155,7 +151,7 @@ test "however an evening came to its folder, just its first export there asks ab
 }
 
 fn reopen(program: HostProcess) -> HostProcess {
-  program.type_text("\x03")
+  program.type_text(ctrl_c)
   expect program.wait_for_exit(1s) == 130
   open()
 }
@@ -168,7 +164,7 @@ test "an evening that an earlier version exported isn't asked about, even if it'
     // That version wrote the same record, and left evening.json as it was.
     write_file("club/evening.json", spring.replace("Nicely", each("Nicely", "Well")))
     first = open()
-    _ = screen_after(first, ["r II\r\x1b[B".repeat(each(0, 4))])
+    _ = screen_after(first, ["r II\r{down}".repeat(each(0, 4))])
     second = reopen(first)
     expect screen_after(second, ["x"]).contains("4 slips")
     quit(second, [escape, "q"])

@@ -9,10 +9,9 @@ import server/scenarios {
 }
 import ./evening { Evening }
 import ./helpers { has, open, open_spring, press, quit, rename, screen, screen_after, spring }
+import ./helpers/keyboard { ctrl_c, down, escape }
 import ./main
 
-const escape = "\x1b"
-const ctrl_c = "\x03"
 const laptop: Text = spring.replace("Nicely seen.", "From the laptop.")
 
 fn other(number: Int) -> Text? { read_file("club/evening-other-{number}.json") }
@@ -59,7 +58,7 @@ test "a copy opens as an evening of its own in a new folder" with scenarios {
     write_file("other/evening.json", other(1) else panic("there's no copy"))
 
     second = start_command("other", has_terminal: true)
-    shown = screen_after(second, ["", "\x1b[B".repeat(3)])
+    shown = screen_after(second, ["", down.repeat(3)])
     expect shown.contains("4. Frost") and shown.contains("From the laptop.")
     for warning in ["out of date", "Outside changes", "Not saved"] {
       expect not shown.contains(warning)

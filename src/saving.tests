@@ -2,6 +2,7 @@ import system { FakeDisk }
 import tasks
 import server/scenarios { HostProcess, becomes_true, main_host, read_file, start_command }
 import ./helpers { evening_of, press, screen }
+import ./helpers/keyboard { escape }
 import ./main
 
 fn evening_with(comment: Str) -> Evening {
@@ -84,7 +85,7 @@ test "a second copy is turned away, and a kill loses nothing typed a second befo
 fn start_writing() -> HostProcess {
   program = start_command("club", has_terminal: true)
   expect becomes_true(1s, () => program.terminal_output().contains("Add entries"))
-  for keys in ["Dawn\x1b", "\r"] { press(program, keys, 1s) }
+  for keys in ["Dawn{escape}", "\r"] { press(program, keys, 1s) }
   program
 }
 
@@ -107,12 +108,12 @@ test "typing that never pauses is saved as it goes" with scenarios {
 test "a change to the settings alone is saved too" with scenarios {
   scenarios.run(main.main, autostart: false, () => {
     program = start_writing()
-    press(program, "\x1b", 1s)
+    press(program, escape, 1s)
     press(program, "+", 1s)
     expect saved_evening().min_words == 5
-    press(program, "tbokeh\x1b", 1s)
+    press(program, "tbokeh{escape}", 1s)
     expect saved_evening().terms.last() == "bokeh"
-    press(program, "wwow\x1b", 1s)
+    press(program, "wwow{escape}", 1s)
     expect saved_evening().watched_words == ["wow"]
     program.signal(:kill)
   })

@@ -5,21 +5,10 @@ import random
 import server/scenarios { HostProcess, main_host, read_file, remove_file, write_file }
 import ./evening { Entry, Evening }
 import ./helpers { has, open, open_spring, press, quit, screen }
+import ./helpers/keyboard {
+  backspace, ctrl_c, delete, down, escape, first_button, home, remove, second_button,
+}
 import ./main
-
-const escape = "\x1b"
-const backspace = "\x7f"
-const delete = "\x1b[3~"
-const down = "\x1b[B"
-const home = "\x1b[H"
-const ctrl_c = "\x03"
-
-// These answer the question that `q` asks.
-const just_quit = "\r"
-const export_and_quit = "\t\r"
-
-// This answers an export that can't tell whose the files are.
-const replace_files = "\t\r"
 
 fn write_evening() {
   write_file(
@@ -81,7 +70,7 @@ test "the warning comes with a change to a comment or the order, and goes when t
 test "adding, renaming or removing an entry brings the warning" with scenarios {
   scenarios.run(main.main, autostart: false, () => {
     program = open_and_export()
-    expect warns_after(program, [each("aDawn\r", "r II\r", "{delete}\t\r"), escape])
+    expect warns_after(program, [each("aDawn\r", "r II\r", remove), escape])
     expect not warns_after(program, ["x", escape])
     quit(program, ["q"])
   })
@@ -94,12 +83,12 @@ test "the warning is still there on reopening, until q exports" with scenarios {
     expect screen(first).contains("Export and quit")
       and screen(first).contains("Quit without exporting")
     expect warns_after(first, [escape]) and not screen(first).contains("Export and quit")
-    quit(first, ["q", just_quit])
+    quit(first, ["q", first_button])
     expect has("evening.json", "Level it.") and not has("script.txt", "Level it.")
 
     second = open()
     expect warns_after(second, [])
-    quit(second, ["q", export_and_quit])
+    quit(second, ["q", second_button])
     for name in ["script.txt", "slips.html", "slips/slip-001.txt"] { expect has(name, "Level it.") }
 
     third = open()
@@ -112,7 +101,7 @@ test "if the export on quitting fails, the program stays open and goes on warnin
   scenarios.run(main.main, autostart: false, () => {
     program = open_and_export()
     block_slips()
-    expect warns_after(program, ["\rs", escape, "q", export_and_quit])
+    expect warns_after(program, ["\rs", escape, "q", second_button])
     expect screen(program).contains("Not written") and program.exit_code() is none
     expect warns_after(program, [escape, "\r", backspace])
     program.signal(:kill)
@@ -120,7 +109,7 @@ test "if the export on quitting fails, the program stays open and goes on warnin
 
     again = open()
     expect warns_after(again, [])
-    quit(again, ["q", just_quit])
+    quit(again, ["q", first_button])
   })
 }
 
@@ -129,7 +118,7 @@ test "a script from before exports were recorded is out of date until the next" 
     write_evening()
     write_file("club/script.txt", "1 of 2: Old Pier")
     program = open()
-    expect warns_after(program, []) and not warns_after(program, ["x", replace_files, escape])
+    expect warns_after(program, []) and not warns_after(program, ["x", second_button, escape])
     quit(program, ["q"])
   })
 }
@@ -137,7 +126,7 @@ test "a script from before exports were recorded is out of date until the next" 
 test "an evening with no entries left exports an empty script and no slips" with scenarios {
   scenarios.run(main.main, autostart: false, () => {
     first = open_spring()
-    expect warns_after(first, ["x", escape, "{delete}\t\r".repeat(4)])
+    expect warns_after(first, ["x", escape, remove.repeat(4)])
     expect not warns_after(first, ["x"]) and screen(first).contains("0 slips")
     expect read_file("club/script.txt") == ""
     expect has("slips.html", "</style>") and not has("slips.html", "<section>")
@@ -174,11 +163,11 @@ fn keys_for(step: Step, has_export_failed: Bool) -> List<Text> {
     :erase_letter => ["\r{backspace}", escape]
     :move_later => ["]"]
     :add_entry => ["aDawn\r", escape]
-    :remove_entry => ["aDawn\r", escape, delete, "\t\r"]
+    :remove_entry => ["aDawn\r", escape, delete, second_button]
     :lengthen_title => ["rs\r"]
     :shorten_title => ["r{backspace}\r"]
     :change_settings => ["+", "tbokeh", escape, "wwow", escape]
-    :export | :fail_to_export if has_export_failed => ["x", replace_files, escape]
+    :export | :fail_to_export if has_export_failed => ["x", second_button, escape]
     :export | :fail_to_export => ["x", escape]
     :edit_script | :remove_script | :reopen => []
   }
@@ -197,7 +186,7 @@ fn handouts() -> List<Text?> {
 fn leave(program: HostProcess, exit: Exit, is_asked: Bool) {
   if is_asked { press(program, "q", 100ms) }
   match exit {
-    :quit => program.type_text(if is_asked { just_quit } else { "q" })
+    :quit => program.type_text(if is_asked { first_button } else { "q" })
     :ctrl_c => program.type_text(ctrl_c)
     :closed_terminal => program.signal(:hup)
     :kill => program.signal(:kill)
@@ -292,7 +281,7 @@ test "a record that's lost or damaged brings the warning, even with the script g
     remove_file("club/last-export.json")
     if each(false, true) { write_file("club/last-export.json", "shopping list") }
     program = open()
-    expect warns_after(program, []) and not warns_after(program, ["x", replace_files, escape])
+    expect warns_after(program, []) and not warns_after(program, ["x", second_button, escape])
     quit(program, ["q"])
   })
 }
@@ -339,7 +328,7 @@ test "an entry that's back is saved like any other" with scenarios {
     write_club_night()
     before = saved_entries()
     first = open()
-    press(first, "{down}{delete}\t\r", 1s)
+    press(first, "{down}{remove}", 1s)
     expect saved_entries().size == 3
     press(first, "u", 1s)
     leave(first, each(Exit.all), false)
@@ -354,17 +343,17 @@ test "an entry that's back is exported, and one that's away on quitting is gone"
   scenarios.run(main.main, autostart: false, () => {
     write_club_night()
     first = open()
-    expect not warns_after(first, [down.repeat(3), delete, "\t\r", "x", escape])
+    expect not warns_after(first, [down.repeat(3), delete, second_button, "x", escape])
     expect has("slips/slip-003.txt", "Dawn") and read_file("club/slips/slip-004.txt") is none
     expect warns_after(first, ["u"]) and not warns_after(first, ["x", escape])
     expect read_file("club/slips/slip-004.txt") == "Frost\n\nNicely seen.\n"
-    quit(first, [delete, "\t\r", "q", just_quit])
+    quit(first, [delete, second_button, "q", first_button])
 
     second = open()
     before = screen(second)
     expect before.contains("3 of 3 written") and not has("evening.json", "Frost")
     press(second, "u", 1s)
     expect screen(second) == before
-    quit(second, ["q", just_quit])
+    quit(second, ["q", first_button])
   })
 }

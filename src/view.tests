@@ -5,22 +5,15 @@ import ./evening { Evening }
 import ./findings { Findings }
 import ./handouts
 import ./helpers { evening_of, spring }
+import ./helpers/keyboard {
+  backspace, ctrl_r, ctrl_u, ctrl_w, ctrl_y, ctrl_z, delete, down, escape, left, page_down, page_up,
+  pasted, remove, right, second_button, shift_tab, up,
+}
 import ./phrase_list { Place }
 import ./review { Review }
 import ./words
 
-const up = "\x1b[A"
-const page_up = "\x1b[5~"
-const page_down = "\x1b[6~"
-const delete = "\x1b[3~"
-const backspace = "\x7f"
-const undo = "\x1a"
-const redo = "\x12"
-const down = "\x1b[B"
-const left = "\x1b[D"
-const right = "\x1b[C"
 const wheel_down = "\x1b[<65;5;4M"  // over the reading order
-const escape = "\x1b"
 
 type Desk { app: App, session: ui.Session, saves: SaveStatus = SaveStatus {} }
 
@@ -79,8 +72,6 @@ fn Desk.marked(edit self) -> List<Text> {
   @titles().filter(title => screen.contains(" ! {title}"))
 }
 
-fn pasted(text: Str) -> Text { "\x1b[200~{text}\x1b[201~" }
-
 test "a new evening asks for titles, which can be typed or pasted" {
   var desk = Desk([])
   expect desk.press(["Dawn\r", pasted("Red Kite\r\n\r\nOld Pier\r\n"), "\r"])
@@ -103,7 +94,7 @@ test "wherever it's pasted, any line break does just what an ordinary one does" 
   hard = each("\n", "\r", "\r\n")
 
   // The paste goes in the middle of a line, and then there's more typing, a Ctrl-U or an undo.
-  next = each("!", "\x15", "\x1f")
+  next = each("!", ctrl_u, "\x1f")
   var results = List<(Text, Evening)>()
   for text in ["b\nc\n\nd\n\ne\nf", "b{soft}c{hard}{soft}d{soft}{hard}e{soft}f"] {
     var desk = Desk(["Dawn"])
@@ -187,17 +178,17 @@ test "a click chooses an entry from anywhere, and the wheel does from the readin
 
 test "undo takes back this entry's typing, and never reaches another's" {
   var desk = Desk(["Dawn", "Red Kite"])
-  _ = desk.press(["\rQuiet", page_down, "Sharp", undo, undo, undo])
+  _ = desk.press(["\rQuiet", page_down, "Sharp", ctrl_z, ctrl_z, ctrl_z])
   expect desk.comments() == ["Quiet", ""]
 }
 
 test "redo puts back what was undone, unless something has been typed since" {
   var desk = spring_desk()
-  _ = desk.press([down.repeat(3), "\rs", undo])
+  _ = desk.press([down.repeat(3), "\rs", ctrl_z])
   expect desk.comments()[3] == "Nicely seen."
-  _ = desk.press([redo])
+  _ = desk.press([ctrl_r])
   expect desk.comments()[3] == "Nicely seen.s"
-  _ = desk.press([undo, "x", redo])
+  _ = desk.press([ctrl_z, "x", ctrl_r])
   expect desk.comments()[3] == "Nicely seen.x"
 }
 
@@ -221,7 +212,7 @@ test "a run lights up in both comments as it's typed, and goes out when it's cha
   expect desk.press([" GENTLY up"]).contains("5 words: “The eye is led GENTLY” also in 1")
   expect desk.styled(styles.shared) == ["The eye is led GENTLY", "the eye is led, gently"]
 
-  expect desk.press(["\x17".repeat(3)]).contains("1 ✓ Dawn") and desk.styled(styles.shared) == []
+  expect desk.press([ctrl_w.repeat(3)]).contains("1 ✓ Dawn") and desk.styled(styles.shared) == []
 }
 
 test "every shared phrase is lit, and so is a habit or a term that's inside one" {
@@ -398,13 +389,13 @@ test "an entry that's moved takes its comment along, and has new neighbors" {
 test "undo after a move takes back typing in the entry that moved" {
   var desk = Desk(["A1", "B2"])
   _ = desk.write(["First.", "Second."])
-  _ = desk.press([escape, "[\r", undo, undo, undo])
+  _ = desk.press([escape, "[\r", ctrl_z, ctrl_z, ctrl_z])
   expect desk.titles() == ["B2", "A1"] and desk.comments() == ["", "First."]
 }
 
 test "renaming keeps the comment, and a blank title or Esc changes nothing" {
   var desk = Desk(["Dawn"])
-  _ = desk.press(["\rQuiet.", escape, "r Mist\r", "r\x15\r", "rOops", escape])
+  _ = desk.press(["\rQuiet.", escape, "r Mist\r", "r{ctrl_u}\r", "rOops", escape])
   expect desk.titles() == ["Dawn Mist"] and desk.comments() == ["Quiet."]
 }
 
@@ -413,9 +404,9 @@ test "an entry is removed only by choosing Remove" {
   _ = desk.write(["First.", "Second."])
   _ = desk.press([escape, delete, "yes\r", delete, escape])
   expect desk.titles() == ["A1", "B2"]
-  _ = desk.press([delete, "\t\r", "\r Again."])
+  _ = desk.press([delete, second_button, "\r Again."])
   expect desk.comments() == ["First. Again."]
-  expect desk.press([escape, delete, "\t\r", "\r[]r"]).contains("0 of 0 written")
+  expect desk.press([escape, delete, second_button, "\r[]r"]).contains("0 of 0 written")
 }
 
 test "- and + choose how many words make a run, down to one" {
@@ -576,7 +567,7 @@ test "Enter moves the cursor in the entry that's already selected, and keeps its
   var desk = Desk.with_comments([("A1", "one two three four"), ("B2", "“Été”: one two three")])
   _ = desk.press([down, "\r four", escape, "p\r"])
   expect desk.app.editor.before_cursor == "“Été”: "
-  _ = desk.press([undo, undo])
+  _ = desk.press([ctrl_z, ctrl_z])
   expect desk.comments()[1] == "“Été”: one two three"
 }
 
@@ -635,7 +626,7 @@ test "k replaces or withdraws a keep even for an entry that has lost the phrase"
   expect desk.keepers("a b c d") == []
 
   // It's kept for 1 and 2, and then 2 loses the phrase and 3 gets it back.
-  _ = desk.press(["k\rx", page_down, "\x15a b c d", escape, "p"])
+  _ = desk.press(["k\rx", page_down, "{ctrl_u}a b c d", escape, "p"])
   expect desk.rows() == ["4 words: “a b c d” in 1, 3"] and desk.keepers("a b c d") == [1, 2]
   _ = desk.press(["k"])
   expect desk.keepers("a b c d") == [1, 3]
@@ -670,7 +661,7 @@ test "a run that grows isn't kept, and is again when it comes back" {
   _ = desk.press([escape, "++--"])
   expect desk.marked() == []
   expect desk.press(["teye is", escape, "p"]).contains("phrases: 2")
-  expect desk.press([escape, "t{backspace}\x15", escape, "p"]).contains("phrases: 3")
+  expect desk.press([escape, "t{backspace}{ctrl_u}", escape, "p"]).contains("phrases: 3")
   expect desk.rows().all(row => row.starts_with("kept"))
 }
 
@@ -682,12 +673,12 @@ test "a run that shrinks isn't kept" {
 
 test "keeps stay with their entries, and a removed entry's pass to no other" {
   var desk = club_night_all_kept()
-  _ = desk.press([down, down, "[[r\x15Frost\r"])
+  _ = desk.press([down, down, "[[r{ctrl_u}Frost\r"])
   desk.app = App.new(json.decode_saved<Evening>(desk.app.evening.to_json()))
   expect desk.titles() == ["Frost", "Old Pier", "Red Kite", "Frost"] and desk.marked() == []
 
   comment = desk.comments()[0]
-  _ = desk.press([delete, "\t\r", "aDawn", escape, down.repeat(3), "\r{comment}", escape])
+  _ = desk.press([delete, second_button, "aDawn", escape, down.repeat(3), "\r{comment}", escape])
   expect desk.marked() == ["Old Pier", "Red Kite", "Dawn"]
   _ = desk.press(["p"])
   expect desk.rows().filter(row => row.starts_with("kept")) == ["kept {corner}"]
@@ -772,9 +763,6 @@ test "moving an entry past one whose title begins alike leaves the review as a n
   expect desk.app.review == Review(desk.app.evening)
 }
 
-// Removes the selected entry, and answers the question.
-const remove = "{delete}\t\r"
-
 test "the question on removing says that u brings the entry back" {
   var desk = club_night()
   expect desk.press([delete]).contains("Until you quit, u brings the entry back.")
@@ -853,13 +841,13 @@ test "u tells apart entries that have the same title" {
 
 test "neither u outside the reading order nor Ctrl-Z brings an entry back" {
   var desk = club_night()
-  _ = desk.press([remove, each("\r{undo}", "\ru", "\r\tu", "au", "ru", "hu", "pu", "{delete}u")])
+  _ = desk.press([remove, each("\r{ctrl_z}", "\ru", "\r\tu", "au", "ru", "hu", "pu", "{delete}u")])
   expect desk.titles() == ["Red Kite", "Dawn", "Frost"]
 }
 
 test "Ctrl-Z in an entry that's back can't reach the entry that had its number" {
   var desk = Desk.with_comments([("A1", "First."), ("B2", "Second.")])
-  _ = desk.press([remove, "\r Again.", escape, "u\r", undo, undo])
+  _ = desk.press([remove, "\r Again.", escape, "u\r", ctrl_z, ctrl_z])
   expect desk.comments() == ["First.", "Second. Again."]
 }
 
@@ -929,38 +917,35 @@ test "only Esc and Shift-Tab leave the shared phrases, and Tab goes round them" 
     }
   }
 
-  _ = desk.press([each(escape, "\x1b[Z")])
+  _ = desk.press([each(escape, shift_tab)])
   expect desk.session.focused_name() == "comment"
 }
 
-const cut_to_start = "\x15"
-const put_in = "\x19"
-
 test "text that's cut from one comment can be put into others" {
   var desk = spring_desk()
-  _ = desk.press([down, down, "\r", cut_to_start, cut_to_start, page_down, " ", put_in])
+  _ = desk.press([down, down, "\r", ctrl_u, ctrl_u, page_down, " ", ctrl_y])
   expect desk.comments()[2..] == ["", "Nicely seen. Here the eye is led away."]
   expect desk.marked().has("Frost")
 
-  _ = desk.press([escape, up, remove, "aMist", escape, down, "\r", put_in])
+  _ = desk.press([escape, up, remove, "aMist", escape, down, "\r", ctrl_y])
   expect desk.titles()[3] == "Mist" and desk.comments()[3] == "Here the eye is led away."
-  _ = desk.press([undo])
+  _ = desk.press([ctrl_z])
   expect desk.comments()[3] == ""
 }
 
 test "Ctrl-Y in a dialog doesn't put in what was cut from a comment, or lose it" {
   var desk = spring_desk()
-  _ = desk.press(["\r\x17", escape])
+  _ = desk.press(["\r{ctrl_w}", escape])
   expect desk.comments()[0] == "A bright patch in the top left corner. The eye is "
   before = desk.app.evening
   for (opening, accepting) in [("r", "\r"), ("a", escape), ("t", escape)] {
-    _ = desk.press([opening, put_in])
+    _ = desk.press([opening, ctrl_y])
     expect desk.app.dialog is not none
     _ = desk.press([accepting])
     expect desk.app.dialog is none and desk.app.evening == before
   }
 
-  _ = desk.press([down.repeat(3), "\r ", put_in])
+  _ = desk.press([down.repeat(3), "\r ", ctrl_y])
   expect desk.comments()[3] == "Nicely seen. led."
 }
 
@@ -981,10 +966,10 @@ test "whichever key cuts, Ctrl-Y gives in another comment what it would in the s
       _ = lone.handle_event(:key(:char('y'), :ctrl))
 
       var desk = Desk.with_comments([("A1", "{comment} earlier"), ("B2", "")])
-      _ = desk.press(["\r\x17"])
+      _ = desk.press(["\r{ctrl_w}"])
       desk.app.go_to(Place { entry: 0, span: words.Span { start: cursor, end: cursor } })
       desk.session.send_event(:key(key, mods))
-      _ = desk.press([page_down, put_in])
+      _ = desk.press([page_down, ctrl_y])
       expect desk.comments()[1] == lone.text() and lone.text() != ""
     }
   }
@@ -1004,24 +989,24 @@ test "whatever is done in between, Ctrl-Y puts in the last cut, as one undo step
     ["aMist", escape, remove],
     ["x", escape],
     ["pk\r", escape],
-    ["rs\x17New\r"],
-    ["tbokeh{cut_to_start}", escape],
+    ["rs{ctrl_w}New\r"],
+    ["tbokeh{ctrl_u}", escape],
     ["\rab{backspace}", escape],
-    ["\r{undo}", escape],
-    ["\r{put_in}{page_down}", escape],
+    ["\r{ctrl_z}", escape],
+    ["\r{ctrl_y}{page_down}", escape],
   ]
 
   var desk = spring_desk()
-  _ = desk.press(["\r\x17", escape])
+  _ = desk.press(["\r{ctrl_w}", escape])
   for choice in choices.first_items(12) {
     for keys in steps[choice % steps.size] { _ = desk.press([keys]) }
   }
 
   before = desk.comments()[desk.app.selected]
-  _ = desk.press(["\r\x05<", put_in, put_in, ">"])
+  _ = desk.press(["\r\x05<", ctrl_y, ctrl_y, ">"])
   expect desk.comments()[desk.app.selected] == "{before}<led.led.>"
   for rest in ["<led.led.", "<led.", "<"] {
-    _ = desk.press([undo])
+    _ = desk.press([ctrl_z])
     expect desk.comments()[desk.app.selected] == before + rest
   }
 }

@@ -6,6 +6,7 @@ import extra/term_ui as ui
 import extra/tui { Run }
 import ./app { App }
 import ./evening { Evening }
+import ./helpers/keyboard { ctrl_u, delete, down, escape, home, left, second_button }
 import ./plain_screen { Picture, PlainEvening, PlainScreen, Token, numbers, tagged }
 import ./saving { SaveStatus }
 import ./styles
@@ -15,12 +16,6 @@ import ./view
 const columns = 400
 const rows = 120
 const left_columns = 120
-
-const home = "\x1b[H"
-const down = "\x1b[B"
-const left = "\x1b[D"
-const delete = "\x1b[3~"
-const escape = "\x1b"
 
 // With few words, comments share runs by chance, and have parts of the titles and the term.
 const common: List<Text> = [
@@ -181,7 +176,7 @@ test "every entry's screen is right after writing, moving, removing and new sett
 
   // These come first, since they compare all the comments again, which would hide a stale mark.
   trial.go_to(7)
-  trial.press_each([delete, "\t\r", "-", "tbokeh", escape])
+  trial.press_each([delete, second_button, "-", "tbokeh", escape])
   trial.plain.pictures.remove(7)
   trial.plain.min_words = 3
   trial.plain.terms.push("bokeh")
@@ -191,7 +186,7 @@ test "every entry's screen is right after writing, moving, removing and new sett
     trial.go_to(entry)
     tokens = draw_comment(edit rng, trial.plain.pictures)
     trial.plain.pictures[entry].tokens = tokens
-    trial.press_each(["\r\x15{trial.plain.pictures[entry].comment()}", escape, "]"])
+    trial.press_each(["\r{ctrl_u}{trial.plain.pictures[entry].comment()}", escape, "]"])
     trial.plain.pictures.swap(entry, entry + 1)
   }
 
@@ -244,7 +239,7 @@ test "keeps hide just what they should, through any writing, moving, removing an
     added = Picture { ..trial.plain.pictures.remove(removed), id: 100 + round }
     trial.plain.pictures.push(added)
     trial.go_to(removed)
-    trial.press_each([delete, "\t\r", "a{added.title}", escape])
+    trial.press_each([delete, second_button, "a{added.title}", escape])
     trial.go_to(7)
     trial.press_each(["\r{added.comment()}", escape])
 
@@ -253,7 +248,7 @@ test "keeps hide just what they should, through any writing, moving, removing an
     trial.go_to(entry)
     tokens = draw_comment(edit rng, trial.plain.pictures)
     trial.plain.pictures[entry].tokens = tokens
-    trial.press_each(["\r\x15{trial.plain.pictures[entry].comment()}", escape, "]"])
+    trial.press_each(["\r{ctrl_u}{trial.plain.pictures[entry].comment()}", escape, "]"])
     trial.plain.pictures.swap(entry, entry + 1)
     trial.check_every_screen()
   }
@@ -271,16 +266,16 @@ test "every screen is right as entries are removed and brought back, whatever is
     match rng.below(10) {
       0..=2 if count > 0 => {
         away.push((entry, trial.plain.pictures.remove(entry)))
-        trial.press_each([delete, "\t\r"])
+        trial.press_each([delete, second_button])
       }
       3 if entry + 1 < count => {
         trial.plain.pictures[entry].tokens = draw_comment(edit rng, trial.plain.pictures)
-        trial.press_each(["\r\x15{trial.plain.pictures[entry].comment()}", escape, "]"])
+        trial.press_each(["\r{ctrl_u}{trial.plain.pictures[entry].comment()}", escape, "]"])
         trial.plain.pictures.swap(entry, entry + 1)
       }
       4 if count > 0 => {
         trial.plain.pictures[entry].title = title_of(step)
-        _ = trial.press("r\x15{title_of(step)}\r")
+        _ = trial.press("r{ctrl_u}{title_of(step)}\r")
       }
       5 => {
         trial.plain.pictures.push(Picture { id: 100 + step, title: title_of(step), tokens: [] })

@@ -13,6 +13,7 @@ const end_of_line = "\x05"
 const ctrl_z = "\x1a"
 const delete = "\x1b[3~"
 const page_down = "\x1b[6~"
+const second_button = "\t\r"
 
 // Each comment has 200 words of its own, and every fifth ends in the same phrase.
 fn comment(number: Int) -> Text {
@@ -81,7 +82,7 @@ fn main() {
   io.save("club/evening.json", "From the laptop")
   terminal.add("{ctrl_z}x".bytes)
   wait_for(terminal, edit screen, "already has script.txt")
-  terminal.add("\t\r".bytes)
+  terminal.add(second_button.bytes)
   wait_for(terminal, edit screen, "evening-other-1.json")
   wait_for(terminal, edit screen, "70 slips")
   wait_for(terminal, edit screen, "14 entries still have shared phrases")
@@ -89,7 +90,7 @@ fn main() {
 
   // Every entry is removed, and then they're all brought back.
   for left in reverse 0..entry_count {
-    terminal.add("{delete}\t\r".bytes)
+    terminal.add("{delete}{second_button}".bytes)
     wait_for(terminal, edit screen, " {left} of {left} written")
   }
 
@@ -112,7 +113,7 @@ fn main() {
   wait_for(terminal, edit screen, "quit")
   terminal.add("q".bytes)
   wait_for(terminal, edit screen, "Export and quit")
-  terminal.add("\t\r".bytes)
+  terminal.add(second_button.bytes)
 
   // Read to the end, since it can't end while the terminal's buffer is full.
   while tasks.limit_waits(10s, () => terminal.next()) is not none {}
