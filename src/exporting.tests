@@ -1,13 +1,9 @@
 import system { FakeDisk }
-import ./helpers { evening_of }
+import ./helpers/evenings { evening_of, evening_with }
 
 test "a new export leaves no slip of a removed entry, and leaves other files alone"
     with Fs, Disk, FileInfo, FileControl = FakeDisk.new() {
-  var evening = Evening.new()
-  evening.add("Dawn")
-  evening.set_comment(0, "Quiet.")
-  evening.add("../Frost")
-  evening.set_comment(1, "Cold.")
+  var evening = evening_with([("Dawn", "Quiet."), ("../Frost", "Cold.")])
   io.make_folders("club/slips")
   io.save("club/slips/notes.txt", "mine")
   export("club", evening, :may_replace)

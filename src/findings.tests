@@ -1,4 +1,4 @@
-import ./helpers { evening_of }
+import ./helpers/evenings { evening_of }
 
 // Returns each phrase's text, with the entry and the text of each of its echoes.
 fn phrases(comments: [Str], entry: Size) -> List<Text> {

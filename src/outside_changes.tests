@@ -1,15 +1,17 @@
 // Runs the real program while something else changes its evening.json.
 import file_details
 import io
-import json
 import random
 import sim
 import server/scenarios {
   HostProcess, main_host, read_file, read_file_bytes, remove_file, start_command, write_file,
 }
-import ./evening { Evening }
-import ./helpers { has, open, open_spring, press, quit, rename, screen, screen_after, spring }
+import ./helpers/evenings { evening_from_json, spring }
 import ./helpers/keyboard { ctrl_c, down, escape }
+import ./helpers/program {
+  file_has, open_editor, open_evening, press, quit, rename_on_disk, saved_evening, screen,
+  screen_after, wait_a_second,
+}
 import ./main
 
 const laptop: Text = spring.replace("Nicely seen.", "From the laptop.")
@@ -21,20 +23,18 @@ fn printed(program: HostProcess) -> Text {
   program.terminal_output().cut_text("\x1b[?1049l").1 else panic("it's still on the screen")
 }
 
-fn add_more(program: HostProcess) {
-  for keys in ["\r More.", escape] { press(program, keys, 1s) }
-}
+fn add_more(program: HostProcess) { press(program, ["\r More.", escape], 1s) }
 
 test "an evening.json from elsewhere is kept and named, at a save and on the way out"
     with scenarios {
   scenarios.run(main.main, autostart: false, () => {
-    first = open_spring()
+    first = open_evening(spring)
     write_file("club/evening.json", laptop)
     for _ in 0..2 {
       add_more(first)
       expect other(1) == laptop and other(2) is none
       expect screen(first).contains("evening-other-1.json")
-      expect has("evening.json", "More.") and has("evening.json", "Nicely seen.")
+      expect file_has("evening.json", "More.") and file_has("evening.json", "Nicely seen.")
     }
 
     write_file("club/evening.json", "half a fi")
@@ -44,7 +44,7 @@ test "an evening.json from elsewhere is kept and named, at a save and on the way
       expect printed(first).contains("evening-other-{number}.json")
     }
 
-    second = open()
+    second = open_editor()
     expect screen(second).contains("More. More.") and not screen(second).contains("evening-other")
     quit(second, ["q"])
   })
@@ -52,7 +52,7 @@ test "an evening.json from elsewhere is kept and named, at a save and on the way
 
 test "a copy opens as an evening of its own in a new folder" with scenarios {
   scenarios.run(main.main, autostart: false, () => {
-    first = open_spring()
+    first = open_evening(spring)
     write_file("club/evening.json", laptop)
     quit(first, ["q"])
     write_file("other/evening.json", other(1) else panic("there's no copy"))
@@ -70,21 +70,20 @@ test "a copy opens as an evening of its own in a new folder" with scenarios {
 
 test "an evening.json that was deleted is written again on the way out" with scenarios {
   scenarios.run(main.main, autostart: false, () => {
-    program = open_spring()
+    program = open_evening(spring)
     remove_file("club/evening.json")
     (key, exit_code) = each(("q", 0), (ctrl_c, 130))
     program.type_text(key)
     expect program.wait_for_exit(1s) == exit_code and other(1) is none
-    expect read_file("club/evening.json") is some(saved)
-      and json.decode_saved<Evening>(saved).entries == json.decode_saved<Evening>(spring).entries
+    expect saved_evening().entries == evening_from_json(spring).entries
   })
 }
 
 test "a file with the very same bytes needs no copy" with scenarios {
   scenarios.run(main.main, autostart: false, () => {
-    program = open_spring()
+    program = open_evening(spring)
     write_file("club/same.json", spring)
-    rename("club/same.json", "club/evening.json")
+    rename_on_disk("club/same.json", "club/evening.json")
     is_edited = each(false, true)
     if is_edited { add_more(program) }
     quit(program, ["q"])
@@ -95,26 +94,27 @@ test "a file with the very same bytes needs no copy" with scenarios {
 
 test "a new evening under the old name of a renamed folder is kept" with scenarios {
   scenarios.run(main.main, autostart: false, () => {
-    first = open_spring()
-    rename("club", "old")
-    quit(open(), ["Heron", escape, "\rA patient bird.", escape, "q"])
+    first = open_evening(spring)
+    rename_on_disk("club", "old")
+    quit(open_editor(), ["Heron", escape, "\rA patient bird.", escape, "q"])
     add_more(first)
     quit(first, ["q"])
-    expect has("evening.json", "More.") and has("evening.json", "Frost")
-    expect has("evening-other-1.json", "Heron") and has("evening-other-1.json", "A patient bird.")
+    expect file_has("evening.json", "More.") and file_has("evening.json", "Frost")
+    expect file_has("evening-other-1.json", "Heron")
+      and file_has("evening-other-1.json", "A patient bird.")
   })
 }
 
 test "an evening whose folder has gone is printed, even if it's unchanged" with scenarios {
   scenarios.run(main.main, autostart: false, () => {
-    program = open_spring()
-    rename("club", "old")
+    program = open_evening(spring)
+    rename_on_disk("club", "old")
     if each(false, true) {
       add_more(program)
       expect screen(program).contains("Not saved")
     }
 
-    _ = screen_after(program, ["q"])
+    press(program, ["q"])
     expect program.exit_code() == 1 and printed(program).contains("Nicely seen.")
     expect read_file("club/evening.json") is none and read_file("old/evening.json") == spring
   })
@@ -130,7 +130,11 @@ fn set_trouble(trouble: Trouble, is_on: Bool) {
     :unreadable => main_host().edit_disk(disk => {
       disk.denied = if is_on { ["club/evening.json"] } else { [] }
     })
-    :folder_away => if is_on { rename("club", "old") } else { rename("old", "club") }
+    :folder_away => if is_on {
+      rename_on_disk("club", "old")
+    } else {
+      rename_on_disk("old", "club")
+    }
   }
 }
 
@@ -161,7 +165,7 @@ test "whatever happens to the file, each outside version is kept once, and mine 
     var copies = List.filled<List<u8>?>(rounds + 2, none), made = List<Text>()
     copies[1] = copy "older".bytes
     write_file("club/evening-other-2.json", "older")
-    program = open_spring()
+    program = open_evening(spring)
     var comment = "The eye is led."
 
     for round in 1..=rounds {
@@ -181,7 +185,7 @@ test "whatever happens to the file, each outside version is kept once, and mine 
         set_trouble(trouble, false)
         if trouble != :nothing { expect read_file_bytes("club/evening.json") == before }
 
-        press(program, "", 1s)
+        wait_a_second()
         expect not screen(program).contains("Not saved")
         expect screen(program).contains(made.last() else "evening-other") == not made.is_empty()
       } else {
@@ -194,7 +198,7 @@ test "whatever happens to the file, each outside version is kept once, and mine 
         expect program.wait_for_exit(1s) is not none
       }
 
-      expect has("evening.json", "{comment}\"") and has("evening.json", "Nicely seen.")
+      expect file_has("evening.json", "{comment}\"") and file_has("evening.json", "Nicely seen.")
       for index, contents in copies {
         expect read_file_bytes("club/evening-other-{index + 1}.json") == contents
       }
@@ -208,7 +212,7 @@ test "whatever happens to the file, each outside version is kept once, and mine 
 test "on the way out, a file that can't be read or kept is left alone, and the evening is printed"
     with scenarios {
   scenarios.run(main.main, autostart: false, () => {
-    program = open_spring()
+    program = open_evening(spring)
     write_file("club/evening.json", "half a fi")
     add_more(program)
     write_file("club/evening.json", laptop)
@@ -225,9 +229,9 @@ test "on the way out, a file that can't be read or kept is left alone, and the e
 test "wherever a save is cut short, the outside version is still in the folder" with scenarios {
   set_time_limit(120s)
   scenarios.run(main.main, autostart: false, () => {
-    program = open_spring()
+    program = open_evening(spring)
     write_file("club/evening.json", laptop)
-    simulate(() => press(program, "\rs", 1s))
+    simulate(() => press(program, ["\rs"], 1s))
     if program.exit_code() is none { program.signal(:kill) }
     expect read_file("club/evening.json") == laptop or other(1) == laptop or other(2) == laptop
   })
@@ -237,17 +241,17 @@ test "two windows that quit at the same time both leave their evenings in the fo
     with scenarios {
   set_time_limit(120s)
   scenarios.run(main.main, autostart: false, () => {
-    first = open_spring()
-    rename("club", "old")
-    second = open()
-    _ = screen_after(second, ["Heron", escape])
+    first = open_evening(spring)
+    rename_on_disk("club", "old")
+    second = open_editor()
+    press(second, ["Heron", escape])
 
     last_operation = 40
     operation = each(1..=last_operation)
     (_, overlap) = sim.pause_at_file_operation(
       operation,
       1m,
-      () => press(first, "\r More.{ctrl_c}", 100ms),
+      () => press(first, ["\r More.{ctrl_c}"]),
       _ => second.type_text("\rA patient bird.{ctrl_c}"),
     )
 
@@ -255,7 +259,7 @@ test "two windows that quit at the same time both leave their evenings in the fo
     if overlap is none { second.type_text("\rA patient bird.{ctrl_c}") }
     expect first.wait_for_exit(1s) == 130 and second.wait_for_exit(1s) == 130
     for text in ["More.", "A patient bird."] {
-      expect has("evening.json", text) or has("evening-other-1.json", text)
+      expect file_has("evening.json", text) or file_has("evening-other-1.json", text)
     }
   })
 }
@@ -263,7 +267,7 @@ test "two windows that quit at the same time both leave their evenings in the fo
 test "a pipe or a folder in the file's place is left alone, and the evening is printed"
     with scenarios {
   scenarios.run(main.main, autostart: false, () => {
-    program = open_spring()
+    program = open_evening(spring)
     remove_file("club/evening.json")
     is_pipe = each(true, false)
     main_host().run_function(() => {
@@ -283,20 +287,20 @@ test "a pipe or a folder in the file's place is left alone, and the evening is p
 test "a change during a save is kept too, unless it comes at the very last instant" with scenarios {
   set_time_limit(120s)
   scenarios.run(main.main, autostart: false, () => {
-    program = open_spring()
-    press(program, "\r", 1s)
+    program = open_evening(spring)
+    press(program, ["\r"], 1s)
     var kept = 0, lost = 0
     loop {
       operation = kept + lost + 1
       (_, change) = sim.pause_at_file_operation(
         operation,
         1m,
-        () => press(program, "s", 2s),
+        () => press(program, ["s"], 2s),
         _ => write_file("club/evening.json", "at {operation}"),
       )
 
       if change is none { break }
-      press(program, "s", 1s)
+      press(program, ["s"], 1s)
       if other(kept + 1) == "at {operation}" { kept += 1 } else { lost += 1 }
     }
 
@@ -310,7 +314,7 @@ test "wherever a signal meets a save, both evenings are kept, and each copy is n
     with scenarios {
   set_time_limit(120s)
   scenarios.run(main.main, autostart: false, () => {
-    program = open_spring()
+    program = open_evening(spring)
     write_file("club/evening.json", laptop)
 
     last_operation = 40
@@ -318,14 +322,14 @@ test "wherever a signal meets a save, both evenings are kept, and each copy is n
     (_, signal) = sim.pause_at_file_operation(
       operation,
       1m,
-      () => press(program, "\r More.", 1s),
+      () => press(program, ["\r More."], 1s),
       _ => program.signal(:term),
     )
 
     if operation == last_operation { expect signal is none }
     if signal is none { program.signal(:term) }
     expect program.wait_for_exit(1s) is not none
-    expect has("evening.json", "More.") and other(1) == laptop
+    expect file_has("evening.json", "More.") and other(1) == laptop
     for number in 1..=2 {
       expect printed(program).contains("evening-other-{number}.json") == (other(number) is not none)
     }

@@ -1,4 +1,4 @@
-import ./helpers { evening_of }
+import ./helpers/evenings { evening_of }
 
 // Returns each row as its places, each with its entry, its start and its text.
 fn listed(comments: [Str]) -> List<Text> {

@@ -1,4 +1,4 @@
-import ./helpers { evening_of }
+import ./helpers/evenings { evening_of }
 
 fn closest_entry(comments: [Str], entry: Size) -> Size? {
   closest(Review(evening_of(comments)).overlaps(entry), entry)?.entry

@@ -1,16 +1,11 @@
 import system { FakeDisk }
-import tasks
 import server/scenarios { HostProcess, becomes_true, main_host, read_file, start_command }
-import ./helpers { evening_of, press, screen }
+import ./helpers/evenings { evening_of, evening_with }
 import ./helpers/keyboard { escape }
+import ./helpers/program { press, saved_evening, screen, wait_a_second }
 import ./main
 
-fn evening_with(comment: Str) -> Evening {
-  var evening = Evening.new()
-  evening.add("Dawn")
-  evening.set_comment(0, comment)
-  evening
-}
+fn dawn_with(comment: Str) -> Evening { evening_with([("Dawn", comment)]) }
 
 // Saves as a window that has just opened the folder would.
 fn save(folder: Path, evening: Evening) {
@@ -42,10 +37,10 @@ test "an evening that can't be read isn't taken for a new one"
 test "a power cut during a save leaves the old evening or the new one"
     with Fs, Disk, FileInfo, FileControl = FakeDisk.new() {
   io.make_folders("club")
-  save("club", evening_with("old"))
+  save("club", dawn_with("old"))
   Disk.power_loss_after = each(0..10)
-  var allowed: List<Evening> = [evening_with("new")]
-  save("club", evening_with("new")) catch _ { allowed.push(evening_with("old")) }
+  var allowed: List<Evening> = [dawn_with("new")]
+  save("club", dawn_with("new")) catch _ { allowed.push(dawn_with("old")) }
   Disk.restart(each(0..10))
   expect allowed.has(load("club").0)
 }
@@ -54,15 +49,15 @@ test "a save that fails at any point isn't taken for an outside change by the ne
     with Fs, Disk, FileInfo, FileControl = FakeDisk.new() {
   io.make_folders("club")
   var file = load("club").1
-  file.save("club", evening_with("old"))
+  file.save("club", dawn_with("old"))
   for comment in ["new", "newer"] {
     Fs.failing_changes = [each(0..10)]
-    file.save("club", evening_with(comment)) catch _ {}
+    file.save("club", dawn_with(comment)) catch _ {}
   }
 
   Fs.failing_changes = []
-  file.save("club", evening_with("newest"))
-  expect file.copies == [] and load("club").0 == evening_with("newest")
+  file.save("club", dawn_with("newest"))
+  expect file.copies == [] and load("club").0 == dawn_with("newest")
 }
 
 test "a second copy is turned away, and a kill loses nothing typed a second before" with scenarios {
@@ -75,9 +70,9 @@ test "a second copy is turned away, and a kill loses nothing typed a second befo
     expect second.wait_for_exit(1s) == 1
     expect (second.stderr() + second.terminal_output()).contains("open in another window")
 
-    _ = tasks.sleep(1s)
+    wait_a_second()
     first.signal(:kill)
-    expect read_file("club/evening.json") == evening_with("").to_json()
+    expect read_file("club/evening.json") == dawn_with("").to_json()
   })
 }
 
@@ -85,19 +80,15 @@ test "a second copy is turned away, and a kill loses nothing typed a second befo
 fn start_writing() -> HostProcess {
   program = start_command("club", has_terminal: true)
   expect becomes_true(1s, () => program.terminal_output().contains("Add entries"))
-  for keys in ["Dawn{escape}", "\r"] { press(program, keys, 1s) }
+  press(program, ["Dawn{escape}", "\r"], 1s)
   program
-}
-
-fn saved_evening() -> Evening {
-  json.decode_saved<Evening>(read_file("club/evening.json") else panic("nothing is saved"))
 }
 
 test "typing that never pauses is saved as it goes" with scenarios {
   scenarios.run(main.main, autostart: false, () => {
     program = start_writing()
     for count in 1..=40 {
-      press(program, "a", 100ms)
+      press(program, ["a"])
       expect count - 6 <= saved_evening().entries[0].comment.size <= count
     }
 
@@ -108,12 +99,12 @@ test "typing that never pauses is saved as it goes" with scenarios {
 test "a change to the settings alone is saved too" with scenarios {
   scenarios.run(main.main, autostart: false, () => {
     program = start_writing()
-    press(program, escape, 1s)
-    press(program, "+", 1s)
+    press(program, [escape], 1s)
+    press(program, ["+"], 1s)
     expect saved_evening().min_words == 5
-    press(program, "tbokeh{escape}", 1s)
+    press(program, ["tbokeh{escape}"], 1s)
     expect saved_evening().terms.last() == "bokeh"
-    press(program, "wwow{escape}", 1s)
+    press(program, ["wwow{escape}"], 1s)
     expect saved_evening().watched_words == ["wow"]
     program.signal(:kill)
   })
@@ -123,12 +114,12 @@ test "the warning stays until a save works, which needs no more typing" with sce
   scenarios.run(main.main, autostart: false, () => {
     program = start_writing()
     main_host().edit_disk(disk => disk.free_bytes = 0)
-    press(program, "Quiet.", 5s)
-    expect screen(program).contains("Not saved") and saved_evening() == evening_with("")
+    press(program, ["Quiet."], 5s)
+    expect screen(program).contains("Not saved") and saved_evening() == dawn_with("")
 
     main_host().edit_disk(disk => disk.free_bytes = 1_000_000)
-    _ = tasks.sleep(1s)
-    expect not screen(program).contains("Not saved") and saved_evening() == evening_with("Quiet.")
+    wait_a_second()
+    expect not screen(program).contains("Not saved") and saved_evening() == dawn_with("Quiet.")
     program.signal(:kill)
   })
 }
@@ -137,6 +128,6 @@ test "an evening from before there were keeps opens with nothing kept"
     with Fs, Disk, FileInfo, FileControl = FakeDisk.new() {
   io.make_folders("club")
   io.save("club/evening.json", `{"entries":[{"title":"Dawn","comment":"Quiet."}],"min_words":4}`)
-  expect load("club").0.entries == evening_with("Quiet.").entries
+  expect load("club").0.entries == dawn_with("Quiet.").entries
   expect load("club").0.entries[0].kept.is_empty()
 }

@@ -1,58 +1,34 @@
 // Runs the real program, to see that it warns of a script and slips that are out of date.
 import io
-import json
 import random
 import server/scenarios { HostProcess, main_host, read_file, remove_file, write_file }
-import ./evening { Entry, Evening }
-import ./helpers { has, open, open_spring, press, quit, screen }
+import ./evening { Entry }
+import ./helpers/evenings { club_night, spring }
 import ./helpers/keyboard {
-  backspace, ctrl_c, delete, down, escape, first_button, home, remove, second_button,
+  backspace, delete, down, escape, first_button, home, remove, second_button,
+}
+import ./helpers/program {
+  Exit, file_has, leave, open_editor, open_evening, press, quit, read_handouts, remove_slips,
+  saved_evening, screen, wait_a_second, warns_after,
 }
 import ./main
 
-fn write_evening() {
-  write_file(
-    "club/evening.json",
-    """
-      \{"entries": [
-        \{"title": "Old Pier", "comment": "The horizon slopes."},
-        \{"title": "Red Kite", "comment": "Sharp eye."}
-      ]}
-      """,
-  )
-}
-
-// An evening with three shared phrases.
-fn write_club_night() {
-  write_file(
-    "club/evening.json",
-    """
-      \{"entries": [
-        \{"title": "Old Pier", "comment": "A bright patch in the top left corner."},
-        \{"title": "Red Kite", "comment": "Crop in the top left corner. The eye is led away."},
-        \{"title": "Dawn", "comment": "Look in the top left, where the eye is led."},
-        \{"title": "Frost", "comment": "Nicely seen."}
-      ]}
-      """,
-  )
-}
-
-// Types each group of keys, and returns whether the warning then shows.
-fn warns_after(program: HostProcess, groups: [Str]) -> Bool {
-  for keys in groups { press(program, keys, 100ms) }
-  screen(program).contains("Script and slips are out of date")
-}
+const two_entries = """
+  \{"entries": [
+    \{"title": "Old Pier", "comment": "The horizon slopes."},
+    \{"title": "Red Kite", "comment": "Sharp eye."}
+  ]}
+  """
 
 fn open_and_export() -> HostProcess {
-  write_evening()
-  program = open()
+  program = open_evening(two_entries)
   expect not warns_after(program, []) and not warns_after(program, ["x", escape])
   program
 }
 
 // Puts a plain file in place of the folder of slips.
 fn block_slips() {
-  main_host().run_function(() => io.remove_tree("club/slips") catch e { panic("{e}") })
+  remove_slips()
   write_file("club/slips", "not a folder")
 }
 
@@ -84,14 +60,16 @@ test "the warning is still there on reopening, until q exports" with scenarios {
       and screen(first).contains("Quit without exporting")
     expect warns_after(first, [escape]) and not screen(first).contains("Export and quit")
     quit(first, ["q", first_button])
-    expect has("evening.json", "Level it.") and not has("script.txt", "Level it.")
+    expect file_has("evening.json", "Level it.") and not file_has("script.txt", "Level it.")
 
-    second = open()
+    second = open_editor()
     expect warns_after(second, [])
     quit(second, ["q", second_button])
-    for name in ["script.txt", "slips.html", "slips/slip-001.txt"] { expect has(name, "Level it.") }
+    for name in ["script.txt", "slips.html", "slips/slip-001.txt"] {
+      expect file_has(name, "Level it.")
+    }
 
-    third = open()
+    third = open_editor()
     expect not warns_after(third, [])
     quit(third, ["q"])
   })
@@ -107,7 +85,7 @@ test "if the export on quitting fails, the program stays open and goes on warnin
     program.signal(:kill)
     _ = program.wait_for_exit(1s)
 
-    again = open()
+    again = open_editor()
     expect warns_after(again, [])
     quit(again, ["q", first_button])
   })
@@ -115,9 +93,8 @@ test "if the export on quitting fails, the program stays open and goes on warnin
 
 test "a script from before exports were recorded is out of date until the next" with scenarios {
   scenarios.run(main.main, autostart: false, () => {
-    write_evening()
     write_file("club/script.txt", "1 of 2: Old Pier")
-    program = open()
+    program = open_evening(two_entries)
     expect warns_after(program, []) and not warns_after(program, ["x", second_button, escape])
     quit(program, ["q"])
   })
@@ -125,15 +102,15 @@ test "a script from before exports were recorded is out of date until the next" 
 
 test "an evening with no entries left exports an empty script and no slips" with scenarios {
   scenarios.run(main.main, autostart: false, () => {
-    first = open_spring()
+    first = open_evening(spring)
     expect warns_after(first, ["x", escape, remove.repeat(4)])
     expect not warns_after(first, ["x"]) and screen(first).contains("0 slips")
     expect read_file("club/script.txt") == ""
-    expect has("slips.html", "</style>") and not has("slips.html", "<section>")
+    expect file_has("slips.html", "</style>") and not file_has("slips.html", "<section>")
     main_host().run_function(() => { expect io.list_names("club/slips") == [] })
     quit(first, [escape, "q"])
 
-    second = open()
+    second = open_editor()
     expect screen(second).contains("Add entries")
     quit(second, [escape, "q"])
   })
@@ -154,8 +131,6 @@ type Step =
   | fail_to_export
   | reopen
 
-type Exit = quit | ctrl_c | closed_terminal | kill
-
 // Each starts and ends in the reading order.
 fn keys_for(step: Step, has_export_failed: Bool) -> List<Text> {
   match step {
@@ -173,35 +148,12 @@ fn keys_for(step: Step, has_export_failed: Bool) -> List<Text> {
   }
 }
 
-fn saved_entries() -> List<Entry> {
-  json.decode_saved<Evening>(read_file("club/evening.json") else panic("nothing is saved")).entries
-}
-
-fn handouts() -> List<Text?> {
-  names: List<Text> = ["script.txt", "slips.html", "slips/slip-001.txt", "slips/slip-002.txt"]
-  names.map(name => read_file("club/{name}"))
-}
-
-// Ctrl-C, a closed terminal and a kill come while any question is open.
-fn leave(program: HostProcess, exit: Exit, is_asked: Bool) {
-  if is_asked { press(program, "q", 100ms) }
-  match exit {
-    :quit => program.type_text(if is_asked { first_button } else { "q" })
-    :ctrl_c => program.type_text(ctrl_c)
-    :closed_terminal => program.signal(:hup)
-    :kill => program.signal(:kill)
-  }
-
-  expect program.wait_for_exit(1s) is not none
-}
-
 test "whatever is done, it warns just when it should, and exports only when it's asked"
     with scenarios {
   set_time_limit(120s)
   var rng = random.new(u64(each(0..8)))
   scenarios.run(main.main, autostart: false, () => {
-    write_evening()
-    var program = open(), has_tried = false, should_warn = false
+    var program = open_evening(two_entries), has_tried = false, should_warn = false
     var exported: List<Entry>? = none
     for _ in 0..40 {
       step = if rng.chance(0.15) { Step.reopen } else { Step.all[rng.below(Step.all.size)] }
@@ -210,25 +162,25 @@ test "whatever is done, it warns just when it should, and exports only when it's
       }
 
       if step is :remove_script { remove_file("club/script.txt") }
-      before = handouts()
+      before = read_handouts()
 
       if step is :fail_to_export { block_slips() }
-      for keys in keys_for(step, has_tried and exported is none) { press(program, keys, 100ms) }
+      for keys in keys_for(step, has_tried and exported is none) { press(program, [keys]) }
       if step is :fail_to_export { remove_file("club/slips") }
       if step is :reopen {
         leave(program, Exit.all[rng.below(Exit.all.size)], should_warn)
-        program = open()
+        program = open_editor()
       }
 
-      press(program, home, 1s)
+      press(program, [home], 1s)
       if step is :export | :fail_to_export {
         has_tried = true
-        exported = if step is :export { saved_entries() } else { none }
+        exported = if step is :export { saved_evening().entries } else { none }
       } else {
-        expect handouts() == before
+        expect read_handouts() == before
       }
 
-      should_warn = has_tried and exported != saved_entries()
+      should_warn = has_tried and exported != saved_evening().entries
       expect warns_after(program, []) == should_warn
     }
 
@@ -240,18 +192,20 @@ test "wherever an export is cut short, no warning means that every file is right
   set_time_limit(120s)
   scenarios.run(main.main, autostart: false, () => {
     first = open_and_export()
-    as_it_was = handouts()
-    press(first, "]", 1s)
-    simulate(() => press(first, "x", 1s))
+    as_it_was = read_handouts()
+    press(first, ["]"], 1s)
+    simulate(() => press(first, ["x"], 1s))
     if first.exit_code() is none { leave(first, :kill, false) }
 
-    second = open()
+    second = open_editor()
     if not warns_after(second, []) {
-      expect has("script.txt", "2 of 2: Old Pier") and has("slips.html", "eye.\n</section>\n<")
-      expect has("slips/slip-001.txt", "Red Kite") and has("slips/slip-002.txt", "Old Pier")
+      expect file_has("script.txt", "2 of 2: Old Pier")
+        and file_has("slips.html", "eye.\n</section>\n<")
+      expect file_has("slips/slip-001.txt", "Red Kite")
+        and file_has("slips/slip-002.txt", "Old Pier")
     }
 
-    if not warns_after(second, ["]"]) { expect handouts() == as_it_was }
+    if not warns_after(second, ["]"]) { expect read_handouts() == as_it_was }
     leave(second, :kill, false)
   })
 }
@@ -259,15 +213,14 @@ test "wherever an export is cut short, no warning means that every file is right
 test "an export that a full disk stopped before it began is still warned of on reopening"
     with scenarios {
   scenarios.run(main.main, autostart: false, () => {
-    write_evening()
-    first = open()
+    first = open_evening(two_entries)
     if each(false, true) { expect not warns_after(first, ["x", escape]) }
     main_host().edit_disk(disk => disk.free_bytes = 0)
     expect warns_after(first, ["x", escape])
     main_host().edit_disk(disk => disk.free_bytes = 1_000_000)
     leave(first, each(Exit.ctrl_c, Exit.closed_terminal), false)
 
-    second = open()
+    second = open_editor()
     expect warns_after(second, [])
     leave(second, :kill, false)
   })
@@ -280,7 +233,7 @@ test "a record that's lost or damaged brings the warning, even with the script g
     remove_file("club/script.txt")
     remove_file("club/last-export.json")
     if each(false, true) { write_file("club/last-export.json", "shopping list") }
-    program = open()
+    program = open_editor()
     expect warns_after(program, []) and not warns_after(program, ["x", second_button, escape])
     quit(program, ["q"])
   })
@@ -288,13 +241,12 @@ test "a record that's lost or damaged brings the warning, even with the script g
 
 test "a record that the last version wrote still vouches for its export" with scenarios {
   scenarios.run(main.main, autostart: false, () => {
-    write_evening()
     write_file(
       "club/last-export.json",
       `{"finished":[{"title":"Old Pier","comment":"The horizon slopes."},`
         + `{"title":"Red Kite","comment":"Sharp eye."}]}`,
     )
-    program = open()
+    program = open_evening(two_entries)
     expect not warns_after(program, []) and warns_after(program, ["]"])
     leave(program, :kill, false)
   })
@@ -303,21 +255,20 @@ test "a record that the last version wrote still vouches for its export" with sc
 test "x counts the entries that still have a mark, and keeps make no difference to the handouts"
     with scenarios {
   scenarios.run(main.main, autostart: false, () => {
-    write_club_night()
-    first = open()
+    first = open_evening(club_night)
     expect not warns_after(first, ["x"])
     expect screen(first).contains("3 entries still have shared phrases.")
-    before = handouts()
+    before = read_handouts()
     expect not warns_after(first, [escape, "pk", down, "k", down, "k", escape])
 
     // The keeps are saved without being asked for.
-    press(first, "", 1s)
+    wait_a_second()
     leave(first, each(Exit.all), false)
-    second = open()
+    second = open_editor()
     expect not warns_after(second, []) and screen(second).count(" ✓ ") == 4
 
     // Only the summary at the top speaks of them now.
-    expect not warns_after(second, ["x"]) and handouts() == before
+    expect not warns_after(second, ["x"]) and read_handouts() == before
     expect screen(second).contains("4 slips") and screen(second).count("shared phrases") == 1
     quit(second, [escape, "q"])
   })
@@ -325,34 +276,32 @@ test "x counts the entries that still have a mark, and keeps make no difference 
 
 test "an entry that's back is saved like any other" with scenarios {
   scenarios.run(main.main, autostart: false, () => {
-    write_club_night()
-    before = saved_entries()
-    first = open()
-    press(first, "{down}{remove}", 1s)
-    expect saved_entries().size == 3
-    press(first, "u", 1s)
+    first = open_evening(club_night)
+    before = saved_evening().entries
+    press(first, ["{down}{remove}"], 1s)
+    expect saved_evening().entries.size == 3
+    press(first, ["u"], 1s)
     leave(first, each(Exit.all), false)
 
-    second = open()
-    expect screen(second).contains("4 of 4 written") and saved_entries() == before
+    second = open_editor()
+    expect screen(second).contains("4 of 4 written") and saved_evening().entries == before
     quit(second, ["q"])
   })
 }
 
 test "an entry that's back is exported, and one that's away on quitting is gone" with scenarios {
   scenarios.run(main.main, autostart: false, () => {
-    write_club_night()
-    first = open()
+    first = open_evening(club_night)
     expect not warns_after(first, [down.repeat(3), delete, second_button, "x", escape])
-    expect has("slips/slip-003.txt", "Dawn") and read_file("club/slips/slip-004.txt") is none
+    expect file_has("slips/slip-003.txt", "Dawn") and read_file("club/slips/slip-004.txt") is none
     expect warns_after(first, ["u"]) and not warns_after(first, ["x", escape])
     expect read_file("club/slips/slip-004.txt") == "Frost\n\nNicely seen.\n"
     quit(first, [delete, second_button, "q", first_button])
 
-    second = open()
+    second = open_editor()
     before = screen(second)
-    expect before.contains("3 of 3 written") and not has("evening.json", "Frost")
-    press(second, "u", 1s)
+    expect before.contains("3 of 3 written") and not file_has("evening.json", "Frost")
+    press(second, ["u"], 1s)
     expect screen(second) == before
     quit(second, ["q", first_button])
   })

@@ -1,7 +1,8 @@
 // Runs the real program, since it's the event loop and not the view that suspends at Ctrl-Z.
 import server/scenarios { HostProcess }
-import ./helpers { open_spring, quit, screen_after }
+import ./helpers/evenings { spring }
 import ./helpers/keyboard { ctrl_z, delete, down, escape, remove, shift_tab, up }
+import ./helpers/program { open_evening, press, quit, screen_after }
 import ./main
 
 fn has_left_the_screen(program: HostProcess) -> Bool {
@@ -10,7 +11,7 @@ fn has_left_the_screen(program: HostProcess) -> Bool {
 
 test "Ctrl-Z does nothing in the reading order or the shared phrases" with scenarios {
   scenarios.run(main.main, autostart: false, () => {
-    program = open_spring()
+    program = open_evening(spring)
     whole = screen_after(program, [down])
     without_kite = screen_after(program, [remove])
     expect without_kite.contains("3 of 3 written")
@@ -47,16 +48,16 @@ test "wherever the judge is, Ctrl-Z leaves the editor on the screen" with scenar
   ]
 
   scenarios.run(main.main, autostart: false, () => {
-    program = open_spring()
+    program = open_evening(spring)
 
     // An export that's out of date makes `q` ask. With no entries, there's only the reading order.
-    _ = screen_after(program, ["x", escape, remove.repeat(each(1, 4))])
+    press(program, ["x", escape, remove.repeat(each(1, 4))])
     (columns, rows) = each((80, 24), (1, 1))
     program.resize(columns, rows)
     for way in ways {
-      _ = screen_after(program, [way, ctrl_z, escape, escape])
+      press(program, [way, ctrl_z, escape, escape])
       expect not has_left_the_screen(program)
-      if way == "x" { _ = screen_after(program, ["aMist", escape]) }
+      if way == "x" { press(program, ["aMist", escape]) }
     }
 
     program.signal(:kill)

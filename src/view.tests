@@ -1,10 +1,9 @@
 // These tests type into the view with no terminal.
-import json
 import extra/tui { Frame }
 import ./evening { Evening }
 import ./findings { Findings }
 import ./handouts
-import ./helpers { evening_of, spring }
+import ./helpers/evenings { club_night, evening_from_json, evening_of, spring }
 import ./helpers/keyboard {
   backspace, ctrl_r, ctrl_u, ctrl_w, ctrl_y, ctrl_z, delete, down, escape, left, page_down, page_up,
   pasted, remove, right, second_button, shift_tab, up,
@@ -36,6 +35,10 @@ fn Desk.with_comments(entries: [(Str, Str)]) -> Desk {
   var app = App.new(evening)
   app.select(0)
   Desk { app, session: ui.Session.new((80, 24)) }
+}
+
+fn Desk.from_json(saved: Str) -> Desk {
+  Desk { app: App.new(evening_from_json(saved)), session: ui.Session.new((80, 24)) }
 }
 
 fn Desk.frame(edit self) -> Frame {
@@ -183,7 +186,7 @@ test "undo takes back this entry's typing, and never reaches another's" {
 }
 
 test "redo puts back what was undone, unless something has been typed since" {
-  var desk = spring_desk()
+  var desk = Desk.from_json(spring)
   _ = desk.press([down.repeat(3), "\rs", ctrl_z])
   expect desk.comments()[3] == "Nicely seen."
   _ = desk.press([ctrl_r])
@@ -479,16 +482,6 @@ test "the help names the keys for where the focus is, and fits 80 columns" {
   expect desk.press(["\r"]).contains("escape list  tab phrases")
 }
 
-// An evening with three shared phrases.
-fn club_night() -> Desk {
-  Desk.with_comments([
-    ("Old Pier", "A bright patch in the top left corner."),
-    ("Red Kite", "Crop in the top left corner. The eye is led away."),
-    ("Dawn", "Look in the top left, where the eye is led."),
-    ("Frost", "Nicely seen."),
-  ])
-}
-
 const top_left = "4 words: “in the top left” in 1, 2, 3"
 const corner = "5 words: “in the top left corner” in 1, 2"
 const eye_is_led = "4 words: “The eye is led” in 2, 3"
@@ -509,7 +502,7 @@ fn Desk.chosen_row(edit self) -> Text {
 }
 
 test "p lists the evening's shared phrases, and Esc closes the list" {
-  var desk = club_night()
+  var desk = Desk.from_json(club_night)
   _ = desk.press(["p"])
   expect desk.rows() == [top_left, corner, eye_is_led] and desk.chosen_row() == top_left
   _ = desk.press([down, down, down, up])
@@ -519,7 +512,7 @@ test "p lists the evening's shared phrases, and Esc closes the list" {
 }
 
 test "the list reopens at the same row number, or at its last row, and says if it's empty" {
-  var desk = club_night()
+  var desk = Desk.from_json(club_night)
   _ = desk.press(["p", down, down, escape, "p"])
   expect desk.chosen_row() == eye_is_led
   expect desk.press([escape, "++p"]).contains("No phrases are shared")
@@ -532,7 +525,7 @@ test "the list reopens at the same row number, or at its last row, and says if i
 }
 
 test "Left and Right choose among a row's entries, from the last, and stop at either end" {
-  var desk = club_night()
+  var desk = Desk.from_json(club_night)
   for (keys, entry) in [
     ("p", "3. Dawn"),
     (right, "3. Dawn"),
@@ -553,7 +546,7 @@ test "Left and Right choose among a row's entries, from the last, and stop at ei
 }
 
 test "Enter in the list opens the chosen entry's comment at the start of the run" {
-  var desk = club_night()
+  var desk = Desk.from_json(club_night)
   _ = desk.press(["p\rup "])
   expect desk.comments()[2] == "Look up in the top left, where the eye is led."
   _ = desk.press([escape, "p", down, down, left, "\r"])
@@ -595,13 +588,13 @@ test "the chosen entry and \"kept\" show at 80 by 24, however long or common the
 
 // Keeps each of the three rows, and goes back to the reading order.
 fn club_night_all_kept() -> Desk {
-  var desk = club_night()
+  var desk = Desk.from_json(club_night)
   _ = desk.press(["pk", down, "k", down, "k", escape])
   desk
 }
 
 test "k keeps a row where it is, and withdraws the keep from a kept one" {
-  var desk = club_night()
+  var desk = Desk.from_json(club_night)
   _ = desk.press(["p", down, "k"])
   expect desk.rows() == [top_left, "kept {corner}", eye_is_led]
   _ = desk.press([up, "k", down, "k"])
@@ -674,7 +667,7 @@ test "a run that shrinks isn't kept" {
 test "keeps stay with their entries, and a removed entry's pass to no other" {
   var desk = club_night_all_kept()
   _ = desk.press([down, down, "[[r{ctrl_u}Frost\r"])
-  desk.app = App.new(json.decode_saved<Evening>(desk.app.evening.to_json()))
+  desk.app = App.new(evening_from_json(desk.app.evening.to_json()))
   expect desk.titles() == ["Frost", "Old Pier", "Red Kite", "Frost"] and desk.marked() == []
 
   comment = desk.comments()[0]
@@ -700,7 +693,7 @@ test "keeps tell apart entries that have the same title" {
 }
 
 test "a kept run is listed, but isn't on yellow and doesn't choose the closest comment" {
-  var desk = club_night()
+  var desk = Desk.from_json(club_night)
   expect desk.press([down]).contains("Closest earlier: 1. Old Pier")
   expect desk.press(["p", down, "k", escape]).contains("Closest later: 3. Dawn")
   expect desk.marked() == ["Old Pier", "Red Kite", "Dawn"]
@@ -739,7 +732,7 @@ test "Tab scrolls a long comment to a kept run too" {
 }
 
 test "n goes round the entries that have a mark, and stays put if there are none" {
-  var desk = club_night()
+  var desk = Desk.from_json(club_night)
   _ = desk.press([down.repeat(3)])
   for expected in [0, 1, 2, 0] {
     _ = desk.press(["n"])
@@ -764,36 +757,36 @@ test "moving an entry past one whose title begins alike leaves the review as a n
 }
 
 test "the question on removing says that u brings the entry back" {
-  var desk = club_night()
+  var desk = Desk.from_json(club_night)
   expect desk.press([delete]).contains("Until you quit, u brings the entry back.")
 }
 
 test "u brings back the removed entry just once, and the help shows it just until then" {
-  var desk = club_night()
+  var desk = Desk.from_json(club_night)
   before = desk.press([down])
   expect not before.contains("u bring back") and desk.press(["u"]) == before
   screen = desk.press([remove])
   expect screen.contains("u bring back") and screen.contains("q quit")
   for _ in 0..2 {
-    expect desk.press(["u"]) == before and desk.app.evening == club_night().app.evening
+    expect desk.press(["u"]) == before and desk.app.evening == evening_from_json(club_night)
     expect desk.app.selected == 1 and desk.session.focused_name() == "entries"
     expect desk.marked() == ["Old Pier", "Red Kite", "Dawn"]
   }
 }
 
 test "u brings back the latest removal first" {
-  var desk = club_night()
+  var desk = Desk.from_json(club_night)
   screen = desk.press([down, remove, up, remove])
   expect screen.contains("1 ✓ Dawn") and screen.contains("2 ✓ Frost")
   _ = desk.press(["u"])
   expect desk.titles() == ["Old Pier", "Dawn", "Frost"] and desk.app.selected == 0
   expect desk.marked() == ["Old Pier", "Dawn"]
   _ = desk.press(["u"])
-  expect desk.app.evening == club_night().app.evening
+  expect desk.app.evening == evening_from_json(club_night)
 }
 
 test "u leaves what was moved, written and added in between" {
-  var desk = club_night()
+  var desk = Desk.from_json(club_night)
   _ = desk.press([down, remove, down, "[[\r Well done.", escape, "aMist", escape, "u\r Good."])
   expect desk.titles() == ["Frost", "Red Kite", "Old Pier", "Dawn", "Mist"]
   expect desk.comments() == [
@@ -815,7 +808,7 @@ test "an entry comes back with its keeps, and the export is up to date again" {
 }
 
 test "an entry that's back is compared with the run length and terms as they are by then" {
-  var desk = club_night()
+  var desk = Desk.from_json(club_night)
   expect desk.press([down, remove, "+"]).count(" ✓ ") == 3
   _ = desk.press(["u"])
   expect desk.marked() == ["Old Pier", "Red Kite"]
@@ -825,12 +818,12 @@ test "an entry that's back is compared with the run length and terms as they are
 }
 
 test "u works when no entries are left" {
-  var desk = club_night()
+  var desk = Desk.from_json(club_night)
   screen = desk.press([remove.repeat(4)])
   expect screen.contains("0 of 0 written") and screen.contains("u bring back")
   expect desk.press(["u"]).contains("Nicely seen.") and desk.titles() == ["Frost"]
   _ = desk.press(["uuu"])
-  expect desk.app.evening == club_night().app.evening and desk.app.selected == 0
+  expect desk.app.evening == evening_from_json(club_night) and desk.app.selected == 0
 }
 
 test "u tells apart entries that have the same title" {
@@ -840,7 +833,7 @@ test "u tells apart entries that have the same title" {
 }
 
 test "neither u outside the reading order nor Ctrl-Z brings an entry back" {
-  var desk = club_night()
+  var desk = Desk.from_json(club_night)
   _ = desk.press([remove, each("\r{ctrl_z}", "\ru", "\r\tu", "au", "ru", "hu", "pu", "{delete}u")])
   expect desk.titles() == ["Red Kite", "Dawn", "Frost"]
 }
@@ -865,13 +858,8 @@ test "u doesn't revive a keep that was withdrawn or replaced while its entries w
   expect desk.keepers("e f g h") == [1, 2]
 }
 
-// Its first comment shares one phrase with Red Kite, and another with Dawn.
-fn spring_desk() -> Desk {
-  Desk { app: App.new(json.decode_saved<Evening>(spring)), session: ui.Session.new((80, 24)) }
-}
-
 test "a second Tab goes to the next phrase, where typing does nothing" {
-  var desk = spring_desk()
+  var desk = Desk.from_json(spring)
   expect desk.press(["\r\t"]).contains("Also in: 2. Red Kite")
   expect desk.press(["\t"]).contains("Also in: 3. Dawn")
   screen = desk.press(["\t"])
@@ -922,7 +910,7 @@ test "only Esc and Shift-Tab leave the shared phrases, and Tab goes round them" 
 }
 
 test "text that's cut from one comment can be put into others" {
-  var desk = spring_desk()
+  var desk = Desk.from_json(spring)
   _ = desk.press([down, down, "\r", ctrl_u, ctrl_u, page_down, " ", ctrl_y])
   expect desk.comments()[2..] == ["", "Nicely seen. Here the eye is led away."]
   expect desk.marked().has("Frost")
@@ -934,7 +922,7 @@ test "text that's cut from one comment can be put into others" {
 }
 
 test "Ctrl-Y in a dialog doesn't put in what was cut from a comment, or lose it" {
-  var desk = spring_desk()
+  var desk = Desk.from_json(spring)
   _ = desk.press(["\r{ctrl_w}", escape])
   expect desk.comments()[0] == "A bright patch in the top left corner. The eye is "
   before = desk.app.evening
@@ -996,7 +984,7 @@ test "whatever is done in between, Ctrl-Y puts in the last cut, as one undo step
     ["\r{ctrl_y}{page_down}", escape],
   ]
 
-  var desk = spring_desk()
+  var desk = Desk.from_json(spring)
   _ = desk.press(["\r{ctrl_w}", escape])
   for choice in choices.first_items(12) {
     for keys in steps[choice % steps.size] { _ = desk.press([keys]) }
