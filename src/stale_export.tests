@@ -3,7 +3,7 @@ import io
 import random
 import server/scenarios { HostProcess, main_host, read_file, remove_file, write_file }
 import ./evening { Entry }
-import ./helpers/evenings { club_night, spring }
+import ./helpers/evenings { club_night, evening_from_json, spring }
 import ./helpers/keyboard {
   backspace, delete, down, escape, first_button, home, remove, second_button,
 }
@@ -277,7 +277,7 @@ test "x counts the entries that still have a mark, and keeps make no difference 
 test "an entry that's back is saved like any other" with scenarios {
   scenarios.run(main.main, autostart: false, () => {
     first = open_evening(club_night)
-    before = saved_evening().entries
+    before = evening_from_json(club_night).entries
     press(first, ["{down}{remove}"], 1s)
     expect saved_evening().entries.size == 3
     press(first, ["u"], 1s)

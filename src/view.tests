@@ -1,9 +1,12 @@
 // These tests type into the view with no terminal.
-import extra/tui { Frame }
+import extra/tui
 import ./evening { Evening }
 import ./findings { Findings }
 import ./handouts
-import ./helpers/evenings { club_night, evening_from_json, evening_of, spring }
+import ./helpers/desk { Desk }
+import ./helpers/evenings {
+  club_night, corner, evening_from_json, evening_of, eye_is_led, spring, top_left,
+}
 import ./helpers/keyboard {
   backspace, ctrl_r, ctrl_u, ctrl_w, ctrl_y, ctrl_z, delete, down, escape, left, page_down, page_up,
   pasted, remove, right, second_button, shift_tab, up,
@@ -13,67 +16,6 @@ import ./review { Review }
 import ./words
 
 const wheel_down = "\x1b[<65;5;4M"  // over the reading order
-
-type Desk { app: App, session: ui.Session, saves: SaveStatus = SaveStatus {} }
-
-// Opens an evening that has these titles.
-fn Desk.new(titles: [Str]) -> Desk {
-  var evening = Evening.new()
-  for title in titles { evening.add(title) }
-  Desk { app: App.new(evening), session: ui.Session.new((80, 24)) }
-}
-
-// Opens an evening that has these titles and comments, and no terms, at its first entry.
-fn Desk.with_comments(entries: [(Str, Str)]) -> Desk {
-  var evening = Evening.new()
-  evening.terms = []
-  for index, (title, comment) in entries {
-    evening.add(title)
-    evening.set_comment(index, comment)
-  }
-
-  var app = App.new(evening)
-  app.select(0)
-  Desk { app, session: ui.Session.new((80, 24)) }
-}
-
-fn Desk.from_json(saved: Str) -> Desk {
-  Desk { app: App.new(evening_from_json(saved)), session: ui.Session.new((80, 24)) }
-}
-
-fn Desk.frame(edit self) -> Frame {
-  @session.render((edit provider) => with ui.View = edit provider {
-    show(edit @app, @saves, (_, _) => {})
-  })
-}
-
-// Sends each group of keys, and returns the text that's then on the screen.
-fn Desk.press(edit self, groups: [Str]) -> Text {
-  for keys in groups {
-    @session.send_keys(keys)
-    _ = @frame()
-  }
-
-  @frame().text()
-}
-
-// Returns the pieces of the screen that have this style, from the top down.
-fn Desk.styled(edit self, style: tui.Style) -> List<Text> {
-  @frame().runs().flat_map(row => row.filter(run => run.style == style).map(run => run.text))
-}
-
-// Writes these comments, starting at the selected entry, and leaves the cursor in the last.
-fn Desk.write(edit self, comments: [Str]) -> Text { @press(["\r", comments.join(page_down)]) }
-
-fn Desk.titles(self) -> List<Text> { @app.evening.entries.map(entry => entry.title) }
-
-fn Desk.comments(self) -> List<Text> { @app.evening.entries.map(entry => entry.comment) }
-
-// The titles that are marked with a `!` in the reading order.
-fn Desk.marked(edit self) -> List<Text> {
-  screen = @frame().text()
-  @titles().filter(title => screen.contains(" ! {title}"))
-}
 
 test "a new evening asks for titles, which can be typed or pasted" {
   var desk = Desk([])
@@ -348,7 +290,7 @@ test "a run's length is shown however long it is, and however many comments have
   word_count = each(5, 30, 40, 200)
   run = List.filled_by(word_count, index => "word{index}").join(" ")
   evening = evening_of(List.filled(each(2, 70), run[..]), 4)
-  var desk = Desk { app: App.new(evening), session: ui.Session.new(each((80, 24), (50, 16))) }
+  var desk = Desk.with_evening(evening, each((80, 24), (50, 16)))
   expect desk.press([]).contains("{word_count} words")
 }
 
@@ -460,7 +402,7 @@ test "the warnings of an old export and a copy are whole at 80 by 24, whatever e
   var evening = evening_of(List.filled(70, "What a lovely crisp sky."[..]))
   evening.terms = List.filled(30, "bokeh")
   evening.watched_words = evening.terms
-  var desk = Desk { app: App.new(evening, :unfinished), session: ui.Session.new((80, 24)) }
+  var desk = Desk.with_evening(evening, last_export: :unfinished)
   desk.saves.failure = each(none, "long ".repeat(30))
   keys = each("", "\r", "\r\t", "a", "r", "t", "w", "h", "p", "q", delete)
   desk.saves.latest_copy = each(none, "evening-other-999.json")
@@ -480,25 +422,6 @@ test "the help names the keys for where the focus is, and fits 80 columns" {
   var desk = Desk(["Dawn"])
   expect desk.press([]).contains("h habits\nt terms")
   expect desk.press(["\r"]).contains("escape list  tab phrases")
-}
-
-const top_left = "4 words: “in the top left” in 1, 2, 3"
-const corner = "5 words: “in the top left corner” in 1, 2"
-const eye_is_led = "4 words: “The eye is led” in 2, 3"
-
-fn without_borders(line: Str) -> Text { line.replace("│", " ").words().list().join(" ") }
-
-// The rows that the evening's list shows.
-fn Desk.rows(edit self) -> List<Text> {
-  @frame()
-    .text()
-    .lines()
-    .filter(line => line.contains(": “") and not line.contains("also in"))
-    .map(line => without_borders(line))
-}
-
-fn Desk.chosen_row(edit self) -> Text {
-  without_borders(ui.highlighted_text(@frame()).lines().first() else "")
 }
 
 test "p lists the evening's shared phrases, and Esc closes the list" {
@@ -573,7 +496,7 @@ fn crowded_desk() -> Desk {
   })
 
   evening = evening_of(comments.map(comment => comment[..]), 4)
-  Desk { app: App.new(evening, :unfinished), session: ui.Session.new((80, 24)) }
+  Desk.with_evening(evening, last_export: :unfinished)
 }
 
 test "the chosen entry and \"kept\" show at 80 by 24, however long or common the phrase" {
@@ -586,29 +509,12 @@ test "the chosen entry and \"kept\" show at 80 by 24, however long or common the
   expect desk.chosen_row() == "4 words: “a39 b c d39” in 1, 2"
 }
 
-// Keeps each of the three rows, and goes back to the reading order.
-fn club_night_all_kept() -> Desk {
-  var desk = Desk.from_json(club_night)
-  _ = desk.press(["pk", down, "k", down, "k", escape])
-  desk
-}
-
 test "k keeps a row where it is, and withdraws the keep from a kept one" {
   var desk = Desk.from_json(club_night)
   _ = desk.press(["p", down, "k"])
   expect desk.rows() == [top_left, "kept {corner}", eye_is_led]
   _ = desk.press([up, "k", down, "k"])
   expect desk.rows() == ["kept {top_left}", corner, eye_is_led]
-}
-
-// The numbers of the entries that this phrase is kept for.
-fn Desk.keepers(self, phrase: Str) -> List<Int> {
-  var numbers = List<Int>()
-  for index, entry in @app.evening.entries {
-    if entry.kept.has(words.keys(phrase)) { numbers.push(index + 1) }
-  }
-
-  numbers
 }
 
 test "k replaces or withdraws a keep even for an entry that has lost the phrase" {
@@ -626,7 +532,7 @@ test "k replaces or withdraws a keep even for an entry that has lost the phrase"
 }
 
 test "a kept run earns no mark and isn't in the total, until the keep is withdrawn" {
-  var desk = club_night_all_kept()
+  var desk = Desk.with_club_night_kept()
   screen = desk.press([])
   expect screen.count(" ✓ ") == 4 and screen.contains(" 0 with shared phrases")
   _ = desk.press(["p"])
@@ -636,7 +542,7 @@ test "a kept run earns no mark and isn't in the total, until the keep is withdra
 }
 
 test "a further entry with a kept phrase is flagged, along with its partners" {
-  var desk = club_night_all_kept()
+  var desk = Desk.with_club_night_kept()
   _ = desk.press([down.repeat(3), "\r The eye is led in.", escape])
   expect desk.marked() == ["Red Kite", "Dawn", "Frost"]
   _ = desk.press(["p"])
@@ -646,7 +552,7 @@ test "a further entry with a kept phrase is flagged, along with its partners" {
 }
 
 test "a run that grows isn't kept, and is again when it comes back" {
-  var desk = club_night_all_kept()
+  var desk = Desk.with_club_night_kept()
   expect desk.press([down, down, "\r{backspace} away."]).contains("“the eye is led away” also in 2")
   expect desk.marked() == ["Red Kite", "Dawn"]
   _ = desk.press([left, backspace.repeat(5)])
@@ -665,7 +571,7 @@ test "a run that shrinks isn't kept" {
 }
 
 test "keeps stay with their entries, and a removed entry's pass to no other" {
-  var desk = club_night_all_kept()
+  var desk = Desk.with_club_night_kept()
   _ = desk.press([down, down, "[[r{ctrl_u}Frost\r"])
   desk.app = App.new(evening_from_json(desk.app.evening.to_json()))
   expect desk.titles() == ["Frost", "Old Pier", "Red Kite", "Frost"] and desk.marked() == []
@@ -706,13 +612,13 @@ test "a kept run is listed, but isn't on yellow and doesn't choose the closest c
 }
 
 test "with every row kept, nothing is on yellow in any entry or panel" {
-  var desk = club_night_all_kept()
+  var desk = Desk.with_club_night_kept()
   screen = desk.press([down.repeat(each(0..3)), each("", "\r\t", "\r\t{down}")])
   expect desk.styled(styles.shared) == [] and not screen.contains("No other comment")
 }
 
 test "a phrase says kept only if it's kept with every entry that it names" {
-  var desk = club_night_all_kept()
+  var desk = Desk.with_club_night_kept()
   _ = desk.press([down.repeat(3), "\r The eye is led in.", page_up])
   screen = desk.press([])
   expect screen.contains("│4 words: “the eye is led” also in 2, 4")
@@ -799,7 +705,7 @@ test "u leaves what was moved, written and added in between" {
 }
 
 test "an entry comes back with its keeps, and the export is up to date again" {
-  var desk = club_night_all_kept()
+  var desk = Desk.with_club_night_kept()
   expect desk.press(["x", escape, down, down, remove]).contains("out of date")
   screen = desk.press(["u"])
   expect not screen.contains("out of date") and screen.count(" ✓ ") == 4
@@ -881,9 +787,9 @@ test "only Esc and Shift-Tab leave the shared phrases, and Tab goes round them" 
   count = each(0, 1, 2, 7)
   phrases = List.filled_by(count, at => "a{at} b{at}")
   comments = [phrases.join(" and ")] + phrases
-  var app = App.new(evening_of(comments.map(comment => comment[..])))
-  app.select(0)
-  var desk = Desk { app, session: ui.Session.new((80, 24)) }, chosen = 0
+  evening = evening_of(comments.map(comment => comment[..]))
+  var desk = Desk.with_evening(evening), chosen = 0
+  desk.app.select(0)
   _ = desk.press(["\r\t"])
 
   for key in keys.first_items(30) {
@@ -899,7 +805,7 @@ test "only Esc and Shift-Tab leave the shared phrases, and Tab goes round them" 
     chosen = next
     screen = desk.press([typed])
     expect desk.session.focused_name() == "phrases"
-    expect desk.app.evening == app.evening and desk.app.last_export is :untried
+    expect desk.app.evening == evening and desk.app.last_export is :untried
     if count > 0 {
       expect screen.contains("Also in: {chosen + 2}.") and screen.contains("“{phrases[chosen]}”")
     }

@@ -2,15 +2,12 @@
 // whole screen with a plain version's.
 import random
 import unicode
-import extra/term_ui as ui
 import extra/tui { Run }
-import ./app { App }
 import ./evening { Evening }
+import ./helpers/desk { Desk }
 import ./helpers/keyboard { ctrl_u, delete, down, escape, home, left, second_button }
 import ./plain_screen { Picture, PlainEvening, PlainScreen, Token, numbers, tagged }
-import ./saving { SaveStatus }
 import ./styles
-import ./view
 
 // Nothing wraps or scrolls on a screen of this size.
 const columns = 400
@@ -57,7 +54,7 @@ fn draw_comment(edit rng: random.Rng, pictures: [Picture]) -> List<Token> {
 }
 
 // The program, and beside it what the plain version takes the evening to be.
-type Trial { app: App, session: ui.Session, plain: PlainEvening }
+type Trial { desk: Desk, plain: PlainEvening }
 
 fn Trial.open(edit rng: random.Rng, min_words: Int, entry_count: Size = 70) -> Trial {
   var pictures = List<Picture>(), evening = Evening.new()
@@ -72,32 +69,21 @@ fn Trial.open(edit rng: random.Rng, min_words: Int, entry_count: Size = 70) -> T
   evening.terms.push("High-key")
   evening.watched_words.push("WOW")
   plain = PlainEvening { pictures, terms: ["high key"], adjectives, min_words }
-  Trial { app: App.new(evening), session: ui.Session.new((columns, rows)), plain }
+  Trial { desk: Desk.with_evening(evening, (columns, rows)), plain }
 }
 
-fn Trial.press(edit self, keys: Str) -> List<List<Run>> {
-  @session.send_keys(keys)
-  frame = @session.render((edit provider) => with ui.View = edit provider {
-    view.show(edit @app, SaveStatus {}, (_, _) => {})
-  })
+fn Trial.screen_after(edit self, keys: Str) -> List<List<Run>> { @desk.frame_after(keys).runs() }
 
-  frame.runs()
-}
-
-fn Trial.press_each(edit self, groups: [Str]) {
-  for keys in groups { _ = @press(keys) }
-}
-
-fn Trial.go_to(edit self, entry: Size) { _ = @press(home + down.repeat(entry)) }
+fn Trial.go_to(edit self, entry: Size) { _ = @desk.frame_after(home + down.repeat(entry)) }
 
 fn Trial.check_every_screen(edit self) {
-  expect @app.evening.entries.map(entry => ("{entry.title}", entry.comment))
+  expect @desk.app.evening.entries.map(entry => ("{entry.title}", entry.comment))
     == @plain.pictures.map(picture => (picture.title, picture.comment()))
 
   expected = PlainScreen(@plain)
   for entry in 0..@plain.pictures.size {
     // The last row is the help.
-    screen = @press(if entry == 0 { home } else { down })
+    screen = @screen_after(if entry == 0 { home } else { down })
     expect lines_between(screen[..1], 0, columns) == [expected.summary()]
     expect lines_between(screen[1..rows - 1], 0, left_columns) == expected.left(entry)
     expect lines_between(screen[1..rows - 1], left_columns, columns) == expected.right(entry)
@@ -108,7 +94,7 @@ fn Trial.check_every_screen(edit self) {
 fn Trial.check_list_and_keep(edit self, edit rng: random.Rng) {
   expected = PlainScreen(@plain).rows()
   for at, row in expected {
-    screen = @press(if at == 0 { "p{home}" } else { down })
+    screen = @screen_after(if at == 0 { "p{home}" } else { down })
     dialog = screen[6..rows - 6]
     lines = lines_between(dialog, 0, columns)
     last = row.entries[row.entries.size - 1]
@@ -124,12 +110,12 @@ fn Trial.check_list_and_keep(edit self, edit rng: random.Rng) {
     mark = if row.is_kept { "kept " } else { "" }
     expect chosen.starts_with("{mark}{row.size} words: “{row.first}” in")
     if rng.chance(if row.is_kept { 0.2 } else { 0.7 }) {
-      _ = @press("k")
+      _ = @desk.frame_after("k")
       @plain.press_k(row)
     }
   }
 
-  _ = @press(escape)
+  _ = @desk.frame_after(escape)
 }
 
 // Returns what's between two columns, with its highlights, but without borders or blank lines.
@@ -176,7 +162,7 @@ test "every entry's screen is right after writing, moving, removing and new sett
 
   // These come first, since they compare all the comments again, which would hide a stale mark.
   trial.go_to(7)
-  trial.press_each([delete, second_button, "-", "tbokeh", escape])
+  _ = trial.desk.press([delete, second_button, "-", "tbokeh", escape])
   trial.plain.pictures.remove(7)
   trial.plain.min_words = 3
   trial.plain.terms.push("bokeh")
@@ -186,7 +172,7 @@ test "every entry's screen is right after writing, moving, removing and new sett
     trial.go_to(entry)
     tokens = draw_comment(edit rng, trial.plain.pictures)
     trial.plain.pictures[entry].tokens = tokens
-    trial.press_each(["\r{ctrl_u}{trial.plain.pictures[entry].comment()}", escape, "]"])
+    _ = trial.desk.press(["\r{ctrl_u}{trial.plain.pictures[entry].comment()}", escape, "]"])
     trial.plain.pictures.swap(entry, entry + 1)
   }
 
@@ -201,11 +187,11 @@ test "Tab shows each phrase in the nearest comment that has it" {
   for entry in 0..70 by 7 {
     trial.go_to(entry)
     for at, lines in expected.also_in(entry) {
-      screen = trial.press(if at == 0 { "\r\t" } else { down })
+      screen = trial.screen_after(if at == 0 { "\r\t" } else { down })
       expect lines_between(screen[1..rows - 1], left_columns, columns).last_items(2) == lines
     }
 
-    trial.press_each([escape, escape])
+    _ = trial.desk.press([escape, escape])
   }
 }
 
@@ -214,7 +200,7 @@ test "h lists every habit of the evening, with the heaviest first" {
   var trial = Trial.open(edit rng, 4)
 
   // The dialog's title and help are left out.
-  lines = lines_between(trial.press("h")[9..rows - 9], 20, columns - 20)
+  lines = lines_between(trial.screen_after("h")[9..rows - 9], 20, columns - 20)
   expect lines[1..lines.size - 1].map(line => line.words().list().join(" "))
     == PlainScreen(trial.plain).habit_list()
 }
@@ -239,16 +225,16 @@ test "keeps hide just what they should, through any writing, moving, removing an
     added = Picture { ..trial.plain.pictures.remove(removed), id: 100 + round }
     trial.plain.pictures.push(added)
     trial.go_to(removed)
-    trial.press_each([delete, second_button, "a{added.title}", escape])
+    _ = trial.desk.press([delete, second_button, "a{added.title}", escape])
     trial.go_to(7)
-    trial.press_each(["\r{added.comment()}", escape])
+    _ = trial.desk.press(["\r{added.comment()}", escape])
 
     // Another is written again, and moved.
     entry = rng.below(7)
     trial.go_to(entry)
     tokens = draw_comment(edit rng, trial.plain.pictures)
     trial.plain.pictures[entry].tokens = tokens
-    trial.press_each(["\r{ctrl_u}{trial.plain.pictures[entry].comment()}", escape, "]"])
+    _ = trial.desk.press(["\r{ctrl_u}{trial.plain.pictures[entry].comment()}", escape, "]"])
     trial.plain.pictures.swap(entry, entry + 1)
     trial.check_every_screen()
   }
@@ -266,27 +252,27 @@ test "every screen is right as entries are removed and brought back, whatever is
     match rng.below(10) {
       0..=2 if count > 0 => {
         away.push((entry, trial.plain.pictures.remove(entry)))
-        trial.press_each([delete, second_button])
+        _ = trial.desk.press([delete, second_button])
       }
       3 if entry + 1 < count => {
         trial.plain.pictures[entry].tokens = draw_comment(edit rng, trial.plain.pictures)
-        trial.press_each(["\r{ctrl_u}{trial.plain.pictures[entry].comment()}", escape, "]"])
+        _ = trial.desk.press(["\r{ctrl_u}{trial.plain.pictures[entry].comment()}", escape, "]"])
         trial.plain.pictures.swap(entry, entry + 1)
       }
       4 if count > 0 => {
         trial.plain.pictures[entry].title = title_of(step)
-        _ = trial.press("r{ctrl_u}{title_of(step)}\r")
+        _ = trial.desk.frame_after("r{ctrl_u}{title_of(step)}\r")
       }
       5 => {
         trial.plain.pictures.push(Picture { id: 100 + step, title: title_of(step), tokens: [] })
-        trial.press_each(["a{title_of(step)}", escape])
+        _ = trial.desk.press(["a{title_of(step)}", escape])
       }
       6 => trial.check_list_and_keep(edit rng)
       else => {
-        _ = trial.press("u")
+        _ = trial.desk.frame_after("u")
         if away.pop() is some((index, picture)) {
           trial.plain.pictures.insert(index, picture)
-          expect trial.app.selected == index
+          expect trial.desk.app.selected == index
         }
       }
     }
@@ -302,10 +288,12 @@ test "Enter puts the cursor at a row's first run in each of its entries" {
   expected = PlainScreen(trial.plain)
   for at, row in expected.rows() {
     for back, entry in row.entries.reversed() {
-      _ = trial.press("p{if at > 0 and back == 0 { down } else { "" }}{left.repeat(back)}\r")
-      expect trial.app.selected == entry
-      expect trial.app.editor.before_cursor == expected.before_run(row, entry)
-      _ = trial.press(escape)
+      _ = trial.desk.frame_after(
+        "p{if at > 0 and back == 0 { down } else { "" }}{left.repeat(back)}\r"
+      )
+      expect trial.desk.app.selected == entry
+      expect trial.desk.app.editor.before_cursor == expected.before_run(row, entry)
+      _ = trial.desk.frame_after(escape)
     }
   }
 }

@@ -44,3 +44,8 @@ pub const club_night = """
     \{"title": "Frost", "comment": "Nicely seen."}
   ]}
   """
+
+// The rows of its list of phrases, in order.
+pub const top_left = "4 words: “in the top left” in 1, 2, 3"
+pub const corner = "5 words: “in the top left corner” in 1, 2"
+pub const eye_is_led = "4 words: “The eye is led” in 2, 3"
