@@ -1,5 +1,9 @@
 import system { FakeDisk }
+import server/scenarios { read_file, write_file }
 import ./helpers/evenings { evening_of, evening_with }
+import ./helpers/keyboard { escape }
+import ./helpers/program { interrupt, saved_evening, screen_after, start_writing }
+import ./main
 
 test "a new export leaves no slip of a removed entry, and leaves other files alone"
     with Fs, Disk, FileInfo, FileControl = FakeDisk.new() {
@@ -33,4 +37,27 @@ test "a whole evening's script, sheet and slips each have every comment once, in
   expect io.list_names("club/slips").size == 70
   expect io.read_text("club/script.txt") == parts.join("\n\n")
   expect io.read_text("club/slips.html").ends_with("</style>\n{boxes}")
+}
+
+test "x writes the script and each entry's slip, and says what's unfinished" with scenarios {
+  scenarios.run(main.main, autostart: false, () => {
+    program = start_writing(["Dawn", "Red Kite"])
+    shown = screen_after(program, ["A quiet start.", escape, "]x"])
+    expect shown.contains("1 entry has no comment yet.")
+    interrupt(program)
+    expect read_file("club/script.txt") is some(script)
+      and script.ends_with("2 of 2: Dawn\n\nA quiet start.\n")
+    expect read_file("club/slips/slip-001.txt") == "Red Kite\n\n\n"
+    expect read_file("club/slips/slip-002.txt") == "Dawn\n\nA quiet start.\n"
+  })
+}
+
+test "an export that fails says so, and the comments are still saved" with scenarios {
+  scenarios.run(main.main, autostart: false, () => {
+    write_file("club/slips", "not a folder")
+    program = start_writing(["Dawn", "Red Kite"])
+    expect screen_after(program, ["A quiet start.", escape, "x"]).contains("Not written")
+    interrupt(program)
+    expect saved_evening() == evening_with([("Dawn", "A quiet start."), ("Red Kite", "")])
+  })
 }

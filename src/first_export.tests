@@ -1,9 +1,10 @@
 // Runs the real program, to see that an evening's first export asks before it destroys a file.
 import server/scenarios { HostProcess, read_file, remove_file, write_file }
 import ./helpers/evenings { spring }
-import ./helpers/keyboard { ctrl_c, down, escape, first_button, second_button }
+import ./helpers/keyboard { down, escape, first_button, second_button }
 import ./helpers/program {
-  file_has, open_editor, open_evening, press, quit, remove_slips, rename_on_disk, screen_after,
+  file_has, interrupt, open_editor, open_evening, press, quit, remove_folder, rename_on_disk,
+  screen_after,
 }
 import ./main
 
@@ -78,7 +79,7 @@ type Past =
 
 fn remove_handouts() {
   for name in ["script.txt", "slips.html"] { remove_file("club/{name}") }
-  remove_slips()
+  remove_folder("club/slips")
 }
 
 fn open_new(title: Str) -> HostProcess {
@@ -155,8 +156,7 @@ test "however an evening came to its folder, just its first export there asks ab
 }
 
 fn reopen(program: HostProcess) -> HostProcess {
-  program.type_text(ctrl_c)
-  expect program.wait_for_exit(1s) == 130
+  interrupt(program)
   open_editor()
 }
 

@@ -8,7 +8,7 @@ import ./helpers/keyboard {
   backspace, delete, down, escape, first_button, home, remove, second_button,
 }
 import ./helpers/program {
-  Exit, file_has, leave, open_editor, open_evening, press, quit, read_handouts, remove_slips,
+  Exit, file_has, leave, open_editor, open_evening, press, quit, read_handouts, remove_folder,
   saved_evening, screen, wait_a_second, warns_after,
 }
 import ./main
@@ -28,7 +28,7 @@ fn open_and_export() -> HostProcess {
 
 // Puts a plain file in place of the folder of slips.
 fn block_slips() {
-  remove_slips()
+  remove_folder("club/slips")
   write_file("club/slips", "not a folder")
 }
 

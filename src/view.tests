@@ -1,16 +1,19 @@
 // These tests type into the view with no terminal.
 import extra/tui
+import server/scenarios
 import ./evening { Evening }
 import ./findings { Findings }
 import ./handouts
 import ./helpers/desk { Desk }
 import ./helpers/evenings {
-  club_night, corner, evening_from_json, evening_of, eye_is_led, spring, top_left,
+  club_night, corner, evening_from_json, evening_of, evening_with, eye_is_led, spring, top_left,
 }
 import ./helpers/keyboard {
   backspace, ctrl_r, ctrl_u, ctrl_w, ctrl_y, ctrl_z, delete, down, escape, left, page_down, page_up,
   pasted, remove, right, second_button, shift_tab, up,
 }
+import ./helpers/program { interrupt, open_editor, press, saved_evening, start_writing }
+import ./main
 import ./phrase_list { Place }
 import ./review { Review }
 import ./words
@@ -903,4 +906,17 @@ test "whatever is done in between, Ctrl-Y puts in the last cut, as one undo step
     _ = desk.press([ctrl_z])
     expect desk.comments()[desk.app.selected] == before + rest
   }
+}
+
+test "quitting forgets what was cut" with scenarios {
+  scenarios.run(main.main, autostart: false, () => {
+    first = start_writing(["Dawn", "Red Kite"])
+    press(first, ["A quiet start.", "{ctrl_u}Cold."])
+    interrupt(first)
+
+    second = open_editor()
+    press(second, ["\r{ctrl_y}"])
+    interrupt(second)
+    expect saved_evening() == evening_with([("Dawn", "Cold."), ("Red Kite", "")])
+  })
 }

@@ -6,7 +6,7 @@ import extra/tui
 import server/scenarios { HostProcess, main_host, read_file, start_command, write_file }
 import ../evening { Evening }
 import ./evenings { evening_from_json }
-import ./keyboard { ctrl_c, first_button }
+import ./keyboard { ctrl_c, escape, first_button }
 
 pub fn open_editor() -> HostProcess {
   program = start_command("club", has_terminal: true)
@@ -18,6 +18,14 @@ pub fn open_editor() -> HostProcess {
 pub fn open_evening(saved: Str) -> HostProcess {
   write_file("club/evening.json", saved)
   open_editor()
+}
+
+// Starts a new evening with these titles, and leaves the cursor in the first one's empty comment.
+pub fn start_writing(titles: [Str]) -> HostProcess {
+  program = open_editor()
+  expect screen(program).contains("Add entries")
+  press(program, [titles.join("\r") + escape, "\r"], 1s)
+  program
 }
 
 // Types each group of keys, with a pause after it.
@@ -68,6 +76,11 @@ pub fn leave(program: HostProcess, exit: Exit, is_asked: Bool) {
   expect program.wait_for_exit(1s) is not none
 }
 
+pub fn interrupt(program: HostProcess) {
+  program.type_text(ctrl_c)
+  expect program.wait_for_exit(1s) == 130
+}
+
 pub fn saved_evening() -> Evening {
   evening_from_json(read_file("club/evening.json") else panic("nothing is saved"))
 }
@@ -87,6 +100,6 @@ pub fn rename_on_disk(from: Path, to: Path) {
   main_host().run_function(() => io.rename(from, to) catch e { panic("{e}") })
 }
 
-pub fn remove_slips() {
-  main_host().run_function(() => io.remove_tree("club/slips") catch e { panic("{e}") })
+pub fn remove_folder(path: Path) {
+  main_host().run_function(() => io.remove_tree(path) catch e { panic("{e}") })
 }
