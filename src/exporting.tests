@@ -1,8 +1,12 @@
+import io
 import system { FakeDisk }
-import server/scenarios { read_file, write_file }
-import ./helpers/evenings { evening_of, evening_with }
-import ./helpers/keyboard { escape }
-import ./helpers/program { interrupt, saved_evening, screen_after, start_writing }
+import server/scenarios { main_host, read_file, write_file }
+import ./helpers/evenings { evening_of, evening_with, spring }
+import ./helpers/keyboard { escape, remove }
+import ./helpers/program {
+  file_has, interrupt, open_editor, open_evening, quit, saved_evening, screen, screen_after,
+  start_writing, warns_after,
+}
 import ./main
 
 test "a new export leaves no slip of a removed entry, and leaves other files alone"
@@ -59,5 +63,21 @@ test "an export that fails says so, and the comments are still saved" with scena
     expect screen_after(program, ["A quiet start.", escape, "x"]).contains("Not written")
     interrupt(program)
     expect saved_evening() == evening_with([("Dawn", "A quiet start."), ("Red Kite", "")])
+  })
+}
+
+test "an evening with no entries left exports an empty script and no slips" with scenarios {
+  scenarios.run(main.main, autostart: false, () => {
+    first = open_evening(spring)
+    expect warns_after(first, ["x", escape, remove.repeat(4)])
+    expect not warns_after(first, ["x"]) and screen(first).contains("0 slips")
+    expect read_file("club/script.txt") == ""
+    expect file_has("slips.html", "</style>") and not file_has("slips.html", "<section>")
+    main_host().run_function(() => { expect io.list_names("club/slips") == [] })
+    quit(first, [escape, "q"])
+
+    second = open_editor()
+    expect screen(second).contains("Add entries")
+    quit(second, [escape, "q"])
   })
 }

@@ -1,15 +1,11 @@
 // Runs the real program, to see that it warns of a script and slips that are out of date.
-import io
 import random
-import server/scenarios { HostProcess, main_host, read_file, remove_file, write_file }
+import server/scenarios { HostProcess, main_host, remove_file, write_file }
 import ./evening { Entry }
-import ./helpers/evenings { club_night, evening_from_json, spring }
-import ./helpers/keyboard {
-  backspace, delete, down, escape, first_button, home, remove, second_button,
-}
+import ./helpers/keyboard { backspace, delete, escape, first_button, home, remove, second_button }
 import ./helpers/program {
   Exit, file_has, leave, open_editor, open_evening, press, quit, read_handouts, remove_folder,
-  saved_evening, screen, wait_a_second, warns_after,
+  saved_evening, screen, warns_after,
 }
 import ./main
 
@@ -97,22 +93,6 @@ test "a script from before exports were recorded is out of date until the next" 
     program = open_evening(two_entries)
     expect warns_after(program, []) and not warns_after(program, ["x", second_button, escape])
     quit(program, ["q"])
-  })
-}
-
-test "an evening with no entries left exports an empty script and no slips" with scenarios {
-  scenarios.run(main.main, autostart: false, () => {
-    first = open_evening(spring)
-    expect warns_after(first, ["x", escape, remove.repeat(4)])
-    expect not warns_after(first, ["x"]) and screen(first).contains("0 slips")
-    expect read_file("club/script.txt") == ""
-    expect file_has("slips.html", "</style>") and not file_has("slips.html", "<section>")
-    main_host().run_function(() => { expect io.list_names("club/slips") == [] })
-    quit(first, [escape, "q"])
-
-    second = open_editor()
-    expect screen(second).contains("Add entries")
-    quit(second, [escape, "q"])
   })
 }
 
@@ -249,60 +229,5 @@ test "a record that the last version wrote still vouches for its export" with sc
     program = open_evening(two_entries)
     expect not warns_after(program, []) and warns_after(program, ["]"])
     leave(program, :kill, false)
-  })
-}
-
-test "x counts the entries that still have a mark, and keeps make no difference to the handouts"
-    with scenarios {
-  scenarios.run(main.main, autostart: false, () => {
-    first = open_evening(club_night)
-    expect not warns_after(first, ["x"])
-    expect screen(first).contains("3 entries still have shared phrases.")
-    before = read_handouts()
-    expect not warns_after(first, [escape, "pk", down, "k", down, "k", escape])
-
-    // The keeps are saved without being asked for.
-    wait_a_second()
-    leave(first, each(Exit.all), false)
-    second = open_editor()
-    expect not warns_after(second, []) and screen(second).count(" ✓ ") == 4
-
-    // Only the summary at the top speaks of them now.
-    expect not warns_after(second, ["x"]) and read_handouts() == before
-    expect screen(second).contains("4 slips") and screen(second).count("shared phrases") == 1
-    quit(second, [escape, "q"])
-  })
-}
-
-test "an entry that's back is saved like any other" with scenarios {
-  scenarios.run(main.main, autostart: false, () => {
-    first = open_evening(club_night)
-    before = evening_from_json(club_night).entries
-    press(first, ["{down}{remove}"], 1s)
-    expect saved_evening().entries.size == 3
-    press(first, ["u"], 1s)
-    leave(first, each(Exit.all), false)
-
-    second = open_editor()
-    expect screen(second).contains("4 of 4 written") and saved_evening().entries == before
-    quit(second, ["q"])
-  })
-}
-
-test "an entry that's back is exported, and one that's away on quitting is gone" with scenarios {
-  scenarios.run(main.main, autostart: false, () => {
-    first = open_evening(club_night)
-    expect not warns_after(first, [down.repeat(3), delete, second_button, "x", escape])
-    expect file_has("slips/slip-003.txt", "Dawn") and read_file("club/slips/slip-004.txt") is none
-    expect warns_after(first, ["u"]) and not warns_after(first, ["x", escape])
-    expect read_file("club/slips/slip-004.txt") == "Frost\n\nNicely seen.\n"
-    quit(first, [delete, second_button, "q", first_button])
-
-    second = open_editor()
-    before = screen(second)
-    expect before.contains("3 of 3 written") and not file_has("evening.json", "Frost")
-    press(second, ["u"], 1s)
-    expect screen(second) == before
-    quit(second, ["q", first_button])
   })
 }

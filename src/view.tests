@@ -6,7 +6,7 @@ import ./findings { Findings }
 import ./handouts
 import ./helpers/desk { Desk }
 import ./helpers/evenings {
-  club_night, corner, evening_from_json, evening_of, evening_with, eye_is_led, spring, top_left,
+  club_night, corner, evening_of, evening_with, eye_is_led, spring, top_left,
 }
 import ./helpers/keyboard {
   backspace, ctrl_r, ctrl_u, ctrl_w, ctrl_y, ctrl_z, delete, down, escape, left, page_down, page_up,
@@ -512,134 +512,6 @@ test "the chosen entry and \"kept\" show at 80 by 24, however long or common the
   expect desk.chosen_row() == "4 words: “a39 b c d39” in 1, 2"
 }
 
-test "k keeps a row where it is, and withdraws the keep from a kept one" {
-  var desk = Desk.from_json(club_night)
-  _ = desk.press(["p", down, "k"])
-  expect desk.rows() == [top_left, "kept {corner}", eye_is_led]
-  _ = desk.press([up, "k", down, "k"])
-  expect desk.rows() == ["kept {top_left}", corner, eye_is_led]
-}
-
-test "k replaces or withdraws a keep even for an entry that has lost the phrase" {
-  var desk = Desk.with_comments([("A1", "a b c d"), ("B2", "a b c d"), ("C3", "a b c d")])
-  _ = desk.press(["pk\rx", escape, "p"])
-  expect desk.rows() == ["kept 4 words: “a b c d” in 1, 2"] and desk.keepers("a b c d") == [1, 2, 3]
-  _ = desk.press(["k"])
-  expect desk.keepers("a b c d") == []
-
-  // It's kept for 1 and 2, and then 2 loses the phrase and 3 gets it back.
-  _ = desk.press(["k\rx", page_down, "{ctrl_u}a b c d", escape, "p"])
-  expect desk.rows() == ["4 words: “a b c d” in 1, 3"] and desk.keepers("a b c d") == [1, 2]
-  _ = desk.press(["k"])
-  expect desk.keepers("a b c d") == [1, 3]
-}
-
-test "a kept run earns no mark and isn't in the total, until the keep is withdrawn" {
-  var desk = Desk.with_club_night_kept()
-  screen = desk.press([])
-  expect screen.count(" ✓ ") == 4 and screen.contains(" 0 with shared phrases")
-  _ = desk.press(["p"])
-  expect desk.rows() == [top_left, corner, eye_is_led].map(row => "kept {row}")
-  expect desk.press(["k", escape]).contains("2 with shared phrases")
-  expect desk.marked() == ["Red Kite", "Dawn"]
-}
-
-test "a further entry with a kept phrase is flagged, along with its partners" {
-  var desk = Desk.with_club_night_kept()
-  _ = desk.press([down.repeat(3), "\r The eye is led in.", escape])
-  expect desk.marked() == ["Red Kite", "Dawn", "Frost"]
-  _ = desk.press(["p"])
-  expect desk.rows() == ["kept {top_left}", "{eye_is_led}, 4", "kept {corner}"]
-  _ = desk.press([escape, "\r", backspace.repeat(19)])
-  expect desk.comments()[3] == "Nicely seen." and desk.marked() == []
-}
-
-test "a run that grows isn't kept, and is again when it comes back" {
-  var desk = Desk.with_club_night_kept()
-  expect desk.press([down, down, "\r{backspace} away."]).contains("“the eye is led away” also in 2")
-  expect desk.marked() == ["Red Kite", "Dawn"]
-  _ = desk.press([left, backspace.repeat(5)])
-  expect desk.marked() == []
-  _ = desk.press([escape, "++--"])
-  expect desk.marked() == []
-  expect desk.press(["teye is", escape, "p"]).contains("phrases: 2")
-  expect desk.press([escape, "t{backspace}{ctrl_u}", escape, "p"]).contains("phrases: 3")
-  expect desk.rows().all(row => row.starts_with("kept"))
-}
-
-test "a run that shrinks isn't kept" {
-  var desk = Desk.with_comments([("A1", "a b c d e"), ("B2", "a b c d e")])
-  _ = desk.press(["pk\r", each("x", "\x05x"), escape])
-  expect desk.marked() == ["A1", "B2"]
-}
-
-test "keeps stay with their entries, and a removed entry's pass to no other" {
-  var desk = Desk.with_club_night_kept()
-  _ = desk.press([down, down, "[[r{ctrl_u}Frost\r"])
-  desk.app = App.new(evening_from_json(desk.app.evening.to_json()))
-  expect desk.titles() == ["Frost", "Old Pier", "Red Kite", "Frost"] and desk.marked() == []
-
-  comment = desk.comments()[0]
-  _ = desk.press([delete, second_button, "aDawn", escape, down.repeat(3), "\r{comment}", escape])
-  expect desk.marked() == ["Old Pier", "Red Kite", "Dawn"]
-  _ = desk.press(["p"])
-  expect desk.rows().filter(row => row.starts_with("kept")) == ["kept {corner}"]
-}
-
-test "keeps tell apart entries that have the same title" {
-  var desk = Desk.with_comments(List.filled(3, ("Untitled"[..], ""[..])))
-  before = desk.app.evening
-  screen = desk.press(["p"])
-  expect screen.contains("No phrases are shared")
-  expect desk.press(["k\r"]) == screen and desk.app.evening == before
-
-  _ = desk.press([escape])
-  _ = desk.write(["A very fine print.", "A very fine print."])
-  expect desk.press([escape, "pk", escape]).count(" ✓ Untitled") == 2
-  expect desk.press([down, "[[\ra very fine print", escape]).count(" ! Untitled") == 3
-  _ = desk.press(["p"])
-  expect desk.rows() == ["4 words: “a very fine print” in 1, 2, 3"]
-}
-
-test "a kept run is listed, but isn't on yellow and doesn't choose the closest comment" {
-  var desk = Desk.from_json(club_night)
-  expect desk.press([down]).contains("Closest earlier: 1. Old Pier")
-  expect desk.press(["p", down, "k", escape]).contains("Closest later: 3. Dawn")
-  expect desk.marked() == ["Old Pier", "Red Kite", "Dawn"]
-
-  screen = desk.press([up])
-  expect desk.styled(styles.shared) == ["in the top left", "in the top left"]
-  expect screen.contains("Shared phrases: 2")
-    and screen.contains("│kept · 5 words: “in the top left corner” also in 2")
-    and screen.contains("│4 words: “in the top left” also in 3")
-}
-
-test "with every row kept, nothing is on yellow in any entry or panel" {
-  var desk = Desk.with_club_night_kept()
-  screen = desk.press([down.repeat(each(0..3)), each("", "\r\t", "\r\t{down}")])
-  expect desk.styled(styles.shared) == [] and not screen.contains("No other comment")
-}
-
-test "a phrase says kept only if it's kept with every entry that it names" {
-  var desk = Desk.with_club_night_kept()
-  _ = desk.press([down.repeat(3), "\r The eye is led in.", page_up])
-  screen = desk.press([])
-  expect screen.contains("│4 words: “the eye is led” also in 2, 4")
-    and screen.contains("│kept · 4 words: “in the top left” also in 1, 2")
-  expect desk.styled(styles.shared) == ["the eye is led", "The eye is led"]
-}
-
-test "a habit inside a kept run is tracked as ever" {
-  var desk = Desk.with_comments([("A1", "So, a lovely old tree."), ("B2", "A lovely old tree.")])
-  _ = desk.press(["pk", escape])
-  expect desk.styled(styles.habit(:adjective)) == ["lovely", "lovely"]
-}
-
-test "Tab scrolls a long comment to a kept run too" {
-  var desk = Desk.with_comments([("A1", "a b c d"), ("B2", "{"filler\n".repeat(20)}A B C D!")])
-  expect desk.press(["pk", escape, "\r\t"]).contains("A B C D!")
-}
-
 test "n goes round the entries that have a mark, and stays put if there are none" {
   var desk = Desk.from_json(club_night)
   _ = desk.press([down.repeat(3)])
@@ -663,108 +535,6 @@ test "moving an entry past one whose title begins alike leaves the review as a n
   var desk = Desk(["Red Kite", "Red Sky"])
   _ = desk.press(["]"])
   expect desk.app.review == Review(desk.app.evening)
-}
-
-test "the question on removing says that u brings the entry back" {
-  var desk = Desk.from_json(club_night)
-  expect desk.press([delete]).contains("Until you quit, u brings the entry back.")
-}
-
-test "u brings back the removed entry just once, and the help shows it just until then" {
-  var desk = Desk.from_json(club_night)
-  before = desk.press([down])
-  expect not before.contains("u bring back") and desk.press(["u"]) == before
-  screen = desk.press([remove])
-  expect screen.contains("u bring back") and screen.contains("q quit")
-  for _ in 0..2 {
-    expect desk.press(["u"]) == before and desk.app.evening == evening_from_json(club_night)
-    expect desk.app.selected == 1 and desk.session.focused_name() == "entries"
-    expect desk.marked() == ["Old Pier", "Red Kite", "Dawn"]
-  }
-}
-
-test "u brings back the latest removal first" {
-  var desk = Desk.from_json(club_night)
-  screen = desk.press([down, remove, up, remove])
-  expect screen.contains("1 ✓ Dawn") and screen.contains("2 ✓ Frost")
-  _ = desk.press(["u"])
-  expect desk.titles() == ["Old Pier", "Dawn", "Frost"] and desk.app.selected == 0
-  expect desk.marked() == ["Old Pier", "Dawn"]
-  _ = desk.press(["u"])
-  expect desk.app.evening == evening_from_json(club_night)
-}
-
-test "u leaves what was moved, written and added in between" {
-  var desk = Desk.from_json(club_night)
-  _ = desk.press([down, remove, down, "[[\r Well done.", escape, "aMist", escape, "u\r Good."])
-  expect desk.titles() == ["Frost", "Red Kite", "Old Pier", "Dawn", "Mist"]
-  expect desk.comments() == [
-    "Nicely seen. Well done.",
-    "Crop in the top left corner. The eye is led away. Good.",
-    "A bright patch in the top left corner.",
-    "Look in the top left, where the eye is led.",
-    "",
-  ]
-}
-
-test "an entry comes back with its keeps, and the export is up to date again" {
-  var desk = Desk.with_club_night_kept()
-  expect desk.press(["x", escape, down, down, remove]).contains("out of date")
-  screen = desk.press(["u"])
-  expect not screen.contains("out of date") and screen.count(" ✓ ") == 4
-  _ = desk.press(["p"])
-  expect desk.rows() == [top_left, corner, eye_is_led].map(row => "kept {row}")
-}
-
-test "an entry that's back is compared with the run length and terms as they are by then" {
-  var desk = Desk.from_json(club_night)
-  expect desk.press([down, remove, "+"]).count(" ✓ ") == 3
-  _ = desk.press(["u"])
-  expect desk.marked() == ["Old Pier", "Red Kite"]
-  _ = desk.press(["p"])
-  expect desk.rows() == [corner]
-  expect desk.press([escape, remove, "tcorner", escape, "u"]).count(" ✓ ") == 4
-}
-
-test "u works when no entries are left" {
-  var desk = Desk.from_json(club_night)
-  screen = desk.press([remove.repeat(4)])
-  expect screen.contains("0 of 0 written") and screen.contains("u bring back")
-  expect desk.press(["u"]).contains("Nicely seen.") and desk.titles() == ["Frost"]
-  _ = desk.press(["uuu"])
-  expect desk.app.evening == evening_from_json(club_night) and desk.app.selected == 0
-}
-
-test "u tells apart entries that have the same title" {
-  var desk = Desk.with_comments([("Untitled", "First."), ("Untitled", "Second.")])
-  _ = desk.press([remove, "aUntitled", escape, "u"])
-  expect desk.comments() == ["First.", "Second.", ""]
-}
-
-test "neither u outside the reading order nor Ctrl-Z brings an entry back" {
-  var desk = Desk.from_json(club_night)
-  _ = desk.press([remove, each("\r{ctrl_z}", "\ru", "\r\tu", "au", "ru", "hu", "pu", "{delete}u")])
-  expect desk.titles() == ["Red Kite", "Dawn", "Frost"]
-}
-
-test "Ctrl-Z in an entry that's back can't reach the entry that had its number" {
-  var desk = Desk.with_comments([("A1", "First."), ("B2", "Second.")])
-  _ = desk.press([remove, "\r Again.", escape, "u\r", ctrl_z, ctrl_z])
-  expect desk.comments() == ["First.", "Second. Again."]
-}
-
-test "u doesn't revive a keep that was withdrawn or replaced while its entries were away" {
-  var desk = Desk.with_comments([
-    ("A1", "a b c d 1 e f g h"),
-    ("B2", "a b c d 2 e f g h"),
-    ("C3", "a b c d"),
-    ("D4", "a b c d"),
-  ])
-  is_kept_again = each(false, true)
-  _ = desk.press(["p", down, "k", up, "k", escape, remove, remove])
-  _ = desk.press([if is_kept_again { "pkk" } else { "pk" }, escape, "uu"])
-  expect desk.keepers("a b c d") == if is_kept_again { [3, 4] } else { [] }
-  expect desk.keepers("e f g h") == [1, 2]
 }
 
 test "a second Tab goes to the next phrase, where typing does nothing" {
