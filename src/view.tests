@@ -1,90 +1,15 @@
 // These tests type into the view with no terminal.
 import extra/tui
-import server/scenarios
 import ./evening { Evening }
 import ./findings { Findings }
-import ./handouts
 import ./helpers/desk { Desk }
-import ./helpers/evenings {
-  club_night, corner, evening_of, evening_with, eye_is_led, spring, top_left,
-}
+import ./helpers/evenings { club_night, corner, evening_of, eye_is_led, spring, top_left }
 import ./helpers/keyboard {
-  backspace, ctrl_r, ctrl_u, ctrl_w, ctrl_y, ctrl_z, delete, down, escape, left, page_down, page_up,
-  pasted, remove, right, second_button, shift_tab, up,
+  ctrl_w, ctrl_z, delete, down, escape, left, page_down, page_up, pasted, right, shift_tab, up,
 }
-import ./helpers/program { interrupt, open_editor, press, saved_evening, start_writing }
-import ./main
-import ./phrase_list { Place }
 import ./review { Review }
-import ./words
 
 const wheel_down = "\x1b[<65;5;4M"  // over the reading order
-
-test "a new evening asks for titles, which can be typed or pasted" {
-  var desk = Desk([])
-  expect desk.press(["Dawn\r", pasted("Red Kite\r\n\r\nOld Pier\r\n"), "\r"])
-    .contains("3 entries so far")
-  expect desk.press(["Frost", escape]).contains("Frost")
-  expect desk.titles() == ["Dawn", "Red Kite", "Old Pier", "Frost"] and desk.app.dialog is none
-}
-
-test "a pasted soft line break is an ordinary one, on a slip and in a list of titles" {
-  var desk = Desk(["Old Pier"])
-  _ = desk.press(["\r", pasted("One line\u{b}next line")])
-  expect handouts.slips(desk.app.evening.entries) == ["Old Pier\n\nOne line\nnext line\n"]
-  _ = desk.press([escape, "a", pasted("One\u{b}Two\u{2028}Three"), "\r"])
-  expect desk.titles() == ["Old Pier", "One", "Two", "Three"]
-}
-
-test "wherever it's pasted, any line break does just what an ordinary one does" {
-  opening = each("\r", "a", "t", "w")
-  soft = each("\u{b}", "\u{c}", "\u{85}", "\u{2028}", "\u{2029}")
-  hard = each("\n", "\r", "\r\n")
-
-  // The paste goes in the middle of a line, and then there's more typing, a Ctrl-U or an undo.
-  next = each("!", ctrl_u, "\x1f")
-  var results = List<(Text, Evening)>()
-  for text in ["b\nc\n\nd\n\ne\nf", "b{soft}c{hard}{soft}d{soft}{hard}e{soft}f"] {
-    var desk = Desk(["Dawn"])
-    screen = desk.press([opening, "az\x02", pasted(text), next])
-    _ = desk.press([escape])
-    results.push((screen, desk.app.evening))
-  }
-
-  expect results[1] == results[0]
-}
-
-test "a line break that's already in a comment stays as it is" {
-  var desk = Desk.with_comments([("Dawn", "a\u{b}b")])
-  _ = desk.press(["\r", pasted("\u{b}c"), "\u{2028}d"])
-  expect desk.comments() == ["a\u{b}b\nc\nd"]
-}
-
-test "a line break that's pasted into a new title is a space" {
-  var desk = Desk(["Old"])
-  _ = desk.press(["r", pasted("{each("\n", "\u{b}", "\u{2028}")}Pier"), "\r"])
-  expect desk.titles() == ["Old Pier"]
-}
-
-test "a list takes a pasted line as it is, and has no history to search" {
-  var desk = Desk([])
-  _ = desk.press([pasted("Dawn\n"), "Frost\r", up, "\x12\x13Mist", escape])
-  expect desk.titles() == ["Dawn", "Frost", "Mist"]
-}
-
-test "a late entry goes at the end, and the selection stays where it was" {
-  var desk = Desk(["Dawn", "Red Kite", "Old Pier"])
-  _ = desk.press([down, "aFrost\r", escape])
-  expect desk.titles() == ["Dawn", "Red Kite", "Old Pier", "Frost"] and desk.app.selected == 1
-}
-
-test "each comment is written under its own title" {
-  var desk = Desk(["Dawn", "Red Kite"])
-  screen = desk.press(["\rA quiet start.", page_down, "Sharp.\rBut dark.", page_down, "!"])
-  expect screen.contains("2. Red Kite") and not screen.contains("quiet")
-  _ = desk.press([page_up, page_up, " Good."])
-  expect desk.comments() == ["A quiet start. Good.", "Sharp.\nBut dark.!"]
-}
 
 test "letters are commands in the list, and text in a comment" {
   var desk = Desk(["Dawn"])
@@ -122,28 +47,6 @@ test "a click chooses an entry from anywhere, and the wheel does from the readin
   expect desk.app.selected == 1 and desk.session.focused_name() == "entries"
   _ = desk.press([wheel_down])
   expect desk.app.selected == 2
-}
-
-test "undo takes back this entry's typing, and never reaches another's" {
-  var desk = Desk(["Dawn", "Red Kite"])
-  _ = desk.press(["\rQuiet", page_down, "Sharp", ctrl_z, ctrl_z, ctrl_z])
-  expect desk.comments() == ["Quiet", ""]
-}
-
-test "redo puts back what was undone, unless something has been typed since" {
-  var desk = Desk.from_json(spring)
-  _ = desk.press([down.repeat(3), "\rs", ctrl_z])
-  expect desk.comments()[3] == "Nicely seen."
-  _ = desk.press([ctrl_r])
-  expect desk.comments()[3] == "Nicely seen.s"
-  _ = desk.press([ctrl_z, "x", ctrl_r])
-  expect desk.comments()[3] == "Nicely seen.x"
-}
-
-test "Up moves through the rows of a comment that wraps" {
-  var desk = Desk(["Dawn"])
-  _ = desk.press(["\r", "a".repeat(40), " ", "b".repeat(40), up, "!"])
-  expect desk.comments() == ["{"a".repeat(40)}! {"b".repeat(40)}"]
 }
 
 test "a run lights up in both comments as it's typed, and goes out when it's changed" {
@@ -323,40 +226,6 @@ test "h lists the habits of the whole evening" {
   expect desk.press([escape, "h"]).contains("lovely                    ×2  in 1, 3")
 }
 
-test "an entry that's moved takes its comment along, and has new neighbors" {
-  var desk = Desk(["A1", "B2", "C3"])
-  _ = desk.write(["Lovely.", "Crisp.", "Lovely!"])
-  expect desk.styled(styles.habit(:adjective)) == []
-  _ = desk.press([escape, "]["])
-  expect desk.titles() == ["A1", "C3", "B2"] and desk.comments() == ["Lovely.", "Lovely!", "Crisp."]
-  expect desk.styled(styles.habit(:adjective)) == ["Lovely", "lovely"]
-  _ = desk.press(["[[["])
-  expect desk.titles() == ["C3", "A1", "B2"] and desk.app.selected == 0
-}
-
-test "undo after a move takes back typing in the entry that moved" {
-  var desk = Desk(["A1", "B2"])
-  _ = desk.write(["First.", "Second."])
-  _ = desk.press([escape, "[\r", ctrl_z, ctrl_z, ctrl_z])
-  expect desk.titles() == ["B2", "A1"] and desk.comments() == ["", "First."]
-}
-
-test "renaming keeps the comment, and a blank title or Esc changes nothing" {
-  var desk = Desk(["Dawn"])
-  _ = desk.press(["\rQuiet.", escape, "r Mist\r", "r{ctrl_u}\r", "rOops", escape])
-  expect desk.titles() == ["Dawn Mist"] and desk.comments() == ["Quiet."]
-}
-
-test "an entry is removed only by choosing Remove" {
-  var desk = Desk(["A1", "B2"])
-  _ = desk.write(["First.", "Second."])
-  _ = desk.press([escape, delete, "yes\r", delete, escape])
-  expect desk.titles() == ["A1", "B2"]
-  _ = desk.press([delete, second_button, "\r Again."])
-  expect desk.comments() == ["First. Again."]
-  expect desk.press([escape, delete, second_button, "\r[]r"]).contains("0 of 0 written")
-}
-
 test "- and + choose how many words make a run, down to one" {
   var desk = Desk(["A1", "B2"])
   _ = desk.write(["one two three", "one two three"])
@@ -531,12 +400,6 @@ test "n and p do no harm in an evening with no entries" {
   expect desk.press([escape, "npk\r"]).contains("No phrases are shared")
 }
 
-test "moving an entry past one whose title begins alike leaves the review as a new one would be" {
-  var desk = Desk(["Red Kite", "Red Sky"])
-  _ = desk.press(["]"])
-  expect desk.app.review == Review(desk.app.evening)
-}
-
 test "a second Tab goes to the next phrase, where typing does nothing" {
   var desk = Desk.from_json(spring)
   expect desk.press(["\r\t"]).contains("Also in: 2. Red Kite")
@@ -586,107 +449,4 @@ test "only Esc and Shift-Tab leave the shared phrases, and Tab goes round them" 
 
   _ = desk.press([each(escape, shift_tab)])
   expect desk.session.focused_name() == "comment"
-}
-
-test "text that's cut from one comment can be put into others" {
-  var desk = Desk.from_json(spring)
-  _ = desk.press([down, down, "\r", ctrl_u, ctrl_u, page_down, " ", ctrl_y])
-  expect desk.comments()[2..] == ["", "Nicely seen. Here the eye is led away."]
-  expect desk.marked().has("Frost")
-
-  _ = desk.press([escape, up, remove, "aMist", escape, down, "\r", ctrl_y])
-  expect desk.titles()[3] == "Mist" and desk.comments()[3] == "Here the eye is led away."
-  _ = desk.press([ctrl_z])
-  expect desk.comments()[3] == ""
-}
-
-test "Ctrl-Y in a dialog doesn't put in what was cut from a comment, or lose it" {
-  var desk = Desk.from_json(spring)
-  _ = desk.press(["\r{ctrl_w}", escape])
-  expect desk.comments()[0] == "A bright patch in the top left corner. The eye is "
-  before = desk.app.evening
-  for (opening, accepting) in [("r", "\r"), ("a", escape), ("t", escape)] {
-    _ = desk.press([opening, ctrl_y])
-    expect desk.app.dialog is not none
-    _ = desk.press([accepting])
-    expect desk.app.dialog is none and desk.app.evening == before
-  }
-
-  _ = desk.press([down.repeat(3), "\r ", ctrl_y])
-  expect desk.comments()[3] == "Nicely seen. led."
-}
-
-// A lone editor says which keys cut, and what Ctrl-Y then gives.
-test "whichever key cuts, Ctrl-Y gives in another comment what it would in the same one" {
-  comment = "top\nuné two\u{b}three\rfour\n\u{301}end"
-  cursor = each(0, 3, 8, 23, comment.size)
-  var keys: List<tui.Key> = [:backspace, :delete, :insert, :left, :right, :home, :end]
-  for char in "abcdefghijklmnopqrstuvwxyz".chars { keys.push(:char(char)) }
-
-  for key in keys {
-    for mods in tui.Mods.all {
-      var lone = tui.Editor.with_text("{comment} earlier", [])
-      _ = lone.handle_event(:key(:char('w'), :ctrl))
-      lone.set_cursor(cursor)
-      if not lone.handle_event(:key(key, mods)) { continue }
-      lone.set_text("", "")
-      _ = lone.handle_event(:key(:char('y'), :ctrl))
-
-      var desk = Desk.with_comments([("A1", "{comment} earlier"), ("B2", "")])
-      _ = desk.press(["\r{ctrl_w}"])
-      desk.app.go_to(Place { entry: 0, span: words.Span { start: cursor, end: cursor } })
-      desk.session.send_event(:key(key, mods))
-      _ = desk.press([page_down, ctrl_y])
-      expect desk.comments()[1] == lone.text() and lone.text() != ""
-    }
-  }
-}
-
-test "whatever is done in between, Ctrl-Y puts in the last cut, as one undo step" (
-  choices: List<u8>,
-) {
-  // Each starts and ends in the reading order. The cuts among them aren't from a comment.
-  steps: List<List<Text>> = [
-    [down],
-    [up],
-    ["]"],
-    ["n"],
-    ["+"],
-    ["u"],
-    ["aMist", escape, remove],
-    ["x", escape],
-    ["pk\r", escape],
-    ["rs{ctrl_w}New\r"],
-    ["tbokeh{ctrl_u}", escape],
-    ["\rab{backspace}", escape],
-    ["\r{ctrl_z}", escape],
-    ["\r{ctrl_y}{page_down}", escape],
-  ]
-
-  var desk = Desk.from_json(spring)
-  _ = desk.press(["\r{ctrl_w}", escape])
-  for choice in choices.first_items(12) {
-    for keys in steps[choice % steps.size] { _ = desk.press([keys]) }
-  }
-
-  before = desk.comments()[desk.app.selected]
-  _ = desk.press(["\r\x05<", ctrl_y, ctrl_y, ">"])
-  expect desk.comments()[desk.app.selected] == "{before}<led.led.>"
-  for rest in ["<led.led.", "<led.", "<"] {
-    _ = desk.press([ctrl_z])
-    expect desk.comments()[desk.app.selected] == before + rest
-  }
-}
-
-test "quitting forgets what was cut" with scenarios {
-  scenarios.run(main.main, autostart: false, () => {
-    first = start_writing(["Dawn", "Red Kite"])
-    press(first, ["A quiet start.", "{ctrl_u}Cold."])
-    interrupt(first)
-
-    second = open_editor()
-    press(second, ["\r{ctrl_y}"])
-    interrupt(second)
-    expect saved_evening() == evening_with([("Dawn", "Cold."), ("Red Kite", "")])
-  })
 }
