@@ -10,61 +10,6 @@ import ./main
 
 const question = "Replace the files that are there?"
 
-test "the first x asks about the judge's own files, even after reopening, and later ones don't"
-    with scenarios {
-  scenarios.run(main.main, autostart: false, () => {
-    first = open_evening(spring)
-    reading_order = screen_after(first, [])
-    for name in ["script.txt", "slips/slip-005.txt"] { write_file("club/{name}", "Mine") }
-    asked = screen_after(first, ["x"])
-    expect asked.contains(question) and asked.contains("script.txt")
-    expect screen_after(first, [each(first_button, escape)]) == reading_order
-    expect file_has("script.txt", "Mine") and file_has("slips/slip-005.txt", "Mine")
-    expect read_file("club/slips.html") is none and read_file("club/last-export.json") is none
-    quit(first, ["q"])
-
-    second = open_editor()
-    expect screen_after(second, ["x"]).contains(question)
-    expect screen_after(second, [second_button]).contains("4 slips")
-    expect file_has("script.txt", "1 of 4: Old Pier") and file_has("slips/slip-004.txt", "Frost")
-    expect read_file("club/slips/slip-005.txt") is none
-
-    write_file("club/script.txt", "Mine")
-    expect screen_after(second, [escape, "x"]).contains("4 slips")
-      and file_has("script.txt", "Frost")
-    quit(second, [escape, "q"])
-  })
-}
-
-test "the first x doesn't ask if it would destroy nothing" with scenarios {
-  scenarios.run(main.main, autostart: false, () => {
-    program = open_evening(spring)
-    if each(false, true) {
-      for name in ["notes.txt", "slips/notes.txt", "slips/slip-5.txt"] {
-        write_file("club/{name}", "Mine")
-      }
-    }
-
-    expect screen_after(program, ["x"]).contains("4 slips")
-    quit(program, [escape, "q"])
-  })
-}
-
-test "exporting on q asks too, and quits only if it goes ahead" with scenarios {
-  scenarios.run(main.main, autostart: false, () => {
-    write_file("club/slips.html", "Mine")
-    program = open_evening(spring)
-    reading_order = screen_after(program, [])
-    asked = screen_after(program, ["q", second_button])
-    expect asked.contains(question) and asked.contains("slips.html")
-    expect screen_after(program, [each(first_button, escape)]) == reading_order
-    expect file_has("slips.html", "Mine")
-
-    quit(program, ["q", second_button, second_button])
-    expect file_has("slips.html", "Nicely seen.") and file_has("script.txt", "Nicely seen.")
-  })
-}
-
 // The ways for the folder to come to hold an evening that has never been exported there.
 type Past =
   | nothing
@@ -128,6 +73,66 @@ fn open_after(past: Past) -> HostProcess {
   }
 }
 
+fn reopen(program: HostProcess) -> HostProcess {
+  interrupt(program)
+  open_editor()
+}
+
+test "the first x asks about the judge's own files, even after reopening, and later ones don't"
+    with scenarios {
+  scenarios.run(main.main, autostart: false, () => {
+    first = open_evening(spring)
+    reading_order = screen_after(first, [])
+    for name in ["script.txt", "slips/slip-005.txt"] { write_file("club/{name}", "Mine") }
+    asked = screen_after(first, ["x"])
+    expect asked.contains(question) and asked.contains("script.txt")
+    expect screen_after(first, [each(first_button, escape)]) == reading_order
+    expect file_has("script.txt", "Mine") and file_has("slips/slip-005.txt", "Mine")
+    expect read_file("club/slips.html") is none and read_file("club/last-export.json") is none
+    quit(first, ["q"])
+
+    second = open_editor()
+    expect screen_after(second, ["x"]).contains(question)
+    expect screen_after(second, [second_button]).contains("4 slips")
+    expect file_has("script.txt", "1 of 4: Old Pier") and file_has("slips/slip-004.txt", "Frost")
+    expect read_file("club/slips/slip-005.txt") is none
+
+    write_file("club/script.txt", "Mine")
+    expect screen_after(second, [escape, "x"]).contains("4 slips")
+      and file_has("script.txt", "Frost")
+    quit(second, [escape, "q"])
+  })
+}
+
+test "the first x doesn't ask if it would destroy nothing" with scenarios {
+  scenarios.run(main.main, autostart: false, () => {
+    program = open_evening(spring)
+    if each(false, true) {
+      for name in ["notes.txt", "slips/notes.txt", "slips/slip-5.txt"] {
+        write_file("club/{name}", "Mine")
+      }
+    }
+
+    expect screen_after(program, ["x"]).contains("4 slips")
+    quit(program, [escape, "q"])
+  })
+}
+
+test "exporting on q asks too, and quits only if it goes ahead" with scenarios {
+  scenarios.run(main.main, autostart: false, () => {
+    write_file("club/slips.html", "Mine")
+    program = open_evening(spring)
+    reading_order = screen_after(program, [])
+    asked = screen_after(program, ["q", second_button])
+    expect asked.contains(question) and asked.contains("slips.html")
+    expect screen_after(program, [each(first_button, escape)]) == reading_order
+    expect file_has("slips.html", "Mine")
+
+    quit(program, ["q", second_button, second_button])
+    expect file_has("slips.html", "Nicely seen.") and file_has("script.txt", "Nicely seen.")
+  })
+}
+
 test "however an evening came to its folder, just its first export there asks about any handout"
     with scenarios {
   set_time_limit(120s)
@@ -153,11 +158,6 @@ test "however an evening came to its folder, just its first export there asks ab
       and file_has("script.txt", "Frost II")
     quit(program, [escape, "q"])
   })
-}
-
-fn reopen(program: HostProcess) -> HostProcess {
-  interrupt(program)
-  open_editor()
 }
 
 test "an evening that an earlier version exported isn't asked about, even if it's been edited"

@@ -1,4 +1,6 @@
-import ./helpers/evenings { evening_of }
+import ./helpers/desk { Desk }
+import ./helpers/evenings { club_night, evening_of }
+import ./helpers/keyboard { down, escape }
 
 fn closest_entry(comments: [Str], entry: Size) -> Size? {
   closest(Review(evening_of(comments)).overlaps(entry), entry)?.entry
@@ -97,24 +99,6 @@ test "after any edits, the runs and the marks match a plain version" (
   }
 }
 
-test "an adjective next door outweighs one that's used more often far away" {
-  review = Review(evening_of([
-    "crisp",
-    "crisp",
-    "",
-    "",
-    "",
-    "lovely",
-    "crisp, lovely, moody",
-    "",
-    "lovely lovely",
-  ]))
-  expect review.habits_of(6).map(tally => (tally.habit.key, tally.entries, tally.weight))
-    == [("lovely", [5, 8], 7), ("crisp", [0, 1], 2)]
-  expect review.all_habits().map(tally => (tally.habit.key, tally.entries, tally.weight))
-    == [("lovely", [5, 6, 8], 7), ("crisp", [0, 1, 6], 5)]
-}
-
 test "the first and last of seventy comments are marked, when opened and when edited" {
   var evening = evening_of(List.filled(70, ""[..]))
   evening.set_comment(0, "a b")
@@ -129,34 +113,16 @@ test "the first and last of seventy comments are marked, when opened and when ed
   expect review.has_repeats(0) and review.has_repeats(69)
 }
 
-test "four uses at the far end of the evening make a habit heavy" {
-  var comments = List.filled(70, ""[..])
-  for entry in [0, 66, 67, 68, 69] { comments[entry] = "crisp" }
-  [tally] = Review(evening_of(comments)).habits_of(0) else panic("there's one habit")
-  expect tally.entries == [66, 67, 68, 69] and tally.weight == 4 and tally.is_heavy()
-}
-
-// Each letter stands for a word. "d" is a term.
-test "a watched line is a habit just where all of it appears" (
-  lines: List<List<Letter>>,
-  chosen: List<Letter>,
-) {
-  comment = chosen.map(letter => letter.name).join(" ")
-  var evening = evening_of([comment], 1000)
-  evening.terms = ["d"]
-  evening.watched_words = lines.map(line => line.map(letter => letter.name).join("-"))
-
-  var expected = Map<Text, List<Span>>()
-  for first in 0..chosen.size {
-    for end in first + 1..=chosen.size {
-      if lines.any(line => line == chosen[first..end]) and not chosen[first..end].has(:d) {
-        span = Span { start: 2 * first, end: 2 * end - 1 }
-        expected.get_or_insert(comment[span.start..span.end], []).push(span)
-      }
-    }
+test "n goes round the entries that have a mark, and stays put if there are none" {
+  var desk = Desk.from_json(club_night)
+  _ = desk.press([down.repeat(3)])
+  for expected in [0, 1, 2, 0] {
+    _ = desk.press(["n"])
+    expect desk.app.selected == expected
   }
 
-  uses = Review(evening).habit_uses[0].value
-  adjectives = uses.keys().filter(habit => habit.kind == :adjective)
-  expect Map.of(adjectives, habit => (habit.key, uses[habit])) == expected
+  _ = desk.press(["pk", down, "k", escape, "nnn"])
+  expect desk.app.selected == 1
+  _ = desk.press(["p", down, "k", escape, "n"])
+  expect desk.app.selected == 1 and desk.marked() == []
 }

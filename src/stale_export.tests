@@ -28,6 +28,38 @@ fn block_slips() {
   write_file("club/slips", "not a folder")
 }
 
+type Step =
+  | type_letter
+  | erase_letter
+  | move_later
+  | add_entry
+  | remove_entry
+  | lengthen_title
+  | shorten_title
+  | change_settings
+  | edit_script
+  | remove_script
+  | export
+  | fail_to_export
+  | reopen
+
+// Each starts and ends in the reading order.
+fn keys_for(step: Step, has_export_failed: Bool) -> List<Text> {
+  match step {
+    :type_letter => ["\rs", escape]
+    :erase_letter => ["\r{backspace}", escape]
+    :move_later => ["]"]
+    :add_entry => ["aDawn\r", escape]
+    :remove_entry => ["aDawn\r", escape, delete, second_button]
+    :lengthen_title => ["rs\r"]
+    :shorten_title => ["r{backspace}\r"]
+    :change_settings => ["+", "tbokeh", escape, "wwow", escape]
+    :export | :fail_to_export if has_export_failed => ["x", second_button, escape]
+    :export | :fail_to_export => ["x", escape]
+    :edit_script | :remove_script | :reopen => []
+  }
+}
+
 test "the warning comes with a change to a comment or the order, and goes when that's put back"
     with scenarios {
   scenarios.run(main.main, autostart: false, () => {
@@ -94,38 +126,6 @@ test "a script from before exports were recorded is out of date until the next" 
     expect warns_after(program, []) and not warns_after(program, ["x", second_button, escape])
     quit(program, ["q"])
   })
-}
-
-type Step =
-  | type_letter
-  | erase_letter
-  | move_later
-  | add_entry
-  | remove_entry
-  | lengthen_title
-  | shorten_title
-  | change_settings
-  | edit_script
-  | remove_script
-  | export
-  | fail_to_export
-  | reopen
-
-// Each starts and ends in the reading order.
-fn keys_for(step: Step, has_export_failed: Bool) -> List<Text> {
-  match step {
-    :type_letter => ["\rs", escape]
-    :erase_letter => ["\r{backspace}", escape]
-    :move_later => ["]"]
-    :add_entry => ["aDawn\r", escape]
-    :remove_entry => ["aDawn\r", escape, delete, second_button]
-    :lengthen_title => ["rs\r"]
-    :shorten_title => ["r{backspace}\r"]
-    :change_settings => ["+", "tbokeh", escape, "wwow", escape]
-    :export | :fail_to_export if has_export_failed => ["x", second_button, escape]
-    :export | :fail_to_export => ["x", escape]
-    :edit_script | :remove_script | :reopen => []
-  }
 }
 
 test "whatever is done, it warns just when it should, and exports only when it's asked"
