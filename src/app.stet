@@ -29,6 +29,29 @@ pub type Dialog =
 // An entry that was removed, and where it was in the reading order then.
 pub data Removal { index: Size, entry: Entry }
 
+// The selected entry's comment, as it's being worked on.
+pub data CurrentComment {
+  // This holds its text, with its cursor and its undo steps.
+  editor: Editor,
+  findings: Frozen<Findings>,
+  selected_phrase: Size = 0,
+}
+
+// Each entry starts afresh, so that an undo can't bring back another entry's words.
+fn CurrentComment.new(evening: Evening, review: Review, index: Size) -> CurrentComment {
+  CurrentComment {
+    editor: Editor.with_text(evening.entries.get(index)?.comment else "", []),
+    findings: findings_for(review, index),
+  }
+}
+
+fn findings_for(review: Review, index: Size) -> Frozen<Findings> {
+  // No entry goes without its findings, not even the last.
+  claim if index < review.passages.size { identical(result.value, Findings(review, index)) }
+
+  Frozen.of(if index < review.passages.size { Findings(review, index) } else { Findings {} })
+}
+
 pub type App {
   pub readonly evening: Evening,
   pub readonly review: Review,
@@ -37,12 +60,8 @@ pub type App {
   pub readonly removals: List<Removal> = [],
   // This is 0 while there are no entries.
   pub readonly selected: Size,
-  // This holds the selected entry's comment, with its cursor and its undo steps.
-  pub readonly editor: Editor,
+  pub readonly current: CurrentComment,
   pub readonly clipboard: Clipboard = Clipboard.new(),
-  // These are for the selected entry.
-  pub readonly findings: Frozen<Findings>,
-  pub selected_phrase: Size = 0,
   pub readonly dialog: Dialog? = none,
   // In the list of the evening's phrases. This is remembered while the list is closed.
   pub chosen_row: Size = 0,
@@ -55,8 +74,13 @@ pub type App {
   // All that's shown is about the selected entry, in the evening as it is now.
   claim @selected == 0 or @selected < @evening.entries.size
   claim @review.is_of(@evening)
-  claim identical(@findings, findings_for(@review, @selected))
-  claim if @evening.entries.get(@selected) is some(entry) { @editor.text() == entry.comment }
+  claim identical(@current.findings, findings_for(@review, @selected))
+  claim if @evening.entries.get(@selected) is some(entry) {
+    @current.editor.text() == entry.comment
+  }
+
+  // With no entries, the editor is ready for the first entry that's added.
+  claim if @evening.entries.is_empty() { @current.editor.text() == "" }
 
   // Nothing but an export changes what's known of the last one.
   claim every method except [export] { identical(@last_export, old @last_export) }
@@ -81,16 +105,8 @@ pub fn App.new(take evening: Evening, take last_export: LastExport = :untried) -
 
   selected = evening.entries.find_where(entry => not entry.is_written()) else 0
   review = Review(evening)
-  editor = editor_for(evening, selected)
-  var app = App {
-    findings: findings_for(review, selected),
-    editor,
-    evening,
-    review,
-    last_export,
-    selected,
-  }
-
+  current = CurrentComment(evening, review, selected)
+  var app = App { evening, review, last_export, selected, current }
   if app.evening.entries.is_empty() { app.open(:add_entries) }
   app
 }
@@ -103,11 +119,12 @@ pub fn App.select(edit self, index: Int) {
   claim @selected == if 0 <= index < @evening.entries.size { index } else { old @selected }
 
   if 0 <= index < @evening.entries.size and index != @selected {
-    (@selected, @selected_phrase) = (index, 0)
-    @editor = editor_for(@evening, index)
-    @findings = findings_for(@review, index)
+    @selected = index
+    @current = CurrentComment(@evening, @review, index)
   }
 }
+
+pub fn App.select_phrase(edit self, index: Size) { @current.selected_phrase = index }
 
 // Selects the place's entry, and puts the cursor at its start.
 pub fn App.go_to(edit self, place: Place) {
@@ -116,32 +133,20 @@ pub fn App.go_to(edit self, place: Place) {
   claim @evening == old @evening and @selected == place.entry
 
   @select(place.entry)
-  @editor.set_cursor(place.span.start)
-}
-
-// Each entry gets a new editor, so that an undo can't bring back another entry's words.
-fn editor_for(evening: Evening, index: Size) -> Editor {
-  Editor.with_text(evening.entries.get(index)?.comment else "", [])
-}
-
-fn findings_for(review: Review, index: Size) -> Frozen<Findings> {
-  // No entry goes without its findings, not even the last.
-  claim if index < review.passages.size { identical(result.value, Findings(review, index)) }
-
-  Frozen.of(if index < review.passages.size { Findings(review, index) } else { Findings {} })
+  @current.editor.set_cursor(place.span.start)
 }
 
 // Makes a change that can affect any comment's findings, such as one to the titles or the terms.
 fn App.review_all(edit self, take changed: Evening) {
   proved require keeps_comments(changed.entries, @evening.entries)
+  proved require every entry in changed.entries[@evening.entries.size..] { entry.comment == "" }
   proved require changed.was_exported == @evening.was_exported
 
   claim @evening == old changed and @selected == old @selected
 
-  if @evening.entries.is_empty() { @editor = editor_for(changed, 0) }
   @evening = changed
   @review = Review(@evening)
-  @findings = findings_for(@review, @selected)
+  @current.findings = findings_for(@review, @selected)
 }
 
 // Each comment is still at its place in the reading order.
@@ -158,15 +163,15 @@ pub fn App.write(edit self, change: fn(edit Editor, edit Clipboard) -> Bool) -> 
   claim @selected == old @selected and @evening.has_settings_of(old @evening)
   claim @evening.entries == (old @evening.entries).with_item_at(@selected, Entry {
     ..(old @evening.entries)[@selected],
-    comment: @editor.text(),
+    comment: @current.editor.text(),
   })
 
-  is_handled = change(edit @editor, edit @clipboard)
-  comment = @editor.text()
+  is_handled = change(edit @current.editor, edit @clipboard)
+  comment = @current.editor.text()
   if comment != @evening.entries[@selected].comment {
     @evening.set_comment(@selected, comment)
     @review.set_comment(@selected, @evening.entries[@selected])
-    @findings = findings_for(@review, @selected)
+    @current.findings = findings_for(@review, @selected)
   }
 
   is_handled
@@ -362,7 +367,7 @@ pub fn App.move_to(edit self, index: Int) {
     @evening.swap(@selected, index)
     @review.swap(@selected, index)
     @selected = index
-    @findings = findings_for(@review, index)
+    @current.findings = findings_for(@review, index)
   }
 }
 
@@ -376,10 +381,8 @@ pub fn App.remove_entry(edit self) {
   @removals.push(Removal { index: @selected, entry: @evening.entries[@selected] })
   @evening.remove(@selected)
   if @selected > 0 and @selected == @evening.entries.size { @selected -= 1 }
-  @selected_phrase = 0
-  @editor = editor_for(@evening, @selected)
   @review = Review(@evening)
-  @findings = findings_for(@review, @selected)
+  @current = CurrentComment(@evening, @review, @selected)
 }
 
 // Undoes the latest removal, if there is one, and selects its entry.
@@ -396,10 +399,9 @@ pub fn App.bring_back(edit self) {
 
   removal = @removals.pop() else return
   @evening.insert(removal.index, removal.entry)
-  (@selected, @selected_phrase) = (removal.index, 0)
-  @editor = editor_for(@evening, @selected)
+  @selected = removal.index
   @review = Review(@evening)
-  @findings = findings_for(@review, @selected)
+  @current = CurrentComment(@evening, @review, @selected)
 }
 
 // Removing an entry and bringing it straight back leaves the evening just as it was. This is here

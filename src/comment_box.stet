@@ -33,7 +33,8 @@ pub fn show(edit app: App) {
 
 fn draw_comment(app: App, has_focus: Bool) {
   ui.canvas((edit frame) => {
-    (rows, cursor) = app.editor.visible_rows(frame.columns, frame.rows, highlights(app.findings))
+    (rows, cursor) =
+      app.current.editor.visible_rows(frame.columns, frame.rows, highlights(app.current.findings))
     for at, row in rows { frame.put_row(0, at, row) }
     if has_focus { frame.cursor = cursor }
   })

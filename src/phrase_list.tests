@@ -103,7 +103,7 @@ test "Enter in the list opens the chosen entry's comment at the start of the run
   _ = desk.press(["p\rup "])
   expect desk.comments()[2] == "Look up in the top left, where the eye is led."
   _ = desk.press([escape, "p", down, down, left, "\r"])
-  expect desk.app.selected == 1 and desk.app.editor.after_cursor == "The eye is led away."
+  expect desk.app.selected == 1 and desk.app.current.editor.after_cursor == "The eye is led away."
   expect desk.session.focused_name() == "comment"
   _ = desk.press([escape, "p"])
   expect desk.chosen_row() == eye_is_led
@@ -112,7 +112,7 @@ test "Enter in the list opens the chosen entry's comment at the start of the run
 test "Enter moves the cursor in the entry that's already selected, and keeps its undo steps" {
   var desk = Desk.with_comments([("A1", "one two three four"), ("B2", "“Été”: one two three")])
   _ = desk.press([down, "\r four", escape, "p\r"])
-  expect desk.app.editor.before_cursor == "“Été”: "
+  expect desk.app.current.editor.before_cursor == "“Été”: "
   _ = desk.press([ctrl_z, ctrl_z])
   expect desk.comments()[1] == "“Été”: one two three"
 }

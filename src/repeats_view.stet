@@ -8,16 +8,17 @@ import ./styles
 
 pub fn show(edit app: App) {
   phrase_list(edit app)
-  if ui.has_focus("phrases") and app.findings.phrases.get(app.selected_phrase) is some(phrase) {
+  findings = app.current.findings
+  if ui.has_focus("phrases") and findings.phrases.get(app.current.selected_phrase) is some(phrase) {
     nearest = phrase.entries().min_by(entry => (entry - app.selected).abs())
       else panic("a phrase is shared with some entry")
     other_comment(app, "Also in", nearest, phrase.echoes_in(nearest))
-  } else if app.findings.closest_entry is some(entry) {
+  } else if findings.closest_entry is some(entry) {
     heading = if entry < app.selected { "Closest earlier" } else { "Closest later" }
-    echoes = app.findings.phrases.flat_map(phrase => phrase.echoes_in(entry))
+    echoes = findings.phrases.flat_map(phrase => phrase.echoes_in(entry))
     other_comment(app, heading, entry, echoes.filter(echo => not echo.is_kept))
   } else {
-    reason = if app.findings.phrases.is_empty() {
+    reason = if findings.phrases.is_empty() {
       "No other comment shares a phrase with this one."
     } else {
       "You've chosen to keep all that this one shares."
@@ -28,19 +29,17 @@ pub fn show(edit app: App) {
 }
 
 fn phrase_list(edit app: App) {
-  count = app.findings.phrases.size
+  count = app.current.findings.phrases.size
   ui.panel("Shared phrases: {count}", height: :weighted(3), () => {
-    app.selected_phrase = ui.list("phrases", count, app.selected_phrase, index => {
-      phrase_row(app, app.findings.phrases[index])
+    chosen = ui.list("phrases", count, app.current.selected_phrase, index => {
+      phrase_row(app, app.current.findings.phrases[index])
     })
+
+    app.select_phrase(chosen)
 
     // Tab is taken even with no phrases, or it would lead on to the reading order's commands.
     if ui.is_pressed(:tab, help: "next phrase") {
-      app.selected_phrase = if app.selected_phrase + 1 < count {
-        app.selected_phrase + 1
-      } else {
-        0
-      }
+      app.select_phrase(if chosen + 1 < count { chosen + 1 } else { 0 })
     }
 
     if ui.is_pressed(:escape, help: "back to the comment") { ui.focus("comment") }

@@ -16,7 +16,7 @@ pub fn show(edit app: App, saves: SaveStatus, export: Exporter) {
   ui.row(() => {
     ui.column(width: :percent(30), () => {
       reading_order(edit app, export)
-      habits_view.show_for_entry(app.findings.habits, app.selected)
+      habits_view.show_for_entry(app.current.findings.habits, app.selected)
     })
 
     ui.column(width: :fill, () => if app.entry() is not none {

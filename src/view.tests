@@ -64,8 +64,8 @@ test "whatever is pressed, the screen is about the selected entry and is up to d
     app = desk.app
     expect app.review == Review(app.evening)
     if app.evening.entries.is_empty() { continue }
-    expect app.editor.text() == app.evening.entries[app.selected].comment
-    expect app.findings.value == Findings(app.review, app.selected)
+    expect app.current.editor.text() == app.evening.entries[app.selected].comment
+    expect app.current.findings.value == Findings(app.review, app.selected)
   }
 }
 

@@ -292,7 +292,7 @@ test "Enter puts the cursor at a row's first run in each of its entries" {
         "p{if at > 0 and back == 0 { down } else { "" }}{left.repeat(back)}\r"
       )
       expect trial.desk.app.selected == entry
-      expect trial.desk.app.editor.before_cursor == expected.before_run(row, entry)
+      expect trial.desk.app.current.editor.before_cursor == expected.before_run(row, entry)
       _ = trial.desk.frame_after(escape)
     }
   }
