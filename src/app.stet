@@ -274,7 +274,7 @@ pub fn App.toggle_keep(edit self, row: Row) {
 }
 
 // Closes the dialog, and keeps what was typed into it.
-pub fn App.close_dialog(edit self) {
+pub fn App.accept_dialog(edit self) {
   claim keeps_comments(@evening.entries, old @evening.entries)
   claim every index, entry in old @evening.entries {
     index == old @selected or @evening.entries[index] == entry
@@ -320,17 +320,18 @@ pub fn App.close_dialog(edit self) {
   }
 }
 
-pub fn App.cancel_dialog(edit self) {
+// Closes the dialog, and drops anything that was typed into it.
+pub fn App.dismiss_dialog(edit self) {
   claim @evening == old @evening
 
   @dialog = none
 }
 
 // For when the program is stopped. Like Esc, this keeps what's in a list, but not a new title.
-pub fn App.leave_dialog(edit self) {
+pub fn App.close_dialog_to_stop(edit self) {
   claim (old @evening.entries).is_prefix_of(@evening.entries)
 
-  if @dialog is some(:rename) { @cancel_dialog() } else { @close_dialog() }
+  if @dialog is some(:rename) { @dismiss_dialog() } else { @accept_dialog() }
 }
 
 // Adds an entry for each line of the draft, at the end of the reading order.

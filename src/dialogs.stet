@@ -43,15 +43,15 @@ fn add_entries(edit app: App) {
     }
 
     ui.label("{app.evening.entries.size.with_noun("entry", "entries")} so far")
-    if ui.is_pressed(:escape, help: "done") { app.close_dialog() }
+    if ui.is_pressed(:escape, help: "done") { app.accept_dialog() }
     ui.key_help()
   })
 }
 
 fn rename(edit app: App) {
   ui.dialog("rename", "Rename entry {app.selected + 1}", gap: 1, () => {
-    if ui.text_input("title", edit app.draft_title) { app.close_dialog() }
-    if ui.is_pressed(:escape, help: "cancel") { app.cancel_dialog() }
+    if ui.text_input("title", edit app.draft_title) { app.accept_dialog() }
+    if ui.is_pressed(:escape, help: "cancel") { app.dismiss_dialog() }
     ui.key_help()
   })
 }
@@ -64,9 +64,9 @@ fn confirm_removal(edit app: App) {
     ui.text("“{entry.title}” and its comment will be removed.")
     ui.text("Until you quit, u brings the entry back.")
     ui.row(gap: 2, () => {
-      if ui.button("keep", "Keep") or ui.is_pressed(:escape) { app.close_dialog() }
+      if ui.button("keep", "Keep") or ui.is_pressed(:escape) { app.dismiss_dialog() }
       if ui.button("remove", "Remove") {
-        app.close_dialog()
+        app.dismiss_dialog()
         app.remove_entry()
       }
     })
@@ -82,7 +82,7 @@ fn confirm_quit(edit app: App, export: Exporter) {
       if ui.button("export", "Export and quit") { try_export(edit app, :not_asked, :quit, export) }
     })
 
-    if ui.is_pressed(:escape, help: "back") { app.close_dialog() }
+    if ui.is_pressed(:escape, help: "back") { app.dismiss_dialog() }
     ui.key_help()
   })
 }
@@ -93,11 +93,11 @@ fn confirm_replacing(edit app: App, example: Str, then: AfterExport, export: Exp
     ui.text("The folder already has {example}, which may not be this evening's.")
     ui.text("Exporting replaces or removes it, and any other script or slips there.")
     ui.row(gap: 2, () => {
-      if ui.button("back", "Go back") { app.close_dialog() }
+      if ui.button("back", "Go back") { app.dismiss_dialog() }
       if ui.button("replace", "Replace them") { try_export(edit app, :agreed, then, export) }
     })
 
-    if ui.is_pressed(:escape, help: "back") { app.close_dialog() }
+    if ui.is_pressed(:escape, help: "back") { app.dismiss_dialog() }
     ui.key_help()
   })
 }
@@ -114,7 +114,7 @@ fn edit_list(edit app: App, title: Str, purpose: Str) {
   ui.dialog(title, title, gap: 1, () => {
     ui.text("{purpose} Put one on each line.")
     _ = list_input("lines", edit app.draft_list, max_rows: 13, at_enter: :incomplete(""))
-    if ui.is_pressed(:escape, help: "done") { app.close_dialog() }
+    if ui.is_pressed(:escape, help: "done") { app.accept_dialog() }
     ui.key_help()
   })
 }
@@ -134,7 +134,7 @@ fn list_input(name: Str, edit editor: Editor, max_rows: Size, at_enter: ui.Valid
 fn message(edit app: App, title: Str, text: Str) {
   ui.dialog("message", title, width: :fixed(60), gap: 1, () => {
     ui.text(text)
-    if ui.button("close", "OK") or ui.is_pressed(:escape) { app.close_dialog() }
+    if ui.button("close", "OK") or ui.is_pressed(:escape) { app.dismiss_dialog() }
   })
 }
 
@@ -171,7 +171,7 @@ fn all_habits(edit app: App, tallies: Frozen<List<Tally>>) {
     gap: 1,
     () => {
       habits_view.show_for_evening(tallies.value)
-      if ui.is_pressed(:escape, help: "close") { app.close_dialog() }
+      if ui.is_pressed(:escape, help: "close") { app.dismiss_dialog() }
       ui.key_help()
     },
   )
@@ -183,7 +183,7 @@ fn all_phrases(edit app: App, rows: Frozen<List<Row>>) {
   // It's as wide as the screen, or the reading order's numbers would show beside its rows.
   ui.dialog("phrases", title, width: :percent(100), height: :percent(90), gap: 1, () => {
     phrase_list_view.show(edit app, rows.value)
-    if ui.is_pressed(:escape, help: "close") { app.close_dialog() }
+    if ui.is_pressed(:escape, help: "close") { app.dismiss_dialog() }
     ui.key_help()
   })
 }

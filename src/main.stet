@@ -61,7 +61,7 @@ fn run_on_screen(folder: Path, edit state: State) -> ui.Ending {
 }
 
 fn close(folder: Path, edit state: State) {
-  state.app.leave_dialog()
+  state.app.close_dialog_to_stop()
   state.file.save_or_print(folder, state.app.evening) catch e {
     fail Failure { message: "can't save the evening, so it's printed above: {e}" }
   }

@@ -27,7 +27,7 @@ pub fn show(edit app: App, rows: [Row]) {
   if ui.is_pressed(:char('k'), help: action) { app.toggle_keep(row) }
 
   if ui.is_pressed(:enter, help: "write") {
-    app.close_dialog()
+    app.dismiss_dialog()
     app.go_to(place)
     ui.focus("comment")
   }
