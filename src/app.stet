@@ -7,24 +7,25 @@ import ./export_permission { Consent, Exporter, InTheWay }
 import ./findings { Findings }
 import ./habits { Tally }
 import ./last_export { LastExport }
-import ./phrase_list { Place, Row }
+import ./phrase_list { OpenList, Place, Row }
 import ./review { Review }
 import ./runs { MinWords }
 
 pub type AfterExport = stay | quit
 
+// Each holds what it shows, or what has been typed into it.
 pub type Dialog =
-  | add_entries
-  | rename
+  | add_entries(Editor)
+  | rename(Text)
   | remove
-  | terms
-  | watched_words
+  | terms(Editor)
+  | watched_words(Editor)
   | replace_files(example: Text, then: AfterExport)
   | exported
   | export_failed(Text)
   | quit
   | habits(Frozen<List<Tally>>)
-  | phrases(Frozen<List<Row>>)
+  | phrases(OpenList)
 
 // An entry that was removed, and where it was in the reading order then.
 pub data Removal { index: Size, entry: Entry }
@@ -62,14 +63,9 @@ pub type App {
   pub readonly selected: Size,
   pub readonly current: CurrentComment,
   pub readonly clipboard: Clipboard = Clipboard.new(),
-  pub readonly dialog: Dialog? = none,
-  // In the list of the evening's phrases. This is remembered while the list is closed.
-  pub chosen_row: Size = 0,
-  // Which of that row's places is chosen, counting back from its last.
-  pub places_back: Size = 0,
-  // What has been typed into the dialog, which is a new title or a list.
-  pub draft_title: Text = "",
-  pub draft_list: Editor = Editor.new([]),
+  pub dialog: Dialog? = none,
+  // Where the list of the evening's phrases was left, and so will reopen.
+  last_list_row: Size = 0,
 }
   // All that's shown is about the selected entry, in the evening as it is now.
   claim @selected == 0 or @selected < @evening.entries.size
@@ -107,7 +103,7 @@ pub fn App.new(take evening: Evening, take last_export: LastExport = :untried) -
   review = Review(evening)
   current = CurrentComment(evening, review, selected)
   var app = App { evening, review, last_export, selected, current }
-  if app.evening.entries.is_empty() { app.open(:add_entries) }
+  if app.evening.entries.is_empty() { app.open_add_entries() }
   app
 }
 
@@ -220,31 +216,30 @@ pub fn App.open(edit self, dialog: Dialog) {
   claim @evening == old @evening
 
   @dialog = dialog
-  match dialog {
-    :rename => @draft_title = @evening.entries[@selected].title
-    :add_entries => @draft_list = list_editor([])
-    :terms => @draft_list = list_editor(@evening.terms)
-    :watched_words => @draft_list = list_editor(@evening.watched_words)
-    :remove
-      | :replace_files(..)
-      | :exported
-      | :export_failed(_)
-      | :quit
-      | :habits(_)
-      | :phrases(_) => {}
-  }
 }
 
-// Each item ends with a line break, so that the cursor starts on a new line.
-fn list_editor(items: [Text]) -> Editor {
-  Editor.with_text(items.map(item => "{item}\n").join(""), [])
+pub fn App.open_add_entries(edit self) { @open(:add_entries(list_editor([]))) }
+
+pub fn App.open_rename(edit self) { @open(:rename(@evening.entries[@selected].title)) }
+
+pub fn App.open_terms(edit self) { @open(:terms(list_editor(@evening.terms))) }
+
+pub fn App.open_watched_words(edit self) {
+  @open(:watched_words(list_editor(@evening.watched_words)))
 }
 
 pub fn App.open_habits(edit self) { @open(:habits(Frozen.of(@review.all_habits()))) }
 
 pub fn App.open_phrases(edit self) {
-  @places_back = 0
-  @open(:phrases(Frozen.of(phrase_list.rows(@review))))
+  @open(:phrases(OpenList {
+    rows: Frozen.of(phrase_list.rows(@review)),
+    chosen_row: @last_list_row,
+  }))
+}
+
+// Each item ends with a line break, so that the cursor starts on a new line.
+fn list_editor(items: [Text]) -> Editor {
+  Editor.with_text(items.map(item => "{item}\n").join(""), [])
 }
 
 // Keeps the row's phrase for just its entries, or withdraws it altogether if the row is kept.
@@ -290,24 +285,26 @@ pub fn App.accept_dialog(edit self) {
   }
 
   // Each dialog changes only what it's for.
-  claim old @dialog is some(:add_entries | :rename) or @evening.entries == old @evening.entries
-  claim old @dialog is some(:rename) or (old @evening.entries).is_prefix_of(@evening.entries)
-  claim old @dialog is some(:terms) or @evening.terms == old @evening.terms
-  claim old @dialog is some(:watched_words) or @evening.watched_words == old @evening.watched_words
+  claim old @dialog is some(:add_entries(_) | :rename(_))
+    or @evening.entries == old @evening.entries
+  claim old @dialog is some(:rename(_)) or (old @evening.entries).is_prefix_of(@evening.entries)
+  claim old @dialog is some(:terms(_)) or @evening.terms == old @evening.terms
+  claim old @dialog is some(:watched_words(_))
+    or @evening.watched_words == old @evening.watched_words
   claim @evening.min_words == old @evening.min_words
 
   dialog = @dialog.take() else return
   match dialog {
-    :add_entries => @add_entries()
-    :rename => @rename()
-    :terms => {
+    :add_entries(draft) => @add_entries(draft.text())
+    :rename(draft) => @rename(draft)
+    :terms(draft) => {
       var changed = copy @evening
-      changed.terms = tidy_lines(@draft_list.text())
+      changed.terms = tidy_lines(draft.text())
       @review_all(changed)
     }
-    :watched_words => {
+    :watched_words(draft) => {
       var changed = copy @evening
-      changed.watched_words = tidy_lines(@draft_list.text())
+      changed.watched_words = tidy_lines(draft.text())
       @review_all(changed)
     }
     :remove
@@ -324,6 +321,7 @@ pub fn App.accept_dialog(edit self) {
 pub fn App.dismiss_dialog(edit self) {
   claim @evening == old @evening
 
+  if @dialog is some(:phrases(list)) { @last_list_row = list.chosen_row }
   @dialog = none
 }
 
@@ -331,24 +329,23 @@ pub fn App.dismiss_dialog(edit self) {
 pub fn App.close_dialog_to_stop(edit self) {
   claim (old @evening.entries).is_prefix_of(@evening.entries)
 
-  if @dialog is some(:rename) { @dismiss_dialog() } else { @accept_dialog() }
+  if @dialog is some(:rename(_)) { @dismiss_dialog() } else { @accept_dialog() }
 }
 
 // Adds an entry for each line of the draft, at the end of the reading order.
-pub fn App.add_entries(edit self) {
+fn App.add_entries(edit self, draft: Str) {
   claim (old @evening.entries).is_prefix_of(@evening.entries)
   claim every entry in @evening.entries[(old @evening.entries.size)..] { entry.kept.is_empty() }
   claim @evening.has_settings_of(old @evening)
 
   var changed = copy @evening
-  for title in tidy_lines(@draft_list.text()) { changed.add(title) }
-  @draft_list = list_editor([])
+  for title in tidy_lines(draft) { changed.add(title) }
   @review_all(changed)
 }
 
 // A blank draft leaves the title as it was.
-fn App.rename(edit self) {
-  title = tidy_lines(@draft_title).first() else return
+fn App.rename(edit self, draft: Str) {
+  title = tidy_lines(draft).first() else return
   var changed = copy @evening
   changed.rename(@selected, title)
   @review_all(changed)

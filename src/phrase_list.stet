@@ -11,6 +11,10 @@ pub data Place { entry: Size, span: Span }
 // The places are in reading order, and there's one for each of the row's entries.
 pub data Row { keys: Keys, places: List<Place> }
 
+// The list, while it's open. `places_back` is which of the chosen row's places is chosen, counting
+// back from its last.
+pub data OpenList { rows: Frozen<List<Row>>, chosen_row: Size, places_back: Size = 0 }
+
 // Each of the row's entries is in one of its runs, so they're all kept just if this is true.
 pub fn Row.is_kept(self, entries: [Entry]) -> Bool {
   @places.all(place => entries[place.entry].kept.has(@keys))

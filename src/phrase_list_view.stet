@@ -1,65 +1,63 @@
 // The list of the whole evening's shared phrases.
 import unicode
 import extra/term_ui as ui
-import ./app { App }
-import ./phrase_list { Row }
+import ./dialogs { Answer }
+import ./evening { Entry }
+import ./phrase_list { OpenList, Row }
 import ./styles
 
-pub fn show(edit app: App, rows: [Row]) {
+pub fn show(edit list: OpenList, entries: [Entry], edit answer: Answer?) {
+  rows = list.rows.value
   if rows.is_empty() {
     ui.text("No phrases are shared.")
     return
   }
 
-  chosen = ui.list("rows", rows.size, app.chosen_row, index => one_line(app, rows[index]))
-  if chosen != app.chosen_row { (app.chosen_row, app.places_back) = (chosen, 0) }
+  chosen = ui.list("rows", rows.size, list.chosen_row, index => one_line(entries, rows[index]))
+  if chosen != list.chosen_row { (list.chosen_row, list.places_back) = (chosen, 0) }
   row = rows[chosen]
 
-  if ui.is_pressed(:left, help: "earlier") and app.places_back < row.places.size - 1 {
-    app.places_back += 1
+  if ui.is_pressed(:left, help: "earlier") and list.places_back < row.places.size - 1 {
+    list.places_back += 1
   }
 
-  if ui.is_pressed(:right, help: "later") and app.places_back > 0 { app.places_back -= 1 }
-  place = row.places[row.places.size - 1 - app.places_back]
-  details(app, row, place.entry)
+  if ui.is_pressed(:right, help: "later") and list.places_back > 0 { list.places_back -= 1 }
+  place = row.places[row.places.size - 1 - list.places_back]
+  details(entries, row, place.entry)
 
-  action = if row.is_kept(app.evening.entries) { "withdraw" } else { "keep" }
-  if ui.is_pressed(:char('k'), help: action) { app.toggle_keep(row) }
+  action = if row.is_kept(entries) { "withdraw" } else { "keep" }
+  if ui.is_pressed(:char('k'), help: action) { answer = :toggle_keep(row) }
 
-  if ui.is_pressed(:enter, help: "write") {
-    app.dismiss_dialog()
-    app.go_to(place)
-    ui.focus("comment")
-  }
+  if ui.is_pressed(:enter, help: "write") { answer = :write_at(place) }
 }
 
 // There's room here for what a row's one line leaves out.
-fn details(app: App, row: Row, entry: Size) {
+fn details(entries: [Entry], row: Row, entry: Size) {
   ui.column(() => {
-    ui.column(height: :at_most(5), () => ui.text(quoted(app, row)))
+    ui.column(height: :at_most(5), () => ui.text(quoted(entries, row)))
     ui.column(height: :at_most(4), () => ui.text(entry_numbers(row), style: styles.muted))
     ui.column(height: :at_most(2), () => {
-      ui.text("Entry {entry + 1}. {app.evening.entries[entry].title}", style: styles.chosen)
+      ui.text("Entry {entry + 1}. {entries[entry].title}", style: styles.chosen)
     })
   })
 }
 
 // Neither a long phrase nor many entries can push the rest out of sight.
-fn one_line(app: App, row: Row) {
+fn one_line(entries: [Entry], row: Row) {
   ui.row(gap: 1, () => {
-    mark = if row.is_kept(app.evening.entries) { "kept" } else { "" }
+    mark = if row.is_kept(entries) { "kept" } else { "" }
     ui.label(mark, style: styles.fresh, width: :fixed(4))
     length = "{row.keys.size.with_noun("word", "words")}:"
     ui.label(length, style: styles.muted, align: :right, width: :fixed(max(length.size, 9)))
-    ui.label(quoted(app, row), width: :fill)
+    ui.label(quoted(entries, row), width: :fill)
     ui.label(entry_numbers(row), style: styles.muted, width: :at_most(24))
   })
 }
 
 // The row's first run, as it's written.
-fn quoted(app: App, row: Row) -> Text {
+fn quoted(entries: [Entry], row: Row) -> Text {
   first = row.places[0]
-  comment = app.evening.entries[first.entry].comment
+  comment = entries[first.entry].comment
   "“{unicode.words(comment[first.span.start..first.span.end]).join(" ")}”"
 }
 

@@ -56,10 +56,10 @@ fn reading_order(edit app: App, export: Exporter) {
   ui.panel("Reading order", () => {
     entry_list(edit app)
     if app.entry() is not none { entry_keys(edit app) }
-    if ui.is_pressed(:char('a'), help: "add titles") { app.open(:add_entries) }
+    if ui.is_pressed(:char('a'), help: "add titles") { app.open_add_entries() }
     if ui.is_pressed(:char('h'), help: "habits") { app.open_habits() }
-    if ui.is_pressed(:char('t'), help: "terms") { app.open(:terms) }
-    if ui.is_pressed(:char('w'), help: "watch") { app.open(:watched_words) }
+    if ui.is_pressed(:char('t'), help: "terms") { app.open_terms() }
+    if ui.is_pressed(:char('w'), help: "watch") { app.open_watched_words() }
     if ui.is_pressed(:char('+'), help: "longer runs") { app.change_min_words(1) }
     if ui.is_pressed(:char('-'), help: "shorter runs") { app.change_min_words(-1) }
     if ui.is_pressed(:char('p'), help: "phrases") { app.open_phrases() }
@@ -100,7 +100,7 @@ fn entry_list(edit app: App) {
 
 fn entry_keys(edit app: App) {
   if ui.is_pressed(:enter, help: "write") { ui.focus("comment") }
-  if ui.is_pressed(:char('r'), help: "rename") { app.open(:rename) }
+  if ui.is_pressed(:char('r'), help: "rename") { app.open_rename() }
   if ui.is_pressed(:char('['), help: "earlier") { app.move_to(app.selected - 1) }
   if ui.is_pressed(:char(']'), help: "later") { app.move_to(app.selected + 1) }
   if ui.is_pressed(:delete, help: "remove") { app.open(:remove) }
