@@ -10,6 +10,7 @@ import ./last_export { LastExport }
 import ./phrase_list { OpenList, Place, Row }
 import ./review { Review }
 import ./runs { MinWords }
+import ./tallies { all_habits }
 
 pub type AfterExport = stay | quit
 
@@ -228,7 +229,7 @@ pub fn App.open_watched_words(edit self) {
   @open(:watched_words(list_editor(@evening.watched_words)))
 }
 
-pub fn App.open_habits(edit self) { @open(:habits(Frozen.of(@review.all_habits()))) }
+pub fn App.open_habits(edit self) { @open(:habits(Frozen.of(all_habits(@review)))) }
 
 pub fn App.open_phrases(edit self) {
   @open(:phrases(OpenList {

@@ -1,7 +1,10 @@
 // What the editor points out about one comment, in terms of its text.
+import ./closest { closest }
 import ./habits { Kind, Tally }
-import ./review { Overlap, Review, closest }
+import ./overlaps { Overlap, is_overlap, overlaps_of }
+import ./review { Review }
 import ./runs { SharedRun }
+import ./tallies { habits_of, spans_of }
 import ./words { Span, span_of }
 
 // A place in another entry's comment, and whether the run with it is kept.
@@ -26,18 +29,18 @@ pub fn Findings.new(review: Review, entry: Size) -> Findings {
   // Every repeat with any other comment is a phrase, and every phrase is such a repeat.
   claim has_every_repeat(result.phrases, review, entry)
   claim every phrase in result.phrases { is_repeated(phrase, review, entry) }
-  claim result.closest_entry == closest(review.overlaps(entry), entry)?.entry
+  claim result.closest_entry == closest(overlaps_of(review, entry), entry)?.entry
   claim result.exempt_words == review.words(entry)
     .filter(word => word.is_exempt)
     .map(word => Span { start: word.start, end: word.end })
 
   // The habits are all listed, and just the heavy ones are marked, at each of their places.
-  claim result.habits == review.habits_of(entry)
+  claim result.habits == habits_of(review, entry)
   claim marks_heavy_habits(result.heavy_habits, result.habits, review, entry)
 
   words = review.words(entry)
-  overlaps = review.overlaps(entry)
-  habits = review.habits_of(entry)
+  overlaps = overlaps_of(review, entry)
+  habits = habits_of(review, entry)
   Findings {
     phrases: phrases_in(review, entry, overlaps),
     closest_entry: closest(overlaps, entry)?.entry,
@@ -54,7 +57,7 @@ fn heavy_places(review: Review, entry: Size, habits: [Tally]) -> List<(Kind, Spa
   for tally in habits {
     if tally.is_heavy() {
       spec before = marks
-      spans = review.spans_of(entry, tally.habit)
+      spans = spans_of(review, entry, tally.habit)
       for done, span in spans {
         invariant every mark: (Kind, Span) {
           marks.has(mark)
@@ -72,7 +75,7 @@ fn heavy_places(review: Review, entry: Size, habits: [Tally]) -> List<(Kind, Spa
 // Runs that cover the same words of this comment make one phrase.
 fn phrases_in(review: Review, entry: Size, overlaps: [Overlap]) -> List<Phrase> {
   proved require entry < review.passages.size
-  proved require every overlap in overlaps { review.is_overlap(entry, overlap) }
+  proved require every overlap in overlaps { is_overlap(review, entry, overlap) }
 
   claim every phrase in result { is_repeated(phrase, review, entry) }
   claim every overlap in overlaps {

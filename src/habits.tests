@@ -4,6 +4,7 @@ import ./helpers/evenings { evening_of }
 import ./helpers/keyboard { escape, page_up }
 import ./review { Review }
 import ./styles
+import ./tallies { all_habits, habits_of }
 
 fn found(kind: Kind, comment: Str) -> List<Text> {
   words = Exemptions(["Red Kite", "Frost"], ["soft focus"]).words_of("Untitled", comment)
@@ -81,16 +82,16 @@ test "an adjective next door outweighs one that's used more often far away" {
     "",
     "lovely lovely",
   ]))
-  expect review.habits_of(6).map(tally => (tally.habit.key, tally.entries, tally.weight))
+  expect habits_of(review, 6).map(tally => (tally.habit.key, tally.entries, tally.weight))
     == [("lovely", [5, 8], 7), ("crisp", [0, 1], 2)]
-  expect review.all_habits().map(tally => (tally.habit.key, tally.entries, tally.weight))
+  expect all_habits(review).map(tally => (tally.habit.key, tally.entries, tally.weight))
     == [("lovely", [5, 6, 8], 7), ("crisp", [0, 1, 6], 5)]
 }
 
 test "four uses at the far end of the evening make a habit heavy" {
   var comments = List.filled(70, ""[..])
   for entry in [0, 66, 67, 68, 69] { comments[entry] = "crisp" }
-  [tally] = Review(evening_of(comments)).habits_of(0) else panic("there's one habit")
+  [tally] = habits_of(Review(evening_of(comments)), 0) else panic("there's one habit")
   expect tally.entries == [66, 67, 68, 69] and tally.weight == 4 and tally.is_heavy()
 }
 

@@ -1,6 +1,7 @@
 // The whole evening's shared phrases. Runs that have the same words make one row.
 import ./evening { Entry }
 import ./exemptions { Keys }
+import ./overlaps { overlaps_of }
 import ./review { Review }
 import ./runs { SharedRun, is_spelled }
 import ./words { Span, span_of }
@@ -105,7 +106,7 @@ fn first_runs(review: Review, entry: Size) -> Map<Keys, Span> {
     }
   }
 
-  overlaps = review.overlaps(entry)
+  overlaps = overlaps_of(review, entry)
   var firsts = Map<Keys, Span>()
   for done, overlap in overlaps {
     for at, run in overlap.runs {

@@ -1,42 +1,12 @@
 import ./helpers/desk { Desk }
 import ./helpers/evenings { club_night, evening_of }
 import ./helpers/keyboard { down, escape }
+import ./overlaps { overlaps_of }
+import ./runs { SharedRun }
 
-fn closest_entry(comments: [Str], entry: Size) -> Size? {
-  closest(Review(evening_of(comments)).overlaps(entry), entry)?.entry
-}
-
-test "the closest comment is the earlier one that shares the most, or the nearest in a tie" {
-  expect closest_entry(["a b c", "a b", "a b c d", "a b c d"], 2) == 0
-  expect closest_entry(["a b", "a b", "x y", "a b"], 3) == 1
-  expect closest_entry(["a b x c d", "a b c", "a b c d"], 2) == 0
-}
-
-test "a word counts once, however often the other comment has it" {
-  expect closest_entry(["a b c", "a b x a b x a b", "a b c"], 2) == 0
-}
-
-test "a title or a term adds nothing toward the closest comment" {
-  expect closest_entry(["a b c", "d e depth of field", "a b c x d e depth of field"], 2) == 0
-  expect closest_entry(["a b c", "d e Picture 1", "a b c x d e Picture 1"], 2) == 0
-}
-
-test "a word adds nothing toward the closest comment if it's a term in just one of the two" {
-  expect closest_entry(["a b c", "d e depth of field", "a b c x d e depth of tone"], 2) == 0
-  expect closest_entry(["a b c", "d e depth of tone", "a b c x d e depth of field"], 2) == 0
-}
-
-test "a later comment is the closest only if no earlier one shares a run" {
-  expect closest_entry(["x y", "a b c", "a b", "a b c"], 1) == 3
-  expect closest_entry(["x y", "a b c"], 1) is none
-}
-
-test "a comment isn't compared with itself" { expect closest_entry(["a b c a b c"], 0) is none }
-
-test "any entry's title is exempt in every comment that writes it as a title" {
-  review = Review(evening_of(["like Picture 2", "like Picture 2", ""]))
-  expect not review.has_repeats(0) and not review.has_repeats(1)
-}
+type Letter = a | b | c | d
+type Slot = Size where it < 4
+type FewWords = Int where 1 <= it <= 3
 
 // A plain version, which works on letters. Each stands for a word. "AB" is a title and "C" a term.
 fn is_exempt_letter(letters: Str, at: Int) -> Bool {
@@ -66,9 +36,10 @@ fn plain_runs(ours: Str, theirs: Str, min_words: Int) -> List<SharedRun> {
   found
 }
 
-type Letter = a | b | c | d
-type Slot = Size where it < 4
-type FewWords = Int where 1 <= it <= 3
+test "any entry's title is exempt in every comment that writes it as a title" {
+  review = Review(evening_of(["like Picture 2", "like Picture 2", ""]))
+  expect not review.has_repeats(0) and not review.has_repeats(1)
+}
 
 test "after any edits, the runs and the marks match a plain version" (
   edits: List<(Slot, List<Letter>)>,
@@ -94,7 +65,7 @@ test "after any edits, the runs and the marks match a plain version" (
       if other != entry and not found.is_empty() { expected.push((other, found)) }
     }
 
-    expect review.overlaps(entry).map(overlap => (overlap.entry, overlap.runs)) == expected
+    expect overlaps_of(review, entry).map(overlap => (overlap.entry, overlap.runs)) == expected
     expect review.has_repeats(entry) == not expected.is_empty()
   }
 }
@@ -105,7 +76,7 @@ test "the first and last of seventy comments are marked, when opened and when ed
   evening.set_comment(69, "a b")
   var review = Review(evening)
   expect review.has_repeats(0) and review.has_repeats(69) and review.count_with_repeats() == 2
-  expect review.overlaps(69).map(overlap => overlap.entry) == [0]
+  expect overlaps_of(review, 69).map(overlap => overlap.entry) == [0]
 
   review.set_comment(69, Entry { title: "Picture 69", comment: "a c" })
   expect review.count_with_repeats() == 0
