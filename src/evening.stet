@@ -1,8 +1,8 @@
 // All that the judge has entered for one evening.
 import json { Json }
 import unicode
-import ./exemptions { Keys }
 import ./runs { MinWords }
+import ./words { Keys }
 
 pub type Title = Text where not it.is_empty(), "can't be blank"
 

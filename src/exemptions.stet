@@ -1,8 +1,5 @@
 // The phrases that don't count as repetition: the pictures' titles and the technical terms.
-import ./words { Word, are_in_order }
-
-// The keys of a phrase's words.
-pub type Keys = List<Text>
+import ./words { Keys, Word, are_in_order }
 
 // A title of up to this many words may well be everyday words too, as "Light" is.
 const max_short_title = 2
@@ -100,7 +97,8 @@ fn Exemptions.longest_with(self, first: Str, own: [Text], found: [Word], start: 
       if @is_let_off(keys, own, found, start) { keys.size <= longest }
     }
 
-    if starts_with(found[start..], phrase) and not @is_ordinary(phrase, own, found[start..]) {
+    if starts_with_or_possessive(found[start..], phrase)
+        and not @is_ordinary(phrase, own, found[start..]) {
       longest = max(longest, phrase.size)
     }
   }
@@ -109,7 +107,7 @@ fn Exemptions.longest_with(self, first: Str, own: [Text], found: [Word], start: 
 }
 
 // The last word may be a possessive, as in "Red Kite's".
-fn starts_with(found: [Word], phrase: [Text]) -> Bool {
+fn starts_with_or_possessive(found: [Word], phrase: [Text]) -> Bool {
   phrase.size <= found.size and every at, key in phrase {
     found[at].key == key or (at == phrase.size - 1 and found[at].stem == key)
   }

@@ -80,7 +80,7 @@ fn phrases_in(review: Review, entry: Size, overlaps: [Overlap]) -> List<Phrase> 
   claim every phrase in result { is_repeated(phrase, review, entry) }
   claim every overlap in overlaps {
     every run in overlap.runs {
-      any phrase in result { reports(phrase, review, entry, overlap.entry, run) }
+      any phrase in result { has_echo_of(phrase, review, entry, overlap.entry, run) }
     }
   }
 
@@ -90,22 +90,22 @@ fn phrases_in(review: Review, entry: Size, overlaps: [Overlap]) -> List<Phrase> 
       // Every run so far is reported.
       invariant every earlier in overlaps[..done] {
         every known in earlier.runs {
-          any _, phrase in by_span { reports(phrase, review, entry, earlier.entry, known) }
+          any _, phrase in by_span { has_echo_of(phrase, review, entry, earlier.entry, known) }
         }
       }
 
       invariant every known in overlap.runs[..at] {
-        any _, phrase in by_span { reports(phrase, review, entry, overlap.entry, known) }
+        any _, phrase in by_span { has_echo_of(phrase, review, entry, overlap.entry, known) }
       }
 
-      add_run(edit by_span, review, entry, overlap.entry, run)
+      add_echo(edit by_span, review, entry, overlap.entry, run)
     }
   }
 
   by_span.values().sorted_by(phrase => (-phrase.word_count, phrase.span.start))
 }
 
-fn add_run(
+fn add_echo(
   edit by_span: Map<Span, Phrase>,
   review: Review,
   entry: Size,
@@ -118,7 +118,7 @@ fn add_run(
   }
 
   claim every span, phrase in by_span { phrase.span == span and is_repeated(phrase, review, entry) }
-  claim any _, phrase in by_span { reports(phrase, review, entry, other, run) }
+  claim any _, phrase in by_span { has_echo_of(phrase, review, entry, other, run) }
 
   // No place that was reported is lost.
   claim every span, before in old by_span {
@@ -172,7 +172,7 @@ pub spec fn has_every_repeat(phrases: [Phrase], review: Review, entry: Int) -> B
   every other in 0..review.passages.size {
     every run: SharedRun {
       if review.is_repeat_of(entry, other, run) {
-        any phrase in phrases { reports(phrase, review, entry, other, run) }
+        any phrase in phrases { has_echo_of(phrase, review, entry, other, run) }
       }
     }
   }
@@ -182,19 +182,25 @@ pub spec fn has_every_repeat(phrases: [Phrase], review: Review, entry: Int) -> B
 pub spec fn is_repeated(phrase: Phrase, review: Review, entry: Int) -> Bool {
   phrase.echoes.size > 0 and every echo in phrase.echoes {
     any run: SharedRun {
-      review.is_repeat_of(entry, echo.entry, run) and is_run(phrase, echo, review, entry, run)
+      review.is_repeat_of(entry, echo.entry, run) and is_echo_of(phrase, echo, review, entry, run)
     }
   }
 }
 
-spec fn reports(phrase: Phrase, review: Review, entry: Int, other: Int, run: SharedRun) -> Bool {
+spec fn has_echo_of(
+  phrase: Phrase,
+  review: Review,
+  entry: Int,
+  other: Int,
+  run: SharedRun,
+) -> Bool {
   any echo in phrase.echoes {
-    echo.entry == other and is_run(phrase, echo, review, entry, run)
+    echo.entry == other and is_echo_of(phrase, echo, review, entry, run)
   }
 }
 
 // The phrase and its echo are all of this run, in their two comments, and say if it's kept.
-spec fn is_run(phrase: Phrase, echo: Echo, review: Review, entry: Int, run: SharedRun) -> Bool {
+spec fn is_echo_of(phrase: Phrase, echo: Echo, review: Review, entry: Int, run: SharedRun) -> Bool {
   phrase.word_count == run.size
     and echo.is_kept == review.is_kept_between(entry, echo.entry, run)
     and covers(phrase.span, review, entry, run.here, run.size)

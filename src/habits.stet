@@ -1,7 +1,6 @@
 // Pet adjectives and repeated openings, and how much they weigh.
 import ./adjectives { is_adjective }
-import ./exemptions { Keys }
-import ./words { Span, Word, span_of }
+import ./words { Keys, Span, Word, span_of }
 
 pub type Kind = opening | adjective
 

@@ -14,7 +14,8 @@ pub fn overlaps_of(review: Review, entry: Size) -> List<Overlap> {
   // Each is with another entry, has all the runs shared with it, and counts their words.
   claim every overlap in result { is_overlap(review, entry, overlap) }
 
-  // No entry that shares a run is left out, however far away it is.
+  // No entry that shares a run is left out, however far away it is. The next claim covers this one,
+  // but the prover needs it as a step, and finds no proof of the next without it.
   claim every other in 0..review.passages.size {
     if share_a_run(review, entry, other) { result.any(overlap => overlap.entry == other) }
   }

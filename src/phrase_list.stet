@@ -1,10 +1,9 @@
 // The whole evening's shared phrases. Runs that have the same words make one row.
 import ./evening { Entry }
-import ./exemptions { Keys }
 import ./overlaps { overlaps_of }
 import ./review { Review }
 import ./runs { SharedRun, is_spelled }
-import ./words { Span, span_of }
+import ./words { Keys, Span, span_of }
 
 // Where an entry first has a run of a row's words.
 pub data Place { entry: Size, span: Span }
@@ -28,18 +27,18 @@ pub fn rows(review: Review) -> List<Row> {
     every other: Size {
       every run: SharedRun {
         if review.is_repeat_of(entry, other, run) {
-          any row in result { reports(row, review, entry, run) }
+          any row in result { row_has_run(row, review, entry, run) }
         }
       }
     }
   }
 
   // A row names only entries that share just its words.
-  claim every row in result { is_shared(row, review) }
+  claim every row in result { names_only_sharers(row, review) }
 
   var by_keys = Map<Keys, Row>()
   for entry in 0..review.passages.size {
-    invariant every keys, row in by_keys { row.keys == keys and is_shared(row, review) }
+    invariant every keys, row in by_keys { row.keys == keys and names_only_sharers(row, review) }
     invariant every done in 0..entry { has_entry(by_keys, review, done) }
 
     firsts = first_runs(review, entry)
@@ -99,10 +98,10 @@ fn add_places(edit by_keys: Map<Keys, Row>, entry: Size, firsts: Map<Keys, Span>
 fn first_runs(review: Review, entry: Size) -> Map<Keys, Span> {
   require entry < review.passages.size
 
-  claim every keys, span in result { is_run(keys, span, review, entry) }
+  claim every keys, span in result { is_shared_at(keys, span, review, entry) }
   claim every other: Size {
     every run: SharedRun {
-      if review.is_repeat_of(entry, other, run) { has_run(result, review, entry, run) }
+      if review.is_repeat_of(entry, other, run) { has_first_place(result, review, entry, run) }
     }
   }
 
@@ -112,24 +111,24 @@ fn first_runs(review: Review, entry: Size) -> Map<Keys, Span> {
     for at, run in overlap.runs {
       // Every run so far is in.
       invariant every earlier in overlaps[..done] {
-        every known in earlier.runs { has_run(firsts, review, entry, known) }
+        every known in earlier.runs { has_first_place(firsts, review, entry, known) }
       }
 
-      invariant every known in overlap.runs[..at] { has_run(firsts, review, entry, known) }
+      invariant every known in overlap.runs[..at] { has_first_place(firsts, review, entry, known) }
 
-      add_run(edit firsts, review, entry, run)
+      note_first_place(edit firsts, review, entry, run)
     }
   }
 
   firsts
 }
 
-fn add_run(edit firsts: Map<Keys, Span>, review: Review, entry: Size, run: SharedRun) {
+fn note_first_place(edit firsts: Map<Keys, Span>, review: Review, entry: Size, run: SharedRun) {
   proved require any other: Size { review.is_repeat_of(entry, other, run) }
-  proved require every keys, span in firsts { is_run(keys, span, review, entry) }
+  proved require every keys, span in firsts { is_shared_at(keys, span, review, entry) }
 
-  claim every keys, span in firsts { is_run(keys, span, review, entry) }
-  claim has_run(firsts, review, entry, run)
+  claim every keys, span in firsts { is_shared_at(keys, span, review, entry) }
+  claim has_first_place(firsts, review, entry, run)
   claim every keys, before in old firsts {
     firsts.get(keys) is some(after) and after.start <= before.start
   }
@@ -148,19 +147,24 @@ spec fn has_entry(by_keys: Map<Keys, Row>, review: Review, entry: Int) -> Bool {
   every other: Size {
     every run: SharedRun {
       if review.is_repeat_of(entry, other, run) {
-        any _, row in by_keys { reports(row, review, entry, run) }
+        any _, row in by_keys { row_has_run(row, review, entry, run) }
       }
     }
   }
 }
 
-spec fn reports(row: Row, review: Review, entry: Int, run: SharedRun) -> Bool {
+spec fn row_has_run(row: Row, review: Review, entry: Int, run: SharedRun) -> Bool {
   any place in row.places {
     place.entry == entry and stands_for(row.keys, place.span, review, entry, run)
   }
 }
 
-spec fn has_run(firsts: Map<Keys, Span>, review: Review, entry: Int, run: SharedRun) -> Bool {
+spec fn has_first_place(
+  firsts: Map<Keys, Span>,
+  review: Review,
+  entry: Int,
+  run: SharedRun,
+) -> Bool {
   any keys, span in firsts { stands_for(keys, span, review, entry, run) }
 }
 
@@ -172,13 +176,13 @@ spec fn stands_for(keys: Keys, span: Span, review: Review, entry: Int, run: Shar
     and span.start <= passage.words[run.here].start
 }
 
-spec fn is_shared(row: Row, review: Review) -> Bool {
+spec fn names_only_sharers(row: Row, review: Review) -> Bool {
   row.places.size > 0
-    and every place in row.places { is_run(row.keys, place.span, review, place.entry) }
+    and every place in row.places { is_shared_at(row.keys, place.span, review, place.entry) }
 }
 
 // The entry shares a run of just these words with another, and the span covers it.
-spec fn is_run(keys: Keys, span: Span, review: Review, entry: Int) -> Bool {
+spec fn is_shared_at(keys: Keys, span: Span, review: Review, entry: Int) -> Bool {
   any other: Size {
     any run: SharedRun {
       review.is_repeat_of(entry, other, run)

@@ -7,7 +7,7 @@ import ./findings { Echo, Phrase }
 import ./styles
 
 pub fn show(edit app: App) {
-  phrase_list(edit app)
+  shared_phrases_panel(edit app)
   findings = app.current.findings
   if ui.has_focus("phrases") and findings.phrases.get(app.current.selected_phrase) is some(phrase) {
     nearest = phrase.entries().min_by(entry => (entry - app.selected).abs())
@@ -28,7 +28,7 @@ pub fn show(edit app: App) {
   }
 }
 
-fn phrase_list(edit app: App) {
+fn shared_phrases_panel(edit app: App) {
   count = app.current.findings.phrases.size
   ui.panel("Shared phrases: {count}", height: :weighted(3), () => {
     chosen = ui.list("phrases", count, app.current.selected_phrase, index => {

@@ -1,11 +1,11 @@
 // What's known of each of an evening's comments: its words, its habits, and whether it shares a run
 // that earns it a mark.
 import ./evening { Entry, Evening }
-import ./exemptions { Exemptions, Keys }
+import ./exemptions { Exemptions }
 import ./habits { Uses, uses_in }
 import ./partners { are_partner_counts, count_partners, has_partner, recount }
 import ./runs { MinWords, Passage, SharedRun, is_kept, is_repeat, is_spelled, sharing_is_mutual }
-import ./words { Word, keys, split }
+import ./words { Keys, Word, keys, split }
 
 // This is kept between keys, so that typing compares just one comment with the rest. Its large
 // parts are frozen because the state is copied for each key.

@@ -1,6 +1,5 @@
 // Finds the runs of words that two comments share.
-import ./exemptions { Keys }
-import ./words { Word, are_in_order }
+import ./words { Keys, Word, are_in_order }
 
 // How many words a run needs before it's reported.
 pub type MinWords = Int where it >= 1
@@ -54,14 +53,14 @@ fn find_kept(words: [Word], places: Map<Text, List<Size>>, kept: [Keys]) -> List
         }
       }
 
-      if starts_with(words[first..], phrase) { sizes[first].push(phrase.size) }
+      if starts_with_exactly(words[first..], phrase) { sizes[first].push(phrase.size) }
     }
   }
 
   sizes
 }
 
-fn starts_with(words: [Word], phrase: [Text]) -> Bool {
+fn starts_with_exactly(words: [Word], phrase: [Text]) -> Bool {
   phrase.size <= words.size and every at, key in phrase { words[at].key == key }
 }
 

@@ -80,7 +80,10 @@ fn is_possessive(typed: Str) -> Bool {
   typed.char_list() is [.., mark, 's' | 'S'] and is_apostrophe(mark)
 }
 
-pub fn keys(text: Str) -> List<Text> { split(text).map(word => word.key) }
+// The keys of a phrase's words.
+pub type Keys = List<Text>
+
+pub fn keys(text: Str) -> Keys { split(text).map(word => word.key) }
 
 // No word is empty, and each ends before the next begins.
 pub spec fn are_in_order(words: [Word]) -> Bool {
