@@ -64,6 +64,7 @@ pub type App {
   pub readonly selected: Size,
   pub readonly current: CurrentComment,
   pub readonly clipboard: Clipboard = Clipboard.new(),
+  // The view edits the draft or the choice that this holds.
   pub dialog: Dialog? = none,
   // Where the list of the evening's phrases was left, and so will reopen.
   last_list_row: Size = 0,
@@ -261,7 +262,7 @@ pub fn App.toggle_keep(edit self, row: Row) {
   }
 
   var changed = copy @evening
-  entries = if row.is_kept(@evening.entries) { [] } else { row.places.map(place => place.entry) }
+  entries = if row.is_kept(@evening.entries) { [] } else { row.entries() }
   changed.keep(row.keys, entries)
   @review_all(changed)
 

@@ -3,13 +3,14 @@ import extra/term_ui as ui
 import extra/tui { Run }
 import ./habits { Tally }
 import ./styles
+import ./wording
 
 // Lists the selected comment's habits, each with the nearest of the other entries first.
 pub fn show_for_entry(tallies: [Tally], entry: Size) {
   ui.panel("Habits here", height: :percent(35), () => {
     for tally in tallies {
       nearest_first = tally.entries.sorted_by(other => (other - entry).abs())
-      ui.styled_text([name(tally), entry_numbers(nearest_first)], wraps: false)
+      ui.styled_text([name(tally), where_used(nearest_first)], wraps: false)
     }
   })
 }
@@ -24,7 +25,7 @@ pub fn show_for_evening(tallies: [Tally]) {
     ui.row(gap: 1, () => {
       ui.styled_text([name(tally)], width: :fixed(22))
       ui.label("×{tally.entries.size}", align: :right, width: :fixed(5))
-      ui.styled_text([entry_numbers(tally.entries)], width: :fill)
+      ui.styled_text([where_used(tally.entries)], width: :fill)
     })
   })
 }
@@ -38,6 +39,6 @@ fn name(tally: Tally) -> Run {
   Run { text, style: if tally.is_heavy() { styles.habit(tally.habit.kind) } else { tui.Style {} } }
 }
 
-fn entry_numbers(entries: [Size]) -> Run {
-  Run { text: " in {entries.map(entry => "{entry + 1}").join(", ")}", style: styles.muted }
+fn where_used(entries: [Size]) -> Run {
+  Run { text: " {wording.in_entries(entries)}", style: styles.muted }
 }

@@ -15,6 +15,8 @@ pub data Row { keys: Keys, places: List<Place> }
 // back from its last.
 pub data OpenList { rows: Frozen<List<Row>>, chosen_row: Size, places_back: Size = 0 }
 
+pub fn Row.entries(self) -> List<Size> { @places.map(place => place.entry) }
+
 // Each of the row's entries is in one of its runs, so they're all kept just if this is true.
 pub fn Row.is_kept(self, entries: [Entry]) -> Bool {
   @places.all(place => entries[place.entry].kept.has(@keys))

@@ -1,10 +1,10 @@
 // The list of the whole evening's shared phrases.
-import unicode
 import extra/term_ui as ui
 import ./dialogs { Answer }
 import ./evening { Entry }
 import ./phrase_list { OpenList, Row }
 import ./styles
+import ./wording
 
 pub fn show(edit list: OpenList, entries: [Entry], edit answer: Answer?) {
   rows = list.rows.value
@@ -34,8 +34,11 @@ pub fn show(edit list: OpenList, entries: [Entry], edit answer: Answer?) {
 // There's room here for what a row's one line leaves out.
 fn details(entries: [Entry], row: Row, entry: Size) {
   ui.column(() => {
-    ui.column(height: :at_most(5), () => ui.text(quoted(entries, row)))
-    ui.column(height: :at_most(4), () => ui.text(entry_numbers(row), style: styles.muted))
+    ui.column(height: :at_most(5), () => ui.text(first_run(entries, row)))
+    ui.column(
+      height: :at_most(4),
+      () => ui.text(wording.in_entries(row.entries()), style: styles.muted),
+    )
     ui.column(height: :at_most(2), () => {
       ui.text("Entry {entry + 1}. {entries[entry].title}", style: styles.chosen)
     })
@@ -49,18 +52,13 @@ fn one_line(entries: [Entry], row: Row) {
     ui.label(mark, style: styles.fresh, width: :fixed(4))
     length = "{row.keys.size.with_noun("word", "words")}:"
     ui.label(length, style: styles.muted, align: :right, width: :fixed(max(length.size, 9)))
-    ui.label(quoted(entries, row), width: :fill)
-    ui.label(entry_numbers(row), style: styles.muted, width: :at_most(24))
+    ui.label(first_run(entries, row), width: :fill)
+    ui.label(wording.in_entries(row.entries()), style: styles.muted, width: :at_most(24))
   })
 }
 
 // The row's first run, as it's written.
-fn quoted(entries: [Entry], row: Row) -> Text {
+fn first_run(entries: [Entry], row: Row) -> Text {
   first = row.places[0]
-  comment = entries[first.entry].comment
-  "“{unicode.words(comment[first.span.start..first.span.end]).join(" ")}”"
-}
-
-fn entry_numbers(row: Row) -> Text {
-  "in {row.places.map(place => "{place.entry + 1}").join(", ")}"
+  wording.quoted(entries[first.entry].comment, first.span)
 }

@@ -1,10 +1,10 @@
 // The panels below the comment: the phrases that it shares, and the comment that it's closest to.
-import unicode
 import extra/term_ui as ui
 import extra/tui { Run }
 import ./app { App }
 import ./findings { Echo, Phrase }
 import ./styles
+import ./wording
 
 pub fn show(edit app: App) {
   shared_phrases_panel(edit app)
@@ -49,13 +49,11 @@ fn shared_phrases_panel(edit app: App) {
 // "kept" and the length come first, since a long phrase runs off the end of the panel.
 fn phrase_row(app: App, phrase: Phrase) {
   comment = app.evening.entries[app.selected].comment
-  words = unicode.words(comment[phrase.span.start..phrase.span.end]).join(" ")
-  entries = phrase.entries().map(entry => "{entry + 1}").join(", ")
   ui.styled_text([
     Run { text: if phrase.is_kept() { "kept · " } else { "" }, style: styles.fresh },
     Run { text: "{phrase.word_count.with_noun("word", "words")}: ", style: styles.muted },
-    Run { text: "“{words}”" },
-    Run { text: " also in {entries}", style: styles.muted },
+    Run { text: wording.quoted(comment, phrase.span) },
+    Run { text: " also {wording.in_entries(phrase.entries())}", style: styles.muted },
   ])
 }
 

@@ -53,7 +53,7 @@ pub fn open(folder: Path) -> (Evening, LastExport, EveningFile) {
 
 // A file that can't be understood is a failure and not an empty evening, which the next save would
 // write over it.
-pub fn load(folder: Path) -> (Evening, EveningFile) {
+fn load(folder: Path) -> (Evening, EveningFile) {
   claim if succeeds {
     every contents: List<u8> {
       if result.1.knows(contents) { io.read(evening_path(folder)) returned contents }
