@@ -242,6 +242,7 @@ test "Ctrl-C backs out of a rename, but keeps a term" with scenarios {
 }
 
 test "whatever is open, Ctrl-C or a signal leaves the evening as Esc would have" with scenarios {
+  run_as_written()  // The shorter tests above run the same code with damaged input.
   set_time_limit(120s)
   opening = each("a", "r", "t", "w", "h", "p", "x", delete, "\r")
   typed = each("", "Frost", backspace.repeat(2), ctrl_u, "\t")
