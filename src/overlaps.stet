@@ -14,13 +14,7 @@ pub fn overlaps_of(review: Review, entry: Size) -> List<Overlap> {
   // Each is with another entry, has all the runs shared with it, and counts their words.
   claim every overlap in result { is_overlap(review, entry, overlap) }
 
-  // No entry that shares a run is left out, however far away it is. The next claim covers this one,
-  // but the prover needs it as a step, and finds no proof of the next without it.
-  claim every other in 0..review.passages.size {
-    if share_a_run(review, entry, other) { result.any(overlap => overlap.entry == other) }
-  }
-
-  // Nor is any of the runs.
+  // No run is left out, however far away its entry is.
   claim every other: Size {
     every run: SharedRun {
       if review.is_repeat_of(entry, other, run) {
@@ -35,6 +29,15 @@ pub fn overlaps_of(review: Review, entry: Size) -> List<Overlap> {
 
   var overlaps = List<Overlap>()
   for other, passage in review.passages {
+    // The runs with the entries so far are all in.
+    invariant every done in 0..other {
+      every run: SharedRun {
+        if review.is_repeat_of(entry, done, run) {
+          overlaps.any(overlap => overlap.entry == done and overlap.runs.has(run))
+        }
+      }
+    }
+
     if other == entry { continue }
     runs = review.passages[entry].shared_runs(passage.words, review.min_words)
     if not runs.is_empty() {
