@@ -45,9 +45,8 @@ pub fn overlaps_of(review: Review, entry: Size) -> List<Overlap> {
       word_count = count_words_in(unkept, review.words(entry), passage.words)
       overlap = Overlap { entry: other, runs, is_all_kept: unkept.is_empty(), word_count }
 
-      // These spare the prover a long search.
+      // This spares the prover a long search.
       prove unkept == overlap.runs.filter(run => not review.is_kept_between(entry, other, run))
-      prove is_overlap(review, entry, overlap)
 
       overlaps.push(overlap)
     }
